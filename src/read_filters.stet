@@ -1,0 +1,125 @@
+// Reads the parts of an ability that describe cards, players and events.
+import ./cards { Filter, Happening, Noun, Pattern, Zone, spell_kind }
+import ./words { Line }
+
+// `kinds` has every kind that some card has. A card is looked for in `usual`, unless the filter
+// says where. In a pattern `usual` is none, since the event itself says where the card is.
+pub fn read_filter(edit line: Line, kinds: [Text], usual: Zone?) -> Filter {
+  start = line.position
+  var filter = Filter {}
+  _ = line.eat("a") or line.eat("an")
+  loop {
+    if line.eat("another") or line.eat("other") {
+      filter.is_other = true
+    } else if filter.is_friendly is none
+        and eat_either(edit line, "friendly", "enemy") is some(answer) {
+      filter.is_friendly = answer
+    } else if filter.is_tapped is none
+        and eat_either(edit line, "tapped", "untapped") is some(answer) {
+      if usual is none {
+        fail line.mistake("only 'target', 'each' or a cost can ask whether a card is tapped")
+      }
+
+      filter.is_tapped = answer
+    } else {
+      break
+    }
+  }
+
+  loop {
+    filter.nouns.push(read_noun(edit line, kinds, usual))
+    if not line.eat("or") { break }
+    _ = line.eat("a") or line.eat("an")
+  }
+
+  if usual is not none and Zone.all.first_where(zone => line.is_at(zone.phrase)) is some(named) {
+    line.need(named.phrase)
+    filter.nouns =
+      filter.nouns.map(noun => if noun is :card(kind, _) { Noun.card(kind, named) } else { noun })
+  }
+
+  Filter { ..filter, text: line.text_since(start) }
+}
+
+fn eat_either(edit line: Line, yes: Str, no: Str) -> Bool? {
+  if line.eat(yes) { true } else if line.eat(no) { false } else { none }
+}
+
+fn read_noun(edit line: Line, kinds: [Text], usual: Zone?) -> Noun {
+  word = words.key(line.word("a kind of card, or 'player'"))
+  match word {
+    "this" => :this
+    "you" => :you
+    "opponent" => :opponent
+    "player" => :player
+    "card" => :card(none, usual)
+    _ if word == spell_kind => :card(word, if usual == :play { :stack } else { usual })
+    _ if kinds.has(word) => :card(word, usual)
+    else => fail line.mistake("no card has the kind '{word}'")
+  }
+}
+
+// How an event is worded after "when", and after "would".
+table Wording | happening: Happening | when: Str         | would: Str? {
+  damage      | :verb(:damage)       | "takes damage"    | "take damage"
+  heal        | :verb(:heal)         | "is healed"       | "be healed"
+  gain        | :verb(:gain)         | "gains life"      | "gain life"
+  lose        | :verb(:lose)         | "loses life"      | "lose life"
+  draw        | :verb(:draw)         | "draws a card"    | "draw a card"
+  tap         | :verb(:tap)          | "is tapped"       | "be tapped"
+  untap       | :verb(:untap)        | "is untapped"     | "be untapped"
+  play        | :verb(:play)         | "is played"       | none
+  cancel      | :verb(:cancel)       | "is canceled"     | "be canceled"
+  destroy     | :verb(:destroy)      | "dies"            | "die"
+  discard     | :verb(:discard)      | "is discarded"    | "be discarded"
+  exile       | :verb(:exile)        | "is exiled"       | "be exiled"
+  to_play     | :verb(:to_play)      | "enters play"     | "enter play"
+  to_hand     | :verb(:to_hand)      | "returns to hand" | "return to hand"
+  to_deck     | :verb(:to_deck)      | "returns to deck" | "return to deck"
+  leave       | :leaving_play        | "leaves play"     | "leave play"
+}
+
+// Reads "a creature dies".
+pub fn read_trigger(edit line: Line, kinds: [Text]) -> Pattern {
+  subject = read_filter(edit line, kinds, none)
+  for wording in Wording.all {
+    // The second form is for "you gain life".
+    if line.eat(wording.when) or (wording.would is some(phrase) and line.eat(phrase)) {
+      return finish_pattern(edit line, kinds, wording, subject)
+    }
+  }
+
+  fail line.expected("an event ({Wording.all.map(wording => wording.when).join(", ")})")
+}
+
+// Reads "a creature would die".
+pub fn read_replaced(edit line: Line, kinds: [Text]) -> Pattern {
+  subject = read_filter(edit line, kinds, none)
+  line.need("would")
+  for wording in Wording.all {
+    if wording.would is some(phrase) and line.eat(phrase) {
+      return finish_pattern(edit line, kinds, wording, subject)
+    }
+  }
+
+  fail line.expected("an event ({Wording.all.filter_map(wording => wording.would).join(", ")})")
+}
+
+fn finish_pattern(edit line: Line, kinds: [Text], wording: Wording, subject: Filter) -> Pattern {
+  happening = wording.happening
+  can_happen = match happening {
+    :verb(verb) => subject.suits(verb)
+    :leaving_play => subject.has_cards()
+  }
+
+  if not can_happen {
+    fail line.mistake("'{subject.text} {wording.when}' can never happen")
+  }
+
+  has_source = happening == :verb(:damage) and line.eat("from")
+  Pattern {
+    happening,
+    subject,
+    source: if has_source { read_filter(edit line, kinds, none) } else { none },
+  }
+}
