@@ -83,6 +83,13 @@ pub type Role =
   | reaction(Pattern, is_optional: Bool)
   | replacement(Pattern)
 
+pub fn Role.pattern(self) -> Pattern? {
+  match self {
+    :action(_) => none
+    :reaction(pattern, _) | :replacement(pattern) => pattern
+  }
+}
+
 pub data Ability { role: Role, targets: List<Filter>, instructions: List<Instruction> }
 
 // `kinds` holds each kind's key.

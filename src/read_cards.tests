@@ -1,0 +1,71 @@
+import ./words { Mistake }
+
+fn design_of(text: Str) -> Frozen<Design> { read_cards(words.sections("f", text)).values()[0] }
+
+fn ability_of(text: Str) -> Ability {
+  design_of("card A\n  {text}\ncard B (creature)").abilities[0]
+}
+
+fn mistake_in(text: Str) -> Text {
+  _ = design_of(text) catch mistake { return mistake.describe() }
+  "no mistake"
+}
+
+expect design_of("card Old Bear (Creature, health 2, beast)").kinds == ["creature", "beast"]
+
+test "an action has costs, targets and instructions" {
+  ability = ability_of(
+    "action (tap this, pay 2 life): deal 3 damage to target creature; its owner draws 2 cards"
+  )
+  expect ability.role == :action([:tap, :life(2)])
+  expect ability.targets.map(filter => filter.text) == ["creature"]
+  expect ability.instructions == [
+    Instruction { verb: :damage, who: :the(:target(0)), amount: :fixed(3) },
+    Instruction { verb: :draw, who: :owner_of(:target(0)), amount: :fixed(2) },
+  ]
+}
+
+test "'it' is the event's card until there's a target" {
+  ability =
+    ability_of("when a creature dies: you may exile it; tap target card; untap it; exile that card")
+  expect ability.role is :reaction(_, true)
+  expect ability.instructions.map(instruction => instruction.who)
+    == [:the(:subject), :the(:target(0)), :the(:target(0)), :the(:subject)]
+}
+
+test "a replacement can change the amount, or do nothing" {
+  ability = ability_of(
+    "if you would gain life: gain twice that much life; lose that much minus 1 life; draw half that many cards instead"
+  )
+  expect ability.instructions.map(instruction => instruction.amount) == [:twice, :plus(-1), :half]
+  expect ability_of("if this would die: nothing happens instead").instructions.is_empty()
+}
+
+test "the verb says where its target is" {
+  expect ability_of("action: cancel target creature; discard target card").targets
+      .map(filter => filter.nouns)
+    == [[:card("creature", :stack)], [:card(none, :hand)]]
+}
+
+test "an ability that makes no sense is refused, with the reason" {
+  for (text, reason) in [
+    ("deal 1 damage to you", "expected 'action', 'when' or 'if', but found 'deal'"),
+    ("action: destroy you", "this effect can never happen to 'you'"),
+    ("action: destroy it", "'it' needs an earlier target, a 'when' or an 'if'"),
+    ("action: gain 1 life now", "expected the end of the line, but found 'now'"),
+    (
+      "when this dies: gain that much life",
+      "'that much' needs a 'when' or an 'if' about damage or life",
+    ),
+    ("when this dies: tap the source", "'the source' needs a 'when' or an 'if' about damage"),
+    ("if this would die: exile this", "expected 'instead', but the line ends"),
+    ("if this would die: tap target card instead", "a replacement can't have a target"),
+  ] {
+    expect mistake_in("card A\n  {text}") == "f:2: {reason}"
+  }
+}
+
+expect mistake_in("card A\ncard a") == "f:2: there's already a card named a"
+expect mistake_in("card A (enemy)") == "f:1: 'enemy' can't be a kind"
+expect mistake_in("card A\n  action: return target card to play").contains("say where the card is")
+expect mistake_in("card A (spell)\n  when a card dies: gain 1 life").contains("never in play")
