@@ -1,0 +1,107 @@
+// The table: the players, and where every card is.
+import ./cards { Design, Zone }
+
+pub type PlayerId = index of Board.players
+pub type CardId = index of Board.cards
+pub type Thing = player(PlayerId) | card(CardId)
+
+pub data Player { name: Text, life: Int }
+
+// A card's place is its owner and its zone. Piles aren't stored, so no card can be in two or in
+// none.
+pub data Card {
+  name: Text,
+  design: Frozen<Design>,
+  owner: PlayerId,
+  zone: Zone,
+  arrival: Int = 0,  // This is later with each move. A deck's top card is its earliest.
+  damage: Int = 0,
+  is_tapped: Bool = false,
+}
+
+// The players are in turn order, beginning with the active one.
+pub type Board {
+  pub readonly players: List<Player> = [],
+  pub readonly cards: List<Card> = [],
+  clock: Int = 0,
+}
+  claim every card in @cards { card.arrival < @clock }
+
+// A life total, a card's damage or an amount no longer fits in 64 bits.
+pub data NumberTooLarge {}
+
+pub fn Board.new() -> Board { Board {} }
+
+pub fn Board.add_player(edit self, take player: Player) -> PlayerId {
+  @players.push(player)
+  PlayerId.at(@players, @players.size - 1)
+}
+
+pub fn Board.add_card(edit self, take card: Card) -> CardId {
+  @cards.push(Card { ..card, arrival: @clock })
+  @clock += 1
+  CardId.at(@cards, @cards.size - 1)
+}
+
+// Puts a card at the bottom of one of its owner's zones, untapped and undamaged.
+pub fn Board.move(edit self, id: CardId, zone: Zone) {
+  claim @cards[id].zone == zone and @cards[id].owner == (old self).cards[id].owner
+  claim @cards[id].arrival > (old self).cards[id].arrival
+
+  // No card is made or lost, and no other card changes.
+  claim @cards.size == (old @cards).size
+  claim every other in 0..@cards.size {
+    other == Int(id) or identical(@cards[other], (old @cards)[other])
+  }
+
+  @cards[id] = Card { ..@cards[id], zone, arrival: @clock, damage: 0, is_tapped: false }
+  @clock += 1
+}
+
+pub fn Board.set_tapped(edit self, id: CardId, is_tapped: Bool) { @cards[id].is_tapped = is_tapped }
+pub fn Board.set_damage(edit self, id: CardId, damage: Int) { @cards[id].damage = damage }
+
+pub fn Board.change_life(edit self, id: PlayerId, change: Int) {
+  @players[id].life = @players[id].life.checked_add(change) else fail NumberTooLarge {}
+}
+
+pub fn Board.player_ids(self) -> List<PlayerId> {
+  List.filled_by(@players.size, index => PlayerId.at(@players, index))
+}
+
+pub fn Board.card_ids(self) -> List<CardId> {
+  List.filled_by(@cards.size, index => CardId.at(@cards, index))
+}
+
+// Every player and then every card, in the order that they were listed.
+pub fn Board.things(self) -> List<Thing> {
+  @player_ids().map(id => Thing.player(id)) + @card_ids().map(id => Thing.card(id))
+}
+
+// The cards in one place, from the first to arrive to the last.
+pub fn Board.pile(self, owner: PlayerId, zone: Zone) -> List<CardId> {
+  // Each card is in its own pile once, and in no other.
+  claim every id in @card_ids() {
+    result.count(each => each == id)
+      == if @cards[id].owner == owner and @cards[id].zone == zone { 1 } else { 0 }
+  }
+
+  @card_ids()
+    .filter(id => @cards[id].owner == owner and @cards[id].zone == zone)
+    .sorted_by(id => @cards[id].arrival)
+}
+
+// A player counts as their own owner.
+pub fn Board.owner(self, thing: Thing) -> PlayerId {
+  match thing {
+    :player(id) => id
+    :card(id) => @cards[id].owner
+  }
+}
+
+pub fn Board.name(self, thing: Thing) -> Str {
+  match thing {
+    :player(id) => @players[id].name
+    :card(id) => @cards[id].name
+  }
+}

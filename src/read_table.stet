@@ -1,0 +1,117 @@
+// Reads the `player` sections, which give the table position.
+import ./board { Board, Card, CardId, Player, PlayerId, Thing }
+import ./cards { Design, Zone }
+import ./words { Line, Section }
+
+// What the players and the cards on the table are called. Copies of a card are numbered in the
+// order that they're listed, as in "Bear 1" and "Bear 2". Both maps hold the names' keys.
+pub type Names { things: Map<Text, Thing> = Map(), copies: Map<Text, Int> = Map() }
+
+pub fn read_table(sections: [Section], designs: Map<Text, Frozen<Design>>) -> (Board, Names) {
+  var board = Board.new(), names = Names {}, listed = List<(words.Spot, Card)>()
+  for section in sections {
+    player = read_player(section.heading)
+    owner = board.add_player(player)
+    names.add(section.heading.spot, player.name, :player(owner))
+    for line in section.body {
+      for card in read_pile(line, owner, designs) {
+        names.copies.increment(words.key(card.name))
+        listed.push((line.spot, card))
+      }
+    }
+  }
+
+  var numbers = Map<Text, Int>()
+  for (spot, card) in listed {
+    key = words.key(card.name)
+    numbers.increment(key)
+    name = if names.copies[key] == 1 { card.name } else { "{card.name} {numbers[key]}" }
+    names.add(spot, name, :card(board.add_card(Card { ..card, name })))
+  }
+
+  (board, names)
+}
+
+fn read_player(take line: Line) -> Player {
+  line.need("player")
+  name = line.name("the player's name")
+  if not line.eat("( life") { fail line.expected("the player's life, as in '(life 20)'") }
+  life = line.number(least: 1)
+  line.need(")")
+  line.finish()
+  Player { name, life }
+}
+
+// Reads "play: Bear (tapped, damage 1), Altar".
+fn read_pile(take line: Line, owner: PlayerId, designs: Map<Text, Frozen<Design>>) -> List<Card> {
+  zone = Zone.all.first_where(each => each != :stack and line.is_at(each.name))
+    else fail line.expected("'play', 'hand', 'deck', 'discard' or 'exile'")
+  line.need(zone.name)
+  line.need(":")
+
+  var pile = List<Card>()
+  while not line.is_done() {
+    if not pile.is_empty() { line.need(",") }
+    name = line.name("a card's name")
+    design = designs.get(words.key(name)) else fail line.mistake("no card is named {name}")
+    if zone is :play and design.is_spell() {
+      fail line.mistake("{name} is a spell, so it can't be in play")
+    }
+
+    var card = Card { name: design.name, design, owner, zone }
+    if line.eat("(") { read_condition(edit line, edit card) }
+    pile.push(card)
+  }
+
+  pile
+}
+
+fn read_condition(edit line: Line, edit card: Card) {
+  if card.zone is not :play {
+    fail line.mistake("only a card in play can be tapped or damaged")
+  }
+
+  loop {
+    if line.eat("tapped") {
+      card.is_tapped = true
+    } else if line.eat("damage") {
+      card.damage = line.number()
+      if not (card.design.health is some(health) and card.damage < health) {
+        fail line.mistake("{card.name} needs more health than its damage")
+      }
+    } else {
+      fail line.expected("'tapped' or 'damage'")
+    }
+
+    if not line.eat(",") { break }
+  }
+
+  line.need(")")
+}
+
+fn Names.add(edit self, spot: words.Spot, name: Str, thing: Thing) {
+  key = words.key(name)
+  if @things.has(key) {
+    fail words.Mistake { spot, message: "two things on the table are named {name}" }
+  }
+
+  @things[key] = thing
+}
+
+// Reads a name up to one of `stops`, and finds what it names.
+pub fn Names.read_thing(self, edit line: Line, stops: [Str] = []) -> Thing {
+  name = line.name("a name", stops)
+  key = words.key(name)
+  if @things.get(key) is some(thing) { return thing }
+  if @copies.get(key) is some(count) {
+    fail line.mistake("there are {count} copies of {name}, so say which, as in '{name} 1'")
+  }
+
+  fail line.mistake("nothing on the table is named {name}")
+}
+
+pub fn Names.read_card(self, edit line: Line, stops: [Str] = []) -> CardId {
+  :card(id) =
+    @read_thing(edit line, stops) else fail line.mistake("expected a card, but found a player")
+  id
+}
