@@ -1,0 +1,82 @@
+// What a filter describes, and whether a target that was chosen earlier is still legal.
+import ./board { Board, CardId, PlayerId, Thing }
+import ./cards { Filter, Noun }
+
+// Whether the filter, which is printed on `holder`, describes the thing as it is now.
+pub fn describes(filter: Filter, board: Board, holder: CardId, thing: Thing) -> Bool {
+  filter.nouns.any(noun => noun_describes(noun, filter, board, holder, thing))
+}
+
+fn noun_describes(noun: Noun, filter: Filter, board: Board, holder: CardId, thing: Thing) -> Bool {
+  you = board.cards[holder].owner
+  match noun {
+    :this => thing == :card(holder)
+    :you => thing == :player(you)
+    :opponent => thing is :player(id) and id != you
+    :player => thing is :player(_)
+    :card(kind, zone) => {
+      :card(id) = thing else return false
+      card = board.cards[id]
+      if kind is some(wanted) and not card.design.kinds.has(wanted) { return false }
+      (zone is none or zone == card.zone)
+        and not (filter.is_other and id == holder)
+        and (filter.is_friendly is none or filter.is_friendly == (card.owner == you))
+        and (filter.is_tapped is none or filter.is_tapped == card.is_tapped)
+    }
+  }
+}
+
+pub fn all_described(filter: Filter, board: Board, holder: CardId) -> List<Thing> {
+  board.things().filter(thing => describes(filter, board, holder, thing))
+}
+
+// A player, or a card during one stay in one place. Once a card has moved, a pending effect has
+// lost track of it, even if it comes back.
+pub type Sighting = player(PlayerId) | card(CardId, arrival: Int)
+
+pub fn sight(board: Board, thing: Thing) -> Sighting {
+  match thing {
+    :player(id) => :player(id)
+    :card(id) => :card(id, board.cards[id].arrival)
+  }
+}
+
+pub fn Sighting.thing(self) -> Thing {
+  match self {
+    :player(id) => :player(id)
+    :card(id, _) => :card(id)
+  }
+}
+
+// Returns none if it's a card that has moved since.
+pub fn Sighting.find(self, board: Board) -> Thing? {
+  if sight(board, @thing()) == self { @thing() } else { none }
+}
+
+// Checks an effect's targets again. Each is returned if it's still legal, and is none otherwise.
+pub fn recheck(
+  filters: [Filter],
+  chosen: [Sighting],
+  board: Board,
+  holder: CardId,
+) -> List<Thing?> {
+  require filters.size == chosen.size
+  claim result.size == chosen.size
+  claim every index, target in chosen {
+    if is_still_legal(filters[index], target, board, holder) {
+      result[index] == target.thing()
+    } else {
+      result[index] is none
+    }
+  }
+
+  List.filled_by(chosen.size, index => {
+    thing = try chosen[index].find(board)
+    if describes(filters[index], board, holder, thing) { thing } else { none }
+  })
+}
+
+pub spec fn is_still_legal(filter: Filter, target: Sighting, board: Board, holder: CardId) -> Bool {
+  has_moved = target is :card(id, arrival) and arrival != board.cards[id].arrival
+  not has_moved and describes(filter, board, holder, target.thing())
+}
