@@ -1,0 +1,104 @@
+// Events: the single changes to the table that cards replace and react to.
+import ./board { Board, CardId, NumberTooLarge, PlayerId, Thing }
+import ./cards { Pattern, Verb, Zone }
+import ./targets { describes }
+
+// `source` is the card that causes it, and `from` is where the subject is beforehand, if it's a
+// card.
+pub data Event { verb: Verb, subject: Thing, amount: Int, source: CardId, from: Zone? }
+
+pub fn Event.new(board: Board, verb: Verb, subject: Thing, amount: Int, source: CardId) -> Event {
+  :card(id) = subject else return Event { verb, subject, amount, source, from: none }
+  card = board.cards[id]
+
+  // Only damage that's there can be healed.
+  actual = if verb is :heal { min(amount, card.damage) } else { amount }
+  Event { verb, subject, amount: actual, source, from: card.zone }
+}
+
+// Why an event can't happen. Such an event is neither replaced nor reacted to.
+pub type Obstacle =
+  | no_amount
+  | is_player
+  | is_card
+  | is_spell
+  | is_in(Zone)
+  | no_health
+  | is_tapped
+  | is_untapped
+  | empty_deck
+
+pub fn Event.obstacle(self, board: Board) -> Obstacle? {
+  match @subject {
+    :player(id) => {
+      if not @verb.on_players { return :is_player }
+      if @verb is :draw and board.pile(id, :deck).is_empty() { return :empty_deck }
+    }
+    :card(id) => {
+      card = board.cards[id]
+      if not @verb.on_cards { return :is_card }
+      if not @verb.works_in(card.zone) { return :is_in(card.zone) }
+      if @verb is :to_play and card.design.is_spell() { return :is_spell }
+      if @verb is :damage and card.design.health is none { return :no_health }
+      if @verb is :tap and card.is_tapped { return :is_tapped }
+      if @verb is :untap and not card.is_tapped { return :is_untapped }
+    }
+  }
+
+  if @amount <= 0 { :no_amount } else { none }
+}
+
+// What an event left behind, for its ruling.
+pub type Result = done | life(Int) | damage(Int, health: Int) | drew(CardId)
+
+pub fn Event.apply(self, edit board: Board) -> Result {
+  require @obstacle(board) is none
+
+  match @subject {
+    :player(id) => @apply_to_player(edit board, id)
+    :card(id) => @apply_to_card(edit board, id)
+  }
+}
+
+fn Event.apply_to_player(self, edit board: Board, id: PlayerId) -> Result {
+  if @verb is :draw {
+    top = board.pile(id, :deck)[0]
+    board.move(top, :hand)
+    return :drew(top)
+  }
+
+  board.change_life(id, if @verb is :gain { @amount } else { -@amount })
+  :life(board.players[id].life)
+}
+
+fn Event.apply_to_card(self, edit board: Board, id: CardId) -> Result {
+  if @verb.to is some(zone) {
+    board.move(id, zone)
+  } else if @verb is :tap | :untap {
+    board.set_tapped(id, @verb is :tap)
+  } else {
+    change = if @verb is :damage { @amount } else { -@amount }
+    damage = board.cards[id].damage.checked_add(change) else fail NumberTooLarge {}
+    board.set_damage(id, damage)
+    return :damage(
+      damage,
+      board.cards[id].design.health else panic("only a card with health is damaged"),
+    )
+  }
+
+  :done
+}
+
+// Whether the pattern, which is printed on `holder`, describes the event.
+pub fn Event.matches(self, pattern: Pattern, board: Board, holder: CardId) -> Bool {
+  is_that_happening = match pattern.happening {
+    :verb(verb) => verb == @verb
+    :leaving_play => @from == :play and @verb.to is not none
+  }
+
+  if pattern.source is some(filter) and not describes(filter, board, holder, :card(@source)) {
+    return false
+  }
+
+  is_that_happening and describes(pattern.subject, board, holder, @subject)
+}
