@@ -91,6 +91,10 @@ pub fn Line.is_at(self, phrase: Str) -> Bool {
   true
 }
 
+pub fn Line.has_word(self, word: Str) -> Bool {
+  @tokens.any(token => token.form is :word and token.text.equals_no_case_ascii(word))
+}
+
 // Reads `phrase` if it comes next.
 pub fn Line.eat(edit self, phrase: Str) -> Bool {
   if not @is_at(phrase) { return false }
