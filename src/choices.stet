@@ -1,9 +1,14 @@
 // What the players chose to do.
 import ./board { CardId, PlayerId, Thing }
+import ./effects { AbilityId }
 import ./words { Spot }
 
 // A card, or with `index` just one of its abilities.
 pub data AbilityName { card: CardId, index: Int? = none }
+
+pub fn AbilityName.covers(self, id: AbilityId) -> Bool {
+  @card == id.card and (@index is none or @index == id.index)
+}
 
 // A response may either play a card or use one.
 pub table Manner | phrase: Str {

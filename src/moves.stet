@@ -1,0 +1,140 @@
+// Decides whether a move is legal, and what it costs.
+import ./board { Board, CardId, Thing }
+import ./cards { Cost, Filter, Verb }
+import ./choices { Move }
+import ./effects { AbilityId, Origin }
+import ./targets { Sighting, describes, sight }
+import ./words { Mistake, Spot }
+
+pub data Payment { verb: Verb, subject: Thing, amount: Int = 1 }
+
+pub data LegalMove { origin: Origin, targets: List<Sighting>, payments: List<Payment> }
+
+pub fn check_move(move: Move, board: Board) -> LegalMove {
+  origin = origin_of(move, board)
+  ability = origin.ability(board)
+  :action(costs) = ability.role else panic("a move's ability is an action")
+  LegalMove {
+    origin,
+    targets: check_targets(move.spot, ability.targets, move.targets, board, move.ability.card),
+    payments: payments_for(costs, move, board),
+  }
+}
+
+fn refusal(spot: Spot, message: Str) -> Mistake { Mistake { spot, message } }
+
+fn origin_of(move: Move, board: Board) -> Origin {
+  card = board.cards[move.ability.card]
+  if card.owner != move.player {
+    fail refusal(move.spot, "{card.name} belongs to {board.players[card.owner].name}")
+  }
+
+  if card.zone is :play and move.manner is not :plays { return :action(action_of(move, board)) }
+  if card.zone is not :hand or move.manner is :uses {
+    fail refusal(
+      move.spot,
+      "{card.name} is {card.zone.phrase}, but a card is played from hand or used in play",
+    )
+  }
+
+  if card.design.is_spell() { return :spell(action_of(move, board)) }
+  if move.ability.index is not none {
+    fail refusal(move.spot, "{card.name} has to be in play to use an ability")
+  }
+
+  :entering(move.ability.card)
+}
+
+fn action_of(move: Move, board: Board) -> AbilityId {
+  card = board.cards[move.ability.card]
+  var actions = List<AbilityId>()
+  for index, ability in card.design.abilities {
+    id = AbilityId { card: move.ability.card, index }
+    if ability.role is :action(_) and move.ability.covers(id) { actions.push(id) }
+  }
+
+  match actions {
+    [only] => only
+    [] => fail refusal(move.spot, "{card.name} has no such action")
+    [first, ..] =>
+      fail refusal(move.spot, "say which action, as in '{card.name} (ability {first.index + 1})'")
+  }
+}
+
+// Checks targets as they're chosen.
+pub fn check_targets(
+  spot: Spot,
+  filters: [Filter],
+  chosen: [Thing],
+  board: Board,
+  holder: CardId,
+) -> List<Sighting> {
+  name = board.cards[holder].name
+  if chosen.size != filters.size {
+    fail refusal(
+      spot,
+      "{name} needs {filters.size.with_noun("target", "targets")}, not {chosen.size}",
+    )
+  }
+
+  for index, thing in chosen {
+    if not describes(filters[index], board, holder, thing) {
+      fail refusal(spot, "{board.name(thing)} doesn't fit {name}'s 'target {filters[index].text}'")
+    }
+  }
+
+  chosen.map(thing => sight(board, thing))
+}
+
+fn payments_for(costs: [Cost], move: Move, board: Board) -> List<Payment> {
+  holder = move.ability.card
+  card = board.cards[holder]
+  needed = costs.count(cost => cost is :sacrifice(filter) and filter.nouns != [:this])
+  if move.sacrifices.size != needed {
+    fail refusal(
+      move.spot,
+      "{card.name} needs {needed.with_noun("card", "cards")} after 'sacrificing'",
+    )
+  }
+
+  var payments = List<Payment>()
+  var life = board.players[move.player].life
+  var offered = copy move.sacrifices
+  for cost in costs {
+    payments.push(match cost {
+      :tap => {
+        if card.zone is not :play or card.is_tapped {
+          fail refusal(move.spot, "{card.name} has to be untapped and in play to pay its cost")
+        }
+
+        Payment { verb: :tap, subject: :card(holder) }
+      }
+      :life(amount) => {
+        if amount > life {
+          fail refusal(move.spot, "{card.name} costs more life than its owner has")
+        }
+
+        life -= amount
+        Payment { verb: :lose, subject: :player(move.player), amount }
+      }
+      :sacrifice(filter) => {
+        victim = if filter.nouns == [:this] { Thing.card(holder) } else { offered.remove(0) }
+        payment = Payment { verb: :destroy, subject: victim }
+        if payments.has(payment) or not may_sacrifice(victim, filter, board, holder) {
+          fail refusal(move.spot, "{board.name(victim)} can't pay for 'sacrifice {filter.text}'")
+        }
+
+        payment
+      }
+    })
+  }
+
+  payments
+}
+
+fn may_sacrifice(victim: Thing, filter: Filter, board: Board, holder: CardId) -> Bool {
+  victim is :card(id)
+    and board.cards[id].zone is :play
+    and board.cards[id].owner == board.cards[holder].owner
+    and describes(filter, board, holder, victim)
+}

@@ -1,0 +1,57 @@
+import ./situation { read_situation }
+
+const position = """
+  card Rat (creature)
+  card Bolt (spell)
+    action: deal 1 damage to target creature
+  card Altar
+    action (tap this): gain 1 life
+    action (pay 3 life, pay 3 life): draw a card
+    action (sacrifice this, sacrifice a creature, sacrifice a creature, pay 5 life): draw a card
+  player Ana (life 5)
+    play: Altar (tapped), Rat, Rat
+    hand: Bolt, Rat
+  player Ben (life 5)
+    play: Rat
+  choices
+  """
+
+fn checked(choice: Str) -> LegalMove {
+  situation = read_situation(words.sections("f", "{position}\n  {choice}"))
+  check_move(situation.chains[0].opening, situation.board)
+}
+
+fn reason_against(choice: Str) -> Text {
+  _ = checked(choice) catch mistake { return mistake.message }
+  "it's legal"
+}
+
+expect checked("Ana plays Rat 3").origin is :entering(_)
+expect checked("Ana plays Bolt targeting Rat 4").origin is :spell(_)
+
+expect checked("Ana uses Altar (ability 3) sacrificing Rat 1, Rat 2").payments
+    .map(payment => payment.verb)
+  == [:destroy, :destroy, :destroy, :lose]
+
+test "an illegal move is refused, with the reason" {
+  for (choice, reason) in [
+    ("Ben plays Bolt targeting Rat 1", "Bolt belongs to Ana"),
+    ("Ana plays Altar", "Altar is in play, but a card is played from hand or used in play"),
+    ("Ana uses Bolt", "Bolt is in hand, but a card is played from hand or used in play"),
+    ("Ana plays Bolt", "Bolt needs 1 target, not 0"),
+    ("Ana plays Bolt targeting Rat 3", "Rat 3 doesn't fit Bolt's 'target creature'"),
+    ("Ana uses Rat 1", "Rat 1 has no such action"),
+    ("Ana uses Altar", "say which action, as in 'Altar (ability 1)'"),
+    ("Ana uses Altar (ability 1)", "Altar has to be untapped and in play to pay its cost"),
+    ("Ana uses Altar (ability 2)", "Altar costs more life than its owner has"),
+    ("Ana uses Altar (ability 3)", "Altar needs 2 cards after 'sacrificing'"),
+  ] {
+    expect reason_against(choice) == reason
+  }
+}
+
+test "a sacrifice can't be made twice, from hand, or of another player's card" {
+  victim = each("Rat 1", "Rat 3", "Rat 4")
+  expect reason_against("Ana uses Altar (ability 3) sacrificing Rat 1, {victim}")
+    == "{victim} can't pay for 'sacrifice a creature'"
+}
