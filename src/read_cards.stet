@@ -130,9 +130,16 @@ fn read_costs(edit line: Line, kinds: [Text]) -> List<Cost> {
 }
 
 // Reads what follows an ability's colon, and collects its targets.
-type EffectReader { line: Line, kinds: [Text], pattern: Pattern?, targets: List<Filter> = [] }
+type EffectReader {
+  line: Line,
+  kinds: [Text],
+  pattern: Pattern?,
+  targets: List<Filter> = [],
+  earlier_targets: Int = 0,  // How many of the targets belong to earlier instructions.
+}
 
 fn EffectReader.instruction(edit self) -> Instruction {
+  @earlier_targets = @targets.size
   if @line.eat("deal") { return @damage_instruction(:damage, "damage to") }
   if @line.eat("heal") { return @damage_instruction(:heal, "damage from") }
   if @line.eat("return") { return @return_instruction() }
@@ -266,6 +273,10 @@ fn EffectReader.antecedent(self) -> Mention {
 fn EffectReader.check_suits(self, who: Who, verb: Verb, written: Str) {
   suits = match who {
     :the(:this | :source) => verb.on_cards
+    // An earlier instruction may have moved the target to any zone.
+    :the(:target(index)) if index < @earlier_targets => (verb.on_cards
+        and @targets[index].has_cards())
+      or (verb.on_players and @targets[index].has_players())
     :the(:target(index)) => @targets[index].suits(verb)
     :the(:subject) => @pattern is some(pattern) and pattern.subject.suits(verb)
     :owner_of(_) => verb.on_players

@@ -41,6 +41,10 @@ test "a replacement can change the amount, or do nothing" {
   expect ability_of("if this would die: nothing happens instead").instructions.is_empty()
 }
 
+test "an ability can follow a target that it has moved" {
+  expect ability_of("action: exile target creature; return it to play").instructions.size == 2
+}
+
 test "the verb says where its target is" {
   expect ability_of("action: cancel target creature; discard target card").targets
       .map(filter => filter.nouns)
