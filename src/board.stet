@@ -19,6 +19,8 @@ pub data Card {
   is_tapped: Bool = false,
 }
 
+pub fn Card.has_lethal_damage(self) -> Bool { @design.health is some(health) and @damage >= health }
+
 // The players are in turn order, beginning with the active one.
 pub type Board {
   pub readonly players: List<Player> = [],

@@ -2,6 +2,9 @@
 import ./board { Board, CardId, Thing }
 import ./read_cards { read_cards }
 import ./read_table { read_table }
+import ./referee { Outcome }
+import ./report { report }
+import ./situation { read_situation }
 import ./words
 
 pub fn board_of(cards: Str, players: Str) -> Board {
@@ -15,4 +18,21 @@ pub fn thing_named(board: Board, name: Str) -> Thing {
 pub fn card_named(board: Board, name: Str) -> CardId {
   :card(id) = thing_named(board, name) else panic("not a card")
   id
+}
+
+pub fn outcome_of(text: Str, max_rulings: Int = 1000) -> Outcome {
+  situation = read_situation(words.sections("f", text))
+  referee.rule(situation.board, situation.chains, max_rulings)
+}
+
+// Expects the report on a situation to have these phrases, in this order, and returns it.
+pub fn expect_rulings(text: Str, phrases: [Str]) -> Text {
+  printed = report(outcome_of(text))
+  var rest: Str = printed
+  for phrase in phrases {
+    rest =
+      rest.cut_text(phrase).1 else panic("'{phrase}' is missing or out of order in:\n{printed}")
+  }
+
+  printed
 }

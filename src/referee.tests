@@ -1,0 +1,114 @@
+import ./samples { expect_rulings, outcome_of }
+
+const designs = """
+  card Bear (creature, health 2)
+  card Pinger (creature, health 1)
+    action (tap this): deal 1 damage to target creature or player
+  card Bolt (spell)
+    action: deal 3 damage to target creature or player; gain 1 life
+  card Fork (spell)
+    action: destroy target untapped creature; destroy target creature
+  card Blink (spell)
+    action: exile target creature; return it to play
+  card Deny (spell)
+    action: cancel target card
+  card Study (spell)
+    action: draw 1000000000000 cards
+  card Gamble (spell)
+    action: lose 9 life; gain 9 life
+  """
+
+fn duel(ana: Str, ben: Str, moves: [Str]) -> Text {
+  "{designs}\nplayer Ana (life 3)\n  {ana}\nplayer Ben (life 3)\n  {ben}\nchoices\n  {moves.join("\n  ")}"
+}
+
+test "responses resolve from newest to oldest" {
+  _ = expect_rulings(
+    duel("hand: Bolt, Deny", "hand: Deny\n  play: Bear", [
+      "Ana plays Bolt targeting Bear",
+      "Ben responds with Deny 2 targeting Bolt",
+      "Ana responds with Deny 1 targeting Deny 2",
+    ]),
+    [
+      "#3 Deny 1 resolves, as the newest of 3",
+      "Deny 2 is canceled",
+      "5. #1 Bolt resolves.",
+      "Bear dies",
+    ],
+  )
+}
+
+test "a response can wait for an older effect" {
+  _ = expect_rulings(
+    duel("hand: Bear", "hand: Deny\n  play: Pinger", [
+      "Ana plays Bear",
+      "Ben responds with Pinger targeting Ana",
+      "Ben responds to Bear with Deny targeting Bear",
+    ]),
+    [
+      "Pinger is tapped",
+      "Ana takes 1 damage",
+      "Ben responds with Deny",
+      "Bear is canceled",
+      "discard: Bear",
+    ],
+  )
+}
+
+test "an effect whose only target left and came back does nothing at all" {
+  _ = expect_rulings(
+    duel("hand: Bolt", "hand: Blink\n  play: Bear", [
+      "Ana plays Bolt targeting Bear",
+      "Ben responds with Blink targeting Bear",
+    ]),
+    [
+      "Bear enters play",
+      "Bear is no longer a legal target",
+      "does nothing",
+      "Ana (life 3)",
+      "play: Bear\n",
+    ],
+  )
+}
+
+test "an effect skips a target that no longer fits, and does the rest" {
+  _ = expect_rulings(
+    duel("hand: Fork", "play: Pinger, Bear", [
+      "Ana plays Fork targeting Pinger, Bear",
+      "Ben responds with Pinger targeting Ana",
+    ]),
+    ["Pinger is no longer a legal target: it doesn't fit", "Bear dies", "play: Pinger (tapped)"],
+  )
+}
+
+test "a loss is only checked between effects, and ends the game" {
+  _ = expect_rulings(
+    duel("hand: Gamble, Bolt", "hand: Bear", [
+      "Ana plays Gamble",
+      "Ana plays Bolt targeting Ben",
+      "Ben plays Bear",
+    ]),
+    ["(life -6)", "Chain 2", "Ana gains 1 life", "no life left for Ben.", "wasn't reached"],
+  )
+}
+
+test "drawing stops when the deck is empty" {
+  _ = expect_rulings(duel("hand: Study\n  deck: Bear, Bolt", "hand:", ["Ana plays Study"]), [
+    "draws Bear",
+    "draws Bolt",
+    "the deck is empty",
+    "Nothing is left pending.",
+  ])
+}
+
+test "a response that never comes up is a mistake" {
+  text =
+    duel("hand: Bear", "hand: Deny, Bolt", ["Ana plays Bear", "Ben responds to Bolt with Deny"])
+  expect outcome_of(text).stop is some(:bad_choice(_))
+}
+
+test "the limit on rulings is for each chain" {
+  text = duel("hand: Bear", "hand: Pinger", ["Ana plays Bear", "Ben plays Pinger"])
+  expect outcome_of(text, 5).stop is none
+  expect outcome_of(text, 4).stop == :too_long(4)
+}

@@ -1,0 +1,191 @@
+// Puts the referee's rulings into words.
+import ./board { Board, CardId, Thing }
+import ./cards { Mention, Who, Zone }
+import ./effects { AbilityId, Pending }
+import ./events { Event, Obstacle, Result }
+import ./referee { Outcome }
+import ./rulings { Ruling, Step, Stop }
+
+pub fn report(outcome: Outcome) -> Text {
+  writer = Writer { board: outcome.game.board }
+  var lines = List<Text>(), chain = 0
+  for ruling in outcome.game.journal.rulings {
+    if ruling is :step(_, :move(move)) and move.manner is not :responds {
+      chain += 1
+      lines.push("\nChain {chain}")
+    }
+
+    label = if ruling is :step(number, _) { "{number}." } else { "" }
+    lines.push("{label.pad_start(4)} {writer.ruling(ruling)}")
+  }
+
+  lines.push(
+    "\n{if outcome.stop is some(stop) { writer.stop(stop) } else { "Nothing is left pending." }}"
+  )
+  for spot in outcome.unreached {
+    lines.push("The choice at {spot.file}:{spot.line} wasn't reached.")
+  }
+
+  if not outcome.game.stack.items.is_empty() {
+    waiting = outcome.game.stack.items.reversed().map(pending => writer.pending(pending))
+    lines.push("Still pending, newest first: {waiting.join(", ")}.")
+  }
+
+  lines.push("\nTable")
+  lines.append(writer.table_lines())
+  "{lines.join("\n").trim_start()}\n"
+}
+
+// Names never change, so the final board serves for every ruling.
+type Writer { board: read Board }
+
+fn Writer.ruling(self, ruling: Ruling) -> Text {
+  match ruling {
+    :step(_, step) => @step(step)
+    :pending(pending) => {
+      targets = pending.effect.targets.map(target => target.thing())
+      "{@pending(pending)} is pending{if targets.is_empty() { "" } else { ", targeting {@names(targets)}" }}."
+    }
+    :target(thing, :legal) => "{@board.name(thing)} is still a legal target."
+    :target(thing, :moved) =>
+      "{@board.name(thing)} is no longer a legal target: it has moved since it was chosen."
+    :target(thing, :unfit) =>
+      "{@board.name(thing)} is no longer a legal target: it doesn't fit the description now."
+    :fizzles => "With no legal target left, the effect does nothing."
+    :lost_track(who) => "One part is skipped: {why_nobody(who)}."
+    :impossible(event, obstacle) => "{@would(event)}, but {why_not(obstacle)}."
+    :happens(event, outcome) => "{@happened(event, outcome)}."
+    :spent(card) => "{@card(card)} goes to the discard."
+  }
+}
+
+fn Writer.step(self, step: Step) -> Text {
+  match step {
+    :move(move) =>
+      "{@board.players[move.player].name} {move.manner.phrase} {@card(move.ability.card)}."
+    :resolves(pending, 0) => "{@pending(pending)} resolves."
+    :resolves(pending, older) =>
+      "{@pending(pending)} resolves, as the newest of {older + 1} pending effects."
+    :lethal_damage(cards) => "The damage on {@names(cards)} is lethal."
+  }
+}
+
+fn Writer.stop(self, stop: Stop) -> Text {
+  match stop {
+    :lost(players) =>
+      "The game ends, with no life left for {@names(players.map(id => Thing.player(id)))}."
+    :bad_choice(mistake) => "STOPPED at {mistake.describe()}"
+    :too_long(limit) => "UNDECIDED: the chain is still going after {limit.with_noun("ruling", "rulings")}. To follow it further, raise --max-rulings."
+    :number_too_large => "UNDECIDED: a number has grown too large to count."
+  }
+}
+
+// How to say that the event happens, and how to say it after "would".
+fn wording(event: Event) -> (Text, Text) {
+  amount = event.amount
+  match event.verb {
+    :damage => ("takes {amount} damage", "take {amount} damage")
+    :heal => ("is healed of {amount} damage", "be healed")
+    :gain => ("gains {amount} life", "gain {amount} life")
+    :lose => ("loses {amount} life", "lose {amount} life")
+    :draw => ("draws", "draw a card")
+    :tap => ("is tapped", "be tapped")
+    :untap => ("is untapped", "be untapped")
+    :play => ("goes from hand to the stack", "be played")
+    :cancel => ("is canceled", "be canceled")
+    :destroy => ("dies", "die")
+    :discard => ("is discarded", "be discarded")
+    :exile => ("is exiled", "be exiled")
+    :to_play => ("enters play", "enter play")
+    :to_hand => ("returns to hand", "return to hand")
+    :to_deck => ("returns to the bottom of the deck", "return to the deck")
+  }
+}
+
+fn Writer.would(self, event: Event) -> Text {
+  "{@board.name(event.subject)} would {wording(event).1}"
+}
+
+fn Writer.event(self, event: Event) -> Text { "{@board.name(event.subject)} {wording(event).0}" }
+
+fn Writer.happened(self, event: Event, outcome: Result) -> Text {
+  match outcome {
+    :done => @event(event)
+    :life(life) => "{@event(event)} (life {life})"
+    :damage(damage, health) => "{@event(event)} (damage {damage}, health {health})"
+    :drew(card) => "{@event(event)} {@card(card)}"
+  }
+}
+
+fn why_not(obstacle: Obstacle) -> Text {
+  match obstacle {
+    :no_amount => "that comes to nothing"
+    :is_player => "that can't happen to a player"
+    :is_card => "that can't happen to a card"
+    :is_spell => "it's a spell"
+    :is_in(zone) => "it's {zone.phrase}"
+    :no_health => "it has no health"
+    :is_tapped => "it's already tapped"
+    :is_untapped => "it isn't tapped"
+    :empty_deck => "the deck is empty"
+  }
+}
+
+fn why_nobody(who: Who) -> Text {
+  match who {
+    :each(filter) => "nothing fits 'each {filter.text}'"
+    :the(mention) | :owner_of(mention) => why_missing(mention)
+  }
+}
+
+table why_missing(mention: Mention) -> Str {
+  :this      => "its own card has moved"
+  :subject   => "the card that it reacted to has moved"
+  :source    => "the source has moved"
+  :target(_) => "its target isn't legal"
+}
+
+fn Writer.card(self, id: CardId) -> Str { @board.cards[id].name }
+
+fn Writer.names(self, things: [Thing]) -> Text {
+  listing(things.map(thing => "{@board.name(thing)}"))
+}
+
+fn listing(items: [Text]) -> Text {
+  if items.size < 2 { return items.join("") }
+  "{items[..items.size - 1].join(", ")} and {items[items.size - 1]}"
+}
+
+// Names an ability as a choice would.
+fn Writer.ability(self, id: AbilityId) -> Text {
+  if @board.cards[id.card].design.abilities.size == 1 { return @card(id.card) }
+  "{@card(id.card)} (ability {id.index + 1})"
+}
+
+fn Writer.pending(self, pending: Pending) -> Text {
+  match pending.effect.origin {
+    :entering(card) => "#{pending.number} {@card(card)}"
+    :spell(id) | :action(id) | :reaction(id) => "#{pending.number} {@ability(id)}"
+  }
+}
+
+fn Writer.table_lines(self) -> List<Text> {
+  var lines = List<Text>()
+  for id in @board.player_ids() {
+    lines.push("  {@board.players[id].name} (life {@board.players[id].life})")
+    for zone in Zone.all {
+      pile = @board.pile(id, zone).map(card => @card_with_condition(card))
+      if not pile.is_empty() { lines.push("    {zone.name}: {pile.join(", ")}") }
+    }
+  }
+
+  lines
+}
+
+fn Writer.card_with_condition(self, id: CardId) -> Text {
+  card = @board.cards[id]
+  var notes = List<Text>()
+  if card.is_tapped { notes.push("tapped") }
+  if card.damage > 0 { notes.push("damage {card.damage}") }
+  if notes.is_empty() { card.name } else { "{card.name} ({notes.join(", ")})" }
+}

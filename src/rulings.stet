@@ -1,0 +1,53 @@
+// What the referee decided, as data. The report module puts it into words.
+import ./board { CardId, PlayerId, Thing }
+import ./cards { Who }
+import ./choices { Move }
+import ./effects { Pending }
+import ./events { Event, Obstacle, Result }
+import ./words { Mistake }
+
+// A numbered step.
+pub type Step = move(Move) | resolves(Pending, older: Int) | lethal_damage(List<Thing>)
+
+pub type TargetCheck = legal | moved | unfit
+
+// Each ruling belongs to the latest step.
+pub type Ruling =
+  | step(Int, Step)
+  | pending(Pending)
+  | target(Thing, TargetCheck)
+  | fizzles
+  | lost_track(Who)
+  | impossible(Event, Obstacle)
+  | happens(Event, Result)
+  | spent(CardId)
+
+// Why the referee stopped before the last chain had settled.
+pub type Stop = lost(List<PlayerId>) | bad_choice(Mistake) | too_long(limit: Int) | number_too_large
+
+// The rulings so far. A chain may have `limit` of them, since one can run forever without
+// repeating.
+pub type Journal {
+  limit: Int,
+  pub readonly rulings: List<Ruling> = [],
+  pub readonly step_number: Int = 0,
+  chain_start: Int = 0,
+}
+
+pub fn Journal.new(limit: Int) -> Journal { Journal { limit } }
+
+pub fn Journal.begin_chain(edit self) { @chain_start = @rulings.size }
+
+pub fn Journal.begin_step(edit self, take step: Step) {
+  @add(:step(@step_number + 1, step))
+  @step_number += 1
+}
+
+pub fn Journal.add(edit self, take ruling: Ruling) {
+  @check_room(1)
+  @rulings.push(ruling)
+}
+
+pub fn Journal.check_room(self, count: Int) {
+  if @rulings.size - @chain_start + count > @limit { fail Stop.too_long(@limit) }
+}
