@@ -36,18 +36,44 @@ pub data Move {
 // With `to`, the response waits until an effect of that card is the newest.
 pub data Response { to: AbilityName?, move: Move }
 
+pub type Decision =
+  | aims(AbilityName, List<Thing>)  // The targets of a reaction.
+  | accepts(AbilityName, Bool)      // Whether to do what a reaction says "you may".
+  | orders(List<AbilityName>)       // Which of several reactions resolve first.
+  | applies(AbilityName)            // Which of several replacements applies.
+
+// An answer waits until its question comes up. It's then used up, unless it says "always".
+pub data Answer { spot: Spot, player: PlayerId, is_standing: Bool, decision: Decision }
+
 // A move that's made with nothing pending, and the choices until nothing is pending again.
-pub data Chain { opening: Move, responses: List<Response> = [] }
+pub data Chain { opening: Move, responses: List<Response> = [], answers: List<Answer> = [] }
 
 pub fn Chain.spots(self) -> List<Spot> { [@opening.spot] + Script.new(self).unused() }
 
 // The choices of one chain that haven't been used yet.
-pub type Script { responses: List<Response> = [] }
+pub type Script { responses: List<Response> = [], answers: List<Answer> = [] }
 
 pub fn Script.empty() -> Script { Script {} }
-pub fn Script.new(chain: Chain) -> Script { Script { responses: chain.responses } }
 
-pub fn Script.unused(self) -> List<Spot> { @responses.map(response => response.move.spot) }
+pub fn Script.new(chain: Chain) -> Script {
+  Script { responses: chain.responses, answers: chain.answers }
+}
+
+pub fn Script.unused(self) -> List<Spot> {
+  @responses.map(response => response.move.spot)
+    + @answers.filter(answer => not answer.is_standing).map(answer => answer.spot)
+}
+
+// Returns the player's first answer that fits. A standing one is only used if no other fits.
+pub fn Script.take_answer(edit self, player: PlayerId, fits: fn(Answer) -> Bool) -> Answer? {
+  if @answers.find_where(
+    answer => answer.player == player and not answer.is_standing and fits(answer)
+  ) is some(index) {
+    return @answers.remove(index)
+  }
+
+  try @answers.first_where(answer => answer.player == player and fits(answer))
+}
 
 // Returns the next response, if it's due now that `newest` is about to resolve.
 pub fn Script.take_response(edit self, newest: Origin?) -> Move? {

@@ -1,6 +1,6 @@
 // Reads the `choices` sections.
 import ./board { Board, PlayerId, Thing }
-import ./choices { AbilityName, Chain, Manner, Move, Response }
+import ./choices { AbilityName, Answer, Chain, Decision, Manner, Move, Response }
 import ./read_table { Names }
 import ./words { Line, Section }
 
@@ -22,7 +22,9 @@ pub fn read_choices(sections: [Section], board: Board, names: Names) -> List<Cha
 type ChoiceReader { line: Line, board: read Board, names: read Names }
 
 fn ChoiceReader.read_into(edit self, edit chains: List<Chain>) {
-  verbs = ["plays", "uses", "responds"]
+  verbs = [
+    "plays", "uses", "responds", "aims", "accepts", "declines", "orders", "applies", "always",
+  ]
   if not verbs.any(verb => @line.has_word(verb)) {
     fail @line.mistake("expected a player, and then one of: {verbs.join(", ")}")
   }
@@ -37,11 +39,46 @@ fn ChoiceReader.read_into(edit self, edit chains: List<Chain>) {
   } else {
     edit chain =
       chains.last() else fail @line.mistake("the first choice has to be 'plays' or 'uses'")
-    @line.need("responds")
-    chain.responses.push(@response(player))
+    if @line.eat("responds") {
+      chain.responses.push(@response(player))
+    } else {
+      is_standing = @line.eat("always")
+      decision = @decision(player)
+      chain.answers.push(Answer { spot: @line.spot, player, is_standing, decision })
+    }
   }
 
   @line.finish()
+}
+
+fn ChoiceReader.decision(edit self, player: PlayerId) -> Decision {
+  if @line.eat("aims") {
+    name = @own_ability(player, ["at"])
+    @line.need("at")
+    :aims(name, @things([]))
+  } else if @line.eat("accepts") {
+    :accepts(@own_ability(player, []), true)
+  } else if @line.eat("declines") {
+    :accepts(@own_ability(player, []), false)
+  } else if @line.eat("orders") {
+    var order: List<AbilityName> = [@own_ability(player, [])]
+    while @line.eat(",") { order.push(@own_ability(player, [])) }
+    :orders(order)
+  } else if @line.eat("applies") {
+    :applies(@ability([]))
+  } else {
+    fail @line.expected("'aims', 'accepts', 'declines', 'orders' or 'applies'")
+  }
+}
+
+fn ChoiceReader.own_ability(edit self, player: PlayerId, stops: [Str]) -> AbilityName {
+  name = @ability(stops)
+  card = @board.cards[name.card]
+  if card.owner != player {
+    fail @line.mistake("{card.name} belongs to {@board.players[card.owner].name}")
+  }
+
+  name
 }
 
 fn ChoiceReader.response(edit self, player: PlayerId) -> Response {

@@ -27,6 +27,24 @@ test "'plays' and 'uses' begin chains, and a response joins the latest" {
   expect situation.chains[1].responses[0].to?.card == opening.ability.card
 }
 
+test "single answers are used in order, and then a standing one" {
+  chain = with_choices("""
+      Player 1 plays Rat 1
+      Player 1 always declines Old Altar
+      Player 1 aims Old Altar at Rat 1, Rat 2
+      Player 1 accepts Old Altar
+      Player 1 orders Rat 2, Old Altar (ability 1)
+      Player 1 applies Old Altar
+    """).chains[0]
+  var script = choices.Script.new(chain)
+  for expected in [true, false, false] {
+    answer = script.take_answer(chain.opening.player, each => each.decision is :accepts(_, _))
+    expect answer?.decision is some(:accepts(_, accepted)) and accepted == expected
+  }
+
+  expect script.unused().map(spot => spot.line) == [4, 6, 7]
+}
+
 test "a choice that can't be understood is refused" {
   for (text, reason) in [
     (
