@@ -10,6 +10,16 @@ pub fn AbilityId.ability(self, board: Board) -> read Ability {
   board.cards[@card].design.abilities[@index]
 }
 
+// Every ability on the table, in the order that the cards were listed.
+pub fn ability_ids(board: Board) -> List<AbilityId> {
+  var ids = List<AbilityId>()
+  for card: CardId, each in board.cards {
+    for index in 0..each.design.abilities.size { ids.push(AbilityId { card, index }) }
+  }
+
+  ids
+}
+
 // Why an effect is pending. A card that isn't a spell is `entering` play when it's played.
 pub type Origin = entering(CardId) | spell(AbilityId) | action(AbilityId) | reaction(AbilityId)
 

@@ -102,3 +102,8 @@ pub fn Event.matches(self, pattern: Pattern, board: Board, holder: CardId) -> Bo
 
   is_that_happening and describes(pattern.subject, board, holder, @subject)
 }
+
+// A card's abilities only work in play, except for those about what happens to "this".
+pub fn Event.is_about_itself(self, pattern: Pattern, holder: CardId) -> Bool {
+  @subject == :card(holder) and pattern.subject.nouns.has(:this)
+}

@@ -29,7 +29,7 @@ table Exit    | code: u8 {
 fn exit_for(outcome: Outcome) -> Exit {
   match outcome.stop {
     none | some(:lost(_)) => :settled
-    some(:bad_choice(_)) => :bad_input
+    some(:bad_choice(_) | :needs_targets(_, _) | :needs_consent(_)) => :bad_input
     some(:too_long(_) | :number_too_large) => :undecided
   }
 }

@@ -1,17 +1,18 @@
 // Runs each chain: takes the players' moves, and resolves what's pending until nothing is.
-import ./board { Board, NumberTooLarge, Thing }
+import ./board { Board, NumberTooLarge, PlayerId, Thing }
 import ./choices { Chain, Move, Script }
-import ./effects { Effect, Pending }
-import ./moves { check_move }
+import ./effects { AbilityId, Effect, Pending }
+import ./moves { check_move, check_targets }
+import ./reactions { Trigger, in_chosen_order }
 import ./resolve { Game }
 import ./rulings { Journal, Stop }
-import ./targets { sight }
+import ./targets { Sighting, all_described, sight }
 import ./words { Mistake, Spot }
 
 // `stop` is none if every chain settled. `unreached` has the choices that a stop cut off.
 pub data Outcome { game: Game, stop: Stop? = none, unreached: List<Spot> = [] }
 
-type Referee { game: Game, script: Script = Script.empty() }
+type Referee { game: Game }
 
 pub fn rule(board: Board, chains: [Chain], max_rulings: Int) -> Outcome {
   var referee = Referee { game: Game { board, journal: Journal.new(max_rulings) } }
@@ -23,7 +24,8 @@ pub fn rule(board: Board, chains: [Chain], max_rulings: Int) -> Outcome {
         NumberTooLarge(_) => :number_too_large
       }
 
-      unreached = referee.script.unused() + chains[index + 1..].flat_map(later => later.spots())
+      unreached =
+        referee.game.script.unused() + chains[index + 1..].flat_map(later => later.spots())
       return Outcome { game: referee.game, stop, unreached }
     }
   }
@@ -32,12 +34,13 @@ pub fn rule(board: Board, chains: [Chain], max_rulings: Int) -> Outcome {
 }
 
 fn Referee.run_chain(edit self, chain: Chain) {
-  @script = Script.new(chain)
+  @game.script = Script.new(chain)
   @game.journal.begin_chain()
   @make_move(chain.opening)
   loop {
-    @settle()
-    if @script.take_response(@game.stack.items.last()?.effect.origin) is some(move) {
+    @check_life_and_damage()
+    @make_reactions_pending()
+    if @game.script.take_response(@game.stack.items.last()?.effect.origin) is some(move) {
       @make_move(move)
       continue
     }
@@ -46,7 +49,7 @@ fn Referee.run_chain(edit self, chain: Chain) {
     @game.resolve_newest()
   }
 
-  if @script.unused().first() is some(spot) {
+  if @game.script.unused().first() is some(spot) {
     fail Mistake { spot, message: "the chain ended, and this choice never came up" }
   }
 }
@@ -75,7 +78,7 @@ fn Referee.make_pending(edit self, effect: Effect) {
 }
 
 // Applies the rules that hold between one effect and the next.
-fn Referee.settle(edit self) {
+fn Referee.check_life_and_damage(edit self) {
   loop {
     losers = @game.board.player_ids().filter(id => @game.board.players[id].life <= 0)
     if not losers.is_empty() { fail Stop.lost(losers) }
@@ -92,4 +95,61 @@ fn Referee.settle(edit self) {
     // Cards can only ask about the source of damage, so any source will do for a death.
     @game.do_at_once(:destroy, subjects, 1, doomed[0])
   }
+}
+
+// The active player's reactions become pending first, and so resolve last.
+fn Referee.make_reactions_pending(edit self) {
+  triggers = replace(edit @game.triggers, [])
+  if triggers.is_empty() { return }
+
+  by_owner = triggers.group_by(trigger => @game.board.cards[trigger.id.card].owner)
+  owners = by_owner.keys().sorted()
+  @game.journal.begin_step(:reactions(triggers.size, owners))
+  for owner in owners {
+    for trigger in @put_in_order(owner, by_owner[owner]) {
+      @game.journal.add(:reacts(trigger.id, trigger.event))
+      if @choose_targets(trigger.id) is some(targets) {
+        @make_pending(Effect { ..trigger.effect, targets })
+      } else {
+        @game.journal.add(:no_target(trigger.id))
+      }
+    }
+  }
+}
+
+fn Referee.put_in_order(edit self, owner: PlayerId, triggers: [Trigger]) -> List<Trigger> {
+  if triggers.all(trigger => trigger.id == triggers[0].id) { return triggers }
+
+  answer = @game.script.take_answer(owner, each => {
+    each.decision is :orders(names)
+      and names.all(name => triggers.any(trigger => name.covers(trigger.id)))
+  })
+
+  @game.journal.add(:ordered(owner, answer is not none))
+  if answer?.decision is some(:orders(names)) { in_chosen_order(triggers, names) } else { triggers }
+}
+
+// Returns none if there's nothing to choose for one of the reaction's targets.
+fn Referee.choose_targets(edit self, id: AbilityId) -> List<Sighting>? {
+  filters = id.ability(@game.board).targets
+  options = filters.map(filter => all_described(filter, @game.board, id.card))
+  if options.any(things => things.is_empty()) { return none }
+
+  // A standing answer lapses while its targets aren't legal, but a single one is a mistake.
+  answer = @game.script.take_answer(@game.board.cards[id.card].owner, each => {
+    each.decision is :aims(name, chosen)
+      and name.covers(id)
+      and (not each.is_standing or is_among(chosen, options))
+  })
+
+  if answer is some(given) and given.decision is :aims(_, chosen) {
+    return check_targets(given.spot, filters, chosen, @game.board, id.card)
+  }
+
+  if options.any(things => things.size > 1) { fail Stop.needs_targets(id, options) }
+  options.map(things => sight(@game.board, things[0]))
+}
+
+fn is_among(chosen: [Thing], options: [List<Thing>]) -> Bool {
+  chosen.size == options.size and every index, thing in chosen { options[index].has(thing) }
 }

@@ -18,9 +18,7 @@ const designs = """
     action: lose 9 life; gain 9 life
   """
 
-fn duel(ana: Str, ben: Str, moves: [Str]) -> Text {
-  "{designs}\nplayer Ana (life 3)\n  {ana}\nplayer Ben (life 3)\n  {ben}\nchoices\n  {moves.join("\n  ")}"
-}
+fn duel(ana: Str, ben: Str, moves: [Str]) -> Text { samples.duel(designs, ana, ben, moves) }
 
 test "responses resolve from newest to oldest" {
   _ = expect_rulings(

@@ -1,5 +1,5 @@
 // Puts the referee's rulings into words.
-import ./board { Board, CardId, Thing }
+import ./board { Board, CardId, PlayerId, Thing }
 import ./cards { Mention, Who, Zone }
 import ./effects { AbilityId, Pending }
 import ./events { Event, Obstacle, Result }
@@ -56,17 +56,26 @@ fn Writer.ruling(self, ruling: Ruling) -> Text {
     :impossible(event, obstacle) => "{@would(event)}, but {why_not(obstacle)}."
     :happens(event, outcome) => "{@happened(event, outcome)}."
     :spent(card) => "{@card(card)} goes to the discard."
+    :ordered(player, true) => "{@player(player)} chooses the order of their own."
+    :ordered(player, false) =>
+      "{@player(player)} gave no order, so theirs become pending as they were triggered."
+    :reacts(id, event) => "{@ability(id)} reacts because {@event(event)}."
+    :no_target(id) => "{@ability(id)} has nothing to target, and is dropped."
+    :accepted(player, true) => "{@player(player)} accepts."
+    :accepted(player, false) => "{@player(player)} declines."
   }
 }
 
 fn Writer.step(self, step: Step) -> Text {
   match step {
-    :move(move) =>
-      "{@board.players[move.player].name} {move.manner.phrase} {@card(move.ability.card)}."
+    :move(move) => "{@player(move.player)} {move.manner.phrase} {@card(move.ability.card)}."
     :resolves(pending, 0) => "{@pending(pending)} resolves."
     :resolves(pending, older) =>
       "{@pending(pending)} resolves, as the newest of {older + 1} pending effects."
     :lethal_damage(cards) => "The damage on {@names(cards)} is lethal."
+    :reactions(1, _) => "There is 1 reaction."
+    :reactions(count, [_]) => "There are {count} reactions at once."
+    :reactions(count, owners) => "There are {count} reactions at once. They become pending in turn order, so {@player(owners[0])}'s resolve last."
   }
 }
 
@@ -75,6 +84,12 @@ fn Writer.stop(self, stop: Stop) -> Text {
     :lost(players) =>
       "The game ends, with no life left for {@names(players.map(id => Thing.player(id)))}."
     :bad_choice(mistake) => "STOPPED at {mistake.describe()}"
+    :needs_targets(id, options) => {
+      blanks = options.map(things => "<{things.map(thing => @board.name(thing)).join(" | ")}>")
+      "STOPPED for a choice. Add: {@owner(id)} aims {@ability(id)} at {blanks.join(", ")}"
+    }
+    :needs_consent(id) =>
+      "STOPPED for a choice. Add: {@owner(id)} <accepts | declines> {@ability(id)}"
     :too_long(limit) => "UNDECIDED: the chain is still going after {limit.with_noun("ruling", "rulings")}. To follow it further, raise --max-rulings."
     :number_too_large => "UNDECIDED: a number has grown too large to count."
   }
@@ -145,6 +160,8 @@ table why_missing(mention: Mention) -> Str {
   :target(_) => "its target isn't legal"
 }
 
+fn Writer.player(self, id: PlayerId) -> Str { @board.players[id].name }
+fn Writer.owner(self, id: AbilityId) -> Str { @player(@board.cards[id.card].owner) }
 fn Writer.card(self, id: CardId) -> Str { @board.cards[id].name }
 
 fn Writer.names(self, things: [Thing]) -> Text {

@@ -1,11 +1,19 @@
 // Carries out effects and costs, one event at a time.
 import ./board { Board, CardId, Thing }
 import ./cards { Instruction, Verb }
-import ./effects { Effect, Scope, Stack }
+import ./choices { Script }
+import ./effects { Effect, Origin, Scope, Stack }
 import ./events { Event }
-import ./rulings { Journal, TargetCheck }
+import ./reactions { Batch, Trigger }
+import ./rulings { Journal, Stop, TargetCheck }
 
-pub data Game { board: Board, journal: Journal, stack: Stack = Stack.new() }
+pub data Game {
+  board: Board,
+  journal: Journal,
+  stack: Stack = Stack.new(),
+  script: Script = Script.empty(),
+  triggers: List<Trigger> = [],  // These become pending once the current effect has finished.
+}
 
 pub fn Game.resolve_newest(edit self) {
   pending = @stack.pop_newest() else panic("the referee only asks while an effect is pending")
@@ -16,7 +24,7 @@ pub fn Game.resolve_newest(edit self) {
   @rule_on_targets(effect, scope)
   if scope.targets.size > 0 and scope.targets.all(target => target is none) {
     @journal.add(:fizzles)
-  } else {
+  } else if @is_wanted(effect.origin) {
     ability = effect.origin.ability(@board)
     for instruction in ability.instructions {
       subjects = @subjects_of(instruction, scope)
@@ -44,6 +52,19 @@ fn Game.rule_on_targets(edit self, effect: Effect, scope: Scope) {
   }
 }
 
+// Asks the owner, if it's a reaction that says "you may".
+fn Game.is_wanted(edit self, origin: Origin) -> Bool {
+  :reaction(id) = origin else return true
+  if id.ability(@board).role is not :reaction(_, true) { return true }
+
+  owner = @board.cards[id.card].owner
+  answer =
+    @script.take_answer(owner, each => each.decision is :accepts(name, _) and name.covers(id))
+  some(:accepts(_, is_accepted)) = answer?.decision else fail Stop.needs_consent(id)
+  @journal.add(:accepted(owner, is_accepted))
+  is_accepted
+}
+
 fn Game.subjects_of(edit self, instruction: Instruction, scope: Scope) -> List<Thing> {
   subjects = scope.subjects(@board, instruction.who)
   if subjects.is_empty() { @journal.add(:lost_track(instruction.who)) }
@@ -52,25 +73,32 @@ fn Game.subjects_of(edit self, instruction: Instruction, scope: Scope) -> List<T
 
 // Does one thing to several cards or players at the same time.
 pub fn Game.do_at_once(edit self, verb: Verb, subjects: [Thing], amount: Int, source: CardId) {
+  var batch = Batch.new(@board)
   for subject in subjects {
-    @attempt_each(Event.new(@board, verb, subject, amount, source))
+    @attempt_each(Event.new(@board, verb, subject, amount, source), edit batch)
+  }
+
+  for event in batch.happened {
+    @triggers.append(batch.triggers(event, @board))
+    @journal.check_room(@triggers.size)  // Each will need a ruling, so don't fill memory with more.
   }
 }
 
 // Each card that's drawn is an event of its own.
-fn Game.attempt_each(edit self, event: Event) {
-  if event.verb is not :draw or event.amount <= 0 { return @attempt(event) }
+fn Game.attempt_each(edit self, event: Event, edit batch: Batch) {
+  if event.verb is not :draw or event.amount <= 0 { return @attempt(event, edit batch) }
   single = Event { ..event, amount: 1 }
   for _ in 0..event.amount {
     is_last = single.obstacle(@board) is not none
-    @attempt(single)
+    @attempt(single, edit batch)
     if is_last { break }
   }
 }
 
-fn Game.attempt(edit self, event: Event) {
+fn Game.attempt(edit self, event: Event, edit batch: Batch) {
   if event.obstacle(@board) is some(obstacle) { return @journal.add(:impossible(event, obstacle)) }
   @happen(event)
+  batch.record(event)
 }
 
 fn Game.happen(edit self, event: Event) {

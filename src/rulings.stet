@@ -2,12 +2,16 @@
 import ./board { CardId, PlayerId, Thing }
 import ./cards { Who }
 import ./choices { Move }
-import ./effects { Pending }
+import ./effects { AbilityId, Pending }
 import ./events { Event, Obstacle, Result }
 import ./words { Mistake }
 
 // A numbered step.
-pub type Step = move(Move) | resolves(Pending, older: Int) | lethal_damage(List<Thing>)
+pub type Step =
+  | move(Move)
+  | resolves(Pending, older: Int)
+  | lethal_damage(List<Thing>)
+  | reactions(count: Int, owners: List<PlayerId>)
 
 pub type TargetCheck = legal | moved | unfit
 
@@ -21,9 +25,19 @@ pub type Ruling =
   | impossible(Event, Obstacle)
   | happens(Event, Result)
   | spent(CardId)
+  | ordered(PlayerId, is_chosen: Bool)
+  | reacts(AbilityId, Event)
+  | no_target(AbilityId)
+  | accepted(PlayerId, Bool)
 
 // Why the referee stopped before the last chain had settled.
-pub type Stop = lost(List<PlayerId>) | bad_choice(Mistake) | too_long(limit: Int) | number_too_large
+pub type Stop =
+  | lost(List<PlayerId>)
+  | bad_choice(Mistake)
+  | needs_targets(AbilityId, options: List<List<Thing>>)
+  | needs_consent(AbilityId)
+  | too_long(limit: Int)
+  | number_too_large
 
 // The rulings so far. A chain may have `limit` of them, since one can run forever without
 // repeating.

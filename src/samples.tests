@@ -36,3 +36,8 @@ pub fn expect_rulings(text: Str, phrases: [Str]) -> Text {
 
   printed
 }
+
+// A situation between Ana, who is active, and Ben. Each has 3 life.
+pub fn duel(designs: Str, ana: Str, ben: Str, moves: [Str]) -> Text {
+  "{designs}\nplayer Ana (life 3)\n  {ana}\nplayer Ben (life 3)\n  {ben}\nchoices\n  {moves.join("\n  ")}"
+}

@@ -1,0 +1,77 @@
+import ./samples { expect_rulings }
+
+const designs = """
+  card Bear (creature, health 2)
+  card Mourner (creature, health 1)
+    when a creature dies: gain 1 life
+  card Crow (creature, health 1)
+    when another creature dies: exile it
+  card Phoenix (creature, health 1)
+    when this dies: you may return this to play
+  card Archer (relic)
+    when a creature dies: deal 1 damage to target creature
+  card Murder (spell)
+    action: destroy target creature
+  card Flood (spell)
+    action: destroy each creature
+  """
+
+fn duel(ana: Str, ben: Str, moves: [Str]) -> Text { samples.duel(designs, ana, ben, moves) }
+
+test "the active player's reaction resolves last, and its card is gone by then" {
+  _ = expect_rulings(
+    duel("hand: Murder\n  play: Phoenix", "play: Crow", [
+      "Ana plays Murder targeting Phoenix",
+      "Ana accepts Phoenix",
+    ]),
+    ["Ana's resolve last", "Phoenix is exiled", "its own card has moved", "exile: Phoenix"],
+  )
+}
+
+test "a player orders their own reactions" {
+  (order, ending) = each(
+    ("Phoenix, Crow", "play: Crow, Phoenix"),
+    ("Phoenix", "play: Crow, Phoenix"),
+    ("Crow", "exile: Phoenix"),
+  )
+  _ = expect_rulings(
+    duel("hand: Murder", "play: Phoenix, Crow", [
+      "Ana plays Murder targeting Phoenix",
+      "Ben accepts Phoenix",
+      "Ben orders {order}",
+    ]),
+    ["Ben chooses the order", "Nothing is left pending", ending],
+  )
+}
+
+test "cards that die together see each other die, and one in hand sees nothing" {
+  _ = expect_rulings(
+    duel("hand: Flood, Mourner", "play: Mourner, Bear, Bear", ["Ana plays Flood"]),
+    ["There are 3 reactions at once.", "Ana (life 3)", "Ben (life 6)"],
+  )
+}
+
+test "an optional reaction is asked about, and can be declined" {
+  text = duel("hand: Flood", "play: Phoenix", ["Ana plays Flood"])
+  _ = expect_rulings(text, ["Add: Ben <accepts | declines> Phoenix"])
+  _ = expect_rulings("{text}\n  Ben declines Phoenix", ["Ben declines.", "discard: Phoenix"])
+}
+
+test "a reaction's target is only asked for if there's a choice" {
+  moves = ["Ana plays Murder targeting Crow"]
+  _ = expect_rulings(duel("hand: Murder", "play: Archer, Crow", moves), [
+    "Archer has nothing to target",
+  ])
+  _ = expect_rulings(duel("hand: Murder", "play: Archer, Crow, Bear", moves), [
+    "Bear takes 1 damage",
+  ])
+
+  text = duel("hand: Murder", "play: Archer, Crow, Bear, Bear", moves)
+  _ = expect_rulings(text, ["Add: Ben aims Archer at <Bear 1 | Bear 2>"])
+  _ = expect_rulings("{text}\n  Ben aims Archer at Bear 2", ["Bear 2 takes 1 damage"])
+  _ = expect_rulings("{text}\n  Ben aims Archer at Crow", ["STOPPED", "Crow doesn't fit"])
+  _ = expect_rulings(
+    "{text}\n  Ben always aims Archer at Crow\n  Ben always aims Archer at Bear 1",
+    ["Bear 1 takes 1 damage"],
+  )
+}
