@@ -1,18 +1,36 @@
 // Finds the reactions to what has happened, and puts them in order.
-import ./board { Board, CardId }
+import ./board { Board, CardId, Thing }
 import ./choices { AbilityName }
 import ./effects { AbilityId, Cause, Effect, ability_ids }
 import ./events { Event }
+import ./replacements { FinalEvent }
 import ./targets { sight }
 
 // The events of one instruction, which count as happening at the same time.
-pub type Batch { was_in_play: List<Bool>, pub readonly happened: List<Event> = [] }
-
-pub fn Batch.new(board: Board) -> Batch {
-  Batch { was_in_play: board.cards.map(card => card.zone is :play) }
+pub type Batch {
+  subjects: List<CardId>,
+  was_in_play: List<Bool>,
+  pub readonly happened: List<FinalEvent> = [],
 }
 
-pub fn Batch.record(edit self, event: Event) { @happened.push(event) }
+pub fn Batch.new(board: Board, subjects: [Thing]) -> Batch {
+  Batch {
+    subjects: subjects.filter_map(thing => if thing is :card(id) { id } else { none }),
+    was_in_play: which_in_play(board),
+  }
+}
+
+fn which_in_play(board: Board) -> List<Bool> { board.cards.map(card => card.zone is :play) }
+
+// The cards whose replacements work. Those that the instruction acts on count as being where they
+// began, so it doesn't matter which of them is handled first.
+pub fn Batch.replacing_cards(self, board: Board) -> List<Bool> {
+  var in_play = which_in_play(board)
+  for id in @subjects { in_play[Int(id)] = @was_in_play[Int(id)] }
+  in_play
+}
+
+pub fn Batch.record(edit self, final: FinalEvent) { @happened.push(final) }
 
 // A reaction that isn't pending yet. Its effect has no targets so far.
 pub data Trigger { id: AbilityId, event: Event, effect: Effect }

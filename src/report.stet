@@ -54,6 +54,14 @@ fn Writer.ruling(self, ruling: Ruling) -> Text {
     :fizzles => "With no legal target left, the effect does nothing."
     :lost_track(who) => "One part is skipped: {why_nobody(who)}."
     :impossible(event, obstacle) => "{@would(event)}, but {why_not(obstacle)}."
+    :contested(event, ids, is_chosen) => {
+      chooser = @player(@board.owner(event.subject))
+      choice = if is_chosen { "chooses" } else { "gave no choice, so it's the first listed" }
+      "{@abilities(ids)} could each replace the next event. {chooser} {choice}."
+    }
+    :replaced(event, id, _) =>
+      "{@would(event)}, but {@ability(id)} replaces that, so nothing reacts to it."
+    :already_applied(ids) => "{@abilities(ids)} can't apply to the same event again."
     :happens(event, outcome) => "{@happened(event, outcome)}."
     :spent(card) => "{@card(card)} goes to the discard."
     :ordered(player, true) => "{@player(player)} chooses the order of their own."
@@ -178,6 +186,8 @@ fn Writer.ability(self, id: AbilityId) -> Text {
   if @board.cards[id.card].design.abilities.size == 1 { return @card(id.card) }
   "{@card(id.card)} (ability {id.index + 1})"
 }
+
+fn Writer.abilities(self, ids: [AbilityId]) -> Text { listing(ids.map(id => @ability(id))) }
 
 fn Writer.pending(self, pending: Pending) -> Text {
   match pending.effect.origin {

@@ -1,10 +1,11 @@
 // Carries out effects and costs, one event at a time.
 import ./board { Board, CardId, Thing }
 import ./cards { Instruction, Verb }
-import ./choices { Script }
-import ./effects { Effect, Origin, Scope, Stack }
+import ./choices { Answer, Script }
+import ./effects { AbilityId, Effect, EventScope, Origin, Scope, Stack }
 import ./events { Event }
 import ./reactions { Batch, Trigger }
+import ./replacements { History, judge, matching }
 import ./rulings { Journal, Stop, TargetCheck }
 
 pub data Game {
@@ -73,32 +74,118 @@ fn Game.subjects_of(edit self, instruction: Instruction, scope: Scope) -> List<T
 
 // Does one thing to several cards or players at the same time.
 pub fn Game.do_at_once(edit self, verb: Verb, subjects: [Thing], amount: Int, source: CardId) {
-  var batch = Batch.new(@board)
+  var batch = Batch.new(@board, subjects)
   for subject in subjects {
-    @attempt_each(Event.new(@board, verb, subject, amount, source), edit batch)
+    @attempt_each(Event.new(@board, verb, subject, amount, source), History.new(), edit batch)
   }
 
-  for event in batch.happened {
-    @triggers.append(batch.triggers(event, @board))
+  for final in batch.happened {
+    @triggers.append(batch.triggers(final.event, @board))
     @journal.check_room(@triggers.size)  // Each will need a ruling, so don't fill memory with more.
   }
 }
 
+// Whether each of `ids` has applied to every event that was recorded since `earlier`.
+spec fn only_adds_results_of(earlier: Batch, later: Batch, ids: [AbilityId]) -> Bool {
+  later.happened.size >= earlier.happened.size and every index, final in later.happened {
+    if index < earlier.happened.size {
+      identical(final, earlier.happened[index])
+    } else {
+      every id in ids { final.history.applied.has(id) }
+    }
+  }
+}
+
 // Each card that's drawn is an event of its own.
-fn Game.attempt_each(edit self, event: Event, edit batch: Batch) {
-  if event.verb is not :draw or event.amount <= 0 { return @attempt(event, edit batch) }
+fn Game.attempt_each(edit self, event: Event, history: History, edit batch: Batch) {
+  claim only_adds_results_of(old batch, batch, history.applied)
+
+  if event.verb is not :draw or event.amount <= 0 { return @attempt(event, history, edit batch) }
   single = Event { ..event, amount: 1 }
   for _ in 0..event.amount {
     is_last = single.obstacle(@board) is not none
-    @attempt(single, edit batch)
+    @attempt(single, history, edit batch)
     if is_last { break }
   }
 }
 
-fn Game.attempt(edit self, event: Event, edit batch: Batch) {
+fn Game.attempt(edit self, event: Event, history: History, edit batch: Batch) {
+  claim only_adds_results_of(old batch, batch, history.applied)
+
   if event.obstacle(@board) is some(obstacle) { return @journal.add(:impossible(event, obstacle)) }
-  @happen(event)
-  batch.record(event)
+
+  in_play = batch.replacing_cards(@board)
+  @note_already_applied(event, history, in_play)
+  match judge(event, history, @board, in_play) {
+    :stands(final) => {
+      @happen(event)
+      batch.record(final)
+    }
+    :replaceable(ids) => @replace(event, ids[@choose_replacement(event, ids)], history, edit batch)
+  }
+}
+
+fn Game.note_already_applied(edit self, event: Event, history: History, in_play: [Bool]) {
+  spent = matching(event, @board, in_play).filter(id => history.applied.has(id))
+  if not spent.is_empty() { @journal.add(:already_applied(spent)) }
+}
+
+// Returns a position in `ids`. It's the choice of whoever the event would happen to.
+fn Game.choose_replacement(edit self, event: Event, ids: [AbilityId]) -> Int {
+  if ids.size == 1 { return 0 }
+
+  answer =
+    @script.take_answer(@board.owner(event.subject), each => preferred(each, ids) is not none)
+  @journal.add(:contested(event, ids, answer is not none))
+  if answer is some(given) and preferred(given, ids) is some(index) { index } else { 0 }
+}
+
+fn preferred(answer: Answer, ids: [AbilityId]) -> Int? {
+  :applies(name) = answer.decision else return none
+  ids.find_where(id => name.covers(id))
+}
+
+fn Game.replace(edit self, event: Event, id: AbilityId, history: History, edit batch: Batch) {
+  // A replacement applies at most once to any one event.
+  proved require not history.applied.has(id)
+
+  // Reactions are only shown what the replacement made, and never the event as it was.
+  claim only_adds_results_of(old batch, batch, history.applied + [id])
+
+  @journal.add(:replaced(event, id, history.applied.size))
+  inherited = history.followed_by(id)
+  scope = replacement_scope(event, id.card, @board)
+  ability = copy id.ability(@board)
+  for instruction in ability.instructions {
+    // Damage that's changed or redirected still comes from the same card.
+    source = if event.verb is :damage and instruction.verb is :damage {
+      event.source
+    } else {
+      id.card
+    }
+
+    amount = scope.amount(instruction.amount)
+    for subject in @subjects_of(instruction, scope) {
+      @attempt_each(
+        Event.new(@board, instruction.verb, subject, amount, source),
+        inherited,
+        edit batch,
+      )
+    }
+  }
+}
+
+fn replacement_scope(event: Event, holder: CardId, board: Board) -> Scope {
+  Scope {
+    holder,
+    this: :card(holder),
+    event: EventScope {
+      subject: event.subject,
+      subject_owner: board.owner(event.subject),
+      source: :card(event.source),
+      amount: event.amount,
+    },
+  }
 }
 
 fn Game.happen(edit self, event: Event) {

@@ -23,6 +23,9 @@ pub type Ruling =
   | fizzles
   | lost_track(Who)
   | impossible(Event, Obstacle)
+  | contested(Event, List<AbilityId>, is_chosen: Bool)
+  | replaced(Event, AbilityId, earlier: Int)
+  | already_applied(List<AbilityId>)
   | happens(Event, Result)
   | spent(CardId)
   | ordered(PlayerId, is_chosen: Bool)

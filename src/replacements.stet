@@ -1,0 +1,48 @@
+// Decides whether an event stands or is replaced.
+import ./board { Board }
+import ./effects { AbilityId, ability_ids }
+import ./events { Event }
+
+// The replacements that led to an event. Whatever replaces an event inherits its history.
+pub type History { pub readonly applied: List<AbilityId> = [] }
+  // A replacement applies at most once to any one event.
+  claim every id in @applied { @applied.count(each => each == id) == 1 }
+
+pub fn History.new() -> History { History {} }
+
+pub fn History.followed_by(self, id: AbilityId) -> History {
+  proved require not @applied.has(id)
+  claim result.applied == @applied + [id]
+
+  History { applied: @applied + [id] }
+}
+
+// An event in the form that nothing replaces. Only `judge` makes one, and only these are recorded
+// for reactions.
+pub type FinalEvent { pub readonly event: Event, pub readonly history: History }
+
+pub type Verdict = stands(FinalEvent) | replaceable(List<AbilityId>)
+
+// `in_play` says for each card whether it counts as being in play.
+pub fn judge(event: Event, history: History, board: Board, in_play: [Bool]) -> Verdict {
+  claim (result is :stands(_)) == matching(event, board, in_play).all(id => history.applied.has(id))
+  claim if result is :stands(final) {
+    final.event == event and final.history.applied == history.applied
+  }
+
+  claim if result is :replaceable(ids) {
+    ids.size > 0 and every id in ids { not history.applied.has(id) }
+  }
+
+  unused = matching(event, board, in_play).filter(id => not history.applied.has(id))
+  if unused.is_empty() { :stands(FinalEvent { event, history }) } else { :replaceable(unused) }
+}
+
+// The replacements whose words fit the event, whether or not they've already applied to it.
+pub fn matching(event: Event, board: Board, in_play: [Bool]) -> List<AbilityId> {
+  ability_ids(board).filter(id => {
+    id.ability(board).role is :replacement(pattern)
+      and (in_play[Int(id.card)] or event.is_about_itself(pattern, id.card))
+      and event.matches(pattern, board, id.card)
+  })
+}
