@@ -51,12 +51,21 @@ pub data Chain { opening: Move, responses: List<Response> = [], answers: List<An
 pub fn Chain.spots(self) -> List<Spot> { [@opening.spot] + Script.new(self).unused() }
 
 // The choices of one chain that haven't been used yet.
-pub type Script { responses: List<Response> = [], answers: List<Answer> = [] }
+pub type Script {
+  responses: List<Response> = [],
+  answers: List<Answer> = [],
+  pub readonly used: Int = 0,  // How many lines have been used up, in this chain and earlier ones.
+}
 
 pub fn Script.empty() -> Script { Script {} }
 
 pub fn Script.new(chain: Chain) -> Script {
   Script { responses: chain.responses, answers: chain.answers }
+}
+
+// Uses up the chain's opening move.
+pub fn Script.begin(edit self, chain: Chain) {
+  self = Script { ..Script.new(chain), used: @used + 1 }
 }
 
 pub fn Script.unused(self) -> List<Spot> {
@@ -69,6 +78,7 @@ pub fn Script.take_answer(edit self, player: PlayerId, fits: fn(Answer) -> Bool)
   if @answers.find_where(
     answer => answer.player == player and not answer.is_standing and fits(answer)
   ) is some(index) {
+    @used += 1
     return @answers.remove(index)
   }
 
@@ -80,5 +90,6 @@ pub fn Script.take_response(edit self, newest: Origin?) -> Move? {
   origin = try newest
   next = try @responses.first()
   if next.to is some(name) and not name.covers_origin(origin) { return none }
+  @used += 1
   @responses.remove(0).move
 }

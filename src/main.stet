@@ -21,6 +21,7 @@ Options is cli.Cli { files as "FILE", max_rulings as "--max-rulings N" }
 
 table Exit    | code: u8 {
   settled     | 0
+  repeats     | 1
   bad_input   | 2
   undecided   | 3
   output_lost | 4
@@ -28,7 +29,13 @@ table Exit    | code: u8 {
 
 fn exit_for(outcome: Outcome) -> Exit {
   match outcome.stop {
-    none | some(:lost(_)) => :settled
+    none | some(:lost(_) | :endless(_)) => if outcome.game.journal.rulings.any(
+      ruling => ruling is :repeat(_)
+    ) {
+      :repeats
+    } else {
+      :settled
+    }
     some(:bad_choice(_) | :needs_targets(_, _) | :needs_consent(_)) => :bad_input
     some(:too_long(_) | :number_too_large) => :undecided
   }

@@ -71,6 +71,16 @@ test "bad input exits with 2, and an undecided chain with 3" with scenarios {
   })
 }
 
+test "a repeat exits with 1" with scenarios {
+  with_tool(() => {
+    write_file(
+      "well",
+      "card Well\n  action: gain 1 life\nplayer Ana (life 1)\n  play: Well\nchoices\n  Ana uses Well",
+    )
+    expect run_command("well").exit_code == 1
+  })
+}
+
 test "a reader that goes away ends the tool with 141" with scenarios {
   with_tool(() => {
     process = start_command("cards table")

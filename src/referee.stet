@@ -4,6 +4,7 @@ import ./choices { Chain, Move, Script }
 import ./effects { AbilityId, Effect, Pending }
 import ./moves { check_move, check_targets }
 import ./reactions { Trigger, in_chosen_order }
+import ./repeats { Progress, Watch }
 import ./resolve { Game }
 import ./rulings { Journal, Stop }
 import ./targets { Sighting, all_described, sight }
@@ -12,7 +13,7 @@ import ./words { Mistake, Spot }
 // `stop` is none if every chain settled. `unreached` has the choices that a stop cut off.
 pub data Outcome { game: Game, stop: Stop? = none, unreached: List<Spot> = [] }
 
-type Referee { game: Game }
+type Referee { game: Game, watch: Watch = Watch.new() }
 
 pub fn rule(board: Board, chains: [Chain], max_rulings: Int) -> Outcome {
   var referee = Referee { game: Game { board, journal: Journal.new(max_rulings) } }
@@ -34,7 +35,8 @@ pub fn rule(board: Board, chains: [Chain], max_rulings: Int) -> Outcome {
 }
 
 fn Referee.run_chain(edit self, chain: Chain) {
-  @game.script = Script.new(chain)
+  if @game.script.used == 0 { flag_repeat(edit @game, edit @watch) }  // The starting position.
+  @game.script.begin(chain)
   @game.journal.begin_chain()
   @make_move(chain.opening)
   loop {
@@ -45,6 +47,7 @@ fn Referee.run_chain(edit self, chain: Chain) {
       continue
     }
 
+    flag_repeat(edit @game, edit @watch)
     if @game.stack.items.is_empty() { break }
     @game.resolve_newest()
   }
@@ -52,6 +55,18 @@ fn Referee.run_chain(edit self, chain: Chain) {
   if @game.script.unused().first() is some(spot) {
     fail Mistake { spot, message: "the chain ended, and this choice never came up" }
   }
+}
+
+fn flag_repeat(edit game: Game, edit watch: Watch) {
+  progress = Progress {
+    next_step: game.journal.step_number + 1,
+    choices_used: game.script.used,
+    decisions: game.decisions,
+  }
+
+  repeat = watch.visit(game.board, game.stack, progress) else return
+  game.journal.add(:repeat(repeat))
+  if repeat.outlook is :endless { fail Stop.endless(repeat.had_options) }
 }
 
 fn Referee.make_move(edit self, move: Move) {
@@ -79,6 +94,8 @@ fn Referee.make_pending(edit self, effect: Effect) {
 
 // Applies the rules that hold between one effect and the next.
 fn Referee.check_life_and_damage(edit self) {
+  // Replacements can turn deaths into more lethal damage, and so loop with no effect resolving.
+  var death_watch = Watch.new()
   loop {
     losers = @game.board.player_ids().filter(id => @game.board.players[id].life <= 0)
     if not losers.is_empty() { fail Stop.lost(losers) }
@@ -86,6 +103,7 @@ fn Referee.check_life_and_damage(edit self) {
     doomed = @game.board.card_ids().filter(id => @game.board.cards[id].has_lethal_damage())
     if doomed.is_empty() { break }
 
+    flag_repeat(edit @game, edit death_watch)
     subjects = doomed.map(id => Thing.card(id))
     @game.journal.begin_step(:lethal_damage(subjects))
 
@@ -125,6 +143,7 @@ fn Referee.put_in_order(edit self, owner: PlayerId, triggers: [Trigger]) -> List
       and names.all(name => triggers.any(trigger => name.covers(trigger.id)))
   })
 
+  @game.decisions += 1
   @game.journal.add(:ordered(owner, answer is not none))
   if answer?.decision is some(:orders(names)) { in_chosen_order(triggers, names) } else { triggers }
 }
@@ -134,6 +153,9 @@ fn Referee.choose_targets(edit self, id: AbilityId) -> List<Sighting>? {
   filters = id.ability(@game.board).targets
   options = filters.map(filter => all_described(filter, @game.board, id.card))
   if options.any(things => things.is_empty()) { return none }
+
+  has_options = options.any(things => things.size > 1)
+  if has_options { @game.decisions += 1 }
 
   // A standing answer lapses while its targets aren't legal, but a single one is a mistake.
   answer = @game.script.take_answer(@game.board.cards[id.card].owner, each => {
@@ -146,7 +168,7 @@ fn Referee.choose_targets(edit self, id: AbilityId) -> List<Sighting>? {
     return check_targets(given.spot, filters, chosen, @game.board, id.card)
   }
 
-  if options.any(things => things.size > 1) { fail Stop.needs_targets(id, options) }
+  if has_options { fail Stop.needs_targets(id, options) }
   options.map(things => sight(@game.board, things[0]))
 }
 

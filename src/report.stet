@@ -4,6 +4,7 @@ import ./cards { Mention, Who, Zone }
 import ./effects { AbilityId, Pending }
 import ./events { Event, Obstacle, Result }
 import ./referee { Outcome }
+import ./repeats { Repeat }
 import ./rulings { Ruling, Step, Stop }
 
 pub fn report(outcome: Outcome) -> Text {
@@ -15,7 +16,12 @@ pub fn report(outcome: Outcome) -> Text {
       lines.push("\nChain {chain}")
     }
 
-    label = if ruling is :step(number, _) { "{number}." } else { "" }
+    label: Text = match ruling {
+      :step(number, _) => "{number}."
+      :repeat(_) => "!!"
+      else => ""
+    }
+
     lines.push("{label.pad_start(4)} {writer.ruling(ruling)}")
   }
 
@@ -71,6 +77,7 @@ fn Writer.ruling(self, ruling: Ruling) -> Text {
     :no_target(id) => "{@ability(id)} has nothing to target, and is dropped."
     :accepted(player, true) => "{@player(player)} accepts."
     :accepted(player, false) => "{@player(player)} declines."
+    :repeat(repeat) => @repeat(repeat)
   }
 }
 
@@ -87,10 +94,34 @@ fn Writer.step(self, step: Step) -> Text {
   }
 }
 
+fn Writer.repeat(self, repeat: Repeat) -> Text {
+  var differences = List<Text>()
+  for player, change in repeat.life_changes {
+    name = @board.players[player].name
+    if change > 0 { differences.push("{change} more life for {name}") }
+    if change < 0 { differences.push("{-change} less life for {name}") }
+  }
+
+  if repeat.piled_up > 0 {
+    differences.push(repeat.piled_up.with_noun("more pending effect", "more pending effects"))
+  }
+
+  exceptions = if differences.is_empty() { "" } else { ", with {listing(differences)}" }
+  outlook = match repeat.outlook {
+    :repeatable => "The players' choices brought it back."
+    :draining => "It will keep coming back until a player loses."
+    :endless => "It will keep coming back."
+  }
+
+  "REPEAT of the position before step {repeat.earlier_step}{exceptions}. {outlook}"
+}
+
 fn Writer.stop(self, stop: Stop) -> Text {
   match stop {
     :lost(players) =>
       "The game ends, with no life left for {@names(players.map(id => Thing.player(id)))}."
+    :endless(false) => "LOOP: this chain never ends, unless a response breaks it."
+    :endless(true) => "LOOP: this chain goes on for as long as the players make the same choices."
     :bad_choice(mistake) => "STOPPED at {mistake.describe()}"
     :needs_targets(id, options) => {
       blanks = options.map(things => "<{things.map(thing => @board.name(thing)).join(" | ")}>")

@@ -14,6 +14,7 @@ pub data Game {
   stack: Stack = Stack.new(),
   script: Script = Script.empty(),
   triggers: List<Trigger> = [],  // These become pending once the current effect has finished.
+  decisions: Int = 0,            // How often a player has had more than one option.
 }
 
 pub fn Game.resolve_newest(edit self) {
@@ -62,6 +63,7 @@ fn Game.is_wanted(edit self, origin: Origin) -> Bool {
   answer =
     @script.take_answer(owner, each => each.decision is :accepts(name, _) and name.covers(id))
   some(:accepts(_, is_accepted)) = answer?.decision else fail Stop.needs_consent(id)
+  @decisions += 1
   @journal.add(:accepted(owner, is_accepted))
   is_accepted
 }
@@ -136,6 +138,7 @@ fn Game.choose_replacement(edit self, event: Event, ids: [AbilityId]) -> Int {
 
   answer =
     @script.take_answer(@board.owner(event.subject), each => preferred(each, ids) is not none)
+  @decisions += 1
   @journal.add(:contested(event, ids, answer is not none))
   if answer is some(given) and preferred(given, ids) is some(index) { index } else { 0 }
 }

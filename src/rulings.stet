@@ -4,6 +4,7 @@ import ./cards { Who }
 import ./choices { Move }
 import ./effects { AbilityId, Pending }
 import ./events { Event, Obstacle, Result }
+import ./repeats { Repeat }
 import ./words { Mistake }
 
 // A numbered step.
@@ -32,10 +33,12 @@ pub type Ruling =
   | reacts(AbilityId, Event)
   | no_target(AbilityId)
   | accepted(PlayerId, Bool)
+  | repeat(Repeat)
 
 // Why the referee stopped before the last chain had settled.
 pub type Stop =
   | lost(List<PlayerId>)
+  | endless(had_options: Bool)
   | bad_choice(Mistake)
   | needs_targets(AbilityId, options: List<List<Thing>>)
   | needs_consent(AbilityId)

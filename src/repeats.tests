@@ -1,0 +1,107 @@
+import ./samples { expect_rulings, outcome_of }
+
+const designs = """
+  card Bear (creature, health 9)
+  card Spark (spell)
+    action: gain 1 life
+  card Jab (spell)
+    action: deal 1 damage to each creature
+  card Feast (spell)
+    action: gain 1 life; gain 1 life; gain 1 life
+  card Toll
+    when you gain life: lose 1 life
+    when you lose life: draw a card
+  card Banish (spell)
+    action: exile target card
+  card Ghost
+    when this enters play: exile this; return this to play
+  card Echo
+    when you gain life: gain 1 life
+  card Whim
+    when you gain life: you may gain 1 life
+  card Swell
+    when you gain life: gain that much plus 1 life
+  card Surge
+    when you gain life: gain twice that much life
+  card Leech
+    when you gain life: each opponent loses 1 life; gain 1 life
+  card Reader
+    when you gain life: draw a card
+    when you draw a card: gain 1 life
+  card Thorn
+    when a creature takes damage: deal 1 damage to it
+  card Zombie (creature, health 1)
+    if this would die: deal 1 damage to this instead
+  card Phoenix (creature)
+    when this dies: return this to play
+  card Altar
+    action (sacrifice a creature): each opponent loses 1 life
+  """
+
+fn duel(ana: Str, ben: Str, moves: [Str]) -> Text { samples.duel(designs, ana, ben, moves) }
+
+// Ana gains 1 life with these cards in play.
+fn sparked(in_play: Str) -> Text {
+  duel("hand: Spark\n  play: {in_play}", "hand: Banish", ["Ana plays Spark"])
+}
+
+test "an exact repeat is endless, though the card has moved in between" {
+  _ = expect_rulings(duel("hand: Ghost", "hand:", ["Ana plays Ghost"]), [
+    "4. #2 Ghost resolves",
+    "REPEAT of the position before step 4. ",
+    "never ends",
+    "Still pending, newest first: #3 Ghost.",
+  ])
+}
+
+test "a loop is caught though life rises or effects pile up" {
+  _ = expect_rulings(sparked("Echo"), ["with 1 more life for Ana.", "never ends"])
+  _ = expect_rulings(sparked("Echo, Echo"), ["and 1 more pending effect.", "LOOP"])
+}
+
+test "a loop that drains a player is flagged once, and played out" {
+  printed = expect_rulings(sparked("Leech"), [
+    "1 less life for Ben",
+    "until a player loses",
+    "no life left for Ben",
+  ])
+  expect printed.count("REPEAT") == 1
+}
+
+test "an optional loop lasts as long as its player wants" {
+  _ = expect_rulings("{sparked("Whim")}\n  Ana always accepts Whim", ["LOOP", "the same choices"])
+  _ = expect_rulings(
+    "{sparked("Whim")}\n  Ana accepts Whim\n  Ana accepts Whim\n  Ana always declines Whim",
+    ["choices brought it back", "Nothing is left pending", "Ana (life 6)"],
+  )
+}
+
+test "a combination that ends where it began is flagged after one go" {
+  _ = expect_rulings(
+    duel("play: Phoenix, Altar", "hand:", ["Ana uses Altar sacrificing Phoenix"]),
+    ["before step 1, with 1 less life for Ben. The players' choices", "Nothing is left pending"],
+  )
+}
+
+test "chains that only look like loops aren't flagged" {
+  text = each(
+    // The same effect resolves on the same cards three times, but the stack is running down.
+    duel("hand: Feast\n  play: Toll", "hand:", ["Ana plays Feast"]),
+    // Here it also grows back in between, but from an older effect.
+    duel("hand: Feast\n  play: Toll, Toll", "hand:", ["Ana plays Feast"])
+      .replace("life 3", "life 9"),
+    duel("hand: Jab\n  play: Thorn, Bear", "hand:", ["Ana plays Jab"]),
+    sparked("Reader\n  deck: Bear, Bear, Bear"),
+    "{sparked("Echo")}\n  Ben responds to Echo with Banish targeting Echo",
+  )
+  expect not expect_rulings(text, ["Nothing is left pending"]).contains("REPEAT")
+}
+
+test "a loop of replaced deaths is caught" {
+  expect outcome_of(duel("hand: Jab", "play: Zombie", ["Ana plays Jab"])).stop == :endless(false)
+}
+
+test "a chain whose amounts keep growing is undecided" {
+  expect outcome_of(sparked("Swell")).stop == :too_long(1000)
+  expect outcome_of(sparked("Surge")).stop == :number_too_large
+}
