@@ -1,5 +1,6 @@
 // These tests run the real main on a simulated machine.
 import server/scenarios { CommandResult, run_command, start_command, write_file }
+import ./random_games { random_game }
 
 const card_file = """
   card Bear (creature, health 2)
@@ -87,4 +88,18 @@ test "a reader that goes away ends the tool with 141" with scenarios {
     process.close_output()
     expect process.wait_for_exit(1m) == 141
   })
+}
+
+test "a damaged file is refused or ruled on, and never crashes" (
+  seed: u8,
+  edits: [(u16, u16?); 2],
+) {
+  var pieces = random_game(seed).split(' ').map(piece => "{piece}")
+  for (at, from) in edits {
+    index = Int(at) % pieces.size
+    pieces[index] = if from is some(other) { pieces[Int(other) % pieces.size] } else { "" }
+  }
+
+  situation = read_situation(words.sections("f", pieces.join(" "))) catch _ { return }
+  expect report(referee.rule(situation.board, situation.chains, 200)).contains("Table")
 }

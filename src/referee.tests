@@ -1,4 +1,6 @@
+import ./random_games { random_game }
 import ./samples { expect_rulings, outcome_of }
+import ./situation { read_situation }
 
 const designs = """
   card Bear (creature, health 2)
@@ -109,4 +111,52 @@ test "the limit on rulings is for each chain" {
   text = duel("hand: Bear", "hand: Pinger", ["Ana plays Bear", "Ben plays Pinger"])
   expect outcome_of(text, 5).stop is none
   expect outcome_of(text, 4).stop == :too_long(4)
+}
+
+// Plays a chain out without looking for repeats between effects.
+fn Referee.run_blind(edit self, chain: Chain) {
+  @game.script.begin(chain)
+  @make_move(chain.opening)
+  loop {
+    @check_life_and_damage()
+    @make_reactions_pending()
+    newest = @game.stack.items.last()?.effect.origin else return
+    if @game.script.take_response(newest) is some(move) {
+      @make_move(move)
+    } else {
+      @game.resolve_newest()
+    }
+  }
+}
+
+fn blind_stop(text: Str, max_rulings: Int) -> Stop? {
+  situation = read_situation(words.sections("f", text))
+  var blind = Referee { game: Game { board: situation.board, journal: Journal.new(max_rulings) } }
+  blind.run_blind(situation.chains[0]) catch Stop(stop) { return stop }
+  none
+}
+
+test "a random chain is called endless exactly when it doesn't end by being played out" {
+  set_time_limit(120s)
+  var endless = 0, draining = 0
+  for seed in 0..500 {
+    text = random_game(seed)
+    outcome = outcome_of(text, 5000)
+    played_out = blind_stop(text, 5000)
+    if played_out is some(:too_long(_)) {
+      expect (seed, outcome.stop is some(:endless(_))) == (seed, true)
+      endless += 1
+    } else {
+      expect (seed, outcome.stop) == (seed, played_out)
+    }
+
+    if outcome.game.journal.rulings.any(
+      ruling => ruling is :repeat(repeat) and repeat.outlook is :draining
+    ) {
+      expect (seed, played_out is some(:lost(_))) == (seed, true)
+      draining += 1
+    }
+  }
+
+  expect endless >= 25 and draining >= 5
 }

@@ -1,0 +1,94 @@
+// Writes random situations, with few enough kinds of event that the cards keep setting each other
+// off.
+import random { Rng }
+import ./samples
+
+const event_wordings: List<(Text, Text)> = [
+  ("a player gains life", "you would gain life"),
+  ("an opponent loses life", "a player would lose life"),
+  ("a player draws a card", "you would draw a card"),
+  ("a creature takes damage", "a creature or player would take damage"),
+  ("a creature dies", "another creature would die"),
+  ("this dies", "this would die"),
+  ("a friendly creature enters play", "this would enter play"),
+  ("a creature leaves play", "an enemy creature would leave play"),
+  ("a creature is tapped", "this would be tapped"),
+  ("a creature is untapped", "a card would be exiled"),
+  ("a spell is played", "a spell would be canceled"),
+]
+
+const plain_effects: List<Text> = [
+  "gain 1 life",
+  "gain 2 life",
+  "each opponent loses 1 life",
+  "draw a card",
+  "deal 1 damage to each creature",
+  "deal 2 damage to this",
+  "destroy this",
+  "destroy each enemy creature",
+  "return this to play",
+  "exile this; return this to play",
+  "return each creature in discard to play",
+  "return each card in hand to deck",
+  "tap each creature",
+  "untap this",
+  "cancel each enemy spell",
+]
+
+const event_effects: List<Text> = ["its owner gains 1 life", "deal 1 damage to its owner"]
+
+const targeted_effects: List<Text> = [
+  "deal 1 damage to target creature",
+  "destroy target creature",
+  "tap target untapped creature",
+  "exile target creature; return it to play",
+]
+
+fn pick(edit rng: Rng, items: [Text]) -> Text { items[rng.below(items.size)] }
+
+fn random_ability(edit rng: Rng) -> Text {
+  (when, would) = event_wordings[rng.below(event_wordings.size)]
+  var effect = pick(edit rng, plain_effects + event_effects)
+  if rng.below(2) == 0 { effect += "; {pick(edit rng, plain_effects)}" }
+  match rng.below(6) {
+    0 | 1 => "if {would}: {effect} instead"
+    2 => "when {when}: you may {effect}"
+    3 => "when {when}: {pick(edit rng, targeted_effects)}"
+    else => "when {when}: {effect}"
+  }
+}
+
+pub fn random_game(seed: Int) -> Text {
+  var rng = random.new(seed), designs = List<Text>()
+  creatures: List<Text> = ["A", "B", "C", "D", "E", "F"]
+  for name in creatures {
+    designs.push("card {name} (creature, health 2)")
+    for _ in 0..2 { designs.push("  {random_ability(edit rng)}") }
+  }
+
+  for name in ["X", "Y"] {
+    designs.push("card {name} (spell)")
+    designs.push("  action: {pick(edit rng, targeted_effects)}; {pick(edit rng, plain_effects)}")
+  }
+
+  var moves: List<Text> = [
+    "Ana plays X targeting {pick(edit rng, creatures[1..5])}",
+    "Ben responds with Y targeting {pick(edit rng, creatures[1..5])}",
+  ]
+  for index, name in creatures {
+    owner = if index < 3 { "Ana" } else { "Ben" }
+    moves.push("{owner} always {if rng.below(4) == 0 { "declines" } else { "accepts" }} {name}")
+    moves.push("{owner} always applies {pick(edit rng, creatures)}")
+    if rng.below(2) == 0 { moves.push("{owner} always orders {name}") }
+    var preferences = copy creatures
+    rng.shuffle(edit preferences)
+    for target in preferences { moves.push("{owner} always aims {name} at {target}") }
+  }
+
+  samples.duel(
+    designs.join("\n"),
+    "hand: X\n  deck: A\n  play: B, C",
+    "hand: Y\n  play: D, E\n  discard: F",
+    moves,
+  ).replace("life 3", "life 12")
+}
