@@ -39,7 +39,7 @@ pub const spell_kind = "spell"
 pub type Noun = this | you | opponent | player | card(kind: Text?, zone: Zone?)
 
 // Describes cards or players, as in "another enemy creature or player". The adjectives go with
-// every `card` noun. `text` is how the designer wrote it.
+// every card noun, and all but "tapped" with "player". `text` is how the designer wrote it.
 pub data Filter {
   text: Text = "",
   nouns: List<Noun> = [],

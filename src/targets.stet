@@ -13,7 +13,9 @@ fn noun_describes(noun: Noun, filter: Filter, board: Board, holder: CardId, thin
     :this => thing == :card(holder)
     :you => thing == :player(you)
     :opponent => thing is :player(id) and id != you
-    :player => thing is :player(_)
+    :player => thing is :player(id)
+      and not (filter.is_other and id == you)
+      and (filter.is_friendly is none or filter.is_friendly == (id == you))
     :card(kind, zone) => {
       :card(id) = thing else return false
       card = board.cards[id]

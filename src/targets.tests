@@ -19,6 +19,9 @@ test "each word of a filter narrows it" {
     ("tapped card or opponent", "Ben, Bear 1"),
     ("player or creature in hand", "Ana, Ben, Bear 3"),
     ("this or you", "Ana, Witch"),
+    ("other player", "Ben"),
+    ("enemy relic or player", "Ben, Urn"),
+    ("friendly player", "Ana"),
   ] {
     (board, witch, filter) = table_with_target(text)
     expect all_described(filter, board, witch).map(thing => board.name(thing)).join(", ")
