@@ -36,7 +36,8 @@ pub fn Batch.record(edit self, final: FinalEvent) { @happened.push(final) }
 pub data Trigger { id: AbilityId, event: Event, effect: Effect }
 
 // The reactions to one of the batch's events, once all of them have happened.
-pub fn Batch.triggers(self, event: Event, board: Board) -> List<Trigger> {
+pub fn Batch.triggers(self, final: FinalEvent, board: Board) -> List<Trigger> {
+  event = final.event
   cause = Cause {
     subject: sight(board, event.subject),
     source: sight(board, :card(event.source)),

@@ -66,7 +66,7 @@ fn Writer.ruling(self, ruling: Ruling) -> Text {
       "{@abilities(ids)} could each replace the next event. {chooser} {choice}."
     }
     :replaced(event, id, _) =>
-      "{@would(event)}, but {@ability(id)} replaces that, so nothing reacts to it."
+      "{@would(event)}, but {@ability(id)} replaces that. Cards only react to what happens instead."
     :already_applied(ids) => "{@abilities(ids)} can't apply to the same event again."
     :happens(event, outcome) => "{@happened(event, outcome)}."
     :spent(card) => "{@card(card)} goes to the discard."

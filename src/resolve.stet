@@ -82,7 +82,7 @@ pub fn Game.do_at_once(edit self, verb: Verb, subjects: [Thing], amount: Int, so
   }
 
   for final in batch.happened {
-    @triggers.append(batch.triggers(final.event, @board))
+    @triggers.append(batch.triggers(final, @board))
     @journal.check_room(@triggers.size)  // Each will need a ruling, so don't fill memory with more.
   }
 }
