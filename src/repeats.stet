@@ -61,8 +61,11 @@ pub fn Watch.visit(edit self, board: Board, stack: Stack, progress: Progress) ->
     beneath: number_beneath(stack, depth),
   }
 
-  earlier = replace(edit @visits.get_or_insert(Position.new(board, stack), now), now)
-  if earlier == now { return none }
+  position = Position.new(board, stack)
+  latest: Visit? = @visits.get(position)
+  @visits[position] = now
+
+  earlier = try latest
   if depth < earlier.depth or number_beneath(stack, earlier.depth) != earlier.beneath {
     return none
   }
