@@ -18,9 +18,37 @@ expect_text() {
   grep -qF -- "$2" "$1" || { echo "expected '$2' in $1, but got: $(cat "$1")"; exit 1; }
 }
 
-printf 'card Bear\nplayer Ana (life 1)\n  hand: Bear\nchoices\n  Ana plays Bear\n' > in
-expect_exit 0 "$PROGRAM" in
-expect_text out 'Bear enters play.'
+examples=$(dirname "$0")/../examples
+
+expect_example() {
+  expect_exit "$2" "$PROGRAM" "$examples/cards.txt" "$examples/$1.txt"
+  expect_text out "$3"
+}
+
+expect_example three-at-once 0 'exile: Phoenix'
+expect_example responses 0 'Bear is no longer a legal target'
+expect_example replacements 0 'exile: Bear'
+expect_example loops 1 'LOOP: this chain never ends'
+
+# A long chain on a full table is followed to its end, if the limit allows.
+cat > long <<END
+card Filler
+card Spark (spell)
+  action: gain 1 life
+card Leech
+  when you gain life: each opponent loses 1 life; gain 1 life
+player Ana (life 1)
+  hand: Spark
+  play: Leech
+player Ben (life 20000)
+  deck: $(for _ in $(seq 199); do printf 'Filler, '; done) Filler
+choices
+  Ana plays Spark
+END
+expect_exit 3 "$PROGRAM" long
+expect_text out UNDECIDED
+expect_exit 1 "$PROGRAM" long --max-rulings 200000
+expect_text out 'Ana (life 20002)'
 
 expect_exit 2 "$PROGRAM" missing
 expect_text err 'no such file or folder'
