@@ -8,11 +8,32 @@ SPEC.md doesn't give the game's own rules, so these were decided here. The desig
 - **Is what a replacement makes still "the same event"?** Yes, so that replacement can't apply to any of it. Others can.
 - **What if only some targets are still legal?** The effect skips the others. It does nothing at all only if none is left.
 - **Does a position repeat if only life totals differ, or if older effects pile up underneath?** Yes, since those are the loops that a designer most needs to hear of.
+- **Is damage to a player also "losing life"?** No, they're separate events. Paying life is losing it.
+- **Does a game of three go on after one player loses?** No, the rulings stop at the first loss.
 
 ## Rules that must always hold
 1. Pending effects resolve from newest to oldest.
 2. A replacement applies at most once to any one event.
 3. A replaced event never triggers reactions in its original form.
-4. Targets are checked again when an effect resolves, and an effect never touches one that's no longer legal.
+4. Targets are checked again when an effect resolves, and it skips any that's no longer legal.
 5. Every card is in exactly one place at all times.
 6. A chain that repeats a position is flagged, and a chain that would end is never called endless.
+
+## Other rules
+- A card never changes owner. When it moves, it's untapped and healed, and goes to the bottom of its pile.
+- A pending effect loses track of a card that moves, even if it comes back. An effect still follows a card that it moves itself, and still resolves if its own card has left play.
+- Targets are checked once, as the effect begins to resolve. Two targets of one effect may be the same.
+- A description means cards in play, except that `spell` and `cancel` look on the stack, and `discard` looks in hands. Only a played card can be canceled, and not a reaction or the action of a card in play.
+- An ability may only name a kind that some card has, which catches misspellings.
+- A reaction or a replacement about what happens to `this` works wherever the card is.
+- All that one effect between semicolons does happens at once. A card reacts to it if it was in play just before or just after.
+- A replacement stops working as soon as its card leaves play, unless that card is one of those being acted on at once.
+- An event that can't happen, such as a draw from an empty deck or 0 damage, is neither replaced nor reacted to. An empty deck doesn't lose the game.
+- Each card that's drawn is its own event, and doesn't count as returning to hand. A spell's going to the discard after it resolves isn't an event.
+- Damage that a replacement changes or redirects keeps its source.
+- Costs are events. One that's replaced still counts as paid. A sacrificed card dies.
+- After each move and each resolved effect, a player with no life loses, then cards with lethal damage die together, and then reactions become pending. A card that's saved from lethal damage is healed.
+- With no order given, a player's reactions become pending as they were triggered, and for one event as the cards are listed. So do several reactions of one ability, always. With no choice given, the first listed replacement applies.
+- A reaction with nothing to target is dropped, and one with a single option needs no choice. An `always aims` is passed over while its targets aren't legal.
+- A choice without `always` that never comes up in its chain is a mistake.
+- A number that outgrows 64 bits leaves the chain undecided.
