@@ -62,7 +62,7 @@ pub fn Watch.visit(edit self, board: Board, stack: Stack, progress: Progress) ->
   }
 
   position = Position.new(board, stack)
-  latest: Visit? = @visits.get(position)
+  latest: Visit? = copy @visits.get(position)
   @visits[position] = now
 
   earlier = try latest
