@@ -93,6 +93,8 @@ pub fn Board.pile(self, owner: PlayerId, zone: Zone) -> List<CardId> {
     .sorted_by(id => @cards[id].arrival)
 }
 
+pub spec fn Board.is_on_stack(self, id: CardId) -> Bool { @cards.get(Int(id))?.zone == :stack }
+
 // A player counts as their own owner.
 pub fn Board.owner(self, thing: Thing) -> PlayerId {
   match thing {

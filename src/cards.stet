@@ -69,7 +69,8 @@ pub type Who = the(Mention) | owner_of(Mention) | each(Filter)
 // All but `fixed` start from the amount of the event that's reacted to or replaced.
 pub type Amount = fixed(Int) | plus(Int) | twice | half
 
-pub data Instruction { verb: Verb, who: Who, amount: Amount = :fixed(1) }
+// Only a player can play a card, so no ability puts one on the stack.
+pub data Instruction { verb: Verb, who: Who, amount: Amount = :fixed(1) } where verb is not :play
 
 pub type Happening = verb(Verb) | leaving_play
 

@@ -140,6 +140,23 @@ pub type Stack { pub readonly items: List<Pending> = [], pushed: Int = 0 }
     every lower in 0..upper { @items[lower].number < @items[upper].number }
   }
 
+// Whether it's the effect of playing this card.
+pub spec fn Effect.plays(self, card: CardId) -> Bool {
+  @origin == :entering(card) or (@origin is :spell(id) and id.card == card)
+}
+
+pub spec fn Stack.plays_of(self, card: CardId) -> Int {
+  @items.count(item => item.effect.plays(card))
+}
+
+// Each card on the stack has one effect pending for its play, and no other card has any. `busy` is
+// a card whose cost is being paid or whose effect is resolving, which has none wherever it is.
+pub spec fn Stack.agrees_with(self, board: Board, busy: CardId?) -> Bool {
+  every card: CardId {
+    @plays_of(card) == if board.is_on_stack(card) and busy != card { 1 } else { 0 }
+  }
+}
+
 pub fn Stack.new() -> Stack { Stack {} }
 
 // Returns the effect's number.
@@ -163,6 +180,15 @@ pub fn Stack.pop_newest(edit self) -> Pending? {
 
 // Removes the effect of a played card that has left the stack without resolving.
 pub fn Stack.withdraw(edit self, card: CardId) {
+  claim @plays_of(card) == max((old self).plays_of(card) - 1, 0)
+  claim every other: CardId {
+    other == card or @plays_of(other) == (old self).plays_of(other)
+  }
+
+  // Every other effect stays, in its order.
+  claim @items.filter(item => not item.effect.plays(card))
+    == (old @items).filter(item => not item.effect.plays(card))
+
   index = @items.find_where(
     item => item.effect.origin.is_played() and item.effect.origin.card() == card
   ) else return

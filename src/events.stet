@@ -16,6 +16,11 @@ pub fn Event.new(board: Board, verb: Verb, subject: Thing, amount: Int, source: 
   Event { verb, subject, amount: actual, source, from: card.zone }
 }
 
+// Whether a card that the event would move is still where the event says that it is.
+pub spec fn Event.is_current(self, board: Board) -> Bool {
+  if @subject is :card(id) and @verb.to is not none { @from == board.cards.get(Int(id))?.zone }
+}
+
 // Why an event can't happen. Such an event is neither replaced nor reacted to.
 pub type Obstacle =
   | no_amount
@@ -53,6 +58,16 @@ pub type Result = done | life(Int) | damage(Int, health: Int) | drew(CardId)
 
 pub fn Event.apply(self, edit board: Board) -> Result {
   require @obstacle(board) is none
+
+  // Only a card that's played goes onto the stack, and only one that's moved leaves it.
+  claim every id: CardId {
+    board.is_on_stack(id)
+      == if succeeds and @subject == :card(id) and @verb.to is not none {
+        @verb is :play
+      } else {
+        (old board).is_on_stack(id)
+      }
+  }
 
   match @subject {
     :player(id) => @apply_to_player(edit board, id)

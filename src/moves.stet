@@ -7,10 +7,18 @@ import ./targets { Sighting, describes, sight }
 import ./words { Mistake, Spot }
 
 pub data Payment { verb: Verb, subject: Thing, amount: Int = 1 }
+  where verb is :tap | :lose | :destroy
 
 pub data LegalMove { origin: Origin, targets: List<Sighting>, payments: List<Payment> }
 
 pub fn check_move(move: Move, board: Board) -> LegalMove {
+  // Only a card in hand is played.
+  claim if succeeds {
+    result.origin.card() == move.ability.card
+      and board.cards[move.ability.card].zone
+        == if result.origin.is_played() { :hand } else { :play }
+  }
+
   origin = origin_of(move, board)
   ability = origin.ability(board)
   :action(costs) = ability.role else panic("a move's ability is an action")
@@ -46,6 +54,8 @@ fn origin_of(move: Move, board: Board) -> Origin {
 }
 
 fn action_of(move: Move, board: Board) -> AbilityId {
+  claim if succeeds { result.card == move.ability.card }
+
   card = board.cards[move.ability.card]
   var actions = List<AbilityId>()
   for index, ability in card.design.abilities {

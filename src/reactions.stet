@@ -33,7 +33,12 @@ pub fn Batch.replacing_cards(self, board: Board) -> List<Bool> {
 pub fn Batch.record(edit self, final: FinalEvent) { @happened.push(final) }
 
 // A reaction that isn't pending yet. Its effect has no targets so far.
-pub data Trigger { id: AbilityId, event: Event, effect: Effect }
+pub type Trigger {
+  pub readonly id: AbilityId,
+  pub readonly event: Event,
+  pub readonly effect: Effect,
+}
+  claim @effect.origin == :reaction(@id)
 
 // The reactions to one of the batch's events, once all of them have happened.
 pub fn Batch.triggers(self, final: FinalEvent, board: Board) -> List<Trigger> {

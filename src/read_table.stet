@@ -8,13 +8,24 @@ import ./words { Line, Section }
 pub type Names { things: Map<Text, Thing> = Map(), copies: Map<Text, Int> = Map() }
 
 pub fn read_table(sections: [Section], designs: Map<Text, Frozen<Design>>) -> (Board, Names) {
+  // Nothing is pending at first, so no card is on the stack.
+  claim if succeeds {
+    every card in result.0.cards { card.zone is not :stack }
+  }
+
   var board = Board.new(), names = Names {}, listed = List<(words.Spot, Card)>()
   for section in sections {
+    invariant every entry in listed { entry.1.zone is not :stack }
+
     player = read_player(section.heading)
     owner = board.add_player(player)
     names.add(section.heading.spot, player.name, :player(owner))
     for line in section.body {
+      invariant every entry in listed { entry.1.zone is not :stack }
+
       for card in read_pile(line, owner, designs) {
+        invariant every entry in listed { entry.1.zone is not :stack }
+
         names.copies.increment(words.key(card.name))
         listed.push((line.spot, card))
       }
@@ -23,6 +34,8 @@ pub fn read_table(sections: [Section], designs: Map<Text, Frozen<Design>>) -> (B
 
   var numbers = Map<Text, Int>()
   for (spot, card) in listed {
+    invariant every each in board.cards { each.zone is not :stack }
+
     key = words.key(card.name)
     numbers.increment(key)
     name = if names.copies[key] == 1 { card.name } else { "{card.name} {numbers[key]}" }
@@ -44,6 +57,10 @@ fn read_player(take line: Line) -> Player {
 
 // Reads "play: Bear (tapped, damage 1), Altar".
 fn read_pile(take line: Line, owner: PlayerId, designs: Map<Text, Frozen<Design>>) -> List<Card> {
+  claim if succeeds {
+    every card in result { card.zone is not :stack }
+  }
+
   zone = Zone.all.first_where(each => each != :stack and line.is_at(each.name))
     else fail line.expected("'play', 'hand', 'deck', 'discard' or 'exile'")
   line.need(zone.name)

@@ -1,5 +1,5 @@
 // Runs each chain: takes the players' moves, and resolves what's pending until nothing is.
-import ./board { Board, NumberTooLarge, PlayerId, Thing }
+import ./board { Board, CardId, NumberTooLarge, PlayerId, Thing }
 import ./choices { Chain, Move, Script }
 import ./effects { AbilityId, Effect, Pending }
 import ./moves { check_move, check_targets }
@@ -16,6 +16,14 @@ pub data Outcome { game: Game, stop: Stop? = none, unreached: List<Spot> = [] }
 type Referee { game: Game, watch: Watch = Watch.new() }
 
 pub fn rule(board: Board, chains: [Chain], max_rulings: Int) -> Outcome {
+  proved require every card in board.cards { card.zone is not :stack }
+
+  // When every chain has settled, nothing is pending and no card is left on the stack.
+  claim if result.stop is none {
+    result.game.stack.items.is_empty()
+      and every id: CardId { not result.game.board.is_on_stack(id) }
+  }
+
   var referee = Referee { game: Game { board, journal: Journal.new(max_rulings) } }
   for index, chain in chains {
     referee.run_chain(chain) catch failure {
@@ -35,6 +43,9 @@ pub fn rule(board: Board, chains: [Chain], max_rulings: Int) -> Outcome {
 }
 
 fn Referee.run_chain(edit self, chain: Chain) {
+  proved require @game.is_in_step()
+  claim if succeeds { @game.is_in_step() and @game.stack.items.is_empty() }
+
   if @game.script.used == 0 { flag_repeat(edit @game, edit @watch) }  // The starting position.
   @game.script.begin(chain)
   @game.journal.begin_chain()
@@ -70,11 +81,19 @@ fn flag_repeat(edit game: Game, edit watch: Watch) {
 }
 
 fn Referee.make_move(edit self, move: Move) {
+  proved require @game.is_in_step()
+  claim if succeeds { @game.is_in_step() }
+
   legal = check_move(move, @game.board)
   card = move.ability.card
   @game.journal.begin_step(:move(move))
   if legal.origin.is_played() { @game.do_at_once(:play, [:card(card)], 1, card) }
   for payment in legal.payments {
+    invariant @game.stack.agrees_with(
+      @game.board,
+      if legal.origin.is_played() { card } else { none },
+    )
+
     @game.do_at_once(payment.verb, [payment.subject], payment.amount, card)
   }
 
@@ -94,6 +113,9 @@ fn Referee.make_pending(edit self, effect: Effect) {
 
 // Applies the rules that hold between one effect and the next.
 fn Referee.check_life_and_damage(edit self) {
+  proved require @game.is_in_step()
+  claim @game.is_in_step()
+
   // Replacements can turn deaths into more lethal damage, and so loop with no effect resolving.
   var death_watch = Watch.new()
   loop {
@@ -117,6 +139,9 @@ fn Referee.check_life_and_damage(edit self) {
 
 // The active player's reactions become pending first, and so resolve last.
 fn Referee.make_reactions_pending(edit self) {
+  proved require @game.is_in_step()
+  claim @game.is_in_step()
+
   triggers = replace(edit @game.triggers, [])
   if triggers.is_empty() { return }
 
@@ -124,7 +149,11 @@ fn Referee.make_reactions_pending(edit self) {
   owners = by_owner.keys().sorted()
   @game.journal.begin_step(:reactions(triggers.size, owners))
   for owner in owners {
+    invariant @game.is_in_step()
+
     for trigger in @put_in_order(owner, by_owner[owner]) {
+      invariant @game.is_in_step()
+
       @game.journal.add(:reacts(trigger.id, trigger.event))
       if @choose_targets(trigger.id) is some(targets) {
         @make_pending(Effect { ..trigger.effect, targets })

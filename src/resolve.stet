@@ -17,7 +17,26 @@ pub data Game {
   decisions: Int = 0,            // How often a player has had more than one option.
 }
 
+// Between steps, a card is on the stack exactly while its effect is pending.
+pub spec fn Game.is_in_step(self) -> Bool { @stack.agrees_with(@board, none) }
+
+// Whether the stack still agrees with the table. If a card was played, it has to be the busy one.
+spec fn stays_in_step(earlier: Game, later: Game, played: CardId?) -> Bool {
+  every busy: CardId? {
+    if (played is none or busy == played) and earlier.stack.agrees_with(earlier.board, busy) {
+      later.stack.agrees_with(later.board, busy)
+    }
+  }
+}
+
+spec fn card_played_by(event: Event) -> CardId? {
+  if event.verb is :play and event.subject is :card(card) { card } else { none }
+}
+
 pub fn Game.resolve_newest(edit self) {
+  proved require @is_in_step()
+  claim if succeeds { @is_in_step() }
+
   pending = @stack.pop_newest() else panic("the referee only asks while an effect is pending")
   effect = pending.effect
   @journal.begin_step(:resolves(pending, @stack.items.size))
@@ -29,6 +48,11 @@ pub fn Game.resolve_newest(edit self) {
   } else if @is_wanted(effect.origin) {
     ability = effect.origin.ability(@board)
     for instruction in ability.instructions {
+      invariant @stack.agrees_with(
+        @board,
+        if effect.origin.is_played() { scope.holder } else { none },
+      )
+
       subjects = @subjects_of(instruction, scope)
       @do_at_once(instruction.verb, subjects, scope.amount(instruction.amount), scope.holder)
     }
@@ -76,6 +100,9 @@ fn Game.subjects_of(edit self, instruction: Instruction, scope: Scope) -> List<T
 
 // Does one thing to several cards or players at the same time.
 pub fn Game.do_at_once(edit self, verb: Verb, subjects: [Thing], amount: Int, source: CardId) {
+  claim if verb is not :play { stays_in_step(old self, self, none) }
+  claim if subjects is [:card(card)] { stays_in_step(old self, self, card) }
+
   var batch = Batch.new(@board, subjects)
   for subject in subjects {
     @attempt_each(Event.new(@board, verb, subject, amount, source), History.new(), edit batch)
@@ -100,6 +127,8 @@ spec fn only_adds_results_of(earlier: Batch, later: Batch, ids: [AbilityId]) -> 
 
 // Each card that's drawn is an event of its own.
 fn Game.attempt_each(edit self, event: Event, history: History, edit batch: Batch) {
+  proved require event.is_current(@board)
+  claim stays_in_step(old self, self, card_played_by(event))
   claim only_adds_results_of(old batch, batch, history.applied)
 
   if event.verb is not :draw or event.amount <= 0 { return @attempt(event, history, edit batch) }
@@ -112,6 +141,8 @@ fn Game.attempt_each(edit self, event: Event, history: History, edit batch: Batc
 }
 
 fn Game.attempt(edit self, event: Event, history: History, edit batch: Batch) {
+  proved require event.is_current(@board)
+  claim stays_in_step(old self, self, card_played_by(event))
   claim only_adds_results_of(old batch, batch, history.applied)
 
   if event.obstacle(@board) is some(obstacle) { return @journal.add(:impossible(event, obstacle)) }
@@ -154,6 +185,7 @@ fn Game.replace(edit self, event: Event, id: AbilityId, history: History, edit b
 
   // Reactions are only shown what the replacement made, and never the event as it was.
   claim only_adds_results_of(old batch, batch, history.applied + [id])
+  claim stays_in_step(old self, self, none)
 
   @journal.add(:replaced(event, id, history.applied.size))
   inherited = history.followed_by(id)
@@ -192,6 +224,9 @@ fn replacement_scope(event: Event, holder: CardId, board: Board) -> Scope {
 }
 
 fn Game.happen(edit self, event: Event) {
+  proved require event.is_current(@board)
+  claim stays_in_step(old self, self, card_played_by(event))
+
   @journal.check_room(1)  // The table mustn't change without a ruling.
   @journal.add(:happens(event, event.apply(edit @board)))
   if event.from == :stack and event.subject is :card(card) { @stack.withdraw(card) }
