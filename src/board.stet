@@ -77,6 +77,14 @@ pub fn Board.card_ids(self) -> List<CardId> {
 
 // Every player and then every card, in the order that they were listed.
 pub fn Board.things(self) -> List<Thing> {
+  claim result.size == @players.size + @cards.size
+  claim every index, thing in result {
+    match thing {
+      :player(id) => Int(id) == index and index < @players.size
+      :card(id) => Int(id) == index - @players.size
+    }
+  }
+
   @player_ids().map(id => Thing.player(id)) + @card_ids().map(id => Thing.card(id))
 }
 

@@ -90,12 +90,22 @@ pub fn Effect.scope(self, board: Board) -> Scope {
   }
 }
 
+pub spec fn Effect.has_lost_its_targets(self, board: Board) -> Bool {
+  filters = @origin.ability(board).targets
+  @targets.size > 0 and every index, target in @targets {
+    filters.get(index) is some(filter) and not is_still_legal(filter, target, board, @origin.card())
+  }
+}
+
 // The cards and players that an instruction acts on.
 pub fn Scope.subjects(self, board: Board, who: Who) -> List<Thing> {
   // An instruction for a target that's no longer legal acts on nothing.
   claim if who is :the(:target(index)) | :owner_of(:target(index)) {
     result.is_empty() == (@targets[index] is none)
   }
+
+  // One for a legal target acts on just that target.
+  claim if who is :the(:target(index)) and @targets[index] is some(thing) { result == [thing] }
 
   match who {
     :each(filter) => all_described(filter, board, @holder)

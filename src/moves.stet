@@ -3,7 +3,7 @@ import ./board { Board, CardId, Thing }
 import ./cards { Cost, Filter, Verb }
 import ./choices { Move }
 import ./effects { AbilityId, Origin }
-import ./targets { Sighting, describes, sight }
+import ./targets { Sighting, describes, fits, is_still_legal, sight }
 import ./words { Mistake, Spot }
 
 pub data Payment { verb: Verb, subject: Thing, amount: Int = 1 }
@@ -79,6 +79,16 @@ pub fn check_targets(
   board: Board,
   holder: CardId,
 ) -> List<Sighting> {
+  claim succeeds
+    == (chosen.size == filters.size
+      and every index, thing in chosen { fits(filters[index], board, holder, thing) })
+
+  claim if succeeds {
+    result.size == chosen.size and every index, target in result {
+      target.thing() == chosen[index] and is_still_legal(filters[index], target, board, holder)
+    }
+  }
+
   name = board.cards[holder].name
   if chosen.size != filters.size {
     fail refusal(

@@ -37,6 +37,21 @@ pub fn Game.resolve_newest(edit self) {
   proved require @is_in_step()
   claim if succeeds { @is_in_step() }
 
+  // All that's done is an instruction of the newest effect, with its targets checked again.
+  claim before Game.do_at_once(game, verb, subjects, _, _) {
+    (old @stack).items.last() is some(newest)
+      and any instruction in newest.effect.origin.ability(old @board).instructions {
+        verb == instruction.verb
+          and subjects == newest.effect.scope(old @board).subjects(game.board, instruction.who)
+      }
+  }
+
+  // An effect that has lost all of its targets does nothing.
+  claim if (old @stack).items.last() is some(newest)
+      and newest.effect.has_lost_its_targets(old @board) {
+    Game.do_at_once never called
+  }
+
   pending = @stack.pop_newest() else panic("the referee only asks while an effect is pending")
   effect = pending.effect
   @journal.begin_step(:resolves(pending, @stack.items.size))

@@ -2,8 +2,36 @@
 import ./board { Board, CardId, PlayerId, Thing }
 import ./cards { Filter, Noun }
 
+// What a description means, as README.md has it. The claims use this, so that they share nothing
+// with `describes`.
+pub spec fn fits(filter: Filter, board: Board, holder: CardId, thing: Thing) -> Bool {
+  you = board.cards.get(Int(holder))?.owner
+  match thing {
+    :player(id) => if you == id {
+      filter.nouns.has(:you)
+        or (filter.nouns.has(:player) and not filter.is_other and filter.is_friendly != false)
+    } else {
+      filter.nouns.has(:opponent) or (filter.nouns.has(:player) and filter.is_friendly != true)
+    }
+    :card(id) => {
+      if id == holder and filter.nouns.has(:this) { return true }
+      if id == holder and filter.is_other { return false }
+      card = board.cards.get(Int(id)) else return false
+      if filter.is_friendly == (you != card.owner) { return false }
+      if filter.is_tapped == (not card.is_tapped) { return false }
+      any noun in filter.nouns {
+        noun is :card(kind, zone)
+          and (if kind is some(name) { card.design.kinds.has(name) })
+          and (if zone is some(place) { card.zone == place })
+      }
+    }
+  }
+}
+
 // Whether the filter, which is printed on `holder`, describes the thing as it is now.
 pub fn describes(filter: Filter, board: Board, holder: CardId, thing: Thing) -> Bool {
+  claim result == fits(filter, board, holder, thing)
+
   filter.nouns.any(noun => noun_describes(noun, filter, board, holder, thing))
 }
 
@@ -29,6 +57,8 @@ fn noun_describes(noun: Noun, filter: Filter, board: Board, holder: CardId, thin
 }
 
 pub fn all_described(filter: Filter, board: Board, holder: CardId) -> List<Thing> {
+  claim result == board.things().filter(thing => fits(filter, board, holder, thing))
+
   board.things().filter(thing => describes(filter, board, holder, thing))
 }
 
@@ -79,6 +109,6 @@ pub fn recheck(
 }
 
 pub spec fn is_still_legal(filter: Filter, target: Sighting, board: Board, holder: CardId) -> Bool {
-  has_moved = target is :card(id, arrival) and arrival != board.cards[id].arrival
-  not has_moved and describes(filter, board, holder, target.thing())
+  has_moved = target is :card(id, arrival) and board.cards.get(Int(id))?.arrival != arrival
+  not has_moved and fits(filter, board, holder, target.thing())
 }
