@@ -1,6 +1,6 @@
 // Pending effects, and the stack that they wait on.
 import ./board { Board, CardId, NumberTooLarge, PlayerId, Thing }
-import ./cards { Ability, Amount, Instruction, Mention, Who }
+import ./cards { Ability, Amount, Instruction, Mention, Role, Who }
 import ./targets { Sighting, all_described, is_still_legal, recheck }
 
 // One ability of one card on the table.
@@ -10,11 +10,36 @@ pub fn AbilityId.ability(self, board: Board) -> read Ability {
   board.cards[@card].design.abilities[@index]
 }
 
+// This is none if there's no such ability.
+pub spec fn AbilityId.role(self, board: Board) -> Role? {
+  board.cards.get(Int(@card))?.design.abilities.get(@index)?.role
+}
+
 // Every ability on the table, in the order that the cards were listed.
 pub fn ability_ids(board: Board) -> List<AbilityId> {
+  claim every id: AbilityId {
+    result.count_of(id) == if id.role(board) is none { 0 } else { 1 }
+  }
+
   var ids = List<AbilityId>()
   for card: CardId, each in board.cards {
-    for index in 0..each.design.abilities.size { ids.push(AbilityId { card, index }) }
+    invariant every id: AbilityId {
+      ids.count_of(id) == if id.role(board) is not none and Int(id.card) < card { 1 } else { 0 }
+    }
+
+    for index in 0..each.design.abilities.size {
+      invariant every id: AbilityId {
+        ids.count_of(id)
+          == if id.role(board) is not none
+              and (id.card < card or (id.card == card and id.index < index)) {
+                1
+              } else {
+                0
+              }
+      }
+
+      ids.push(AbilityId { card, index })
+    }
   }
 
   ids

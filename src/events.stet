@@ -1,13 +1,16 @@
 // Events: the single changes to the table that cards replace and react to.
 import ./board { Board, CardId, NumberTooLarge, PlayerId, Thing }
 import ./cards { Pattern, Verb, Zone }
-import ./targets { describes }
+import ./targets { describes, fits }
 
 // `source` is the card that causes it, and `from` is where the subject is beforehand, if it's a
 // card.
 pub data Event { verb: Verb, subject: Thing, amount: Int, source: CardId, from: Zone? }
 
 pub fn Event.new(board: Board, verb: Verb, subject: Thing, amount: Int, source: CardId) -> Event {
+  claim result.verb == verb and result.subject == subject and result.source == source
+  claim result.from == if subject is :card(id) { board.cards[id].zone } else { none }
+
   :card(id) = subject else return Event { verb, subject, amount, source, from: none }
   card = board.cards[id]
 
@@ -104,8 +107,34 @@ fn Event.apply_to_card(self, edit board: Board, id: CardId) -> Result {
   :done
 }
 
+// What a pattern means. The claims use this, so that they share nothing with `matches`.
+pub spec fn Event.fits_pattern(self, pattern: Pattern, board: Board, holder: CardId) -> Bool {
+  stays_put = @verb is :damage | :heal | :gain | :lose | :draw | :tap | :untap
+  leaves_play = @from == :play and not stays_put
+  (pattern.happening == :verb(@verb) or (pattern.happening is :leaving_play and leaves_play))
+    and fits(pattern.subject, board, holder, @subject)
+    and (if pattern.source is some(filter) { fits(filter, board, holder, :card(@source)) })
+}
+
+// Whether an ability with this pattern notices the event. Out of play, it only notices what happens
+// to "this".
+pub spec fn Event.is_noticed(
+  self,
+  pattern: Pattern,
+  board: Board,
+  holder: CardId,
+  is_in_play: Bool,
+) -> Bool {
+  @fits_pattern(pattern, board, holder)
+    and (if not is_in_play {
+      @subject == :card(holder) and pattern.subject.nouns.has(:this)
+    })
+}
+
 // Whether the pattern, which is printed on `holder`, describes the event.
 pub fn Event.matches(self, pattern: Pattern, board: Board, holder: CardId) -> Bool {
+  claim result == @fits_pattern(pattern, board, holder)
+
   is_that_happening = match pattern.happening {
     :verb(verb) => verb == @verb
     :leaving_play => @from == :play and @verb.to is not none

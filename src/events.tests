@@ -51,3 +51,16 @@ test "a pattern tests the happening, the subject and the source" {
   expect event_on(board, :damage, "Ana").matches(patterns[1], board, bear)
   expect not event_on(board, :damage, "Ana", source: "Urn").matches(patterns[1], board, bear)
 }
+
+test "only a card that moves out of play leaves play" {
+  (verb, zone) = (each(Verb.all), each(Zone.all))
+  var board = sample_board()
+  bear = card_named(board, "Bear")
+  if zone is not :play { board.move(bear, zone) }
+  event = event_on(board, verb, "Bear")
+  if event.obstacle(board) is not none { return }
+
+  pattern = board.cards[bear].design.abilities[0].role.pattern() else panic("it's a reaction")
+  expect event.matches(pattern, board, bear)
+    == (zone is :play and verb is :destroy | :exile | :to_hand | :to_deck)
+}

@@ -14,6 +14,10 @@ pub type Batch {
 }
 
 pub fn Batch.new(board: Board, subjects: [Thing]) -> Batch {
+  claim result.happened.is_empty()
+  claim result.was_in_play == board.cards.map(card => card.zone == :play)
+  claim every id: CardId { result.subjects.has(id) == subjects.has(:card(id)) }
+
   Batch {
     subjects: subjects.filter_map(thing => if thing is :card(id) { id } else { none }),
     was_in_play: which_in_play(board),
@@ -25,6 +29,16 @@ fn which_in_play(board: Board) -> List<Bool> { board.cards.map(card => card.zone
 // The cards whose replacements work. Those that the instruction acts on count as being where they
 // began, so it doesn't matter which of them is handled first.
 pub fn Batch.replacing_cards(self, board: Board) -> List<Bool> {
+  claim result.size == board.cards.size
+  claim every index, card in board.cards {
+    result.get(index)
+      == if @subjects.any(id => Int(id) == index) {
+        @was_in_play.get(index)
+      } else {
+        card.zone == :play
+      }
+  }
+
   var in_play = which_in_play(board)
   for id in @subjects { in_play[Int(id)] = @was_in_play[Int(id)] }
   in_play
@@ -40,8 +54,23 @@ pub type Trigger {
 }
   claim @effect.origin == :reaction(@id)
 
+// A card reacts to a batch's event if it was in play just before the batch, or is just after it.
+spec fn Batch.sets_off(self, id: AbilityId, event: Event, board: Board) -> Bool {
+  was_in_play = @was_in_play.get(Int(id.card)) == true
+  is_in_play = board.cards.get(Int(id.card))?.zone == :play
+  id.role(board) is some(:reaction(pattern, _))
+    and event.is_noticed(pattern, board, id.card, was_in_play or is_in_play)
+}
+
 // The reactions to one of the batch's events, once all of them have happened.
 pub fn Batch.triggers(self, final: FinalEvent, board: Board) -> List<Trigger> {
+  // Each reaction that fits the event is triggered once, and no other.
+  claim every trigger in result { trigger.event == final.event }
+  claim every id: AbilityId {
+    result.count(trigger => trigger.id == id)
+      == if @sets_off(id, final.event, board) { 1 } else { 0 }
+  }
+
   event = final.event
   cause = Cause {
     subject: sight(board, event.subject),

@@ -14,6 +14,11 @@ const designs = """
     action: destroy target creature
   card Flood (spell)
     action: destroy each creature
+  card Herald (creature)
+    when another creature enters play: gain 1 life
+  card Dawn (spell)
+    action: return each creature in discard to play
+    action: return each friendly creature in discard to play; return each creature in discard to play
   """
 
 fn duel(ana: Str, ben: Str, moves: [Str]) -> Text { samples.duel(designs, ana, ben, moves) }
@@ -48,6 +53,16 @@ test "cards that die together see each other die, and one in hand sees nothing" 
   _ = expect_rulings(
     duel("hand: Flood, Mourner", "play: Mourner, Bear, Bear", ["Ana plays Flood"]),
     ["There are 3 reactions at once.", "Ana (life 3)", "Ben (life 6)"],
+  )
+}
+
+test "cards that enter together see each other, and a later one doesn't see an earlier" {
+  (ability, bens_life) = each((1, 4), (2, 3))
+  _ = expect_rulings(
+    duel("hand: Dawn\n  discard: Herald", "discard: Herald", [
+      "Ana plays Dawn (ability {ability})",
+    ]),
+    ["Ana (life 4)", "Ben (life {bens_life})"],
   )
 }
 

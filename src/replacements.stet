@@ -23,9 +23,20 @@ pub type FinalEvent { pub readonly event: Event, pub readonly history: History }
 
 pub type Verdict = stands(FinalEvent) | replaceable(List<AbilityId>)
 
+spec fn replaces(id: AbilityId, event: Event, board: Board, in_play: [Bool]) -> Bool {
+  id.role(board) is some(:replacement(pattern))
+    and event.is_noticed(pattern, board, id.card, in_play.get(Int(id.card)) == true)
+}
+
 // `in_play` says for each card whether it counts as being in play.
 pub fn judge(event: Event, history: History, board: Board, in_play: [Bool]) -> Verdict {
-  claim (result is :stands(_)) == matching(event, board, in_play).all(id => history.applied.has(id))
+  // Each replacement that fits the event is offered, unless it has already applied. The event only
+  // stands if there's none.
+  claim every id: AbilityId {
+    (result is :replaceable(ids) and ids.has(id))
+      == (replaces(id, event, board, in_play) and not history.applied.has(id))
+  }
+
   claim if result is :stands(final) {
     final.event == event and final.history.applied == history.applied
   }
@@ -40,6 +51,8 @@ pub fn judge(event: Event, history: History, board: Board, in_play: [Bool]) -> V
 
 // The replacements whose words fit the event, whether or not they've already applied to it.
 pub fn matching(event: Event, board: Board, in_play: [Bool]) -> List<AbilityId> {
+  claim every id: AbilityId { result.has(id) == replaces(id, event, board, in_play) }
+
   ability_ids(board).filter(id => {
     id.ability(board).role is :replacement(pattern)
       and (in_play[Int(id.card)] or event.is_about_itself(pattern, id.card))
