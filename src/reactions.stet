@@ -1,5 +1,5 @@
 // Finds the reactions to what has happened, and puts them in order.
-import ./board { Board, CardId, Thing }
+import ./board { Board, CardId, PlayerId, Thing }
 import ./choices { AbilityName }
 import ./effects { AbilityId, Cause, Effect, ability_ids }
 import ./events { Event }
@@ -49,10 +49,23 @@ pub fn Batch.record(edit self, final: FinalEvent) { @happened.push(final) }
 // A reaction that isn't pending yet. Its effect has no targets so far.
 pub type Trigger {
   pub readonly id: AbilityId,
+  pub readonly owner: PlayerId,
   pub readonly event: Event,
   pub readonly effect: Effect,
 }
-  claim @effect.origin == :reaction(@id)
+  claim is_reaction_to(@effect, @id, @event)
+
+pub spec fn is_reaction_to(effect: Effect, id: AbilityId, event: Event) -> Bool {
+  effect.origin == :reaction(id)
+    and effect.cause is some(cause)
+    and cause.subject.is_of(event.subject)
+    and cause.source.is_of(:card(event.source))
+    and cause.amount == event.amount
+}
+
+pub spec fn times_triggered(triggers: [Trigger], id: AbilityId, event: Event) -> Int {
+  triggers.count(trigger => trigger.id == id and trigger.event == event)
+}
 
 // A card reacts to a batch's event if it was in play just before the batch, or is just after it.
 spec fn Batch.sets_off(self, id: AbilityId, event: Event, board: Board) -> Bool {
@@ -78,14 +91,23 @@ pub fn Batch.triggers(self, final: FinalEvent, board: Board) -> List<Trigger> {
     amount: event.amount,
   }
 
-  ability_ids(board).filter(id => @reacts(id, event, board)).map(id => Trigger {
-    id,
-    event,
-    effect: Effect { origin: :reaction(id), this: sight(board, :card(id.card)), cause },
-  })
+  var found = List<Trigger>()
+  ids = ability_ids(board).filter(id => @reacts(id, event, board))
+  for done, id in ids {
+    invariant every each: AbilityId {
+      found.count(trigger => trigger.id == each) == ids[..done].count_of(each)
+    }
+
+    effect = Effect { origin: :reaction(id), this: sight(board, :card(id.card)), cause }
+    found.push(Trigger { id, owner: board.cards[id.card].owner, event, effect })
+  }
+
+  found
 }
 
 fn Batch.reacts(self, id: AbilityId, event: Event, board: Board) -> Bool {
+  claim result == @sets_off(id, event, board)
+
   id.ability(board).role is :reaction(pattern, _)
     and (@is_watching(id.card, board) or event.is_about_itself(pattern, id.card))
     and event.matches(pattern, board, id.card)
@@ -103,4 +125,27 @@ pub fn in_chosen_order(triggers: [Trigger], names: [AbilityName]) -> List<Trigge
   triggers.sorted_by(
     trigger => -(names.find_where(name => name.covers(trigger.id)) else names.size)
   )
+}
+
+pub spec fn owned_by(triggers: [Trigger], owners: [PlayerId]) -> [Trigger] {
+  triggers.filter(trigger => owners.has(trigger.owner))
+}
+
+// Taking the players in turn takes no trigger twice.
+pub proof fn one_more_owner(triggers: [Trigger], earlier: [PlayerId], owner: PlayerId) {
+  require not earlier.has(owner)
+  claim every id: AbilityId {
+    every event: Event {
+      times_triggered(owned_by(triggers, earlier), id, event)
+          + times_triggered(triggers.filter(trigger => trigger.owner == owner), id, event)
+        == times_triggered(owned_by(triggers, earlier + [owner]), id, event)
+    }
+  }
+
+  claim every id: AbilityId {
+    every event: Event {
+      times_triggered(owned_by(triggers, earlier + [owner]), id, event)
+        <= times_triggered(triggers, id, event)
+    }
+  }
 }

@@ -2,10 +2,13 @@
 import ./board { Board, CardId, NumberTooLarge, PlayerId, Thing }
 import ./choices { Chain, Move, Script }
 import ./effects { AbilityId, Effect, Pending }
+import ./events { Event }
 import ./moves { check_move, check_targets }
-import ./reactions { Trigger, in_chosen_order }
+import ./reactions {
+  Trigger, in_chosen_order, is_reaction_to, one_more_owner, owned_by, times_triggered,
+}
 import ./repeats { Progress, Watch }
-import ./resolve { Game }
+import ./resolve { Game, only_reacts_to_events }
 import ./rulings { Journal, Stop }
 import ./targets { Sighting, all_described, sight }
 import ./words { Mistake, Spot }
@@ -23,6 +26,16 @@ pub fn rule(board: Board, chains: [Chain], max_rulings: Int) -> Outcome {
     result.game.stack.items.is_empty()
       and every id: CardId { not result.game.board.is_on_stack(id) }
   }
+
+  // No ability reacts to an event more often than it happened, so none reacts to one that didn't.
+  claim every id: AbilityId {
+    every event: Event {
+      result.game.journal.reactions().count_of((id, event))
+        <= result.game.journal.events().count_of(event)
+    }
+  }
+
+  claim never uses effects.Stack.push except [Referee.make_pending]
 
   var referee = Referee { game: Game { board, journal: Journal.new(max_rulings) } }
   for index, chain in chains {
@@ -44,6 +57,7 @@ pub fn rule(board: Board, chains: [Chain], max_rulings: Int) -> Outcome {
 
 fn Referee.run_chain(edit self, chain: Chain) {
   proved require @game.is_in_step()
+  claim only_reacts_to_events(old @game, @game)
   claim if succeeds { @game.is_in_step() and @game.stack.items.is_empty() }
 
   if @game.script.used == 0 { flag_repeat(edit @game, edit @watch) }  // The starting position.
@@ -51,6 +65,8 @@ fn Referee.run_chain(edit self, chain: Chain) {
   @game.journal.begin_chain()
   @make_move(chain.opening)
   loop {
+    invariant @game.is_in_step() and only_reacts_to_events(old @game, @game)
+
     @check_life_and_damage()
     @make_reactions_pending()
     if @game.script.take_response(@game.stack.items.last()?.effect.origin) is some(move) {
@@ -82,6 +98,7 @@ fn flag_repeat(edit game: Game, edit watch: Watch) {
 
 fn Referee.make_move(edit self, move: Move) {
   proved require @game.is_in_step()
+  claim only_reacts_to_events(old @game, @game)
   claim if succeeds { @game.is_in_step() }
 
   legal = check_move(move, @game.board)
@@ -107,6 +124,13 @@ fn Referee.make_move(edit self, move: Move) {
 }
 
 fn Referee.make_pending(edit self, effect: Effect) {
+  // A reaction only becomes pending straight after the ruling that names its event.
+  proved require if effect.origin is :reaction(_) {
+    @game.journal.rulings.last() is some(:reacts(id, event)) and is_reaction_to(effect, id, event)
+  }
+
+  claim @game.journal.is_quiet_since(old @game.journal)
+
   number = @game.stack.push(effect)
   @game.journal.add(:pending(Pending { number, effect }))
 }
@@ -114,6 +138,7 @@ fn Referee.make_pending(edit self, effect: Effect) {
 // Applies the rules that hold between one effect and the next.
 fn Referee.check_life_and_damage(edit self) {
   proved require @game.is_in_step()
+  claim only_reacts_to_events(old @game, @game)
   claim @game.is_in_step()
 
   // Replacements can turn deaths into more lethal damage, and so loop with no effect resolving.
@@ -140,31 +165,60 @@ fn Referee.check_life_and_damage(edit self) {
 // The active player's reactions become pending first, and so resolve last.
 fn Referee.make_reactions_pending(edit self) {
   proved require @game.is_in_step()
+  claim only_reacts_to_events(old @game, @game)
   claim @game.is_in_step()
 
   triggers = replace(edit @game.triggers, [])
   if triggers.is_empty() { return }
 
-  by_owner = triggers.group_by(trigger => @game.board.cards[trigger.id.card].owner)
+  by_owner = triggers.group_by(trigger => trigger.owner)
   owners = by_owner.keys().sorted()
   @game.journal.begin_step(:reactions(triggers.size, owners))
-  for owner in owners {
+  spec start = @game
+  for turn, owner in owners {
     invariant @game.is_in_step()
+    invariant only_reacts_by(owned_by(triggers, owners[..turn]), start, @game)
 
-    for trigger in @put_in_order(owner, by_owner[owner]) {
-      invariant @game.is_in_step()
+    prove by_owner[owner] == triggers.filter(trigger => trigger.owner == owner)
+    prove owners[..turn + 1] == owners[..turn] + [owner]
+    proof one_more_owner(triggers, owners[..turn], owner)
+    ordered = @put_in_order(owner, by_owner[owner])
+    @make_each_pending(ordered)
+  }
+}
 
-      @game.journal.add(:reacts(trigger.id, trigger.event))
-      if @choose_targets(trigger.id) is some(targets) {
-        @make_pending(Effect { ..trigger.effect, targets })
-      } else {
-        @game.journal.add(:no_target(trigger.id))
-      }
+// Whether each reaction since `earlier` is one of `triggers`.
+spec fn only_reacts_by(triggers: [Trigger], earlier: Game, later: Game) -> Bool {
+  every id: AbilityId {
+    every event: Event {
+      earlier.unanswered(id, event) - later.unanswered(id, event)
+        <= times_triggered(triggers, id, event)
+    }
+  }
+}
+
+fn Referee.make_each_pending(edit self, triggers: [Trigger]) {
+  proved require @game.is_in_step()
+  claim @game.is_in_step()
+  claim only_reacts_by(triggers, old @game, @game)
+
+  for done, trigger in triggers {
+    invariant @game.is_in_step()
+    invariant only_reacts_by(triggers[..done], old @game, @game)
+
+    @game.journal.add(:reacts(trigger.id, trigger.event))
+    if @choose_targets(trigger.id) is some(targets) {
+      @make_pending(Effect { ..trigger.effect, targets })
+    } else {
+      @game.journal.add(:no_target(trigger.id))
     }
   }
 }
 
 fn Referee.put_in_order(edit self, owner: PlayerId, triggers: [Trigger]) -> List<Trigger> {
+  claim if succeeds { is_permutation(result, triggers) }
+  claim @game.journal.is_quiet_since(old @game.journal)
+
   if triggers.all(trigger => trigger.id == triggers[0].id) { return triggers }
 
   answer = @game.script.take_answer(owner, each => {

@@ -4,8 +4,8 @@ import ./cards { Instruction, Verb }
 import ./choices { Answer, Script }
 import ./effects { AbilityId, Effect, EventScope, Origin, Scope, Stack }
 import ./events { Event }
-import ./reactions { Batch, Trigger }
-import ./replacements { History, judge, matching }
+import ./reactions { Batch, Trigger, times_triggered }
+import ./replacements { FinalEvent, History, judge, matching }
 import ./rulings { Journal, Stop, TargetCheck }
 
 pub data Game {
@@ -33,9 +33,25 @@ spec fn card_played_by(event: Event) -> CardId? {
   if event.verb is :play and event.subject is :card(card) { card } else { none }
 }
 
+// How many more times an event has happened than one ability has been triggered by it.
+pub spec fn Game.unanswered(self, id: AbilityId, event: Event) -> Int {
+  @journal.events().count_of(event)
+    - @journal.reactions().count_of((id, event))
+    - times_triggered(@triggers, id, event)
+}
+
+// Whether each reaction since `earlier` is to an event that has happened since then, and no ability
+// has reacted twice to one event.
+pub spec fn only_reacts_to_events(earlier: Game, later: Game) -> Bool {
+  every id: AbilityId {
+    every event: Event { later.unanswered(id, event) >= earlier.unanswered(id, event) }
+  }
+}
+
 pub fn Game.resolve_newest(edit self) {
   proved require @is_in_step()
   claim if succeeds { @is_in_step() }
+  claim only_reacts_to_events(old self, self)
 
   // All that's done is an instruction of the newest effect, with its targets checked again.
   claim before Game.do_at_once(game, verb, subjects, _, _) {
@@ -80,6 +96,8 @@ pub fn Game.resolve_newest(edit self) {
 }
 
 fn Game.rule_on_targets(edit self, effect: Effect, scope: Scope) {
+  claim @journal.is_quiet_since(old @journal)
+
   for index, target in effect.targets {
     verdict: TargetCheck = if scope.targets[index] is not none {
       :legal
@@ -117,14 +135,32 @@ fn Game.subjects_of(edit self, instruction: Instruction, scope: Scope) -> List<T
 pub fn Game.do_at_once(edit self, verb: Verb, subjects: [Thing], amount: Int, source: CardId) {
   claim if verb is not :play { stays_in_step(old self, self, none) }
   claim if subjects is [:card(card)] { stays_in_step(old self, self, card) }
+  claim only_reacts_to_events(old self, self)
 
   var batch = Batch.new(@board, subjects)
   for subject in subjects {
+    invariant records_what_happens(old @journal, [], @journal, batch.happened)
+
     @attempt_each(Event.new(@board, verb, subject, amount, source), History.new(), edit batch)
   }
 
-  for final in batch.happened {
-    @triggers.append(batch.triggers(final, @board))
+  for done, final in batch.happened {
+    invariant every id: AbilityId {
+      every event: Event {
+        @unanswered(id, event) - (old self).unanswered(id, event)
+          >= batch.happened[done..].count(each => each.event == event)
+      }
+    }
+
+    found = batch.triggers(final, @board)
+    prove every id: AbilityId {
+      every event: Event {
+        times_triggered(found, id, event) <= if event == final.event { 1 } else { 0 }
+      }
+    }
+
+    prove batch.happened[done..].count(each => each.event == final.event) >= 1
+    @triggers.append(found)
     @journal.check_room(@triggers.size)  // Each will need a ruling, so don't fill memory with more.
   }
 }
@@ -140,11 +176,25 @@ spec fn only_adds_results_of(earlier: Batch, later: Batch, ids: [AbilityId]) -> 
   }
 }
 
+// Whether the batch has recorded each event that has happened since `earlier`, and no other.
+spec fn records_what_happens(
+  earlier: Journal,
+  had: [FinalEvent],
+  later: Journal,
+  has: [FinalEvent],
+) -> Bool {
+  later.reactions() == earlier.reactions() and every event: Event {
+    later.events().count_of(event) - earlier.events().count_of(event)
+      == has.count(final => final.event == event) - had.count(final => final.event == event)
+  }
+}
+
 // Each card that's drawn is an event of its own.
 fn Game.attempt_each(edit self, event: Event, history: History, edit batch: Batch) {
   proved require event.is_current(@board)
   claim stays_in_step(old self, self, card_played_by(event))
   claim only_adds_results_of(old batch, batch, history.applied)
+  claim records_what_happens(old @journal, old batch.happened, @journal, batch.happened)
 
   if event.verb is not :draw or event.amount <= 0 { return @attempt(event, history, edit batch) }
   single = Event { ..event, amount: 1 }
@@ -159,6 +209,7 @@ fn Game.attempt(edit self, event: Event, history: History, edit batch: Batch) {
   proved require event.is_current(@board)
   claim stays_in_step(old self, self, card_played_by(event))
   claim only_adds_results_of(old batch, batch, history.applied)
+  claim records_what_happens(old @journal, old batch.happened, @journal, batch.happened)
 
   if event.obstacle(@board) is some(obstacle) { return @journal.add(:impossible(event, obstacle)) }
 
@@ -174,12 +225,16 @@ fn Game.attempt(edit self, event: Event, history: History, edit batch: Batch) {
 }
 
 fn Game.note_already_applied(edit self, event: Event, history: History, in_play: [Bool]) {
+  claim @journal.is_quiet_since(old @journal)
+
   spent = matching(event, @board, in_play).filter(id => history.applied.has(id))
   if not spent.is_empty() { @journal.add(:already_applied(spent)) }
 }
 
 // Returns a position in `ids`. It's the choice of whoever the event would happen to.
 fn Game.choose_replacement(edit self, event: Event, ids: [AbilityId]) -> Int {
+  claim @journal.is_quiet_since(old @journal)
+
   if ids.size == 1 { return 0 }
 
   answer =
@@ -200,6 +255,7 @@ fn Game.replace(edit self, event: Event, id: AbilityId, history: History, edit b
 
   // Reactions are only shown what the replacement made, and never the event as it was.
   claim only_adds_results_of(old batch, batch, history.applied + [id])
+  claim records_what_happens(old @journal, old batch.happened, @journal, batch.happened)
   claim stays_in_step(old self, self, none)
 
   @journal.add(:replaced(event, id, history.applied.size))
@@ -240,6 +296,10 @@ fn replacement_scope(event: Event, holder: CardId, board: Board) -> Scope {
 
 fn Game.happen(edit self, event: Event) {
   proved require event.is_current(@board)
+  claim if succeeds {
+    Event.apply(event) returned _ and @journal.events() == (old @journal).events() + [event]
+  }
+
   claim stays_in_step(old self, self, card_played_by(event))
 
   @journal.check_room(1)  // The table mustn't change without a ruling.

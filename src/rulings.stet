@@ -54,16 +54,57 @@ pub type Journal {
   chain_start: Int = 0,
 }
 
-pub fn Journal.new(limit: Int) -> Journal { Journal { limit } }
+// The events that have happened.
+pub spec fn Journal.events(self) -> [Event] {
+  opaque
+  @rulings.flat_map(ruling => if ruling is :happens(event, _) { [event] } else { [] })
+}
 
-pub fn Journal.begin_chain(edit self) { @chain_start = @rulings.size }
+// The abilities that have reacted, each with its event.
+pub spec fn Journal.reactions(self) -> [(AbilityId, Event)] {
+  opaque
+  @rulings.flat_map(ruling => if ruling is :reacts(id, event) { [(id, event)] } else { [] })
+}
+
+// Whether nothing has happened or reacted since `earlier`.
+pub spec fn Journal.is_quiet_since(self, earlier: Journal) -> Bool {
+  @events() == earlier.events() and @reactions() == earlier.reactions()
+}
+
+pub fn Journal.new(limit: Int) -> Journal {
+  claim result.events().is_empty() and result.reactions().is_empty()
+
+  Journal { limit }
+}
+
+pub fn Journal.begin_chain(edit self) {
+  claim @is_quiet_since(old self)
+
+  @chain_start = @rulings.size
+}
 
 pub fn Journal.begin_step(edit self, take step: Step) {
+  claim @is_quiet_since(old self)
+
   @add(:step(@step_number + 1, step))
   @step_number += 1
 }
 
 pub fn Journal.add(edit self, take ruling: Ruling) {
+  claim @events()
+    == if succeeds and ruling is :happens(event, _) {
+      (old self).events() + [event]
+    } else {
+      (old self).events()
+    }
+
+  claim @reactions()
+    == if succeeds and ruling is :reacts(id, event) {
+      (old self).reactions() + [(id, event)]
+    } else {
+      (old self).reactions()
+    }
+
   @check_room(1)
   @rulings.push(ruling)
 }

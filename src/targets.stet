@@ -66,7 +66,16 @@ pub fn all_described(filter: Filter, board: Board, holder: CardId) -> List<Thing
 // lost track of it, even if it comes back.
 pub type Sighting = player(PlayerId) | card(CardId, arrival: Int)
 
+pub spec fn Sighting.is_of(self, thing: Thing) -> Bool {
+  match self {
+    :player(id) => thing == :player(id)
+    :card(id, _) => thing == :card(id)
+  }
+}
+
 pub fn sight(board: Board, thing: Thing) -> Sighting {
+  claim result.is_of(thing)
+
   match thing {
     :player(id) => :player(id)
     :card(id) => :card(id, board.cards[id].arrival)
