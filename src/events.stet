@@ -19,6 +19,22 @@ pub fn Event.new(board: Board, verb: Verb, subject: Thing, amount: Int, source: 
   Event { verb, subject, amount: actual, source, from: card.zone }
 }
 
+// An event that a replacement on the card `replacer` makes in place of this one.
+pub fn Event.turned_into(
+  self,
+  board: Board,
+  verb: Verb,
+  subject: Thing,
+  amount: Int,
+  replacer: CardId,
+) -> Event {
+  // Damage that's changed or redirected still comes from the same card.
+  claim if @verb is :damage and result.verb is :damage { result.source == @source }
+
+  source = if @verb is :damage and verb is :damage { @source } else { replacer }
+  Event.new(board, verb, subject, amount, source)
+}
+
 // Whether a card that the event would move is still where the event says that it is.
 pub spec fn Event.is_current(self, board: Board) -> Bool {
   if @subject is :card(id) and @verb.to is not none { @from == board.cards.get(Int(id))?.zone }

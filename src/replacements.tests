@@ -22,6 +22,16 @@ const designs = """
     if you would take damage: deal that much damage to each opponent instead
   card Ward
     if a creature would take damage from a spell: destroy this instead
+  card Furnace
+    if a player would take damage: deal twice that much damage to it instead
+  card Curse
+    if a player would gain life: deal that much damage to it instead
+  card Spite
+    when a player takes damage from a spell: gain 10 life
+  card Avenger
+    when a player takes damage: exile the source
+  card Sling
+    action: deal 1 damage to each opponent
   card Flood (spell)
     action: destroy each creature
   card Quake (spell)
@@ -63,6 +73,22 @@ test "two redirections don't pass the damage back and forth" {
     duel("hand: Gift\n  play: Decoy", "play: Decoy", ["Ana plays Gift (ability 3)"]),
     ["Decoy 2 replaces", "Decoy 1 replaces", "Decoy 2 can't apply", "Ben takes 2 damage"],
   )
+}
+
+test "damage that's changed or redirected keeps its source" {
+  replacers = each("Furnace", "Decoy", "Furnace, Decoy")
+  _ = expect_rulings(duel("play: Sling", "play: Avenger, {replacers}", ["Ana uses Sling"]), [
+    "replaces that", "Sling is exiled",
+  ])
+
+  text = duel("hand: Gift", "play: Spite, {replacers}", ["Ana plays Gift (ability 3)"])
+  _ = expect_rulings(text.replace("life 3", "life 9"), ["replaces that", "Spite reacts"])
+}
+
+test "damage that's made from another kind of event comes from the replacement's card" {
+  _ = expect_rulings(duel("hand: Gift", "play: Avenger, Curse", ["Ana plays Gift (ability 1)"]), [
+    "Ana takes 1 damage", "Curse is exiled",
+  ])
 }
 
 test "a replacement that removes its own card is used up" {

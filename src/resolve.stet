@@ -263,17 +263,10 @@ fn Game.replace(edit self, event: Event, id: AbilityId, history: History, edit b
   scope = replacement_scope(event, id.card, @board)
   ability = copy id.ability(@board)
   for instruction in ability.instructions {
-    // Damage that's changed or redirected still comes from the same card.
-    source = if event.verb is :damage and instruction.verb is :damage {
-      event.source
-    } else {
-      id.card
-    }
-
     amount = scope.amount(instruction.amount)
     for subject in @subjects_of(instruction, scope) {
       @attempt_each(
-        Event.new(@board, instruction.verb, subject, amount, source),
+        event.turned_into(@board, instruction.verb, subject, amount, id.card),
         inherited,
         edit batch,
       )
