@@ -96,6 +96,12 @@ pub fn Board.pile(self, owner: PlayerId, zone: Zone) -> List<CardId> {
       == if @cards[id].owner == owner and @cards[id].zone == zone { 1 } else { 0 }
   }
 
+  claim every lower in 0..result.size {
+    every upper in 0..lower {
+      @cards[result[upper]].arrival <= @cards[result[lower]].arrival
+    }
+  }
+
   @card_ids()
     .filter(id => @cards[id].owner == owner and @cards[id].zone == zone)
     .sorted_by(id => @cards[id].arrival)

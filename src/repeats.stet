@@ -4,22 +4,43 @@
 // No ability can read a life total or look at older pending effects. So if the same effect is about
 // to resolve on the same cards, and nothing beneath it has resolved in between, the same steps will
 // follow again. An ability that could read either would have to add it to `Position`.
-import ./board { Board, CardId }
+import ./board { Board, CardId, PlayerId }
 import ./cards { Zone }
 import ./effects { Origin, Scope, Stack }
 
 data CardState { zone: Zone, damage: Int, is_tapped: Bool }
 
-data Position { cards: List<CardState>, decks: List<CardId>, newest: (Origin, Scope)? }
+data Position { cards: List<CardState>, decks: List<List<CardId>>, newest: (Origin, Scope)? }
+
+// Whether it has all that can decide what happens next, apart from the players' choices.
+spec fn Position.shows(self, board: Board, stack: Stack) -> Bool {
+  @cards.size == board.cards.size
+    and (every index, card in board.cards {
+      @cards[index].zone == card.zone
+        and @cards[index].damage == card.damage
+        and @cards[index].is_tapped == card.is_tapped
+    })
+    and @decks.size == board.players.size
+    and (every player: PlayerId {
+      if @decks.get(Int(player)) is some(deck) { deck == board.pile(player, :deck) }
+    })
+    and if stack.items.last() is some(item) {
+      @newest == (item.effect.origin, item.effect.scope(board))
+    } else {
+      @newest is none
+    }
+}
 
 fn Position.new(board: Board, stack: Stack) -> Position {
+  claim result.shows(board, stack)
+
   Position {
     cards: board.cards.map(card => CardState {
       zone: card.zone,
       damage: card.damage,
       is_tapped: card.is_tapped,
     }),
-    decks: board.player_ids().flat_map(player => board.pile(player, :deck)),
+    decks: board.player_ids().map(player => board.pile(player, :deck)),
     newest: stack.items.last().map(item => (item.effect.origin, item.effect.scope(board))),
   }
 }
@@ -53,6 +74,30 @@ pub fn Watch.new() -> Watch { Watch {} }
 // Call this just before an effect resolves, or with nothing pending. Every step of a loop is a
 // repeat, so only the first since a player's last choice is returned.
 pub fn Watch.visit(edit self, board: Board, stack: Stack, progress: Progress) -> Repeat? {
+  // A chain is only called endless if it was in this position before. Since then no choice has been
+  // used up, nobody has less life, and the effect beneath the newest is still waiting.
+  claim if result?.outlook == :endless {
+    any position, earlier in old @visits {
+      position.shows(board, stack)
+        and progress.choices_used <= earlier.progress.choices_used
+        and (every index, player in board.players {
+          earlier.lives.get(index) is some(life) and life <= player.life
+        })
+        and stack.items.size >= earlier.depth
+        and stack.items.get(earlier.depth - 2)?.number == earlier.beneath
+    }
+  }
+
+  // It only remembers what it was shown.
+  claim every position, visit in @visits {
+    (old @visits).get(position) == visit
+      or (position.shows(board, stack)
+        and visit.progress == progress
+        and visit.lives == board.players.map(player => player.life)
+        and visit.depth == stack.items.size
+        and visit.beneath == stack.items.get(stack.items.size - 2)?.number)
+  }
+
   depth = stack.items.size
   now = Visit {
     progress,

@@ -34,6 +34,16 @@ const designs = """
     if this would die: deal 1 damage to this instead
   card Phoenix (creature)
     when this dies: return this to play
+  card Wheel (engine)
+    when you gain life: gain 1 life; draw a card; discard each trap; return each card in hand to deck
+  card Trap (trap)
+    when this is discarded: destroy each engine
+  card Latch
+    when you gain life: destroy each tapped card; tap this; gain 1 life
+  card Fade
+    when you gain life: gain that much minus 1 life
+  card Plenty (spell)
+    action: gain 4 life
   card Altar
     action (sacrifice a creature): each opponent loses 1 life
   """
@@ -95,6 +105,29 @@ test "chains that only look like loops aren't flagged" {
     "{sparked("Echo")}\n  Ben responds to Echo with Banish targeting Echo",
   )
   expect not expect_rulings(text, ["Nothing is left pending"]).contains("REPEAT")
+}
+
+test "a chain isn't endless if all that changes is a deck's order, a tap or an amount" {
+  (text, ending) = each(
+    (sparked("Wheel\n  deck: Bear, Bear, Bear, Trap"), "Wheel dies"),
+    (
+      duel("hand:", "hand: Spark\n  play: Wheel\n  deck: Bear, Trap", ["Ben plays Spark"]),
+      "Wheel dies",
+    ),
+    (sparked("Latch"), "Latch dies"),
+    (duel("hand: Plenty\n  play: Fade", "hand:", ["Ana plays Plenty"]), "comes to nothing"),
+  )
+  expect not expect_rulings(text, [ending, "Nothing is left pending"]).contains("REPEAT")
+}
+
+test "a deck that goes round and round only repeats after a whole turn" {
+  printed = expect_rulings(sparked("Wheel\n  deck: Bear, Bear, Bear"), [
+    "3 more life for Ana",
+    "never ends",
+  ])
+
+  // The first round isn't part of the loop, since it reacts to the Spark.
+  expect printed.count("Ana draws") == 4
 }
 
 test "a loop of replaced deaths is caught" {
