@@ -4,7 +4,8 @@ import ./board { Board }
 import ./cards { Zone }
 import ./random_games { random_game }
 import ./referee
-import ./situation { read_situation }
+import ./situation { Situation, read_situation }
+import ./wide_games { wide_games }
 
 type Audit {
   piles: Map<(PlayerId, Zone), List<CardId>> = Map(),
@@ -13,7 +14,7 @@ type Audit {
   moved_at: Map<CardId, Int> = Map(),
   pending: List<(Pending, Int)> = [],  // Each with the time when its targets were chosen.
   targets_chosen_at: Int = 0,
-  has_lost_its_target: Bool = false,
+  verdicts: List<TargetCheck> = [],  // On the targets of the effect that is resolving.
   replaced_by: List<AbilityId> = [],
   happened: List<Event> = [],
   reacted: List<(AbilityId, Event)> = [],
@@ -32,9 +33,19 @@ fn Audit.move(edit self, card: CardId, from: Zone, to: Zone) {
   }
 }
 
+// Between steps, the cards on the stack are those whose play is pending.
+fn Audit.check_stack(self) {
+  played = @pending
+    .map(((item, _)) => item.effect.origin)
+    .filter(origin => origin is :entering(_) | :spell(_))
+  stacked = @piles.keys().filter(place => place.1 is :stack).flat_map(place => @piles[place])
+  expect played.map(origin => origin.card()).sorted() == stacked.sorted()
+}
+
 fn Audit.begin(edit self, step: Step) {
   @step_began = @time
-  @has_lost_its_target = false
+  @verdicts.clear()
+  @check_stack()
   if step is :move(_) | :resolves(_, _) {
     @happened.clear()
     @reacted.clear()
@@ -52,9 +63,10 @@ fn Audit.follow(edit self, ruling: Ruling) {
   match ruling {
     :step(_, step) => @begin(step)
     :pending(item) => @pending.push((item, @step_began))
-    :target(:card(card), verdict) => {
-      expect (verdict is :moved) == ((@moved_at.get(card) else 0) > @targets_chosen_at)
-      @has_lost_its_target = verdict is not :legal  // These games' effects have at most one.
+    :target(thing, verdict) => {
+      expect (verdict is :moved)
+        == (thing is :card(card) and (@moved_at.get(card) else 0) > @targets_chosen_at)
+      @verdicts.push(verdict)
     }
     :replaced(_, id, earlier) => {
       @replaced_by.truncate(earlier)
@@ -62,7 +74,7 @@ fn Audit.follow(edit self, ruling: Ruling) {
       @replaced_by.push(id)
     }
     :happens(event, outcome) => {
-      expect not @has_lost_its_target
+      expect @verdicts.is_empty() or @verdicts.has(:legal)
       @happened.push(event)
       if outcome is :drew(card) and event.subject is :player(player) {
         expect @piles[(player, :deck)][0] == card
@@ -91,10 +103,19 @@ fn audit_of(board: Board) -> Audit {
   audit
 }
 
-test "the rulings of random games keep the rules" {
-  situation = read_situation(words.sections("f", random_game(each(0..500))))
-  game = referee.rule(situation.board, situation.chains, 1000).game
+fn check_rulings(situation: Situation) {
+  outcome = referee.rule(situation.board, situation.chains, 1000)
+  game = outcome.game
   var audit = audit_of(situation.board)
   for ruling in game.journal.rulings { audit.follow(ruling) }
   for (player, zone), pile in audit.piles { expect game.board.pile(player, zone) == pile }
+  if outcome.stop is none | some(:lost(_) | :endless(_) | :bad_choice(_)) { audit.check_stack() }
+}
+
+test "the rulings of random games keep the rules" {
+  check_rulings(read_situation(words.sections("f", random_game(each(0..500)))))
+}
+
+test "the rulings keep the rules in games that use the whole language" {
+  for situation in wide_games(each(0..200)) { check_rulings(situation) }
 }
