@@ -34,11 +34,11 @@ const grammar: List<(Text, Text)> = [
   ("CARD", "this|a card|a card|a creature|another friendly card|an enemy card|this or a spell"),
   ("PLAYER", "you|an opponent|a player|a player"),
   ("EFFECTS", "EFFECT|EFFECT; EFFECT|EFFECT; EFFECT; EFFECT"),
-  ("EFFECT", "HURT|HURT|REWARD|REWARD|TURN|REMOVE|RETURN"),
+  ("EFFECT", "HURT|HURT|REWARD|REWARD|TURN|REMOVE|REMOVE|RETURN"),
   ("HURT", "deal AMOUNT damage to WHAT|deal AMOUNT damage to WHOM|heal AMOUNT damage from WHAT"),
   ("REWARD", "WHOM gains AMOUNT life|WHOM loses AMOUNT life|WHOM draws AMOUNT cards"),
   ("TURN", "tap WHAT|untap WHAT"),
-  ("REMOVE", "destroy WHAT|destroy WHAT|exile WHAT|exile AWAY|cancel WHAT|discard WHAT"),
+  ("REMOVE", "destroy WHAT|exile WHAT|exile AWAY|cancel WHAT|cancel each card|discard WHAT"),
   ("RETURN", "return WHAT to PILE|return AWAY to PILE|return WHAT to play|return AWAY to play"),
   ("WHAT", "this|it|that card|the source|target KIND|each KIND|each KIND"),
   ("AWAY", "target KIND PLACE|each KIND PLACE"),

@@ -1,0 +1,85 @@
+// Compares the referee with the plain one in model.tests, ruling by ruling.
+import ./cards
+import ./model { Ending, Entry, Model, Piece }
+import ./random_games { random_game }
+import ./referee
+import ./rulings { Ruling, Stop }
+import ./situation { Situation, read_situation }
+import ./wide_games { wide_games }
+import ./words
+
+fn entry_for(ruling: Ruling) -> Entry? {
+  match ruling {
+    :step(_, :move(move)) => :moves(move.ability.card)
+    :step(_, :resolves(pending, _)) => :resolves(pending.effect.origin.card())
+    :replaced(event, id, _) => :replaced(id, event.verb, event.subject)
+    :happens(event, _) => :happens(
+      event.verb,
+      event.subject,
+      event.amount,
+      if event.verb is :damage { event.source } else { none },
+    )
+    :reacts(id, _) => :reacts(id)
+    else => none
+  }
+}
+
+fn ending_for(stop: Stop?) -> Ending {
+  match stop {
+    none => :settled
+    some(:lost(players)) => :lost(players)
+    some(:bad_choice(mistake)) => :refused(mistake.spot.line)
+    some(:needs_targets(id, _) | :needs_consent(id)) => :asks(id)
+    some(:endless(_) | :too_long(_) | :number_too_large) => :goes_on
+  }
+}
+
+fn expect_agreement(situation: Situation) {
+  outcome = referee.rule(situation.board, situation.chains, 5000)
+  entries = outcome.game.journal.rulings.filter_map(ruling => entry_for(ruling))
+  var model = Model.new(situation.board)
+  ending = model.play(situation.chains)
+  expect entries.first_items(model.log.size) == model.log.first_items(entries.size)
+
+  // Where the model gave up, the referee got at least as far, unless it saw a loop.
+  if ending is :goes_on {
+    expect entries.size >= model.log.size or outcome.stop is some(:endless(_))
+    return
+  }
+
+  expect (ending_for(outcome.stop), entries.size) == (ending, model.log.size)
+  board = outcome.game.board
+  expect board.players.map(player => player.life) == model.lives.values()
+  expect board.card_ids().sorted_by(id => board.cards[id].arrival) == model.order
+  expect board.cards.map(card => Piece {
+    zone: card.zone,
+    damage: card.damage,
+    is_tapped: card.is_tapped,
+  }) == model.pieces.values()
+}
+
+test "the referee agrees with the model on games that often loop" {
+  expect_agreement(read_situation(words.sections("f", random_game(each(0..500)))))
+}
+
+test "the referee agrees with the model on games that use the whole language" {
+  for situation in wide_games(each(0..500)) { expect_agreement(situation) }
+}
+
+test "those games have every kind of event, and each is also replaced and reacted to" {
+  set_time_limit(120s)
+  var seen = Set<(Text, cards.Verb)>(), settled = 0
+  for seed in 0..500 {
+    situation = wide_games(seed).last() else panic("there's at least one")
+    outcome = referee.rule(situation.board, situation.chains, 1000)
+    if outcome.stop is none and situation.chains.size > 1 { settled += 1 }
+    for ruling in outcome.game.journal.rulings {
+      if ruling is :replaced(event, _, _) { seen.add(("replaced", event.verb)) }
+      if ruling is :reacts(_, event) { seen.add(("reacted to", event.verb)) }
+    }
+  }
+
+  expect cards.Verb.all.filter(verb => not seen.has(("replaced", verb))) == [:play]
+  expect cards.Verb.all.all(verb => seen.has(("reacted to", verb)))
+  expect settled >= 50
+}
