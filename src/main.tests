@@ -63,6 +63,7 @@ test "bad input exits with 2, and an undecided chain with 3" with scenarios {
       == CommandResult { exit_code: 2, stderr: "rulings: table:2: no card is named Bolt\n" }
     expect run_command("").exit_code == 2
     expect run_command("cards table --max-rulings 0").exit_code == 2
+    expect run_command("cards table --max-rulings 1").exit_code == 3
     expect run_command("cards table --max-rulings 3").exit_code == 3
 
     write_file("more", "choices\n  Ben plays Bolt")

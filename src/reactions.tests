@@ -56,6 +56,13 @@ test "cards that die together see each other die, and one in hand sees nothing" 
   )
 }
 
+test "a chain stops as soon as it has more reactions than could be ruled on" {
+  text = duel("hand: Flood", "play: Mourner{", Mourner".repeat(9)}", ["Ana plays Flood"])
+  outcome = samples.outcome_of(text, 50)
+  expect outcome.stop == :too_long(50)
+  expect outcome.game.triggers.size < 50
+}
+
 test "cards that enter together see each other, and a later one doesn't see an earlier" {
   (ability, bens_life) = each((1, 4), (2, 3))
   _ = expect_rulings(

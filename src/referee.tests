@@ -101,6 +101,16 @@ test "drawing stops when the deck is empty" {
   ])
 }
 
+test "a draw of no cards draws none" {
+  text = samples.duel(
+    "card Well\n  action: gain 1 life\n  when you gain life: draw half that many cards",
+    "play: Well\n  deck: Well",
+    "hand:",
+    ["Ana uses Well 1"],
+  )
+  _ = expect_rulings(text, ["would draw a card, but that comes to nothing", "deck: Well 2"])
+}
+
 test "a response that never comes up is a mistake" {
   text =
     duel("hand: Bear", "hand: Deny, Bolt", ["Ana plays Bear", "Ben responds to Bolt with Deny"])
@@ -111,6 +121,12 @@ test "the limit on rulings is for each chain" {
   text = duel("hand: Bear", "hand: Pinger", ["Ana plays Bear", "Ben plays Pinger"])
   expect outcome_of(text, 5).stop is none
   expect outcome_of(text, 4).stop == :too_long(4)
+}
+
+test "a chain that's cut off has exactly as many rulings as the limit allows" {
+  limit = each(1..=8)
+  outcome = outcome_of(duel("hand: Bolt", "play: Bear", ["Ana plays Bolt targeting Bear"]), limit)
+  expect outcome.stop == :too_long(limit) and outcome.game.journal.rulings.size == limit
 }
 
 // Plays a chain out without looking for repeats between effects.

@@ -44,6 +44,12 @@ const designs = """
     when you gain life: gain that much minus 1 life
   card Plenty (spell)
     action: gain 4 life
+  card Well
+    action: gain 1 life
+  card Giver
+    when you gain life: target player gains 1 life
+  card Cap
+    if you would gain life: gain 1 life instead
   card Altar
     action (sacrifice a creature): each opponent loses 1 life
   """
@@ -76,6 +82,38 @@ test "a loop that drains a player is flagged once, and played out" {
     "no life left for Ben",
   ])
   expect printed.count("REPEAT") == 1
+}
+
+test "a long draining loop is still flagged just once" {
+  printed = expect_rulings(sparked("Leech").replace("life 3", "life 20"), ["no life left for Ben"])
+  expect printed.count("REPEAT") == 1
+}
+
+test "a position that a response brings back isn't endless" {
+  again = "Ana responds to Bear with Well"
+  _ = expect_rulings(duel("hand: Bear\n  play: Well", "hand:", ["Ana plays Bear", again, again]), [
+    "choices brought it back",
+    "Bear enters play",
+    "Nothing is left pending",
+  ])
+}
+
+test "a loop says whether a target, an order or a replacement was chosen in it" {
+  text = each(
+    "{sparked("Giver")}\n  Ana always aims Giver at Ana",
+    sparked("Echo, Echo"),
+    sparked("Echo, Cap, Cap"),
+  )
+  expect outcome_of(text).stop == :endless(true)
+  expect outcome_of(sparked("Echo, Cap")).stop == :endless(false)
+}
+
+test "what a loop cuts off is listed" {
+  text = "{sparked("Echo, Echo")}\n  Ben plays Banish targeting Echo 1"
+  _ = expect_rulings(text, [
+    "Still pending, newest first: #7 Echo 2, #6 Echo 1, #4 Echo 1, #2 Echo 1.",
+  ])
+  expect outcome_of(text).unreached.map(spot => spot.line) == [text.lines().size]
 }
 
 test "an optional loop lasts as long as its player wants" {
