@@ -45,6 +45,32 @@ test "an ability can follow a target that it has moved" {
   expect ability_of("action: exile target creature; return it to play").instructions.size == 2
 }
 
+test "other wordings mean the same" {
+  expect ability_of("whenever a player gains life: that player draws a card")
+    == ability_of("when a player gains life: it draws 1 card")
+}
+
+test "a target that may be a player can go on to gain life" {
+  expect ability_of(
+    "action: deal 1 damage to target creature or player; it gains 1 life"
+  ).instructions[1].who == :the(:target(0))
+}
+
+test "only an event with an amount has a 'that much'" {
+  for event in ["takes damage", "is healed", "gains life", "loses life"] {
+    expect mistake_in("card A\n  when a card or player {event}: gain that much life")
+      == "no mistake"
+  }
+
+  for event in [
+    "draws a card", "is tapped", "is untapped", "is played", "is canceled", "is discarded",
+    "is exiled", "enters play", "leaves play", "returns to hand", "returns to deck",
+  ] {
+    expect mistake_in("card A\n  when a card or player {event}: gain that much life")
+      .contains("'that much' needs")
+  }
+}
+
 test "the verb says where its target is" {
   expect ability_of("action: cancel target creature; discard target card").targets
       .map(filter => filter.nouns)
@@ -64,6 +90,14 @@ test "an ability that makes no sense is refused, with the reason" {
     ("when this dies: tap the source", "'the source' needs a 'when' or an 'if' about damage"),
     ("if this would die: exile this", "expected 'instead', but the line ends"),
     ("if this would die: tap target card instead", "a replacement can't have a target"),
+    ("action: exile that card", "'that' needs a 'when' or an 'if'"),
+    ("action (tap this, tap this): gain 1 life", "a card can't be tapped twice"),
+    ("action (sacrifice a card in hand): gain 1 life", "only a card in play can be sacrificed"),
+    ("action: this gains 1 life", "this effect can never happen to 'this'"),
+    ("action: target player gains 1 life; tap it", "this effect can never happen to 'it'"),
+    ("action: tap target card; it gains 1 life", "this effect can never happen to 'it'"),
+    ("action: each player sings", "expected 'gains', 'loses' or 'draws', but found 'sings'"),
+    ("action: gain twice 2 life", "expected 'that much', but found '2'"),
   ] {
     expect mistake_in("card A\n  {text}") == "f:2: {reason}"
   }
@@ -73,3 +107,5 @@ expect mistake_in("card A\ncard a") == "f:2: there's already a card named a"
 expect mistake_in("card A (enemy)") == "f:1: 'enemy' can't be a kind"
 expect mistake_in("card A\n  action: return target card to play").contains("say where the card is")
 expect mistake_in("card A (spell)\n  when a card dies: gain 1 life").contains("never in play")
+expect mistake_in("card A (health 1, health 2)") == "f:1: health is given twice"
+expect mistake_in("card A\n  when a player is played: gain 1 life").contains("can never happen")

@@ -39,6 +39,7 @@ test "a position that can't exist is refused" {
     ("  hand: Bear (tapped)", "only a card in play can be tapped or damaged"),
     ("player ANA (life 1)", "two things on the table are named ANA"),
     ("player Ben (life 0)", "expected a number that's at least 1, but found '0'"),
+    ("player Ben", "expected the player's life, as in '(life 20)', but the line ends"),
   ] {
     expect mistake_in("player Ana (life 5)\n{text}") == "f:2: {reason}"
   }

@@ -111,6 +111,12 @@ test "a draw of no cards draws none" {
   _ = expect_rulings(text, ["would draw a card, but that comes to nothing", "deck: Well 2"])
 }
 
+test "the action of a creature in hand can't be used" {
+  _ = expect_rulings(duel("hand: Pinger", "hand:", ["Ana plays Pinger (ability 1)"]), [
+    "Pinger has to be in play to use an ability",
+  ])
+}
+
 test "a response that never comes up is a mistake" {
   text =
     duel("hand: Bear", "hand: Deny, Bolt", ["Ana plays Bear", "Ben responds to Bolt with Deny"])

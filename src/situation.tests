@@ -55,7 +55,16 @@ test "a choice that can't be understood is refused" {
     ("  Rat 1 plays Rat 2", "a choice begins with a player"),
     ("  Player 1 responds with Rat 1", "the first choice has to be 'plays' or 'uses'"),
     ("  Player 1 uses Old Altar (ability 2)", "Old Altar has no ability 2"),
+    ("  Player 1 plays Rat 1, Rat 2", "expected the end of the line, but found ','"),
   ] {
     expect mistake_in(text) == "f:2: {reason}"
   }
+}
+
+expect mistake_in("  Player 1 sings").starts_with("f:2: expected a player, and then one of: plays")
+
+test "a player can't answer for another's card" {
+  answer = each("accepts Rat 1", "declines Rat 1", "aims Rat 1 at Ben", "orders Rat 1")
+  expect mistake_in("  Player 1 uses Old Altar\n  Ben {answer}\nplayer Ben (life 1)")
+    == "f:3: Rat 1 belongs to Player 1"
 }
