@@ -28,6 +28,12 @@ pub type Board {
   clock: Int = 0,
 }
   claim every card in @cards { card.arrival < @clock }
+  // Once it's on the table, a card is never lost, and keeps its name and its owner.
+  claim every method except [add_card] {
+    @cards.size == (old @cards).size and every index, card in @cards {
+      card.name == (old @cards)[index].name and card.owner == (old @cards)[index].owner
+    }
+  }
 
 // A life total, a card's damage or an amount no longer fits in 64 bits.
 pub data NumberTooLarge {}

@@ -122,6 +122,17 @@ fn Batch.is_watching(self, card: CardId, board: Board) -> Bool {
 pub fn in_chosen_order(triggers: [Trigger], names: [AbilityName]) -> List<Trigger> {
   claim is_permutation(result, triggers)
 
+  // Whatever resolves before a named reaction was named no later.
+  claim every upper in 0..result.size {
+    every lower in 0..upper {
+      every place, name in names {
+        if name.covers(result[lower].id) {
+          any earlier in 0..=place { names[earlier].covers(result[upper].id) }
+        }
+      }
+    }
+  }
+
   triggers.sorted_by(
     trigger => -(names.find_where(name => name.covers(trigger.id)) else names.size)
   )

@@ -35,6 +35,8 @@ pub fn rule(board: Board, chains: [Chain], max_rulings: Int) -> Outcome {
     }
   }
 
+  // No card is made during a game, and there's one way for an effect to become pending.
+  claim never uses Board.add_card
   claim never uses effects.Stack.push except [Referee.make_pending]
 
   var referee = Referee { game: Game { board, journal: Journal.new(max_rulings) } }
