@@ -23,10 +23,6 @@ pub fn ability_ids(board: Board) -> List<AbilityId> {
 
   var ids = List<AbilityId>()
   for card: CardId, each in board.cards {
-    invariant every id: AbilityId {
-      ids.count_of(id) == if id.role(board) is not none and Int(id.card) < card { 1 } else { 0 }
-    }
-
     for index in 0..each.design.abilities.size {
       invariant every id: AbilityId {
         ids.count_of(id)

@@ -21,11 +21,7 @@ pub fn read_table(sections: [Section], designs: Map<Text, Frozen<Design>>) -> (B
     owner = board.add_player(player)
     names.add(section.heading.spot, player.name, :player(owner))
     for line in section.body {
-      invariant every entry in listed { entry.1.zone is not :stack }
-
       for card in read_pile(line, owner, designs) {
-        invariant every entry in listed { entry.1.zone is not :stack }
-
         names.copies.increment(words.key(card.name))
         listed.push((line.spot, card))
       }
@@ -34,8 +30,6 @@ pub fn read_table(sections: [Section], designs: Map<Text, Frozen<Design>>) -> (B
 
   var numbers = Map<Text, Int>()
   for (spot, card) in listed {
-    invariant every each in board.cards { each.zone is not :stack }
-
     key = words.key(card.name)
     numbers.increment(key)
     name = if names.copies[key] == 1 { card.name } else { "{card.name} {numbers[key]}" }
