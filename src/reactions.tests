@@ -60,7 +60,7 @@ test "a chain stops as soon as it has more reactions than could be ruled on" {
   text = duel("hand: Flood", "play: Mourner{", Mourner".repeat(9)}", ["Ana plays Flood"])
   outcome = samples.outcome_of(text, 50)
   expect outcome.stop == :too_long(50)
-  expect outcome.game.triggers.size < 50
+  expect not outcome.game.journal.rulings.any(ruling => ruling is :reacts(_, _))
 }
 
 test "cards that enter together see each other, and a later one doesn't see an earlier" {

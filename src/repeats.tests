@@ -39,6 +39,7 @@ const designs = """
   card Trap (trap)
     when this is discarded: destroy each engine
   card Latch
+    action: gain 1 life
     when you gain life: destroy each tapped card; tap this; gain 1 life
   card Fade
     when you gain life: gain that much minus 1 life
@@ -152,7 +153,8 @@ test "a chain isn't endless if all that changes is a deck's order, a tap or an a
       duel("hand:", "hand: Spark\n  play: Wheel\n  deck: Bear, Trap", ["Ben plays Spark"]),
       "Wheel dies",
     ),
-    (sparked("Latch"), "Latch dies"),
+    // The Latch sets itself off, so that the first round has the same source as the second.
+    (duel("play: Latch", "hand:", ["Ana uses Latch"]), "Latch dies"),
     (duel("hand: Plenty\n  play: Fade", "hand:", ["Ana plays Plenty"]), "comes to nothing"),
   )
   expect not expect_rulings(text, [ending, "Nothing is left pending"]).contains("REPEAT")
