@@ -28,6 +28,8 @@ pub fn Event.turned_into(
   amount: Int,
   replacer: CardId,
 ) -> Event {
+  claim result.verb == verb and result.subject == subject
+
   // Damage that's changed or redirected still comes from the same card.
   claim if @verb is :damage and result.verb is :damage { result.source == @source }
 
