@@ -14,9 +14,9 @@ SPEC.md doesn't give the game's own rules, so these were decided here. The desig
 ## Rules that must always hold
 1. Pending effects resolve from newest to oldest.
 2. A replacement applies at most once to any one event.
-3. A replaced event never triggers reactions in its original form.
+3. A replaced event never triggers reactions in its original form. Each reaction is to an event that happened.
 4. Targets are checked again when an effect resolves, and it skips any that's no longer legal.
-5. Every card is in exactly one place at all times.
+5. Every card is in exactly one place at all times. It's on the stack exactly while its cost is being paid, or the effect of playing it is pending or resolving.
 6. A chain that repeats a position is flagged, and a chain that would end is never called endless.
 
 ## Other rules
@@ -27,10 +27,11 @@ SPEC.md doesn't give the game's own rules, so these were decided here. The desig
 - An ability may only name a kind that some card has, which catches misspellings.
 - A reaction or a replacement about what happens to `this` works wherever the card is.
 - All that one effect between semicolons does happens at once. A card reacts to it if it was in play just before or just after.
-- A replacement stops working as soon as its card leaves play, unless that card is one of those being acted on at once.
+- A replacement stops working as soon as its card leaves play, unless that card is one of those being acted on at once. Cards that enter play together don't replace each other's arrival.
 - An event that can't happen, such as a draw from an empty deck or 0 damage, is neither replaced nor reacted to. An empty deck doesn't lose the game.
 - Each card that's drawn is its own event, and doesn't count as returning to hand. A spell's going to the discard after it resolves isn't an event.
-- Damage that a replacement changes or redirects keeps its source.
+- Damage that a replacement changes or redirects keeps its source. Damage that it makes from another kind of event comes from its own card.
+- A played card that leaves the stack before its turn doesn't resolve, wherever it goes. One that's still there after it resolves is discarded, even if it isn't a spell.
 - Costs are events. One that's replaced still counts as paid. A sacrificed card dies.
 - After each move and each resolved effect, a player with no life loses, then cards with lethal damage die together, and then reactions become pending. A card that's saved from lethal damage is healed.
 - With no order given, a player's reactions become pending as they were triggered, and for one event as the cards are listed. So do several reactions of one ability, always. With no choice given, the first listed replacement applies.

@@ -87,11 +87,17 @@ A chain whose amounts keep growing never repeats. It's `UNDECIDED` after 10,000 
 The exit code is 0 if all was settled, 1 if a repeat was flagged, 2 for a mistake in a file or a choice that's illegal or missing, 3 if a chain is undecided, and 4 if output was lost.
 
 ## What's proved, and what's tested
-- **Order.** It's proved that the stack always gives up its newest effect for resolving. The order in which simultaneous reactions go onto it is only tested.
-- **Replacements.** It's proved that none applies twice to an event, or to what it turned that event into, and that an event stands exactly when each replacement that was found for it has applied. Finding them is only tested.
-- **Reactions.** It's proved that once an event is replaced, only the replacement's results are recorded for cards to react to. Matching reactions to those is only tested.
-- **Targets.** It's proved that the check at resolution keeps exactly the targets that haven't moved and still fit their description, and that an effect's words for any other target stand for nothing. What fits a description, and that an effect with no target left does nothing, are only tested.
-- **Places.** It's proved that each card is in exactly one pile, once, and that moving a card makes, loses and changes no other.
-- **Only tested:** repeats, costs, reading the files and the wording of the rulings. The rulings of 500 random games are replayed against the five rules above, and their loops are checked by playing them out.
+The proofs start from the cards and choices as they were read, and end before the rulings are put into words. Most rule out a wrong step. That no step is left out is only tested.
+
+- **Order.** It's proved that what resolves is the newest pending effect, that taking a card off the stack leaves the other effects in order, and that sorting reactions by an `orders` line has the named ones resolve first. Turn order, and which `orders` line is used, are only tested.
+- **Replacements.** It's proved that none applies twice to an event, or to what it turned that event into. Those on offer are exactly the unused ones whose words fit the event and whose card is where it works, and the event stands only if there's none. Damage that's turned into other damage keeps its source. Which one is picked, and carrying out its words, are only tested.
+- **Reactions.** It's proved that each reaction that becomes pending is to an event that was ruled to have happened, and that no ability reacts to an event more often than it happened. Once an event is replaced, only the replacement's results are recorded for cards to react to. For a recorded event, each reaction that fits is found once, and no other. That all of those go on to become pending, and what an event does to the table, are only tested.
+- **Targets.** It's proved that a description picks out what a separate definition says it should, and that the check at resolution keeps exactly the targets that haven't moved and still fit. An effect's words for any other target stand for nothing, and an effect with no target left causes no event. Which `aims` line is used is only tested.
+- **Places.** It's proved that each card is in exactly one pile, once, and that a game makes and loses no card and changes no owner. Between steps, a card is on the stack exactly when the effect of playing it is pending, and none is left there once every chain has settled. If the rulings stop partway through a step, the card that was being paid for or resolved may still be on the stack.
+- **Repeats.** It's proved that a position holds every card's zone, damage and tapping, each deck's order and the effect that's about to resolve. A repeat is only called endless if that position was seen before, no choice has been used up since, nobody has less life, and the effect beneath is still waiting. That such a chain really can't end, and that every repeat is flagged, are only tested.
+- **Checked at run time:** that no effect or cost plays a card, which the proof about the stack relies on, and that an impossible event is never applied.
+- **Also only tested:** costs, lethal damage, losing, reading the files and the wording of the rulings.
+
+Besides worked examples, the tests have 1,000 random games. Half are made to loop, and half use the whole language. Each is played again by a second, plain referee (src/model.tests) that doesn't look for repeats, and the two have to agree on its first 400 moves, events and reactions, and on the final table if it ends by then. Both follow NOTES.md, so they'd share a mistake in it. The rulings of 700 of the games are also replayed with real piles of cards.
 
 NOTES.md has the smaller rules, and the questions that SPEC.md left open.
