@@ -30,6 +30,8 @@ const designs = """
     when a player takes damage from a spell: gain 10 life
   card Avenger
     when a player takes damage: exile the source
+  card Bomb
+    if you would gain life: destroy each creature instead
   card Sling
     action: deal 1 damage to each opponent
   card Flood (spell)
@@ -96,6 +98,14 @@ test "a replacement that removes its own card is used up" {
     "Ward dies",
     "play: Bear 1, Bear 2 (damage 1)",
   ])
+}
+
+test "a replacement acts on its cards at once, however they're listed" {
+  listed = each("Reaper, Bear", "Bear, Reaper")
+  _ = expect_rulings(
+    duel("hand: Gift\n  play: Bomb", "play: {listed}", ["Ana plays Gift (ability 1)"]),
+    ["Bomb replaces", "Bear would die, but Reaper replaces", "exile: {listed}"],
+  )
 }
 
 test "a card that's saved from lethal damage is healed" {
