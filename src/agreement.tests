@@ -4,6 +4,7 @@ import ./model { Ending, Entry, Model, Piece }
 import ./random_games { random_game }
 import ./referee
 import ./rulings { Ruling, Stop }
+import ./same_words { bomb_game }
 import ./situation { Situation, read_situation }
 import ./wide_games { wide_games }
 import ./words
@@ -60,6 +61,10 @@ fn expect_agreement(situation: Situation) {
 
 test "the referee agrees with the model on games that often loop" {
   expect_agreement(read_situation(words.sections("f", random_game(each(0..500)))))
+}
+
+test "the referee agrees with the model on games that are full of replacements" {
+  expect_agreement(read_situation(words.sections("f", bomb_game(each(0..500), has_fuse: true))))
 }
 
 test "the referee agrees with the model on games that use the whole language" {

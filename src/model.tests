@@ -215,7 +215,7 @@ fn Job.amount(self, amount: Amount) -> Int {
   }
 }
 
-// What one instruction has done so far, and whether each card that it acts on began in play.
+// What one instruction has done so far, and whether each card that's being acted on began in play.
 data Round { began_in_play: Map<CardId, Bool>, deeds: List<Deed> = [] }
 
 fn Model.replacer(edit self, deed: Deed, used: [AbilityId], round: Round) -> AbilityId? {
@@ -276,9 +276,17 @@ fn Model.attempt(
     job = Job.answering(id, deed)
     for step in @ability(id).instructions {
       from = if verb is :damage and step.verb is :damage { source } else { id.card }
-      for thing in @subjects(job, step.who) {
+      things = @subjects(job, step.who)
+      outer = copy round.began_in_play
+      for thing in things {
+        if thing is :card(card) { round.began_in_play[card] = @is_in_play(card) }
+      }
+
+      for thing in things {
         @attempt(step.verb, thing, job.amount(step.amount), from, used + [id], edit round)
       }
+
+      round.began_in_play = outer
     }
   }
 }

@@ -1,0 +1,69 @@
+// The same effects have to do the same, whether an action or a replacement has them.
+import random { Rng }
+import ./samples { duel, outcome_of }
+
+const creatures: List<Text> = ["this", "a creature", "a creature", "another creature"]
+
+const threats: List<Text> = [
+  "die", "be exiled", "enter play", "leave play", "take damage", "be tapped",
+]
+
+// Each is an effect, with a star for whom it acts on, and the creatures that it can act on.
+const deeds: List<(Text, Text)> = [
+  ("destroy *", "each creature"),
+  ("exile *", "each creature"),
+  ("exile *", "each creature in discard"),
+  ("return * to hand", "each enemy creature"),
+  ("return * to play", "each creature in discard"),
+  ("return * to play", "each creature in exile"),
+  ("deal 1 damage to *", "each creature"),
+  ("tap *", "each creature"),
+]
+
+fn pick<T: Copy>(edit rng: Rng, items: [T]) -> T { items[rng.below(items.size)] }
+
+// With `who`, they may act on that in place of each creature.
+fn random_effects(edit rng: Rng, who: Str?) -> Text {
+  var effects = List<Text>()
+  for _ in 0..=rng.below(2) {
+    (deed, everyone) = pick(edit rng, deeds)
+    effects.push(
+      deed.replace("*", if who is some(one) and rng.below(3) > 0 { one } else { everyone })
+    )
+  }
+
+  effects.join("; ")
+}
+
+// The Bomb's action has some effects, or else it gets the same ones from the Fuse's replacement.
+pub fn bomb_game(seed: Int, has_fuse: Bool) -> Text {
+  var rng = random.new(seed)
+  effects = random_effects(edit rng, none)
+  var designs = """
+    card Bomb
+      action: {if has_fuse { "discard each fuse" } else { effects }}
+    card Fuse (fuse)
+      if this would be discarded: {effects} instead
+    """
+  for name in ["A", "B", "C", "D"] {
+    designs.add("\ncard {name} (creature, health 2)")
+    threat = "{pick(edit rng, creatures)} would {pick(edit rng, threats)}"
+    designs.add("\n  if {threat}: {random_effects(edit rng, "it")} instead")
+  }
+
+  duel(designs, "play: Bomb, A, B\n  hand: Fuse", "play: C\n  discard: D", ["Ana uses Bomb"])
+}
+
+fn events_of(text: Str) -> List<Text> {
+  game = outcome_of(text).game
+  game.journal.rulings.filter_map(ruling => if ruling is :happens(event, _) {
+    "{event.verb} {game.board.name(event.subject)}"
+  } else {
+    none
+  })
+}
+
+test "effects do the same in a replacement as in an action" {
+  seed = each(0..500)
+  expect events_of(bomb_game(seed, has_fuse: true)) == events_of(bomb_game(seed, has_fuse: false))
+}
