@@ -1,5 +1,5 @@
 // Finds the reactions to what has happened, and puts them in order.
-import ./board { Board, CardId, PlayerId, Thing }
+import ./board { Board, CardId, PlayerId }
 import ./choices { AbilityName }
 import ./effects { AbilityId, Cause, Effect, ability_ids }
 import ./events { Event }
@@ -7,41 +7,13 @@ import ./replacements { FinalEvent }
 import ./targets { sight }
 
 // The events of one instruction, which count as happening at the same time.
-pub type Batch {
-  subjects: List<CardId>,
-  was_in_play: List<Bool>,
-  pub readonly happened: List<FinalEvent> = [],
-}
+pub type Batch { was_in_play: List<Bool>, pub readonly happened: List<FinalEvent> = [] }
 
-pub fn Batch.new(board: Board, subjects: [Thing]) -> Batch {
+pub fn Batch.new(board: Board) -> Batch {
   claim result.happened.is_empty()
   claim result.was_in_play == board.cards.map(card => card.zone == :play)
-  claim every id: CardId { result.subjects.has(id) == subjects.has(:card(id)) }
 
-  Batch {
-    subjects: subjects.filter_map(thing => if thing is :card(id) { id } else { none }),
-    was_in_play: which_in_play(board),
-  }
-}
-
-fn which_in_play(board: Board) -> List<Bool> { board.cards.map(card => card.zone is :play) }
-
-// The cards whose replacements work. Those that the instruction acts on count as being where they
-// began, so it doesn't matter which of them is handled first.
-pub fn Batch.replacing_cards(self, board: Board) -> List<Bool> {
-  claim result.size == board.cards.size
-  claim every index, card in board.cards {
-    result.get(index)
-      == if @subjects.any(id => Int(id) == index) {
-        @was_in_play.get(index)
-      } else {
-        card.zone == :play
-      }
-  }
-
-  var in_play = which_in_play(board)
-  for id in @subjects { in_play[Int(id)] = @was_in_play[Int(id)] }
-  in_play
+  Batch { was_in_play: board.cards.map(card => card.zone is :play) }
 }
 
 pub fn Batch.record(edit self, final: FinalEvent) { @happened.push(final) }

@@ -1,5 +1,5 @@
 // Decides whether an event stands or is replaced.
-import ./board { Board }
+import ./board { Board, CardId, Thing }
 import ./effects { AbilityId, ability_ids }
 import ./events { Event }
 
@@ -15,6 +15,45 @@ pub fn History.followed_by(self, id: AbilityId) -> History {
   claim result.applied == @applied + [id]
 
   History { applied: @applied + [id] }
+}
+
+// The cards that are being acted on at once, by an instruction and by those that it stands in for.
+// They count as being where they began, so it doesn't matter which of them is handled first.
+pub type Sweep { began_in_play: Map<CardId, Bool> = Map() }
+
+pub fn Sweep.empty() -> Sweep {
+  claim result.began_in_play.is_empty()
+
+  Sweep {}
+}
+
+// Adds the subjects of an instruction that's about to begin.
+pub fn Sweep.including(self, board: Board, subjects: [Thing]) -> Sweep {
+  claim every id: CardId {
+    result.began_in_play.get(id)
+      == if subjects.has(:card(id)) {
+        board.cards.get(Int(id))?.zone == :play
+      } else {
+        @began_in_play.get(id)
+      }
+  }
+
+  var wider = copy self
+  for subject in subjects {
+    if subject is :card(id) { wider.began_in_play[id] = board.cards[id].zone is :play }
+  }
+
+  wider
+}
+
+// For each card, whether its replacements work.
+pub fn Sweep.replacing_cards(self, board: Board) -> List<Bool> {
+  claim result.size == board.cards.size
+  claim every id: CardId, card in board.cards {
+    result[Int(id)] == (@began_in_play.get(id) else (card.zone == :play))
+  }
+
+  board.card_ids().map(id => @began_in_play.get(id) else (board.cards[id].zone is :play))
 }
 
 // An event in the form that nothing replaces. Only `judge` makes one, and only these are recorded

@@ -5,7 +5,7 @@ import ./choices { Answer, Script }
 import ./effects { AbilityId, Effect, EventScope, Origin, Scope, Stack }
 import ./events { Event }
 import ./reactions { Batch, Trigger, times_triggered }
-import ./replacements { FinalEvent, History, judge, matching }
+import ./replacements { FinalEvent, History, Sweep, judge, matching }
 import ./rulings { Journal, Stop, TargetCheck }
 
 pub data Game {
@@ -137,11 +137,17 @@ pub fn Game.do_at_once(edit self, verb: Verb, subjects: [Thing], amount: Int, so
   claim if subjects is [:card(card)] { stays_in_step(old self, self, card) }
   claim only_reacts_to_events(old self, self)
 
-  var batch = Batch.new(@board, subjects)
+  var batch = Batch.new(@board)
+  sweep = Sweep.empty().including(@board, subjects)
   for subject in subjects {
     invariant records_what_happens(old @journal, [], @journal, batch.happened)
 
-    @attempt_each(Event.new(@board, verb, subject, amount, source), History.new(), edit batch)
+    @attempt_each(
+      Event.new(@board, verb, subject, amount, source),
+      History.new(),
+      sweep,
+      edit batch,
+    )
   }
 
   for done, final in batch.happened {
@@ -190,22 +196,25 @@ spec fn records_what_happens(
 }
 
 // Each card that's drawn is an event of its own.
-fn Game.attempt_each(edit self, event: Event, history: History, edit batch: Batch) {
+fn Game.attempt_each(edit self, event: Event, history: History, sweep: Sweep, edit batch: Batch) {
   proved require event.is_current(@board)
   claim stays_in_step(old self, self, card_played_by(event))
   claim only_adds_results_of(old batch, batch, history.applied)
   claim records_what_happens(old @journal, old batch.happened, @journal, batch.happened)
 
-  if event.verb is not :draw or event.amount <= 0 { return @attempt(event, history, edit batch) }
+  if event.verb is not :draw or event.amount <= 0 {
+    return @attempt(event, history, sweep, edit batch)
+  }
+
   single = Event { ..event, amount: 1 }
   for _ in 0..event.amount {
     is_last = single.obstacle(@board) is not none
-    @attempt(single, history, edit batch)
+    @attempt(single, history, sweep, edit batch)
     if is_last { break }
   }
 }
 
-fn Game.attempt(edit self, event: Event, history: History, edit batch: Batch) {
+fn Game.attempt(edit self, event: Event, history: History, sweep: Sweep, edit batch: Batch) {
   proved require event.is_current(@board)
   claim stays_in_step(old self, self, card_played_by(event))
   claim only_adds_results_of(old batch, batch, history.applied)
@@ -213,14 +222,15 @@ fn Game.attempt(edit self, event: Event, history: History, edit batch: Batch) {
 
   if event.obstacle(@board) is some(obstacle) { return @journal.add(:impossible(event, obstacle)) }
 
-  in_play = batch.replacing_cards(@board)
+  in_play = sweep.replacing_cards(@board)
   @note_already_applied(event, history, in_play)
   match judge(event, history, @board, in_play) {
     :stands(final) => {
       @happen(event)
       batch.record(final)
     }
-    :replaceable(ids) => @replace(event, ids[@choose_replacement(event, ids)], history, edit batch)
+    :replaceable(ids) =>
+      @replace(event, ids[@choose_replacement(event, ids)], history, sweep, edit batch)
   }
 }
 
@@ -249,7 +259,14 @@ fn preferred(answer: Answer, ids: [AbilityId]) -> Int? {
   ids.find_where(id => name.covers(id))
 }
 
-fn Game.replace(edit self, event: Event, id: AbilityId, history: History, edit batch: Batch) {
+fn Game.replace(
+  edit self,
+  event: Event,
+  id: AbilityId,
+  history: History,
+  sweep: Sweep,
+  edit batch: Batch,
+) {
   // A replacement applies at most once to any one event.
   proved require not history.applied.has(id)
 
@@ -264,10 +281,13 @@ fn Game.replace(edit self, event: Event, id: AbilityId, history: History, edit b
   ability = copy id.ability(@board)
   for instruction in ability.instructions {
     amount = scope.amount(instruction.amount)
-    for subject in @subjects_of(instruction, scope) {
+    subjects = @subjects_of(instruction, scope)
+    wider = sweep.including(@board, subjects)
+    for subject in subjects {
       @attempt_each(
         event.turned_into(@board, instruction.verb, subject, amount, id.card),
         inherited,
+        wider,
         edit batch,
       )
     }
