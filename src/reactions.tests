@@ -10,6 +10,10 @@ const designs = """
     when this dies: you may return this to play
   card Archer (relic)
     when a creature dies: deal 1 damage to target creature
+  card Pyre
+    if a creature would die: destroy it; exile it instead
+  card Halo
+    if a creature would die: destroy it; return it to play instead
   card Murder (spell)
     action: destroy target creature
   card Flood (spell)
@@ -70,6 +74,20 @@ test "cards that enter together see each other, and a later one doesn't see an e
       "Ana plays Dawn (ability {ability})",
     ]),
     ["Ana (life 4)", "Ben (life {bens_life})"],
+  )
+}
+
+test "a reaction loses track of a card that a replacement has moved again" {
+  moves = ["Ana plays Murder targeting Phoenix", "Ben always accepts Phoenix"]
+  _ = expect_rulings(duel("hand: Murder", "play: Pyre, Phoenix", moves), [
+    "Phoenix dies",
+    "Phoenix is exiled",
+    "its own card has moved",
+    "exile: Phoenix",
+  ])
+  _ = expect_rulings(
+    duel("hand: Murder", "play: Halo, Crow, Bear", ["Ana plays Murder targeting Bear"]),
+    ["Bear dies", "Bear enters play", "the card that it reacted to has moved", "Crow, Bear\n"],
   )
 }
 
