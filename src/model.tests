@@ -34,6 +34,7 @@ pub type Model {
   pub readonly order: List<CardId> = [],  // From the first to arrive to the last.
   pub readonly lives: Map<PlayerId, Int> = Map(),
   pub readonly log: List<Entry> = [],
+  moved: List<Thing> = [],  // Each move so far, by its card.
   pending: List<Job> = [],
   triggered: List<Job> = [],
   answers: List<Answer> = [],
@@ -78,6 +79,7 @@ fn Model.move(edit self, card: CardId, zone: Zone) {
   @pieces[card] = Piece { zone }
   @order.retain(each => each != card)
   @order.push(card)
+  @moved.push(:card(card))
 }
 
 fn Model.fits(self, filter: Filter, holder: CardId, thing: Thing) -> Bool {
@@ -216,7 +218,8 @@ fn Job.amount(self, amount: Amount) -> Int {
 }
 
 // What one instruction has done so far, and whether each card that's being acted on began in play.
-data Round { began_in_play: Map<CardId, Bool>, deeds: List<Deed> = [] }
+// With each deed is the number of moves that had been made by its end.
+data Round { began_in_play: Map<CardId, Bool>, deeds: List<(Deed, Int)> = [] }
 
 fn Model.replacer(edit self, deed: Deed, used: [AbilityId], round: Round) -> AbilityId? {
   var ids = List<AbilityId>()
@@ -268,7 +271,7 @@ fn Model.attempt(
     if not @is_possible(deed) { return }
     id = @replacer(deed, used, round) else {
       @carry_out(deed)
-      round.deeds.push(deed)
+      round.deeds.push((deed, @moved.size))
       continue
     }
 
@@ -297,12 +300,15 @@ fn Model.at_once(edit self, verb: Verb, subjects: [Thing], amount: Int, source: 
   var round = Round { began_in_play: Map.of(acted_on, id => (id, @is_in_play(id))) }
   for subject in subjects { @attempt(verb, subject, amount, source, [], edit round) }
 
-  for deed in round.deeds {
+  for (deed, moves) in round.deeds {
+    is_lost = @moved[moves..].has(deed.subject)
     for card, piece in earlier {
       is_active = piece.zone is :play or @is_in_play(card)
       for index, ability in @start.cards[card].design.abilities {
         if ability.role is :reaction(pattern, _) and @notices(pattern, card, is_active, deed) {
-          @triggered.push(Job.answering(AbilityId { card, index }, deed))
+          var job = Job.answering(AbilityId { card, index }, deed)
+          if is_lost { job.named.retain((_, thing) => thing != deed.subject) }
+          @triggered.push(job)
         }
       }
     }

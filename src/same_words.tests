@@ -4,8 +4,14 @@ import ./samples { duel, outcome_of }
 
 const creatures: List<Text> = ["this", "a creature", "a creature", "another creature"]
 
-const threats: List<Text> = [
-  "die", "be exiled", "enter play", "leave play", "take damage", "be tapped",
+// Each is an event's words after "when", and after "would".
+const events: List<(Text, Text)> = [
+  ("dies", "die"),
+  ("is exiled", "be exiled"),
+  ("enters play", "enter play"),
+  ("leaves play", "leave play"),
+  ("takes damage", "take damage"),
+  ("is tapped", "be tapped"),
 ]
 
 // Each is an effect, with a star for whom it acts on, and the creatures that it can act on.
@@ -47,11 +53,14 @@ pub fn bomb_game(seed: Int, has_fuse: Bool) -> Text {
     """
   for name in ["A", "B", "C", "D"] {
     designs.add("\ncard {name} (creature, health 2)")
-    threat = "{pick(edit rng, creatures)} would {pick(edit rng, threats)}"
+    threat = "{pick(edit rng, creatures)} would {pick(edit rng, events).1}"
     designs.add("\n  if {threat}: {random_effects(edit rng, "it")} instead")
+    designs.add("\n  when this {pick(edit rng, events).0}: return this to deck")
   }
 
-  duel(designs, "play: Bomb, A, B\n  hand: Fuse", "play: C\n  discard: D", ["Ana uses Bomb"])
+  // Nothing moves the Net, so it sees every event.
+  designs.add("\ncard Net\n  when a creature {pick(edit rng, events).0}: return it to hand")
+  duel(designs, "play: Bomb, Net, A, B\n  hand: Fuse", "play: C\n  discard: D", ["Ana uses Bomb"])
 }
 
 fn events_of(text: Str) -> List<Text> {
