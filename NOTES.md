@@ -21,7 +21,7 @@ SPEC.md doesn't give the game's own rules, so these were decided here. The desig
 
 ## Other rules
 - A card never changes owner. When it moves, it's untapped and healed, and goes to the bottom of its pile.
-- A pending effect loses track of a card that moves, even if it comes back. An effect still follows a card that it moves itself, and still resolves if its own card has left play.
+- A pending effect loses track of a card that moves, even if it comes back. So does a reaction, if its event's card moves again before it's pending. An effect still follows a card that it moves itself, and still resolves if its own card has left play.
 - Targets are checked once, as the effect begins to resolve. Two targets of one effect may be the same.
 - A description means cards in play, except that `spell` and `cancel` look on the stack, and `discard` looks in hands. Only a played card can be canceled, and not a reaction or the action of a card in play.
 - An ability may only name a kind that some card has, which catches misspellings.

@@ -1,13 +1,29 @@
 // Finds the reactions to what has happened, and puts them in order.
-import ./board { Board, CardId, PlayerId }
+import ./board { Board, CardId, PlayerId, Thing }
 import ./choices { AbilityName }
 import ./effects { AbilityId, Cause, Effect, ability_ids }
 import ./events { Event }
-import ./replacements { FinalEvent }
-import ./targets { sight }
+import ./replacements { FinalEvent, History }
+import ./targets { Sighting, sight }
+
+// An event that has happened. `subject` is as the event left it, since a replacement may move it
+// again before the reactions are found.
+pub type Occurrence {
+  pub readonly event: Event,
+  pub readonly history: History,
+  pub readonly subject: Sighting,
+}
+  claim @subject.is_of(@event.subject)
+
+// How a reaction to it sees a card or a player.
+fn Occurrence.sighting_of(self, thing: Thing, board: Board) -> Sighting {
+  claim result.is_of(thing)
+
+  if thing == @event.subject { @subject } else { sight(board, thing) }
+}
 
 // The events of one instruction, which count as happening at the same time.
-pub type Batch { was_in_play: List<Bool>, pub readonly happened: List<FinalEvent> = [] }
+pub type Batch { was_in_play: List<Bool>, pub readonly happened: List<Occurrence> = [] }
 
 pub fn Batch.new(board: Board) -> Batch {
   claim result.happened.is_empty()
@@ -16,7 +32,11 @@ pub fn Batch.new(board: Board) -> Batch {
   Batch { was_in_play: board.cards.map(card => card.zone is :play) }
 }
 
-pub fn Batch.record(edit self, final: FinalEvent) { @happened.push(final) }
+// Call this as soon as the event has happened.
+pub fn Batch.record(edit self, final: FinalEvent, board: Board) {
+  subject = sight(board, final.event.subject)
+  @happened.push(Occurrence { event: final.event, history: final.history, subject })
+}
 
 // A reaction that isn't pending yet. Its effect has no targets so far.
 pub type Trigger {
@@ -48,18 +68,26 @@ spec fn Batch.sets_off(self, id: AbilityId, event: Event, board: Board) -> Bool 
 }
 
 // The reactions to one of the batch's events, once all of them have happened.
-pub fn Batch.triggers(self, final: FinalEvent, board: Board) -> List<Trigger> {
+pub fn Batch.triggers(self, occurrence: Occurrence, board: Board) -> List<Trigger> {
   // Each reaction that fits the event is triggered once, and no other.
-  claim every trigger in result { trigger.event == final.event }
+  claim every trigger in result { trigger.event == occurrence.event }
   claim every id: AbilityId {
     result.count(trigger => trigger.id == id)
-      == if @sets_off(id, final.event, board) { 1 } else { 0 }
+      == if @sets_off(id, occurrence.event, board) { 1 } else { 0 }
   }
 
-  event = final.event
+  // It only knows the event's card in the place where the event left it.
+  claim every trigger in result {
+    trigger.effect.cause?.subject == occurrence.subject
+      and if occurrence.event.subject == :card(trigger.id.card) {
+        trigger.effect.this == occurrence.subject
+      }
+  }
+
+  event = occurrence.event
   cause = Cause {
-    subject: sight(board, event.subject),
-    source: sight(board, :card(event.source)),
+    subject: occurrence.subject,
+    source: occurrence.sighting_of(:card(event.source), board),
     amount: event.amount,
   }
 
@@ -70,7 +98,12 @@ pub fn Batch.triggers(self, final: FinalEvent, board: Board) -> List<Trigger> {
       found.count(trigger => trigger.id == each) == ids[..done].count_of(each)
     }
 
-    effect = Effect { origin: :reaction(id), this: sight(board, :card(id.card)), cause }
+    effect = Effect {
+      origin: :reaction(id),
+      this: occurrence.sighting_of(:card(id.card), board),
+      cause,
+    }
+
     found.push(Trigger { id, owner: board.cards[id.card].owner, event, effect })
   }
 

@@ -4,8 +4,8 @@ import ./cards { Instruction, Verb }
 import ./choices { Answer, Script }
 import ./effects { AbilityId, Effect, EventScope, Origin, Scope, Stack }
 import ./events { Event }
-import ./reactions { Batch, Trigger, times_triggered }
-import ./replacements { FinalEvent, History, Sweep, judge, matching }
+import ./reactions { Batch, Occurrence, Trigger, times_triggered }
+import ./replacements { History, Sweep, judge, matching }
 import ./rulings { Journal, Stop, TargetCheck }
 
 pub data Game {
@@ -150,7 +150,7 @@ pub fn Game.do_at_once(edit self, verb: Verb, subjects: [Thing], amount: Int, so
     )
   }
 
-  for done, final in batch.happened {
+  for done, occurrence in batch.happened {
     invariant every id: AbilityId {
       every event: Event {
         @unanswered(id, event) - (old self).unanswered(id, event)
@@ -158,14 +158,14 @@ pub fn Game.do_at_once(edit self, verb: Verb, subjects: [Thing], amount: Int, so
       }
     }
 
-    found = batch.triggers(final, @board)
+    found = batch.triggers(occurrence, @board)
     prove every id: AbilityId {
       every event: Event {
-        times_triggered(found, id, event) <= if event == final.event { 1 } else { 0 }
+        times_triggered(found, id, event) <= if event == occurrence.event { 1 } else { 0 }
       }
     }
 
-    prove batch.happened[done..].count(each => each.event == final.event) >= 1
+    prove batch.happened[done..].count(each => each.event == occurrence.event) >= 1
     @triggers.append(found)
     @journal.check_room(@triggers.size)  // Each will need a ruling, so don't fill memory with more.
   }
@@ -173,11 +173,11 @@ pub fn Game.do_at_once(edit self, verb: Verb, subjects: [Thing], amount: Int, so
 
 // Whether each of `ids` has applied to every event that was recorded since `earlier`.
 spec fn only_adds_results_of(earlier: Batch, later: Batch, ids: [AbilityId]) -> Bool {
-  later.happened.size >= earlier.happened.size and every index, final in later.happened {
+  later.happened.size >= earlier.happened.size and every index, occurrence in later.happened {
     if index < earlier.happened.size {
-      identical(final, earlier.happened[index])
+      identical(occurrence, earlier.happened[index])
     } else {
-      every id in ids { final.history.applied.has(id) }
+      every id in ids { occurrence.history.applied.has(id) }
     }
   }
 }
@@ -185,13 +185,13 @@ spec fn only_adds_results_of(earlier: Batch, later: Batch, ids: [AbilityId]) -> 
 // Whether the batch has recorded each event that has happened since `earlier`, and no other.
 spec fn records_what_happens(
   earlier: Journal,
-  had: [FinalEvent],
+  had: [Occurrence],
   later: Journal,
-  has: [FinalEvent],
+  has: [Occurrence],
 ) -> Bool {
   later.reactions() == earlier.reactions() and every event: Event {
     later.events().count_of(event) - earlier.events().count_of(event)
-      == has.count(final => final.event == event) - had.count(final => final.event == event)
+      == has.count(each => each.event == event) - had.count(each => each.event == event)
   }
 }
 
@@ -227,7 +227,7 @@ fn Game.attempt(edit self, event: Event, history: History, sweep: Sweep, edit ba
   match judge(event, history, @board, in_play) {
     :stands(final) => {
       @happen(event)
-      batch.record(final)
+      batch.record(final, @board)
     }
     :replaceable(ids) =>
       @replace(event, ids[@choose_replacement(event, ids)], history, sweep, edit batch)
