@@ -91,6 +91,10 @@ test "an ability that makes no sense is refused, with the reason" {
     ("if this would die: exile this", "expected 'instead', but the line ends"),
     ("if this would die: tap target card instead", "a replacement can't have a target"),
     ("action: exile that card", "'that' needs a 'when' or an 'if'"),
+    (
+      "when you take damage from a card: deal 2 damage to that card",
+      "'that card' means what the event happens to, which is never a card here",
+    ),
     ("action (tap this, tap this): gain 1 life", "a card can't be tapped twice"),
     ("action (sacrifice a card in hand): gain 1 life", "only a card in play can be sacrificed"),
     ("action: this gains 1 life", "this effect can never happen to 'this'"),
