@@ -71,6 +71,22 @@ test "only an event with an amount has a 'that much'" {
   }
 }
 
+test "'that card' needs an event that can happen to a card, and 'that player' to a player" {
+  (event, happens_to) = each(
+    ("takes damage", "card player"),
+    (each("gains life", "loses life", "draws a card"), "player"),
+    (each("is healed", "is tapped", "dies", "is exiled", "enters play", "leaves play"), "card"),
+  )
+  (subject, describes) = each(
+    (each("this", "a card"), "card"),
+    (each("you", "an opponent", "a player"), "player"),
+    (each("a card or player", "this or you"), "card player"),
+  )
+  noun = each("card", "player")
+  verdict = mistake_in("card A\n  when {subject} {event}: deal 1 damage to that {noun}")
+  expect (verdict == "no mistake") == (happens_to.contains(noun) and describes.contains(noun))
+}
+
 test "the verb says where its target is" {
   expect ability_of("action: cancel target creature; discard target card").targets
       .map(filter => filter.nouns)
