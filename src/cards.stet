@@ -77,6 +77,14 @@ pub type Happening = verb(Verb) | leaving_play
 // Describes events, as in "a creature takes damage from a spell".
 pub data Pattern { happening: Happening, subject: Filter, source: Filter? = none }
 
+pub fn Pattern.can_happen_to_card(self) -> Bool {
+  @subject.has_cards() and not (@happening is :verb(verb) and not verb.on_cards)
+}
+
+pub fn Pattern.can_happen_to_player(self) -> Bool {
+  @subject.has_players() and @happening is :verb(verb) and verb.on_players
+}
+
 pub type Cost = tap | life(Int) | sacrifice(Filter)
 
 pub type Role =

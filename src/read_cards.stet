@@ -244,9 +244,12 @@ fn EffectReader.who(edit self, usual: cards.Zone) -> Who? {
     return :the(@antecedent())
   }
 
-  if @line.eat("that card") or @line.eat("that player") {
-    if @pattern is none { fail @line.mistake("'that' needs a 'when' or an 'if'") }
-    return :the(:subject)
+  if @line.eat("that card") {
+    return @event_subject("card", each => each.can_happen_to_card())
+  }
+
+  if @line.eat("that player") {
+    return @event_subject("player", each => each.can_happen_to_player())
   }
 
   if @line.eat("the source") {
@@ -258,6 +261,17 @@ fn EffectReader.who(edit self, usual: cards.Zone) -> Who? {
   }
 
   none
+}
+
+fn EffectReader.event_subject(self, noun: Str, is_possible: fn(Pattern) -> Bool) -> Who {
+  pattern = @pattern else fail @line.mistake("'that' needs a 'when' or an 'if'")
+  if not is_possible(pattern) {
+    fail @line.mistake(
+      "'that {noun}' means what the event happens to, which is never a {noun} here"
+    )
+  }
+
+  :the(:subject)
 }
 
 // "It" is the latest target, or else what the event happens to.
