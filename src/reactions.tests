@@ -10,6 +10,9 @@ const designs = """
     when this dies: you may return this to play
   card Archer (relic)
     when a creature dies: deal 1 damage to target creature
+  card Priest
+    when a creature dies: gain 1 life
+    when a creature dies: target player loses 1 life
   card Pyre
     if a creature would die: destroy it; exile it instead
   card Halo
@@ -114,4 +117,13 @@ test "a reaction's target is only asked for if there's a choice" {
     "{text}\n  Ben always aims Archer at Crow\n  Ben always aims Archer at Bear 1",
     ["Bear 1 takes 1 damage"],
   )
+}
+
+test "a reaction with no target leaves an aim for the one that has" {
+  moves = ["Ana plays Murder targeting Bear", "Ben aims Priest at Ana"]
+  _ = expect_rulings(duel("hand: Murder", "play: Priest, Bear", moves), [
+    "Ana loses 1 life",
+    "Ben gains 1 life",
+    "Nothing is left pending",
+  ])
 }
