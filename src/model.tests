@@ -409,6 +409,8 @@ fn Model.aim(edit self, take job: Job) {
   id = AbilityId { card: job.card, index: job.index else panic("it's a reaction") }
   @note(:reacts(id))
   filters = @ability(id).targets
+  if filters.is_empty() { return @pending.push(job) }
+
   options = filters.map(filter => @all_fitting(filter, id.card))
   if options.any(things => things.is_empty()) { return }
 
