@@ -236,6 +236,8 @@ fn Referee.put_in_order(edit self, owner: PlayerId, triggers: [Trigger]) -> List
 // Returns none if there's nothing to choose for one of the reaction's targets.
 fn Referee.choose_targets(edit self, id: AbilityId) -> List<Sighting>? {
   filters = id.ability(@game.board).targets
+  if filters.is_empty() { return [] }
+
   options = filters.map(filter => all_described(filter, @game.board, id.card))
   if options.any(things => things.is_empty()) { return none }
 
