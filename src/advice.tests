@@ -1,0 +1,34 @@
+// Follows the command's own advice about which line to add.
+import ./report { report }
+import ./samples { duel, expect_rulings, outcome_of }
+
+// The line that the report asks for, with the last option in each blank.
+fn advice_in(printed: Str) -> Text? {
+  var line: Text = (try printed.cut_text("Add: ").1).cut('\n').0
+  while line.cut('<') is (start, some(rest)) {
+    (options, end) = rest.cut('>')
+    line = "{start}{options.cut_last('|').1?.trim() else options}{end else panic("it's closed")}"
+  }
+
+  line
+}
+
+fn with_advice(text: Str) -> Text {
+  "{text}\n  {advice_in(report(outcome_of(text))) else panic("it asks for a line")}"
+}
+
+const designs = """
+  card Rat (creature, health 1)
+  card Archer
+    when a creature dies: deal 1 damage to target creature
+  card Murder (spell)
+    action: destroy target creature
+  """
+
+test "the line to add doesn't change a target that was already ruled on" {
+  text = duel(designs, "hand: Murder\n  play: Rat, Rat, Rat, Rat", "play: Archer", [
+    "Ana plays Murder targeting Rat 1",
+    "Ben always aims Archer at Rat 2",
+  ])
+  _ = expect_rulings(with_advice(text), ["Rat 1 dies", "Rat 2 dies", "Rat 4 dies", "Rat 3 dies"])
+}
