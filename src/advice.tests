@@ -1,4 +1,5 @@
 // Follows the command's own advice about which line to add.
+import ./random_games { random_game }
 import ./report { report }
 import ./samples { duel, expect_rulings, outcome_of }
 
@@ -31,4 +32,22 @@ test "the line to add doesn't change a target that was already ruled on" {
     "Ben always aims Archer at Rat 2",
   ])
   _ = expect_rulings(with_advice(text), ["Rat 1 dies", "Rat 2 dies", "Rat 4 dies", "Rat 3 dies"])
+}
+
+test "in a random game, each line to add takes the rulings on from where they stopped" {
+  // Each card keeps only its aims at two of the creatures, so that it soon has to be asked.
+  var text = random_game(each(0..500))
+    .lines()
+    .filter(
+      line => not ["accepts", "at A", "at B", "at C", "at F"].any(part => line.contains(part))
+    )
+    .join("\n")
+  for _ in 0..10 {
+    earlier = outcome_of(text)
+    if earlier.stop is not some(:needs_targets(_, _) | :needs_consent(_)) { break }
+
+    text = with_advice(text)
+    (had, has) = (earlier.game.journal.rulings, outcome_of(text).game.journal.rulings)
+    expect has.size > had.size and has[..had.size] == had
+  }
 }
