@@ -36,5 +36,6 @@ SPEC.md doesn't give the game's own rules, so these were decided here. The desig
 - After each move and each resolved effect, a player with no life loses, then cards with lethal damage die together, and then reactions become pending. A card that's saved from lethal damage is healed.
 - With no order given, a player's reactions become pending as they were triggered, and for one event as the cards are listed. So do several reactions of one ability, always. With no choice given, the first listed replacement applies.
 - A reaction with nothing to target is dropped, and one with a single option needs no choice. An `always aims` is passed over while its targets aren't legal.
+- Plain `aims` lines go to an ability's reactions in turn, even to one with a single option, and come before any `always aims`. So if an earlier reaction went without one, the line to add says `always`.
 - A choice without `always` that never comes up in its chain is a mistake.
 - A number that outgrows 64 bits leaves the chain undecided.

@@ -20,6 +20,7 @@ fn with_advice(text: Str) -> Text {
 
 const designs = """
   card Rat (creature, health 1)
+  card Bear (creature, health 2)
   card Archer
     when a creature dies: deal 1 damage to target creature
   card Murder (spell)
@@ -34,6 +35,18 @@ test "the line to add doesn't change a target that was already ruled on" {
   _ = expect_rulings(with_advice(text), ["Rat 1 dies", "Rat 2 dies", "Rat 4 dies", "Rat 3 dies"])
 }
 
+test "a plain line is asked for unless the same ability has gone without one in this chain" {
+  start = duel(designs, "hand: Murder, Murder\n  play: Rat, Rat, Rat, Rat, Bear", "play: Archer", [
+    "Ana plays Murder 1 targeting Rat 1",
+  ])
+  (choices, advice) = each(
+    ("Ben aims Archer at Rat 2", "Add: Ben aims"),
+    ("Ben always aims Archer at Rat 2", "Add: Ben always aims"),
+    ("Ben always aims Archer at Bear\n  Ana plays Murder 2 targeting Rat 2", "Add: Ben aims"),
+  )
+  _ = expect_rulings("{start}\n  {choices}", [advice])
+}
+
 test "in a random game, each line to add takes the rulings on from where they stopped" {
   // Each card keeps only its aims at two of the creatures, so that it soon has to be asked.
   var text = random_game(each(0..500))
@@ -44,7 +57,7 @@ test "in a random game, each line to add takes the rulings on from where they st
     .join("\n")
   for _ in 0..10 {
     earlier = outcome_of(text)
-    if earlier.stop is not some(:needs_targets(_, _) | :needs_consent(_)) { break }
+    if earlier.stop is not some(:needs_targets(_, _, _) | :needs_consent(_)) { break }
 
     text = with_advice(text)
     (had, has) = (earlier.game.journal.rulings, outcome_of(text).game.journal.rulings)

@@ -30,7 +30,7 @@ fn ending_for(stop: Stop?) -> Ending {
     none => :settled
     some(:lost(players)) => :lost(players)
     some(:bad_choice(mistake)) => :refused(mistake.spot.line)
-    some(:needs_targets(id, _) | :needs_consent(id)) => :asks(id)
+    some(:needs_targets(id, _, _) | :needs_consent(id)) => :asks(id)
     some(:endless(_) | :too_long(_) | :number_too_large) => :goes_on
   }
 }

@@ -36,7 +36,7 @@ fn exit_for(outcome: Outcome) -> Exit {
     } else {
       :settled
     }
-    some(:bad_choice(_) | :needs_targets(_, _) | :needs_consent(_)) => :bad_input
+    some(:bad_choice(_) | :needs_targets(_, _, _) | :needs_consent(_)) => :bad_input
     some(:too_long(_) | :number_too_large) => :undecided
   }
 }

@@ -16,7 +16,12 @@ import ./words { Mistake, Spot }
 // `stop` is none if every chain settled. `unreached` has the choices that a stop cut off.
 pub data Outcome { game: Game, stop: Stop? = none, unreached: List<Spot> = [] }
 
-type Referee { game: Game, watch: Watch = Watch.new() }
+type Referee {
+  game: Game,
+  watch: Watch = Watch.new(),
+  // The abilities that have been aimed in this chain without using up a line.
+  freely_aimed: Set<AbilityId> = Set(),
+}
 
 pub fn rule(board: Board, chains: [Chain], max_rulings: Int) -> Outcome {
   proved require every card in board.cards { card.zone is not :stack }
@@ -64,6 +69,7 @@ fn Referee.run_chain(edit self, chain: Chain) {
 
   if @game.script.used == 0 { flag_repeat(edit @game, edit @watch) }  // The starting position.
   @game.script.begin(chain)
+  @freely_aimed.clear()
   @game.journal.begin_chain()
   @make_move(chain.opening)
   loop {
@@ -251,11 +257,16 @@ fn Referee.choose_targets(edit self, id: AbilityId) -> List<Sighting>? {
       and (not each.is_standing or is_among(chosen, options))
   })
 
+  // A single line that was added now would go to the first reaction that used up none.
+  if answer is none and has_options {
+    fail Stop.needs_targets(id, options, needs_always: @freely_aimed.has(id))
+  }
+
+  if answer?.is_standing != false { @freely_aimed.add(id) }
   if answer is some(given) and given.decision is :aims(_, chosen) {
     return check_targets(given.spot, filters, chosen, @game.board, id.card)
   }
 
-  if has_options { fail Stop.needs_targets(id, options) }
   options.map(things => sight(@game.board, things[0]))
 }
 

@@ -123,9 +123,10 @@ fn Writer.stop(self, stop: Stop) -> Text {
     :endless(false) => "LOOP: this chain never ends, unless a response breaks it."
     :endless(true) => "LOOP: this chain goes on for as long as the players make the same choices."
     :bad_choice(mistake) => "STOPPED at {mistake.describe()}"
-    :needs_targets(id, options) => {
+    :needs_targets(id, options, needs_always) => {
       blanks = options.map(things => "<{things.map(thing => @board.name(thing)).join(" | ")}>")
-      "STOPPED for a choice. Add: {@owner(id)} aims {@ability(id)} at {blanks.join(", ")}"
+      verb = if needs_always { "always aims" } else { "aims" }
+      "STOPPED for a choice. Add: {@owner(id)} {verb} {@ability(id)} at {blanks.join(", ")}"
     }
     :needs_consent(id) =>
       "STOPPED for a choice. Add: {@owner(id)} <accepts | declines> {@ability(id)}"

@@ -40,7 +40,7 @@ pub type Stop =
   | lost(List<PlayerId>)
   | endless(had_options: Bool)
   | bad_choice(Mistake)
-  | needs_targets(AbilityId, options: List<List<Thing>>)
+  | needs_targets(AbilityId, options: List<List<Thing>>, needs_always: Bool)
   | needs_consent(AbilityId)
   | too_long(limit: Int)
   | number_too_large
