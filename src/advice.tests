@@ -64,3 +64,16 @@ test "in a random game, each line to add takes the rulings on from where they st
     expect has.size > had.size and has[..had.size] == had
   }
 }
+
+test "the line to add has quotes where a name needs them" {
+  text = duel(
+    `card "Rex, the Bold" (creature, health 1)`
+      + "\ncard Ambush at Dawn\n  action: gain 1 life\n  when you gain life: destroy target creature",
+    "play: Ambush at Dawn",
+    `play: "Rex, the Bold", "Rex, the Bold"`,
+    ["Ana uses Ambush at Dawn"],
+  )
+  _ = expect_rulings(text, [
+    `Add: Ana aims "Ambush at Dawn" (ability 2) at <"Rex, the Bold 1" | "Rex, the Bold 2">`,
+  ])
+}
