@@ -77,3 +77,40 @@ test "the line to add has quotes where a name needs them" {
     `Add: Ana aims "Ambush at Dawn" (ability 2) at <"Rex, the Bold 1" | "Rex, the Bold 2">`,
   ])
 }
+
+// The example that a refusal gives, as in "say which, as in 'Rat 1'".
+fn example_in(message: Str) -> Text {
+  (message.cut_text("as in '").1 else panic("it gives an example")).trim_suffix("'")
+}
+
+test "every line or name that's suggested can be read back, whatever is in the names" {
+  part = each(
+    each("and", "7", "O'Neil", ",", ":", ";", "(", ")", "#", "\u{a0}", "AT", "to", "with"),
+    each("plays", "uses", "responds", "aims", "accepts", "declines", "orders", "applies"),
+    each("always", "sacrificing", "targeting"),
+  )
+  start = """
+    card "X {part} Y"
+      action: gain 1 life
+      action: draw a card
+      when you gain life: you may tap target card
+    player "P {part} Q" (life 1)
+      play: "X {part} Y"
+      hand: "X {part} Y"
+    player Ben (life 1)
+      play: Rock
+    card Rock
+    choices
+    """
+  opening = "{start}\n  \"P {part} Q\" uses"
+
+  var copy_name = ""
+  _ = outcome_of("{opening} \"X {part} Y\"") catch mistake {
+    copy_name = example_in(mistake.message)
+  }
+
+  some(:bad_choice(refusal)) =
+    outcome_of("{opening} {copy_name}").stop else panic("there are two actions")
+  text = "{opening} {example_in(refusal.message)}"
+  expect outcome_of(with_advice(with_advice(text))).stop is none
+}
