@@ -3,6 +3,16 @@ import ./board { CardId, PlayerId, Thing }
 import ./effects { AbilityId, Origin }
 import ./words { Spot }
 
+// One of these follows the player's name in each choice.
+pub const choice_verbs: [Str; 9] = [
+  "plays", "uses", "responds", "aims", "accepts", "declines", "orders", "applies", "always",
+]
+
+// A name as it can be written anywhere in a choice.
+pub fn written(name: Str) -> Text {
+  words.quote_if_needed(name, choice_verbs + ["at", "with", "sacrificing", "targeting"])
+}
+
 // A card, or with `index` just one of its abilities.
 pub data AbilityName { card: CardId, index: Int? = none }
 

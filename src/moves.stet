@@ -1,7 +1,7 @@
 // Decides whether a move is legal, and what it costs.
 import ./board { Board, CardId, Thing }
 import ./cards { Cost, Filter, Verb }
-import ./choices { Move }
+import ./choices { Move, written }
 import ./effects { AbilityId, Origin }
 import ./targets { Sighting, describes, fits, is_still_legal, sight }
 import ./words { Mistake, Spot }
@@ -66,8 +66,10 @@ fn action_of(move: Move, board: Board) -> AbilityId {
   match actions {
     [only] => only
     [] => fail refusal(move.spot, "{card.name} has no such action")
-    [first, ..] =>
-      fail refusal(move.spot, "say which action, as in '{card.name} (ability {first.index + 1})'")
+    [first, ..] => fail refusal(
+      move.spot,
+      "say which action, as in '{written(card.name)} (ability {first.index + 1})'",
+    )
   }
 }
 

@@ -1,6 +1,6 @@
 // Reads the `choices` sections.
 import ./board { Board, PlayerId, Thing }
-import ./choices { AbilityName, Answer, Chain, Decision, Manner, Move, Response }
+import ./choices { AbilityName, Answer, Chain, Decision, Manner, Move, Response, choice_verbs }
 import ./read_table { Names }
 import ./words { Line, Section }
 
@@ -22,15 +22,12 @@ pub fn read_choices(sections: [Section], board: Board, names: Names) -> List<Cha
 type ChoiceReader { line: Line, board: read Board, names: read Names }
 
 fn ChoiceReader.read_into(edit self, edit chains: List<Chain>) {
-  verbs = [
-    "plays", "uses", "responds", "aims", "accepts", "declines", "orders", "applies", "always",
-  ]
-  if not verbs.any(verb => @line.has_word(verb)) {
-    fail @line.mistake("expected a player, and then one of: {verbs.join(", ")}")
+  if not choice_verbs.any(verb => @line.has_word(verb)) {
+    fail @line.mistake("expected a player, and then one of: {choice_verbs.join(", ")}")
   }
 
-  :player(player) =
-    @names.read_thing(edit @line, verbs) else fail @line.mistake("a choice begins with a player")
+  :player(player) = @names.read_thing(edit @line, choice_verbs)
+    else fail @line.mistake("a choice begins with a player")
 
   if @line.eat("plays") {
     chains.push(Chain { opening: @move(player, :plays) })

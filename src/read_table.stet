@@ -1,6 +1,7 @@
 // Reads the `player` sections, which give the table position.
 import ./board { Board, Card, CardId, Player, PlayerId, Thing }
 import ./cards { Design, Zone }
+import ./choices { written }
 import ./words { Line, Section }
 
 // What the players and the cards on the table are called. Copies of a card are numbered in the
@@ -115,7 +116,8 @@ pub fn Names.read_thing(self, edit line: Line, stops: [Str] = []) -> Thing {
   key = words.key(name)
   if @things.get(key) is some(thing) { return thing }
   if @copies.get(key) is some(count) {
-    fail line.mistake("there are {count} copies of {name}, so say which, as in '{name} 1'")
+    first = written("{name} 1")
+    fail line.mistake("there are {count} copies of {name}, so say which, as in '{first}'")
   }
 
   fail line.mistake("nothing on the table is named {name}")

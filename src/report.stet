@@ -1,6 +1,7 @@
 // Puts the referee's rulings into words.
 import ./board { Board, CardId, PlayerId, Thing }
 import ./cards { Mention, Who, Zone }
+import ./choices { written }
 import ./effects { AbilityId, Pending }
 import ./events { Event, Obstacle, Result }
 import ./referee { Outcome }
@@ -124,15 +125,20 @@ fn Writer.stop(self, stop: Stop) -> Text {
     :endless(true) => "LOOP: this chain goes on for as long as the players make the same choices."
     :bad_choice(mistake) => "STOPPED at {mistake.describe()}"
     :needs_targets(id, options, needs_always) => {
-      blanks = options.map(things => "<{things.map(thing => @board.name(thing)).join(" | ")}>")
+      blanks =
+        options.map(things => "<{things.map(thing => written(@board.name(thing))).join(" | ")}>")
       verb = if needs_always { "always aims" } else { "aims" }
-      "STOPPED for a choice. Add: {@owner(id)} {verb} {@ability(id)} at {blanks.join(", ")}"
+      "{@line_to_add(id, verb)} at {blanks.join(", ")}"
     }
-    :needs_consent(id) =>
-      "STOPPED for a choice. Add: {@owner(id)} <accepts | declines> {@ability(id)}"
+    :needs_consent(id) => @line_to_add(id, "<accepts | declines>")
     :too_long(limit) => "UNDECIDED: the chain is still going after {limit.with_noun("ruling", "rulings")}. To follow it further, raise --max-rulings."
     :number_too_large => "UNDECIDED: a number has grown too large to count."
   }
+}
+
+fn Writer.line_to_add(self, id: AbilityId, verb: Str) -> Text {
+  card = @board.cards[id.card]
+  "STOPPED for a choice. Add: {written(@player(card.owner))} {verb} {written(card.name)}{@which_ability(id)}"
 }
 
 // How to say that the event happens, and how to say it after "would".
@@ -201,7 +207,6 @@ table why_missing(mention: Mention) -> Str {
 }
 
 fn Writer.player(self, id: PlayerId) -> Str { @board.players[id].name }
-fn Writer.owner(self, id: AbilityId) -> Str { @player(@board.cards[id.card].owner) }
 fn Writer.card(self, id: CardId) -> Str { @board.cards[id].name }
 
 fn Writer.names(self, things: [Thing]) -> Text {
@@ -213,10 +218,11 @@ fn listing(items: [Text]) -> Text {
   "{items[..items.size - 1].join(", ")} and {items[items.size - 1]}"
 }
 
-// Names an ability as a choice would.
-fn Writer.ability(self, id: AbilityId) -> Text {
-  if @board.cards[id.card].design.abilities.size == 1 { return @card(id.card) }
-  "{@card(id.card)} (ability {id.index + 1})"
+fn Writer.ability(self, id: AbilityId) -> Text { "{@card(id.card)}{@which_ability(id)}" }
+
+// What follows a card's name to pick out one ability, as in a choice.
+fn Writer.which_ability(self, id: AbilityId) -> Text {
+  if @board.cards[id.card].design.abilities.size == 1 { "" } else { " (ability {id.index + 1})" }
 }
 
 fn Writer.abilities(self, ids: [AbilityId]) -> Text { listing(ids.map(id => @ability(id))) }

@@ -43,6 +43,14 @@ pub fn sections(file: Str, text: Str) -> List<Section> {
 }
 
 fn is_mark(c: Char) -> Bool { c is ',' | ':' | ';' | '(' | ')' }
+fn ends_word(c: Char) -> Bool { c.is_space() or is_mark(c) or c is '"' | '#' }
+
+// Writes a name so that `Line.name` reads all of it, with any of these one-word stops.
+pub fn quote_if_needed(name: Str, stops: [Str]) -> Text {
+  needs_quotes = name.chars.any(c => c != ' ' and ends_word(c))
+    or name.words().any(word => stops.any(stop => word.equals_no_case_ascii(stop)))
+  if needs_quotes { "\"{name}\"" } else { name }
+}
 
 pub fn Line.new(spot: Spot, text: Str) -> Line {
   if text.chars.any(c => c != '\t' and c.is_unsafe_to_print()) {
@@ -64,7 +72,7 @@ pub fn Line.new(spot: Spot, text: Str) -> Line {
 
       tokens.push(Token { form: :quoted, text: name })
     } else {
-      word = input.eat_chars_while(c => not (c.is_space() or is_mark(c) or c is '"' | '#'))
+      word = input.eat_chars_while(c => not ends_word(c))
       tokens.push(Token { form: :word, text: word })
     }
   }
