@@ -10,6 +10,12 @@ SPEC.md doesn't give the game's own rules, so these were decided here. The desig
 - **Does a position repeat if only life totals differ, or if older effects pile up underneath?** Yes, since those are the loops that a designer most needs to hear of.
 - **Is damage to a player also "losing life"?** No, they're separate events. Paying life is losing it.
 - **Does a game of three go on after one player loses?** No, the rulings stop at the first loss.
+- **Do cards see a replacement's effects one after another?** No. A card reacts to all of them if it was in play just before or just after the effect that was replaced. So after `destroy each creature; gain 1 life instead`, a creature that died still reacts to the life, which it wouldn't if an action said the same.
+- **Does `when a creature is exiled` mean only from play?** No. An event's description fits a card wherever it comes from, such as the discard. The same goes for returning to hand or deck, and for replacements.
+- **Can a reaction break a loop of replaced deaths?** No. Lethal damage is checked again until there's none, before any reaction or response. So `if this would die: deal 1 damage to this instead` is endless at health 1, even beside a card that would exile it for taking damage.
+- **Does `always orders A, B, C` apply when only A and B react?** No. An `orders` line is only used if all that it names have reacted, and otherwise the ruling says that no order was given.
+- **May a spell target itself while it's in hand?** Yes, since targets are chosen before it's played. It has moved by the time that it resolves, so that target is skipped.
+- **Is `the source` lost if it moved before it dealt the damage?** No. A reaction finds it wherever it is just after the damage, even in a hand or the discard.
 
 ## Rules that must always hold
 1. Pending effects resolve from newest to oldest.
@@ -23,7 +29,7 @@ SPEC.md doesn't give the game's own rules, so these were decided here. The desig
 - A card never changes owner. When it moves, it's untapped and healed, and goes to the bottom of its pile.
 - A pending effect loses track of a card that moves, even if it comes back. So does a reaction, if its event's card moves again before it's pending. An effect still follows a card that it moves itself, and still resolves if its own card has left play.
 - Targets are checked once, as the effect begins to resolve. Two targets of one effect may be the same.
-- A description means cards in play, except that `spell` and `cancel` look on the stack, and `discard` looks in hands. Only a played card can be canceled, and not a reaction or the action of a card in play.
+- After `target` or `each`, a description means cards in play, except that `spell` and `cancel` look on the stack, and `discard` looks in hands. Only a played card can be canceled, and not a reaction or the action of a card in play.
 - An ability may only name a kind that some card has, which catches misspellings.
 - A reaction or a replacement about what happens to `this` works wherever the card is.
 - All that one effect between semicolons does happens at once. A card reacts to it if it was in play just before or just after.

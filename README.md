@@ -54,7 +54,7 @@ A card's heading gives its kinds, which are yours to invent, and its health if i
 | Events | `takes damage` (which may go on `from a spell`), `is healed`, `gains life`, `loses life`, `draws a card`, `is tapped`, `is untapped`, `is played`, `is canceled`, `dies`, `is discarded`, `is exiled`, `enters play`, `leaves play`, `returns to hand`, `returns to deck`. After `would`, write `take damage`, `be healed` and so on. Playing can't be replaced. |
 | Effects | `deal N damage to WHO`, `heal N damage from WHO`, `WHO gains N life`, `WHO loses N life`, `WHO draws N cards`, `tap WHO`, `untap WHO`, `cancel WHO`, `destroy WHO`, `discard WHO`, `exile WHO`, `return WHO to play` (or `hand` or `deck`). `gain 1 life`, `lose 1 life` and `draw a card` mean you. |
 | WHO | `this`, `you`, `target …` or `each …`. `it` and `its owner` mean the latest target, or else what the event happens to. `that card` or `that player` always means what the event happens to, and is refused if that can't be a card, or a player. `the source` is what deals the event's damage. |
-| Descriptions | `this`, `you`, `opponent`, `player`, `card` or a kind, joined by `or`. Before them can come `other` or `another`, `friendly` or `enemy`, and `tapped` or `untapped`, which go with the whole list. After `target` or `each`, they can end with `in hand`, `in deck`, `in discard`, `in exile` or `on the stack`. |
+| Descriptions | `this`, `you`, `opponent`, `player`, `card` or a kind, joined by `or`. Before them can come `other` or `another`, `friendly` or `enemy`, and `tapped` or `untapped`, which go with the whole list but don't narrow `this`, `you` or `opponent`. After `target` or `each`, they can end with `in hand`, `in deck`, `in discard`, `in exile` or `on the stack`. |
 | N | A number, `that much`, `twice that much`, `half that much` (rounded down), `that much plus 1` or `that much minus 1`. |
 
 ## The table
@@ -79,7 +79,7 @@ Responses are made in the order that they're written. The last four wait until t
 ## Repeats
 A position repeats when every card is as it was, and the same effect is about to resolve or nothing is pending. Life totals may differ, and more effects may have piled up. A `REPEAT` line says which of these it is:
 - **Endless.** It comes back by itself and nobody is worse off for life, so the rulings stop with `LOOP`.
-- **Draining.** It comes back by itself until a player loses, and is played out.
+- **Draining.** It comes back by itself until a player loses, and is played out as far as `--max-rulings` allows.
 - **Repeatable.** The players' choices brought it back, as with a combination that costs no card.
 
 A chain whose amounts keep growing never repeats. It's `UNDECIDED` after 10,000 rulings, or as many as `--max-rulings` says.
@@ -90,14 +90,14 @@ The exit code is 0 if all was settled, 1 if a repeat was flagged, 2 for a mistak
 The proofs start from the cards and choices as they were read, and end before the rulings are put into words. Most rule out a wrong step. That no step is left out is only tested.
 
 - **Order.** It's proved that what resolves is the newest pending effect, that taking a card off the stack leaves the other effects in order, and that sorting reactions by an `orders` line has the named ones resolve first. Turn order, and which `orders` line is used, are only tested.
-- **Replacements.** It's proved that none applies twice to an event, or to what it turned that event into. Those on offer are exactly the unused ones whose words fit the event and whose card is where it works, and the event stands only if there's none. Damage that's turned into other damage keeps its source. Which one is picked, and carrying out its words, are only tested.
-- **Reactions.** It's proved that each reaction that becomes pending is to an event that was ruled to have happened, and that no ability reacts to an event more often than it happened. Once an event is replaced, only the replacement's results are recorded for cards to react to. For a recorded event, each reaction that fits is found once, and no other. That all of those go on to become pending, and what an event does to the table, are only tested.
-- **Targets.** It's proved that a description picks out what a separate definition says it should, and that the check at resolution keeps exactly the targets that haven't moved and still fit. An effect's words for any other target stand for nothing, and an effect with no target left causes no event. Which `aims` line is used is only tested.
+- **Replacements.** It's proved that none applies twice to an event, or to what it turned that event into. Given which cards count as in play, those on offer are exactly the unused ones whose words fit the event, and the event stands only if there's none. Which cards count while an effect is moving them, which replacement is picked, and carrying out its words, including where its damage comes from, are only tested.
+- **Reactions.** It's proved that each reaction that becomes pending is to an event that was ruled to have happened, and that no ability reacts to an event more often than it happened. Once an event is replaced, only the replacement's results are recorded for cards to react to. For a recorded event, each reaction that fits is found once, and no other, and it only knows the event's card in the place where the event left it. That all of those go on to become pending, and what an event does to the table, are only tested.
+- **Targets.** It's proved that a description picks out what a separate definition says it should, and that the check at resolution keeps exactly the targets that haven't moved and still fit. An effect's words for any other target stand for nothing, and an effect with no target left causes no event. Which `aims` line is used, and losing track of a card that isn't a target, are only tested.
 - **Places.** It's proved that each card is in exactly one pile, once, and that a game makes and loses no card and changes no owner. Between steps, a card is on the stack exactly when the effect of playing it is pending, and none is left there once every chain has settled. If the rulings stop partway through a step, the card that was being paid for or resolved may still be on the stack.
-- **Repeats.** It's proved that a position holds every card's zone, damage and tapping, each deck's order and the effect that's about to resolve. A repeat is only called endless if that position was seen before, no choice has been used up since, nobody has less life, and the effect beneath is still waiting. That such a chain really can't end, and that every repeat is flagged, are only tested.
+- **Repeats.** It's proved that a position holds every card's zone, damage and tapping, each deck's order and the effect that's about to resolve. A repeat is only called endless if that position was seen before, nobody has less life, and the effect beneath is still waiting. That no choice has been used up since, that such a chain really can't end, and that every repeat is flagged, are only tested.
 - **Checked at run time:** that no effect or cost plays a card, which the proof about the stack relies on, and that an impossible event is never applied.
-- **Also only tested:** costs, lethal damage, losing, reading the files and the wording of the rulings.
+- **Also only tested:** amounts, costs, lethal damage, losing, reading the files and the wording of the rulings.
 
-Besides worked examples, the tests have 1,000 random games. Half are made to loop, and half use the whole language. Each is played again by a second, plain referee (src/model.tests) that doesn't look for repeats, and the two have to agree on its first 400 moves, events and reactions, and on the final table if it ends by then. Both follow NOTES.md, so they'd share a mistake in it. The rulings of 700 of the games are also replayed with real piles of cards.
+Besides worked examples, the tests have 1,500 random games. A third are made to loop, a third use the whole language, and a third are full of replacements. Each is played again by a second, plain referee (src/model.tests) that doesn't look for repeats, and the two have to agree on its first 400 moves, events and reactions, and on the final table if it ends by then. Both follow NOTES.md, so they'd share a mistake in it. The rulings of 700 of the games are also replayed with real piles of cards. Other random tests check that effects do the same in a replacement as in an action, and that adding the line which the command asks for changes no earlier ruling.
 
 NOTES.md has the smaller rules, and the questions that SPEC.md left open.
