@@ -24,6 +24,8 @@ const designs = """
     if a creature would take damage from a spell: destroy this instead
   card Furnace
     if a player would take damage: deal twice that much damage to it instead
+  card Buckler
+    if a friendly creature would take damage: deal that much minus 3 damage to it instead
   card Curse
     if a player would gain life: deal that much damage to it instead
   card Spite
@@ -116,4 +118,12 @@ test "a card that's saved from lethal damage is healed" {
 
 test "a card can replace its own arrival" {
   _ = expect_rulings(duel("hand: Sloth", "hand:", ["Ana plays Sloth"]), ["play: Sloth (tapped)"])
+}
+
+test "damage that's reduced by more than there is comes to 0" {
+  _ = expect_rulings(duel("hand: Quake", "play: Bear, Buckler", ["Ana plays Quake"]), [
+    "Bear would take 1 damage, but Buckler replaces that.",
+    "Bear would take 0 damage, but that comes to nothing.",
+    "play: Bear, Buckler\n",
+  ])
 }
