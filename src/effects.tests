@@ -1,4 +1,4 @@
-import ./samples { board_of, card_named, thing_named }
+import ./samples { board_of, card_named, duel, outcome_of, thing_named }
 import ./targets { sight }
 
 fn sample_board() -> Board {
@@ -38,4 +38,34 @@ test "a reaction loses a card that has moved, but still knows its owner and the 
   expect scope.subjects(board, :owner_of(:subject)) == [thing_named(board, "Ana")]
   expect [Amount.twice, Amount.half, Amount.plus(-1)].map(amount => scope.amount(amount))
     == [10, 2, 4]
+}
+
+test "'that much minus' leaves what's over, or else 0, in any effect that has an amount" {
+  (had, less) = (each(1..=4), each(0..=4))
+  effect = each(
+    "deal * damage to this",
+    "heal * damage from this",
+    "gain * life",
+    "lose * life",
+    "draw * cards",
+  ).replace("*", "that much minus {less}")
+  ability = each(
+    "if an opponent would gain life: {effect} instead",
+    "when an opponent gains life: {effect}",
+  )
+  text = duel(
+    "card Urn (health 9)\n  action: each opponent gains {had} life\n  {ability}",
+    "play: Urn (damage 4)\n  deck: Urn, Urn, Urn, Urn",
+    "hand:",
+    ["Ana uses Urn 1"],
+  )
+
+  game = outcome_of(text).game
+  ruled = game.journal.rulings.sum(ruling => match ruling {
+    :happens(event, _) | :impossible(event, _) if game.board.name(event.subject) != "Ben" =>
+      event.amount
+    else => 0
+  })
+
+  expect ruled == if had > less { had - less } else { 0 }
 }

@@ -6,6 +6,7 @@ import ./targets { describes, fits }
 // `source` is the card that causes it, and `from` is where the subject is beforehand, if it's a
 // card.
 pub data Event { verb: Verb, subject: Thing, amount: Int, source: CardId, from: Zone? }
+  where amount >= 0
 
 pub fn Event.new(board: Board, verb: Verb, subject: Thing, amount: Int, source: CardId) -> Event {
   claim result.verb == verb and result.subject == subject and result.source == source

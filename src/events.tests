@@ -38,7 +38,7 @@ test "an impossible event says why" {
   expect event_on(board, :to_play, "Bolt").obstacle(board) == :is_spell
   expect event_on(board, :damage, "Urn").obstacle(board) == :no_health
   expect event_on(board, :untap, "Urn").obstacle(board) == :is_untapped
-  expect event_on(board, :damage, "Ana", each(0, -1)).obstacle(board) == :no_amount
+  expect event_on(board, :damage, "Ana", 0).obstacle(board) == :no_amount
 }
 
 test "a pattern tests the happening, the subject and the source" {

@@ -46,7 +46,8 @@ const grammar: List<(Text, Text)> = [
   ("KIND", "card|creature|other creature|enemy card|friendly creature|tapped card|untapped card"),
   ("PLACE", "in hand|in deck|in discard|in exile|on the stack|on the stack"),
   ("PILE", "hand|deck"),
-  ("AMOUNT", "1|1|2|that much|twice that much|half that much|that much plus 1|that much minus 1"),
+  ("AMOUNT", "1|1|2|that much|twice that much|half that much|that much plus 1|that much LESS"),
+  ("LESS", "minus 1|minus 3"),
 ]
 
 fn expand(edit rng: Rng, text: Str) -> Text {
