@@ -55,7 +55,7 @@ A card's heading gives its kinds, which are yours to invent, and its health if i
 | Effects | `deal N damage to WHO`, `heal N damage from WHO`, `WHO gains N life`, `WHO loses N life`, `WHO draws N cards`, `tap WHO`, `untap WHO`, `cancel WHO`, `destroy WHO`, `discard WHO`, `exile WHO`, `return WHO to play` (or `hand` or `deck`). `gain 1 life`, `lose 1 life` and `draw a card` mean you. |
 | WHO | `this`, `you`, `target …` or `each …`. `it` and `its owner` mean the latest target, or else what the event happens to. `that card` or `that player` always means what the event happens to, and is refused if that can't be a card, or a player. `the source` is what deals the event's damage. |
 | Descriptions | `this`, `you`, `opponent`, `player`, `card` or a kind, joined by `or`. Before them can come `other` or `another`, `friendly` or `enemy`, and `tapped` or `untapped`, which go with the whole list but don't narrow `this`, `you` or `opponent`. After `target` or `each`, they can end with `in hand`, `in deck`, `in discard`, `in exile` or `on the stack`. |
-| N | A number, `that much`, `twice that much`, `half that much` (rounded down), `that much plus 1` or `that much minus 1`. |
+| N | A number, `that much`, `twice that much`, `half that much` (rounded down), `that much plus 1` or `that much minus 1`, which stops at 0. |
 
 ## The table
 List the players in turn order, beginning with the active one. Below each go any of `play:`, `hand:`, `deck:` (top card first), `discard:` and `exile:`. A card in play can be `Bear (tapped, damage 1)`. Copies of a card are numbered as they're listed, so choices say `Bear 1` and `Bear 2`.
@@ -95,7 +95,7 @@ The proofs start from the cards and choices as they were read, and end before th
 - **Targets.** It's proved that a description picks out what a separate definition says it should, and that the check at resolution keeps exactly the targets that haven't moved and still fit. An effect's words for any other target stand for nothing, and an effect with no target left causes no event. Which `aims` line is used, and losing track of a card that isn't a target, are only tested.
 - **Places.** It's proved that each card is in exactly one pile, once, and that a game makes and loses no card and changes no owner. Between steps, a card is on the stack exactly when the effect of playing it is pending, and none is left there once every chain has settled. If the rulings stop partway through a step, the card that was being paid for or resolved may still be on the stack.
 - **Repeats.** It's proved that a position holds every card's zone, damage and tapping, each deck's order and the effect that's about to resolve. A repeat is only called endless if that position was seen before, nobody has less life, and the effect beneath is still waiting. That no choice has been used up since, that such a chain really can't end, and that every repeat is flagged, are only tested.
-- **Checked at run time:** that no effect or cost plays a card, which the proof about the stack relies on, and that an impossible event is never applied.
+- **Checked at run time:** that no effect or cost plays a card, which the proof about the stack relies on, that no event's amount is below 0, and that an impossible event is never applied.
 - **Also only tested:** amounts, costs, lethal damage, losing, reading the files and the wording of the rulings.
 
 Besides worked examples, the tests have 1,500 random games. A third are made to loop, a third use the whole language, and a third are full of replacements. Each is played again by a second, plain referee (src/model.tests) that doesn't look for repeats, and the two have to agree on its first 400 moves, events and reactions, and on the final table if it ends by then. Both follow NOTES.md, so they'd share a mistake in it. The rulings of 700 of the games are also replayed with real piles of cards. Other random tests check that effects do the same in a replacement as in an action, and that adding the line which the command asks for changes no earlier ruling.

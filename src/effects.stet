@@ -152,7 +152,10 @@ fn Scope.mentioned(self, mention: Mention) -> Thing? {
 pub fn Scope.amount(self, amount: Amount) -> Int {
   match amount {
     :fixed(number) => number
-    :plus(number) => @known_event().amount.checked_add(number) else fail NumberTooLarge {}
+    :plus(number) => {
+      total = @known_event().amount.checked_add(number) else fail NumberTooLarge {}
+      max(total, 0)  // "Minus" can't take away more than there is.
+    }
     :twice => @known_event().amount.checked_mul(2) else fail NumberTooLarge {}
     :half => @known_event().amount / 2
   }

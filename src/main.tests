@@ -104,3 +104,46 @@ test "a damaged file is refused or ruled on, and never crashes" (
   situation = read_situation(words.sections("f", pieces.join(" "))) catch _ { return }
   expect report(referee.rule(situation.board, situation.chains, 200)).contains("Table")
 }
+
+fn expect_report(game: Str, expected: Str, exit_code: u8 = 0) {
+  with_tool(() => {
+    write_file("game.txt", game)
+    expect run_command("game.txt") == CommandResult { exit_code, stdout: "{expected}\n" }
+  })
+}
+
+test "a ruling never speaks of negative damage" with scenarios {
+  game = """
+    card Bear (creature, health 2)
+    card Buckler (relic)
+      if a friendly creature would take damage: deal that much minus 3 damage to it instead
+    card Spark (spell)
+      action: deal 1 damage to target creature
+    player Ana (life 20)
+      hand: Spark
+    player Ben (life 20)
+      play: Bear, Buckler
+    choices
+      Ana plays Spark targeting Bear
+    """
+  expected = """
+    Chain 1
+      1. Ana plays Spark.
+         Spark goes from hand to the stack.
+         #1 Spark is pending, targeting Bear.
+      2. #1 Spark resolves.
+         Bear is still a legal target.
+         Bear would take 1 damage, but Buckler replaces that. Cards only react to what happens instead.
+         Bear would take 0 damage, but that comes to nothing.
+         Spark goes to the discard.
+
+    Nothing is left pending.
+
+    Table
+      Ana (life 20)
+        discard: Spark
+      Ben (life 20)
+        play: Bear, Buckler
+    """
+  expect_report(game, expected)
+}

@@ -211,7 +211,7 @@ fn Job.amount(self, amount: Amount) -> Int {
   if that_much > 1 << 40 { fail Ending.goes_on }
   match amount {
     :fixed(number) => number
-    :plus(number) => that_much + number
+    :plus(number) => if that_much + number < 0 { 0 } else { that_much + number }
     :twice => that_much * 2
     :half => that_much / 2
   }
