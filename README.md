@@ -74,7 +74,7 @@ List the players in turn order, beginning with the active one. Below each go any
 | `Ben orders Carrion Crow, Mourner` | say which of his simultaneous reactions resolve first. |
 | `Ben applies Buckler` | pick the next replacement, when several could apply. |
 
-Responses are made in the order that they're written. The last four wait until their question comes up, and are used once, or all through the chain if you write `Ben always aims …`. If a target or a `you may` needs an answer, the command stops and shows the line to add. If no order is given, it picks one and says so.
+Responses are made in the order that they're written. The last four wait until their question comes up, and are used once, or all through the chain if you write `Ben always aims …`. If no `orders` line has all its names reacting, the `always orders` line that covers the most is used. If a target or a `you may` needs an answer, the command stops and shows the line to add. If no order is given, it picks one and says so.
 
 ## Repeats
 A position repeats when every card is as it was, and the same effect is about to resolve or nothing is pending. Life totals may differ, and more effects may have piled up. A `REPEAT` line says which of these it is:

@@ -55,6 +55,10 @@ pub type Decision =
 // An answer waits until its question comes up. It's then used up, unless it says "always".
 pub data Answer { spot: Spot, player: PlayerId, is_standing: Bool, decision: Decision }
 
+fn Answer.orders(self, id: AbilityId) -> Bool {
+  @decision is :orders(names) and names.any(name => name.covers(id))
+}
+
 // A move that's made with nothing pending, and the choices until nothing is pending again.
 pub data Chain { opening: Move, responses: List<Response> = [], answers: List<Answer> = [] }
 
@@ -93,6 +97,17 @@ pub fn Script.take_answer(edit self, player: PlayerId, fits: fn(Answer) -> Bool)
   }
 
   try @answers.first_where(answer => answer.player == player and fits(answer))
+}
+
+// Returns the player's `always orders` line that covers the most of these abilities, and at least
+// one. A tie goes to the earlier line.
+pub fn Script.closest_order(self, player: PlayerId, reacted: Set<AbilityId>) -> Answer? {
+  lines = @answers.filter(
+    answer => answer.player == player
+      and answer.is_standing
+      and reacted.any(id => answer.orders(id))
+  )
+  try lines.max_by(answer => reacted.count(id => answer.orders(id)))
 }
 
 // Returns the next response, if it's due now that `newest` is about to resolve.

@@ -433,6 +433,25 @@ fn Model.aim(edit self, take job: Job) {
   @pending.push(job)
 }
 
+fn Model.partial_order(self, player: PlayerId, jobs: [Job]) -> Answer? {
+  var best: Answer? = none, most = 0
+  for answer in @answers {
+    :orders(names) = answer.decision else continue
+    var covered = Set<(CardId, Int?)>()
+    for job in jobs {
+      if names.any(name => is_named(name, job.card, job.index)) {
+        covered.add((job.card, job.index))
+      }
+    }
+
+    if answer.player == player and answer.is_standing and covered.size > most {
+      (best, most) = (answer, covered.size)
+    }
+  }
+
+  best
+}
+
 fn Model.react(edit self, player: PlayerId) {
   var unnamed = @triggered.filter(job => @owner(:card(job.card)) == player), named = List<Job>()
   if Set.of(unnamed.map(job => (job.card, job.index))).size > 1 {
@@ -440,7 +459,7 @@ fn Model.react(edit self, player: PlayerId) {
       player,
       each => each.decision is :orders(names)
         and names.all(name => unnamed.any(job => is_named(name, job.card, job.index))),
-    )
+    ) else @partial_order(player, unnamed)
     if answer?.decision is some(:orders(names)) {
       for name in names {
         named = unnamed.filter(job => is_named(name, job.card, job.index)) + named

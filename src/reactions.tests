@@ -56,6 +56,40 @@ test "a player orders their own reactions" {
   )
 }
 
+test "a line that has all reacted is used, or else the standing one that covers most abilities" {
+  // Herald doesn't react. Priest has two abilities, Mourner reacts twice, and Phoenix once.
+  (lines, first) = each(
+    ("always orders Herald, Phoenix", "Phoenix"),
+    ("always orders Herald; always orders Herald, Crow", "Crow"),
+    ("always orders Herald, Phoenix, Priest; always orders Crow", "Crow"),
+    ("always orders Herald, Phoenix, Priest; orders Crow", "Crow"),
+    ("always orders Herald, Phoenix; always orders Crow, Herald, Phoenix", "Crow"),
+    ("always orders Herald, Phoenix; always orders Herald, Priest", "Priest (ability 2)"),
+    ("always orders Herald, Phoenix; always orders Herald, Priest (ability 2)", "Phoenix"),
+    ("always orders Herald, Phoenix; always orders Herald, Mourner", "Phoenix"),
+    ("always orders Herald, Phoenix; always orders Herald, Crow, Crow", "Phoenix"),
+    ("orders Herald, Crow, Mourner; always orders Herald, Phoenix", "Phoenix"),
+  )
+  text = samples.duel(
+    "{designs}\ncard Fork (spell)\n  action: destroy target creature; destroy target creature",
+    "hand: Fork",
+    "play: Bear, Phoenix, Crow, Priest, Mourner, Herald",
+    [
+      "Ana plays Fork targeting Phoenix, Bear",
+      "Ben always aims Priest at Ben",
+      "Ben {lines.replace(";", "\n  Ben")}",
+    ],
+  )
+  _ = expect_rulings(text, ["Ben chooses the order", "{first} resolves, as the newest of 9"])
+}
+
+test "a standing order that names none of the reactions is no order" {
+  moves = ["Ana plays Murder targeting Bear", "Ben always orders Herald"]
+  _ = expect_rulings(duel("hand: Murder", "play: Bear, Crow, Mourner, Herald", moves), [
+    "Ben gave no order",
+  ])
+}
+
 test "cards that die together see each other die, and one in hand sees nothing" {
   _ = expect_rulings(
     duel("hand: Flood, Mourner", "play: Mourner, Bear, Bear", ["Ana plays Flood"]),

@@ -229,11 +229,13 @@ fn Referee.put_in_order(edit self, owner: PlayerId, triggers: [Trigger]) -> List
 
   if triggers.all(trigger => trigger.id == triggers[0].id) { return triggers }
 
-  answer = @game.script.take_answer(owner, each => {
+  complete = @game.script.take_answer(owner, each => {
     each.decision is :orders(names)
       and names.all(name => triggers.any(trigger => name.covers(trigger.id)))
   })
 
+  answer =
+    complete else @game.script.closest_order(owner, Set.of(triggers.map(trigger => trigger.id)))
   @game.decisions += 1
   @game.journal.add(:ordered(owner, answer is not none))
   if answer?.decision is some(:orders(names)) { in_chosen_order(triggers, names) } else { triggers }
