@@ -65,7 +65,7 @@ List the players in turn order, beginning with the active one. Below each go any
 
 | Write | To |
 |-|-|
-| `Ana plays Bolt targeting Bear` | play a card from hand. Commas separate targets. |
+| `Ana plays Bolt targeting Bear` | play a card from hand. Commas separate targets, and the card can't be one of them. |
 | `Ana uses Altar sacrificing Bear targeting Ben` | use the action of a card in play. |
 | `Ben responds with Blink targeting Bear` | play or use a card before anything more resolves. |
 | `Ben responds to Phoenix with Bolt targeting Ana` | wait until an effect of Phoenix is the newest, and respond then. |

@@ -277,3 +277,24 @@ test "a plain order still waits until all that it names react at once" with scen
     """
   expect_report(game, expected, exit_code: 2)
 }
+
+test "a spell that targets itself exits with 2" with scenarios {
+  game = """
+    card Bargain (spell)
+      action: discard target friendly card; deal 5 damage to target player
+    player Ana (life 20)
+      hand: Bargain
+    player Ben (life 20)
+    choices
+      Ana plays Bargain targeting Bargain, Ben
+    """
+  expected = """
+    STOPPED at game.txt:7: Bargain can't target itself
+
+    Table
+      Ana (life 20)
+        hand: Bargain
+      Ben (life 20)
+    """
+  expect_report(game, expected, exit_code: 2)
+}

@@ -381,6 +381,7 @@ fn Model.make_move(edit self, move: Move) {
   }
 
   if not @can_target(filters, card, move.targets) { fail refusal }
+  if is_played and move.targets.any(thing => thing == :card(card)) { fail refusal }
   bill = @bill(move, costs) else fail refusal
   for index, thing in move.targets { job.named[:target(index)] = thing }
 

@@ -19,14 +19,21 @@ pub fn check_move(move: Move, board: Board) -> LegalMove {
         == if result.origin.is_played() { :hand } else { :play }
   }
 
+  // A card that's played is never one of its own targets.
+  claim if succeeds and result.origin.is_played() {
+    every target in result.targets { not target.is_of(:card(move.ability.card)) }
+  }
+
   origin = origin_of(move, board)
   ability = origin.ability(board)
   :action(costs) = ability.role else panic("a move's ability is an action")
-  LegalMove {
-    origin,
-    targets: check_targets(move.spot, ability.targets, move.targets, board, move.ability.card),
-    payments: payments_for(costs, move, board),
+  card = move.ability.card
+  chosen = check_targets(move.spot, ability.targets, move.targets, board, card)
+  if origin.is_played() and move.targets.has(:card(card)) {
+    fail refusal(move.spot, "{board.cards[card].name} can't target itself")
   }
+
+  LegalMove { origin, targets: chosen, payments: payments_for(costs, move, board) }
 }
 
 fn refusal(spot: Spot, message: Str) -> Mistake { Mistake { spot, message } }

@@ -1,3 +1,4 @@
+import ./samples { duel, expect_rulings }
 import ./situation { read_situation }
 
 const position = """
@@ -54,4 +55,49 @@ test "a sacrifice can't be made twice, from hand, or of another player's card" {
   victim = each("Rat 1", "Rat 3", "Rat 4")
   expect reason_against("Ana uses Altar (ability 3) sacrificing Rat 1, {victim}")
     == "{victim} can't pay for 'sacrifice a creature'"
+}
+
+const self_seekers = """
+  card Bargain (spell)
+    action: deal 1 damage to target player; discard target friendly card
+    action (pay 9 life): discard target friendly card; deal 1 damage to target player
+    action (pay 1 life): discard target friendly card
+  card Idol
+    action: tap target card
+    when this is tapped: untap target card
+  card Imp
+    when this is played: exile target card on the stack
+  """
+
+test "targeting itself is reported after a card's other target problems, and before its costs" {
+  (choice, ruling) = each(
+    ("(ability 1) targeting Ben, Bargain 1", "Bargain 1 can't target itself"),
+    ("(ability 1) targeting Ben, Bargain 2", "Bargain 2 is discarded"),
+    ("(ability 2) targeting Bargain 1", "Bargain 1 needs 2 targets, not 1"),
+    ("(ability 2) targeting Bargain 1, Bargain 2", "Bargain 2 doesn't fit"),
+    ("(ability 2) targeting Bargain 1, Ben", "Bargain 1 can't target itself"),
+    ("(ability 2) targeting Bargain 2, Ben", "Bargain 1 costs more life"),
+  )
+  text = duel(self_seekers, "hand: Bargain, Bargain", "hand:", ["Ana plays Bargain 1 {choice}"])
+  _ = expect_rulings(text, [ruling])
+}
+
+test "a response can't target itself either, and nothing is paid or moved" {
+  text = duel(self_seekers, "hand: Idol", "hand: Bargain", [
+    "Ana plays Idol",
+    "Ben responds with Bargain (ability 3) targeting Bargain",
+  ])
+  _ = expect_rulings(text, ["Bargain can't target itself", "Ben (life 3)\n    hand: Bargain\n"])
+}
+
+test "a card in play may target itself, and so may a reaction" {
+  text = duel(self_seekers, "hand: Imp", "play: Idol", [
+    "Ana plays Imp",
+    "Ana aims Imp at Imp",
+    "Ben responds with Idol targeting Idol",
+    "Ben aims Idol at Idol",
+  ])
+  _ = expect_rulings(text, [
+    "Idol is tapped", "Idol is untapped", "Imp is exiled", "Nothing is left",
+  ])
 }
