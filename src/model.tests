@@ -217,9 +217,46 @@ fn Job.amount(self, amount: Amount) -> Int {
   }
 }
 
+data Done {
+  deed: Deed,
+  moves: Int,                           // How many had been made by its end.
+  watchers: Map<CardId, Bool> = Map(),  // The cards that a replacement has decided for.
+  lost: List<Thing> = [],               // The cards that a replacement's later effect has moved.
+}
+
 // What one instruction has done so far, and whether each card that's being acted on began in play.
-// With each deed is the number of moves that had been made by its end.
-data Round { began_in_play: Map<CardId, Bool>, deeds: List<(Deed, Int)> = [] }
+data Round { began_in_play: Map<CardId, Bool>, deeds: List<Done> = [] }
+
+// How things stand before or after one effect of a replacement.
+data Pause { in_play: List<CardId>, deeds: Int, moves: Int }
+
+fn Model.pause(self, round: Round) -> Pause {
+  in_play = @pieces.keys().filter(card => @is_in_play(card))
+  Pause { in_play, deeds: round.deeds.size, moves: @moved.size }
+}
+
+// An inner replacement finishes first, and what it has decided stands.
+fn Model.finish_replacement(self, pauses: [Pause], edit round: Round) {
+  taken = round.deeds[pauses[0].deeds..].filter_map(done => {
+    leaves = done.deed.was_in_play and done.deed.verb is :destroy | :exile | :to_hand | :to_deck
+    if done.deed.subject is :card(card) and (leaves or done.deed.verb is :to_play) {
+      card
+    } else {
+      none
+    }
+  })
+
+  for index in 1..pauses.size {
+    (earlier, later) = (pauses[index - 1], pauses[index])
+    for edit done in round.deeds[earlier.deeds..later.deeds] {
+      done.lost.extend(@moved[later.moves..])
+      for card in taken {
+        if done.watchers.has(card) { continue }
+        done.watchers[card] = earlier.in_play.has(card) or later.in_play.has(card)
+      }
+    }
+  }
+}
 
 fn Model.replacer(edit self, deed: Deed, used: [AbilityId], round: Round) -> AbilityId? {
   var ids = List<AbilityId>()
@@ -271,12 +308,13 @@ fn Model.attempt(
     if not @is_possible(deed) { return }
     id = @replacer(deed, used, round) else {
       @carry_out(deed)
-      round.deeds.push((deed, @moved.size))
+      round.deeds.push(Done { deed, moves: @moved.size })
       continue
     }
 
     @note(:replaced(id, verb, subject))
     job = Job.answering(id, deed)
+    var pauses: List<Pause> = [@pause(round)]
     for step in @ability(id).instructions {
       from = if verb is :damage and step.verb is :damage { source } else { id.card }
       things = @subjects(job, step.who)
@@ -290,7 +328,10 @@ fn Model.attempt(
       }
 
       round.began_in_play = outer
+      pauses.push(@pause(round))
     }
+
+    @finish_replacement(pauses, edit round)
   }
 }
 
@@ -300,14 +341,16 @@ fn Model.at_once(edit self, verb: Verb, subjects: [Thing], amount: Int, source: 
   var round = Round { began_in_play: Map.of(acted_on, id => (id, @is_in_play(id))) }
   for subject in subjects { @attempt(verb, subject, amount, source, [], edit round) }
 
-  for (deed, moves) in round.deeds {
-    is_lost = @moved[moves..].has(deed.subject)
+  for done in round.deeds {
+    deed = done.deed
+    is_lost = @moved[done.moves..].has(deed.subject)
     for card, piece in earlier {
-      is_active = piece.zone is :play or @is_in_play(card)
+      is_active = done.watchers.get(card) else (piece.zone is :play or @is_in_play(card))
       for index, ability in @start.cards[card].design.abilities {
         if ability.role is :reaction(pattern, _) and @notices(pattern, card, is_active, deed) {
           var job = Job.answering(AbilityId { card, index }, deed)
           if is_lost { job.named.retain((_, thing) => thing != deed.subject) }
+          job.named.retain((_, thing) => not done.lost.has(thing))
           @triggered.push(job)
         }
       }

@@ -5,6 +5,7 @@ import ./effects { AbilityId, Cause, Effect, ability_ids }
 import ./events { Event }
 import ./replacements { FinalEvent, History }
 import ./targets { Sighting, sight }
+import ./timeline { Timeline }
 
 // An event that has happened. `subject` is as the event left it, since a replacement may move it
 // again before the reactions are found.
@@ -12,31 +13,35 @@ pub type Occurrence {
   pub readonly event: Event,
   pub readonly history: History,
   pub readonly subject: Sighting,
+  moment: Int,  // On its batch's timeline.
 }
   claim @subject.is_of(@event.subject)
 
-// How a reaction to it sees a card or a player.
-fn Occurrence.sighting_of(self, thing: Thing, board: Board) -> Sighting {
-  claim result.is_of(thing)
-
-  if thing == @event.subject { @subject } else { sight(board, thing) }
+// The events of one instruction. They count as happening at the same time, except that a
+// replacement's effects follow each other.
+pub type Batch {
+  was_in_play: List<Bool>,
+  timeline: Timeline,
+  pub readonly happened: List<Occurrence> = [],
 }
-
-// The events of one instruction, which count as happening at the same time.
-pub type Batch { was_in_play: List<Bool>, pub readonly happened: List<Occurrence> = [] }
 
 pub fn Batch.new(board: Board) -> Batch {
   claim result.happened.is_empty()
   claim result.was_in_play == board.cards.map(card => card.zone == :play)
 
-  Batch { was_in_play: board.cards.map(card => card.zone is :play) }
+  Batch { was_in_play: board.cards.map(card => card.zone is :play), timeline: Timeline.new(board) }
 }
 
 // Call this as soon as the event has happened.
 pub fn Batch.record(edit self, final: FinalEvent, board: Board) {
   subject = sight(board, final.event.subject)
-  @happened.push(Occurrence { event: final.event, history: final.history, subject })
+  moment = @happened.size
+  @happened.push(Occurrence { event: final.event, history: final.history, subject, moment })
+  @timeline.add_event(board)
 }
+
+// `moments` has how many events had happened when it began, and then after each of its effects.
+pub fn Batch.record_replacement(edit self, moments: [Int]) { @timeline.add_replacement(moments) }
 
 // A reaction that isn't pending yet. Its effect has no targets so far.
 pub type Trigger {
@@ -59,12 +64,14 @@ pub spec fn times_triggered(triggers: [Trigger], id: AbilityId, event: Event) ->
   triggers.count(trigger => trigger.id == id and trigger.event == event)
 }
 
-// A card reacts to a batch's event if it was in play just before the batch, or is just after it.
-spec fn Batch.sets_off(self, id: AbilityId, event: Event, board: Board) -> Bool {
+// A card reacts to a batch's event if it was in play just before the batch, or is just after it,
+// unless the event is part of a replacement that took the card into or out of play.
+spec fn Batch.sets_off(self, id: AbilityId, occurrence: Occurrence, board: Board) -> Bool {
   was_in_play = @was_in_play.get(Int(id.card)) == true
   is_in_play = board.cards.get(Int(id.card))?.zone == :play
+  counts = @timeline.counts_as_in_play(id.card, occurrence.moment) else (was_in_play or is_in_play)
   id.role(board) is some(:reaction(pattern, _))
-    and event.is_noticed(pattern, board, id.card, was_in_play or is_in_play)
+    and occurrence.event.is_noticed(pattern, board, id.card, counts)
 }
 
 // The reactions to one of the batch's events, once all of them have happened.
@@ -73,7 +80,7 @@ pub fn Batch.triggers(self, occurrence: Occurrence, board: Board) -> List<Trigge
   claim every trigger in result { trigger.event == occurrence.event }
   claim every id: AbilityId {
     result.count(trigger => trigger.id == id)
-      == if @sets_off(id, occurrence.event, board) { 1 } else { 0 }
+      == if @sets_off(id, occurrence, board) { 1 } else { 0 }
   }
 
   // It only knows the event's card in the place where the event left it.
@@ -87,22 +94,18 @@ pub fn Batch.triggers(self, occurrence: Occurrence, board: Board) -> List<Trigge
   event = occurrence.event
   cause = Cause {
     subject: occurrence.subject,
-    source: occurrence.sighting_of(:card(event.source), board),
+    source: @sighting_of(event.source, occurrence, board),
     amount: event.amount,
   }
 
   var found = List<Trigger>()
-  ids = ability_ids(board).filter(id => @reacts(id, event, board))
+  ids = ability_ids(board).filter(id => @reacts(id, occurrence, board))
   for done, id in ids {
     invariant every each: AbilityId {
       found.count(trigger => trigger.id == each) == ids[..done].count_of(each)
     }
 
-    effect = Effect {
-      origin: :reaction(id),
-      this: occurrence.sighting_of(:card(id.card), board),
-      cause,
-    }
+    effect = Effect { origin: :reaction(id), this: @sighting_of(id.card, occurrence, board), cause }
 
     found.push(Trigger { id, owner: board.cards[id.card].owner, event, effect })
   }
@@ -110,17 +113,27 @@ pub fn Batch.triggers(self, occurrence: Occurrence, board: Board) -> List<Trigge
   found
 }
 
-fn Batch.reacts(self, id: AbilityId, event: Event, board: Board) -> Bool {
-  claim result == @sets_off(id, event, board)
+// How a reaction to the occurrence sees a card.
+fn Batch.sighting_of(self, card: CardId, occurrence: Occurrence, board: Board) -> Sighting {
+  claim result.is_of(:card(card))
 
+  if occurrence.event.subject == :card(card) { return occurrence.subject }
+  @timeline.lost_sighting(card, occurrence.moment) else sight(board, :card(card))
+}
+
+fn Batch.reacts(self, id: AbilityId, occurrence: Occurrence, board: Board) -> Bool {
+  claim result == @sets_off(id, occurrence, board)
+
+  event = occurrence.event
   id.ability(board).role is :reaction(pattern, _)
-    and (@is_watching(id.card, board) or event.is_about_itself(pattern, id.card))
+    and (@is_watching(id.card, occurrence.moment, board) or event.is_about_itself(pattern, id.card))
     and event.matches(pattern, board, id.card)
 }
 
 // Cards that leave or enter play together all see each other do so.
-fn Batch.is_watching(self, card: CardId, board: Board) -> Bool {
-  @was_in_play[Int(card)] or board.cards[card].zone is :play
+fn Batch.is_watching(self, card: CardId, moment: Int, board: Board) -> Bool {
+  @timeline.counts_as_in_play(card, moment)
+    else (@was_in_play[Int(card)] or board.cards[card].zone is :play)
 }
 
 // Returns the order in which to make them pending, so that the named ones resolve first.

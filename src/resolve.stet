@@ -279,6 +279,7 @@ fn Game.replace(
   inherited = history.followed_by(id)
   scope = replacement_scope(event, id.card, @board)
   ability = copy id.ability(@board)
+  var moments: List<Int> = [batch.happened.size]
   for instruction in ability.instructions {
     amount = scope.amount(instruction.amount)
     subjects = @subjects_of(instruction, scope)
@@ -291,7 +292,11 @@ fn Game.replace(
         edit batch,
       )
     }
+
+    moments.push(batch.happened.size)
   }
+
+  batch.record_replacement(moments)
 }
 
 fn replacement_scope(event: Event, holder: CardId, board: Board) -> Scope {
