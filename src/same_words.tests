@@ -24,6 +24,7 @@ const deeds: List<(Text, Text)> = [
   ("return * to play", "each creature in exile"),
   ("deal 1 damage to *", "each creature"),
   ("tap *", "each creature"),
+  ("return * to deck; draw a card", "each friendly creature"),
 ]
 
 fn pick<T: Copy>(edit rng: Rng, items: [T]) -> T { items[rng.below(items.size)] }
@@ -56,23 +57,28 @@ pub fn bomb_game(seed: Int, has_fuse: Bool) -> Text {
     threat = "{pick(edit rng, creatures)} would {pick(edit rng, events).1}"
     designs.add("\n  if {threat}: {random_effects(edit rng, "it")} instead")
     designs.add("\n  when this {pick(edit rng, events).0}: return this to deck")
+    seen = pick(edit rng, ["another creature {pick(edit rng, events).0}", "you draw a card"])
+    designs.add("\n  when {seen}: untap this")
   }
 
   // Nothing moves the Net, so it sees every event.
   designs.add("\ncard Net\n  when a creature {pick(edit rng, events).0}: return it to hand")
+  designs.add("\n  when a creature takes damage from a creature: untap the source")
   duel(designs, "play: Bomb, Net, A, B\n  hand: Fuse", "play: C\n  discard: D", ["Ana uses Bomb"])
 }
 
-fn events_of(text: Str) -> List<Text> {
+// What happened, who reacted to it, and which cards they lost track of.
+fn story_of(text: Str) -> List<Text> {
   game = outcome_of(text).game
-  game.journal.rulings.filter_map(ruling => if ruling is :happens(event, _) {
-    "{event.verb} {game.board.name(event.subject)}"
-  } else {
-    none
+  game.journal.rulings.filter_map(ruling => match ruling {
+    :happens(event, _) => "{event.verb} {game.board.name(event.subject)}"
+    :reacts(id, event) => "{id} sees {event.verb} {game.board.name(event.subject)}"
+    :lost_track(:the(mention)) => "loses {mention}"
+    else => none
   })
 }
 
-test "effects do the same in a replacement as in an action" {
+test "effects do the same in a replacement as in an action, and cards react to them the same" {
   seed = each(0..500)
-  expect events_of(bomb_game(seed, has_fuse: true)) == events_of(bomb_game(seed, has_fuse: false))
+  expect story_of(bomb_game(seed, has_fuse: true)) == story_of(bomb_game(seed, has_fuse: false))
 }
