@@ -126,8 +126,8 @@ fn Batch.reacts(self, id: AbilityId, occurrence: Occurrence, board: Board) -> Bo
 
   event = occurrence.event
   id.ability(board).role is :reaction(pattern, _)
-    and (@is_watching(id.card, occurrence.moment, board) or event.is_about_itself(pattern, id.card))
     and event.matches(pattern, board, id.card)
+    and (event.is_about_itself(pattern, id.card) or @is_watching(id.card, occurrence.moment, board))
 }
 
 // Cards that leave or enter play together all see each other do so.
