@@ -89,7 +89,7 @@ The exit code is 0 if all was settled, 1 if a repeat was flagged, 2 for a mistak
 ## What's proved, and what's tested
 The proofs start from the cards and choices as they were read, and end before the rulings are put into words. Most rule out a wrong step. That no step is left out is only tested.
 
-- **Order.** It's proved that what resolves is the newest pending effect, that taking a card off the stack leaves the other effects in order, and that sorting reactions by an `orders` line has the named ones resolve first. Turn order, and which `orders` line is used, are only tested.
+- **Order.** It's proved that what resolves is the newest pending effect, that taking a card off the stack leaves the other effects in order, and that sorting reactions by an `orders` line has the named ones resolve first. It's proved that a player is never ruled to have given no order while an `always orders` line that the referee holds names one of the reactions. That it holds just that chain's lines, turn order, and which `orders` line is used, are only tested.
 - **Replacements.** It's proved that none applies twice to an event, or to what it turned that event into. Given which cards count as in play, those on offer are exactly the unused ones whose words fit the event, and the event stands only if there's none. Which cards count while an effect is moving them, which replacement is picked, and carrying out its words, including where its damage comes from, are only tested.
 - **Reactions.** It's proved that each reaction that becomes pending is to an event that was ruled to have happened, and that no ability reacts to an event more often than it happened. Once an event is replaced, only the replacement's results are recorded for cards to react to. For a recorded event, each reaction that fits is found once, and no other. That all of those go on to become pending, and what an event does to the table, are only tested.
 - **Targets.** It's proved that a description picks out what a separate definition says it should, and that the check at resolution keeps exactly the targets that haven't moved and still fit. An effect's words for any other target stand for nothing, and an effect with no target left causes no event. Which `aims` line is used, and losing track of a card that isn't a target, are only tested.

@@ -99,6 +99,18 @@ pub fn Script.take_answer(edit self, player: PlayerId, fits: fn(Answer) -> Bool)
   try @answers.first_where(answer => answer.player == player and fits(answer))
 }
 
+// Whether one of the player's `always orders` lines names this ability.
+pub spec fn Script.always_orders(self, player: PlayerId, id: AbilityId) -> Bool {
+  any answer in @answers {
+    answer.player == player
+      and answer.is_standing
+      and answer.decision is :orders(names)
+      and any name in names {
+        name.card == id.card and (name.index else id.index) == id.index
+      }
+  }
+}
+
 // Returns the player's `always orders` line that covers the most of these abilities, and at least
 // one. A tie goes to the earlier line.
 pub fn Script.closest_order(self, player: PlayerId, reacted: Set<AbilityId>) -> Answer? {

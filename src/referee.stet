@@ -227,6 +227,13 @@ fn Referee.put_in_order(edit self, owner: PlayerId, triggers: [Trigger]) -> List
   claim if succeeds { is_permutation(result, triggers) }
   claim @game.journal.is_quiet_since(old @game.journal)
 
+  // A player is never told that they gave no order if a standing one names one of these reactions.
+  claim before Journal.add(_, ruling) {
+    if ruling is :ordered(player, false) {
+      every trigger in triggers { not (old @game.script).always_orders(player, trigger.id) }
+    }
+  }
+
   if triggers.all(trigger => trigger.id == triggers[0].id) { return triggers }
 
   complete = @game.script.take_answer(owner, each => {
