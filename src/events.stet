@@ -75,6 +75,15 @@ pub fn Event.obstacle(self, board: Board) -> Obstacle? {
   if @amount <= 0 { :no_amount } else { none }
 }
 
+// The card that the event is about to move, if any. The event has to be possible.
+pub fn Event.card_to_move(self, board: Board) -> CardId? {
+  match @subject {
+    :player(id) if @verb is :draw => board.pile(id, :deck)[0]
+    :card(id) if @verb.to is not none => id
+    else => none
+  }
+}
+
 // What an event left behind, for its ruling.
 pub type Result = done | life(Int) | damage(Int, health: Int) | drew(CardId)
 

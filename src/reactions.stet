@@ -29,15 +29,15 @@ pub fn Batch.new(board: Board) -> Batch {
   claim result.happened.is_empty()
   claim result.was_in_play == board.cards.map(card => card.zone == :play)
 
-  Batch { was_in_play: board.cards.map(card => card.zone is :play), timeline: Timeline.new(board) }
+  Batch { was_in_play: board.cards.map(card => card.zone is :play), timeline: Timeline.new() }
 }
 
-// Call this as soon as the event has happened.
-pub fn Batch.record(edit self, final: FinalEvent, board: Board) {
+// Call this as soon as the event has happened. `moved` is the card that it moved, as it was before.
+pub fn Batch.record(edit self, final: FinalEvent, moved: Sighting?, board: Board) {
   subject = sight(board, final.event.subject)
   moment = @happened.size
   @happened.push(Occurrence { event: final.event, history: final.history, subject, moment })
-  @timeline.add_event(board)
+  @timeline.add_event(final.event, moved)
 }
 
 // `moments` has how many events had happened when it began, and then after each of its effects.

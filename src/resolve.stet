@@ -7,6 +7,7 @@ import ./events { Event }
 import ./reactions { Batch, Occurrence, Trigger, times_triggered }
 import ./replacements { History, Sweep, judge, matching }
 import ./rulings { Journal, Stop, TargetCheck }
+import ./targets { sight }
 
 pub data Game {
   board: Board,
@@ -226,8 +227,9 @@ fn Game.attempt(edit self, event: Event, history: History, sweep: Sweep, edit ba
   @note_already_applied(event, history, in_play)
   match judge(event, history, @board, in_play) {
     :stands(final) => {
+      moved = event.card_to_move(@board).map(card => sight(@board, :card(card)))
       @happen(event)
-      batch.record(final, @board)
+      batch.record(final, moved, @board)
     }
     :replaceable(ids) =>
       @replace(event, ids[@choose_replacement(event, ids)], history, sweep, edit batch)

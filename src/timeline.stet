@@ -1,7 +1,8 @@
 // Where cards were while a batch of events happened, so that they can see a replacement's effects
 // one after another. A moment is how many of the batch's events had happened by then, and an event
 // is known by the moment just before it.
-import ./board { Board, Card, CardId }
+import ./board { CardId }
+import ./events { Event }
 import ./targets { Sighting }
 
 // The events between two moments.
@@ -10,32 +11,25 @@ data Span { start: Int, end: Int }
 // One effect of a replacement, on one occasion that it applied.
 data Part { effect: Span, replacement: Span }
 
-// One stay of a card in one place.
-data Stay { arrival: Int, is_in_play: Bool }
-
-fn Stay.new(card: Card) -> Stay {
-  Stay { arrival: card.arrival, is_in_play: card.zone is :play }
-}
-
-data Transfer { moment: Int, from: Stay, to: Stay }
+// One move of a card. `arrival` is the card's in the place that it left.
+data Transfer { moment: Int, arrival: Int, leaves_play: Bool, enters_play: Bool }
 
 pub type Timeline {
-  latest: List<Stay>,  // For each card.
   transfers: Map<CardId, List<Transfer>> = Map(),
   parts: List<List<Part>> = [],  // For each event, all that it's part of, innermost first.
 }
 
-pub fn Timeline.new(board: Board) -> Timeline {
-  Timeline { latest: board.cards.map(card => Stay.new(card)) }
-}
+pub fn Timeline.new() -> Timeline { Timeline {} }
 
-// Call this as soon as an event has happened.
-pub fn Timeline.add_event(edit self, board: Board) {
-  for id: CardId, card in board.cards {
-    if card.arrival == @latest[Int(id)].arrival { continue }
-    to = Stay.new(card)
-    from = replace(edit @latest[Int(id)], to)
-    @transfers.get_or_insert(id, []).push(Transfer { moment: @parts.size, from, to })
+// `moved` is the card that the event moved, as it was just before.
+pub fn Timeline.add_event(edit self, event: Event, moved: Sighting?) {
+  if moved is some(:card(card, arrival)) {
+    @transfers.get_or_insert(card, []).push(Transfer {
+      moment: @parts.size,
+      arrival,
+      leaves_play: event.from == :play,
+      enters_play: event.verb.to == :play,
+    })
   }
 
   @parts.push([])
@@ -56,10 +50,10 @@ pub fn Timeline.add_replacement(edit self, moments: [Int]) {
 pub fn Timeline.counts_as_in_play(self, card: CardId, moment: Int) -> Bool? {
   part = try @parts[moment].first_where(each => {
     @transfers_in(each.replacement, card)
-      .any(transfer => transfer.from.is_in_play != transfer.to.is_in_play)
+      .any(transfer => transfer.leaves_play or transfer.enters_play)
   })
 
-  @stay_at(part.effect.start, card).is_in_play or @stay_at(part.effect.end, card).is_in_play
+  @is_in_play_at(part.effect.start, card) or @is_in_play_at(part.effect.end, card)
 }
 
 // If an event is part of a replacement whose later effect moved a card, returns the card as it was
@@ -69,17 +63,16 @@ pub fn Timeline.lost_sighting(self, card: CardId, moment: Int) -> Sighting? {
 
   for part in @parts[moment] {
     later = Span { start: part.effect.end, end: part.replacement.end }
-    if @transfers_in(later, card).first() is some(transfer) {
-      return :card(card, transfer.from.arrival)
-    }
+    if @transfers_in(later, card).first() is some(transfer) { return :card(card, transfer.arrival) }
   }
 
   none
 }
 
-fn Timeline.stay_at(self, moment: Int, card: CardId) -> Stay {
-  since = Span { start: moment, end: @parts.size }
-  @transfers_in(since, card).first()?.from else @latest[Int(card)]
+// This is only known for a card that has moved.
+fn Timeline.is_in_play_at(self, moment: Int, card: CardId) -> Bool {
+  latest = @transfers_in(Span { start: 0, end: moment }, card).last()
+  latest?.enters_play else @transfers[card][0].leaves_play
 }
 
 fn Timeline.transfers_in(self, span: Span, card: CardId) -> [Transfer] {

@@ -64,6 +64,14 @@ test "a reaction to a second replacement loses a card that the first goes on to 
   _ = expect_rulings(text, ["Leech reacts", "its own card has moved", "exile: Leech"])
 }
 
+test "a reaction loses track of a card that a later effect draws" {
+  text = wand_game([
+    "action: tap this",
+    "if this would be tapped: return each creature to deck; draw 2 cards instead",
+  ]).replace("when you gain life: return this to hand", "when a bear leaves play: exile this")
+  _ = expect_rulings(text, ["Ana draws Leech", "Leech reacts", "its own card has moved"])
+}
+
 test "a reaction loses the source if a later effect moves it, but not if an earlier one did" {
   (effects, ruling) = each(
     ("deal 1 damage to you; exile this", "the source has moved"),
