@@ -1,7 +1,9 @@
 # Notes
 
 ## Open questions
-None.
+This was decided here. The designer should confirm it.
+
+- **If one replacement applies to several events at once, is each application its own replacement?** Yes. So when `destroy each creature` is turned into exile, a creature's reaction to another's exile still finds its own card, in exile, however they're listed. It would also find it if the action said `exile each creature`.
 
 ## Rules that must always hold
 1. Pending effects resolve from newest to oldest.

@@ -91,13 +91,13 @@ The proofs start from the cards and choices as they were read, and end before th
 
 - **Order.** It's proved that what resolves is the newest pending effect, that taking a card off the stack leaves the other effects in order, and that sorting reactions by an `orders` line has the named ones resolve first. It's proved that a player is never ruled to have given no order while an `always orders` line that the referee holds names one of the reactions. That it holds just that chain's lines, turn order, and which `orders` line is used, are only tested.
 - **Replacements.** It's proved that none applies twice to an event, or to what it turned that event into. Given which cards count as in play, those on offer are exactly the unused ones whose words fit the event, and the event stands only if there's none. Which cards count while an effect is moving them, which replacement is picked, and carrying out its words, including where its damage comes from, are only tested.
-- **Reactions.** It's proved that each reaction that becomes pending is to an event that was ruled to have happened, and that no ability reacts to an event more often than it happened. Once an event is replaced, only the replacement's results are recorded for cards to react to. For a recorded event, each reaction that fits is found once, and no other. That all of those go on to become pending, and what an event does to the table, are only tested.
-- **Targets.** It's proved that a description picks out what a separate definition says it should, and that the check at resolution keeps exactly the targets that haven't moved and still fit. An effect's words for any other target stand for nothing, and an effect with no target left causes no event. Which `aims` line is used, and losing track of a card that isn't a target, are only tested.
+- **Reactions.** It's proved that each reaction that becomes pending is to an event that was ruled to have happened, and that no ability reacts to an event more often than it happened. Once an event is replaced, only the replacement's results are recorded for cards to react to. For a recorded event, and given which cards count as in play, each reaction that fits is found once, and no other. Which cards count for each of a replacement's effects, that all the reactions found go on to become pending, and what an event does to the table, are only tested.
+- **Targets.** It's proved that a description picks out what a separate definition says it should, and that the check at resolution keeps exactly the targets that haven't moved and still fit. An effect's words for any other target stand for nothing, and an effect with no target left causes no event. A move that plays a card is never accepted with that card as a target. That legal moves are accepted, which `aims` line is used, and losing track of a card that isn't a target, are only tested.
 - **Places.** It's proved that each card is in exactly one pile, once, and that a game makes and loses no card and changes no owner. Between steps, a card is on the stack exactly when the effect of playing it is pending, and none is left there once every chain has settled. If the rulings stop partway through a step, the card that was being paid for or resolved may still be on the stack.
 - **Repeats.** It's proved that a position holds every card's zone, damage and tapping, each deck's order and the effect that's about to resolve. A repeat is only called endless if that position was seen before, nobody has less life, and the effect beneath is still waiting. That no choice has been used up since, that such a chain really can't end, and that every repeat is flagged, are only tested.
 - **Checked at run time:** that no effect or cost plays a card, which the proof about the stack relies on, that no event's amount is below 0, and that an impossible event is never applied.
 - **Also only tested:** amounts, costs, lethal damage, losing, reading the files and the wording of the rulings.
 
-Besides worked examples, the tests have 1,500 random games. A third are made to loop, a third use the whole language, and a third are full of replacements. Each is played again by a second, plain referee (src/model.tests) that doesn't look for repeats, and the two have to agree on its first 400 moves, events and reactions, and on the final table if it ends by then. Both follow NOTES.md, so they'd share a mistake in it. The rulings of 700 of the games are also replayed with real piles of cards. Other random tests check that effects do the same in a replacement as in an action, and that adding the line which the command asks for changes no earlier ruling.
+Besides worked examples, the tests have 1,500 random games. A third are made to loop, a third use the whole language, and a third are full of replacements. Each is played again by a second, plain referee (src/model.tests) that doesn't look for repeats, and the two have to agree on its first 400 moves, events and reactions, and on the final table if it ends by then. Both follow NOTES.md, so they'd share a mistake in it. The rulings of 700 of the games are also replayed with real piles of cards. Other random tests check that effects do the same in a replacement as in an action and that cards react to them the same, and that adding the line which the command asks for changes no earlier ruling.
 
-NOTES.md has the smaller rules, and the questions that SPEC.md left open.
+NOTES.md has the smaller rules, and any question that is still open.
