@@ -1,9 +1,10 @@
 # Notes
 
 ## Open questions
-This was decided here. The designer should confirm it.
+These were decided here. The designer should confirm them.
 
-- **If one replacement applies to several events at once, is each application its own replacement?** Yes. So when `destroy each creature` is turned into exile, a creature's reaction to another's exile still finds its own card, in exile, however they're listed. It would also find it if the action said `exile each creature`.
+- **Does a description inside a cost let a name steer a chain, as in `sacrifice a creature with 2 doom counters`?** No. It's part of a cost, and costs don't count.
+- **May an effect's plain `this` end with `with`, as in `destroy this with 3 doom counters`?** Yes, as `you` may. The effect skips the card if it doesn't have the counters, and still loses track of it if it has moved.
 
 ## Rules that must always hold
 1. Pending effects resolve from newest to oldest.
@@ -15,6 +16,9 @@ This was decided here. The designer should confirm it.
 7. A player is never told that they gave no order while one of their `always orders` lines in that chain names a reaction that's being ordered.
 8. When a single event is replaced, cards react to the replacement's effects just as they would if an action had caused the same events.
 9. No effect's amount is below 0, though a life total can be.
+10. Nobody has fewer than 0 counters of any name, and a card that isn't in play has none.
+11. Counters change only by an event that's ruled to have happened, and by its amount, or because their card moves.
+12. A chain that counters would bring to an end is never called endless.
 
 ## Other rules
 - When several cards react at once, the active player's reactions become pending first, and then each other player's in turn, so the active player's resolve last. Each player may order their own.
@@ -36,6 +40,7 @@ This was decided here. The designer should confirm it.
 - A reaction or a replacement about what happens to `this` works wherever the card is.
 - All that one effect between semicolons does happens at once. A card reacts to it if it was in play just before or just after.
 - Cards see a replacement's effects one after another. A card that a replacement takes into or out of play, by any of its effects, reacts to each of them exactly when it was in play just before or just after that effect. Any other card counts as it does for the event that was replaced.
+- If one replacement applies to several events at once, each application is its own replacement. So when `destroy each creature` is turned into exile, a creature's reaction to another's exile still finds its own card, in exile, however they're listed.
 - Where one replacement leads to another, what the second does is also part of that effect of the first. The innermost replacement that took the card into or out of play decides.
 - A reaction to a replacement's effect loses track of any card, including its own, that a later effect of the replacement moves.
 - A replacement stops working as soon as its card leaves play, unless that card is one of those being acted on at once. Cards that enter play together don't replace each other's arrival.
@@ -50,4 +55,8 @@ This was decided here. The designer should confirm it.
 - A reaction with nothing to target is dropped, and one with a single option needs no choice. An `always aims` is passed over while its targets aren't legal.
 - Plain `aims` lines go to an ability's reactions in turn, even to one with a single option, and come before any `always aims`. So if an earlier reaction went without one, the line to add says `always`.
 - A choice without `always` that never comes up in its chain is a mistake.
+- Like any number in an effect, a written number of counters is at least 1. So `with 0 charge counters` is a mistake, and the way to say it is `with no charge counters`.
+- When one effect causes several events, each one's description goes by the counters that the earlier ones left. So one shield counter stops only the first of two draws.
+- A cost in counters is legal if there were enough beforehand, even if an earlier cost then moves the card. It takes as many as are still there.
+- Counters' names are sorted by their characters' codes, so `+1/+1` comes before `age`, and an accented letter after `z`.
 - A number that outgrows 64 bits leaves the chain undecided.
