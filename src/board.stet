@@ -1,11 +1,12 @@
 // The table: the players, and where every card is.
 import ./cards { Design, Zone }
+import ./counters { Counters }
 
 pub type PlayerId = index of Board.players
 pub type CardId = index of Board.cards
 pub type Thing = player(PlayerId) | card(CardId)
 
-pub data Player { name: Text, life: Int }
+pub data Player { name: Text, life: Int, counters: Counters = Counters.new() }
 
 // A card's place is its owner and its zone. Piles aren't stored, so no card can be in two or in
 // none.
@@ -17,6 +18,7 @@ pub data Card {
   arrival: Int = 0,  // This is later with each move. A deck's top card is its earliest.
   damage: Int = 0,
   is_tapped: Bool = false,
+  counters: Counters = Counters.new(),
 }
 
 pub fn Card.has_lethal_damage(self) -> Bool { @design.health is some(health) and @damage >= health }
@@ -28,6 +30,8 @@ pub type Board {
   clock: Int = 0,
 }
   claim every card in @cards { card.arrival < @clock }
+  // A card that isn't in play has no counters.
+  claim every card in @cards { card.zone is :play or card.counters.counts.is_empty() }
   // Once it's on the table, a card is never lost, and keeps its name and its owner.
   claim every method except [add_card] {
     @cards.size == (old @cards).size and every index, card in @cards {
@@ -46,12 +50,14 @@ pub fn Board.add_player(edit self, take player: Player) -> PlayerId {
 }
 
 pub fn Board.add_card(edit self, take card: Card) -> CardId {
+  proved require card.zone is :play or card.counters.counts.is_empty()
+
   @cards.push(Card { ..card, arrival: @clock })
   @clock += 1
   CardId.at(@cards, @cards.size - 1)
 }
 
-// Puts a card at the bottom of one of its owner's zones, untapped and undamaged.
+// Puts a card at the bottom of one of its owner's zones, untapped, undamaged and with no counters.
 pub fn Board.move(edit self, id: CardId, zone: Zone) {
   claim @cards[id].zone == zone and @cards[id].owner == (old self).cards[id].owner
   claim @cards[id].arrival > (old self).cards[id].arrival
@@ -62,7 +68,15 @@ pub fn Board.move(edit self, id: CardId, zone: Zone) {
     other == Int(id) or identical(@cards[other], (old @cards)[other])
   }
 
-  @cards[id] = Card { ..@cards[id], zone, arrival: @clock, damage: 0, is_tapped: false }
+  @cards[id] = Card {
+    ..@cards[id],
+    zone,
+    arrival: @clock,
+    damage: 0,
+    is_tapped: false,
+    counters: Counters.new(),
+  }
+
   @clock += 1
 }
 

@@ -483,3 +483,22 @@ test "a reaction loses track of its own card if a replacement's later effect mov
     """
   expect_report(game, expected)
 }
+
+test "counters on a card in hand are a mistake in the file" with scenarios {
+  game = """
+    card Wand (relic)
+    player Ana (life 20, 2 mana counters)
+      play: Wand (1 charge counter)
+      hand: Wand (2 charge counters)
+    player Ben (life 20)
+    choices
+      Ana plays Wand 2
+    """
+  with_tool(() => {
+    write_file("game.txt", game)
+    expect run_command("game.txt") == CommandResult {
+      exit_code: 2,
+      stderr: "rulings: game.txt:4: only a card in play can have counters\n",
+    }
+  })
+}

@@ -2,6 +2,8 @@
 import ./board { Board, Card, CardId, Player, PlayerId, Thing }
 import ./cards { Design, Zone }
 import ./choices { written }
+import ./counters { Counters }
+import ./read_counters { is_at_count, read_counters }
 import ./words { Line, Section }
 
 // What the players and the cards on the table are called. Copies of a card are numbered in the
@@ -44,13 +46,14 @@ fn read_player(take line: Line) -> Player {
   line.need("player")
   name = line.name("the player's name")
   if not line.eat("( life") { fail line.expected("the player's life, as in '(life 20)'") }
-  life = line.number(least: 1)
+  var player = Player { name, life: line.number(least: 1) }
+  while line.eat(",") { read_held_counters(edit line, edit player.counters) }
   line.need(")")
   line.finish()
-  Player { name, life }
+  player
 }
 
-// Reads "play: Bear (tapped, damage 1), Altar".
+// Reads "play: Bear (tapped, damage 1), Altar (2 charge counters)".
 fn read_pile(take line: Line, owner: PlayerId, designs: Map<Text, Frozen<Design>>) -> List<Card> {
   claim if succeeds {
     every card in result { card.zone is not :stack }
@@ -80,7 +83,8 @@ fn read_pile(take line: Line, owner: PlayerId, designs: Map<Text, Frozen<Design>
 
 fn read_condition(edit line: Line, edit card: Card) {
   if card.zone is not :play {
-    fail line.mistake("only a card in play can be tapped or damaged")
+    condition = if is_at_count(line) { "have counters" } else { "be tapped or damaged" }
+    fail line.mistake("only a card in play can {condition}")
   }
 
   loop {
@@ -91,14 +95,22 @@ fn read_condition(edit line: Line, edit card: Card) {
       if not (card.design.health is some(health) and card.damage < health) {
         fail line.mistake("{card.name} needs more health than its damage")
       }
+    } else if is_at_count(line) {
+      read_held_counters(edit line, edit card.counters)
     } else {
-      fail line.expected("'tapped' or 'damage'")
+      fail line.expected("'tapped', 'damage' or a number of counters")
     }
 
     if not line.eat(",") { break }
   }
 
   line.need(")")
+}
+
+fn read_held_counters(edit line: Line, edit held: Counters) {
+  (count, name) = read_counters(edit line)
+  if held.count(name) > 0 { fail line.mistake("{name} counters are given twice") }
+  held.set(name, count)
 }
 
 fn Names.add(edit self, spot: words.Spot, name: Str, thing: Thing) {

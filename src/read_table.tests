@@ -37,6 +37,16 @@ test "a position that can't exist is refused" {
     ("  play: Wolf", "no card is named Wolf"),
     ("  play: Bear (damage 2)", "Bear needs more health than its damage"),
     ("  hand: Bear (tapped)", "only a card in play can be tapped or damaged"),
+    ("  deck: Bear (a doom counter)", "only a card in play can have counters"),
+    ("  play: Bear (0 doom counters)", "expected a number that's at least 1, but found '0'"),
+    ("  play: Bear (a doom counter, tapped, 2 DOOM counters)", "doom counters are given twice"),
+    ("  play: Bear (2 counters)", "expected a one-word name and then 'counters', but found ')'"),
+    (
+      "  play: Bear (taped)",
+      "expected 'tapped', 'damage' or a number of counters, but found 'taped'",
+    ),
+    ("player Ben (life 1, 0 mana counters)", "expected a number that's at least 1, but found '0'"),
+    ("player Ben (life 1, a mana counter, a mana counter)", "mana counters are given twice"),
     ("player ANA (life 1)", "two things on the table are named ANA"),
     ("player Ben (life 0)", "expected a number that's at least 1, but found '0'"),
     ("player Ben", "expected the player's life, as in '(life 20)', but the line ends"),

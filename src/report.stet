@@ -2,6 +2,7 @@
 import ./board { Board, CardId, PlayerId, Thing }
 import ./cards { Mention, Who, Zone }
 import ./choices { written }
+import ./counters { Counters }
 import ./effects { AbilityId, Pending }
 import ./events { Event, Obstacle, Result }
 import ./referee { Outcome }
@@ -237,7 +238,9 @@ fn Writer.pending(self, pending: Pending) -> Text {
 fn Writer.table_lines(self) -> List<Text> {
   var lines = List<Text>()
   for id in @board.player_ids() {
-    lines.push("  {@board.players[id].name} (life {@board.players[id].life})")
+    player = @board.players[id]
+    notes: List<Text> = ["life {player.life}"] + counter_notes(player.counters)
+    lines.push("  {player.name} ({notes.join(", ")})")
     for zone in Zone.all {
       pile = @board.pile(id, zone).map(card => @card_with_condition(card))
       if not pile.is_empty() { lines.push("    {zone.name}: {pile.join(", ")}") }
@@ -252,5 +255,14 @@ fn Writer.card_with_condition(self, id: CardId) -> Text {
   var notes = List<Text>()
   if card.is_tapped { notes.push("tapped") }
   if card.damage > 0 { notes.push("damage {card.damage}") }
+  notes.append(counter_notes(card.counters))
   if notes.is_empty() { card.name } else { "{card.name} ({notes.join(", ")})" }
+}
+
+fn counter_notes(held: Counters) -> List<Text> {
+  held.names().map(name => counter_phrase(held.count(name), name))
+}
+
+fn counter_phrase(count: Int, name: Str) -> Text {
+  "{count} {name} {if count == 1 { "counter" } else { "counters" }}"
 }

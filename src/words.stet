@@ -99,6 +99,10 @@ pub fn Line.is_at(self, phrase: Str) -> Bool {
   true
 }
 
+pub fn Line.is_at_number(self) -> Bool {
+  @tokens.get(@position) is some(token) and token.text.bytes.all(byte => byte.is_digit())
+}
+
 pub fn Line.has_word(self, word: Str) -> Bool {
   @tokens.any(token => token.form is :word and token.text.equals_no_case_ascii(word))
 }
@@ -128,8 +132,8 @@ pub fn Line.word(edit self, what: Str) -> Text {
 pub fn Line.number(edit self, least: Int = 0) -> Int {
   claim if succeeds { result >= least }
 
-  token = @tokens.get(@position) else fail @expected("a number")
-  if not token.text.bytes.all(byte => byte.is_digit()) { fail @expected("a number") }
+  if not @is_at_number() { fail @expected("a number") }
+  token = @tokens[@position]
   number = token.text.to_int() else fail @mistake("{token.text} is too large a number")
   if number < least { fail @expected("a number that's at least {least}") }
   @position += 1
