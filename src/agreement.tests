@@ -18,6 +18,7 @@ fn entry_for(ruling: Ruling) -> Entry? {
       event.verb,
       event.subject,
       event.amount,
+      event.counter,
       if event.verb is :damage { event.source } else { none },
     )
     :reacts(id, _) => :reacts(id)
@@ -51,6 +52,8 @@ fn expect_agreement(situation: Situation) {
   expect (ending_for(outcome.stop), entries.size) == (ending, model.log.size)
   board = outcome.game.board
   expect board.players.map(player => player.life) == model.lives.values()
+  expect Map.of(board.tallies(), tally => ((tally.holder, tally.name), tally.count))
+    == model.counters.filter((_, count) => count != 0)
   expect board.card_ids().sorted_by(id => board.cards[id].arrival) == model.order
   expect board.cards.map(card => Piece {
     zone: card.zone,
@@ -71,11 +74,16 @@ test "the referee agrees with the model on games that use the whole language" {
   for situation in wide_games(each(0..500)) { expect_agreement(situation) }
 }
 
+test "the referee agrees with the model on such games with counters" {
+  for situation in wide_games(each(0..500), has_counters: true) { expect_agreement(situation) }
+}
+
 test "those games have every kind of event, and each is also replaced and reacted to" {
   set_time_limit(120s)
   var seen = Set<(Text, cards.Verb)>(), settled = 0
+  has_counters = each(false, true)
   for seed in 0..500 {
-    situation = wide_games(seed).last() else panic("there's at least one")
+    situation = wide_games(seed, has_counters).last() else panic("there's at least one")
     outcome = referee.rule(situation.board, situation.chains, 1000)
     if outcome.stop is none and situation.chains.size > 1 { settled += 1 }
     for ruling in outcome.game.journal.rulings {
@@ -84,7 +92,8 @@ test "those games have every kind of event, and each is also replaced and reacte
     }
   }
 
-  expect cards.Verb.all.filter(verb => not seen.has(("replaced", verb))) == [:play]
-  expect cards.Verb.all.all(verb => seen.has(("reacted to", verb)))
+  verbs = cards.Verb.all.filter(verb => has_counters or verb is not :put | :remove)
+  expect verbs.filter(verb => not seen.has(("replaced", verb))) == [:play]
+  expect verbs.all(verb => seen.has(("reacted to", verb)))
   expect settled >= 50
 }

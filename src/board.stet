@@ -39,7 +39,10 @@ pub type Board {
     }
   }
 
-// A life total, a card's damage or an amount no longer fits in 64 bits.
+// How many counters of one name a card or a player has.
+pub data Tally { holder: Thing, name: Text, count: Int }
+
+// A life total, a card's damage, a number of counters or an amount no longer fits in 64 bits.
 pub data NumberTooLarge {}
 
 pub fn Board.new() -> Board { Board {} }
@@ -85,6 +88,38 @@ pub fn Board.set_damage(edit self, id: CardId, damage: Int) { @cards[id].damage 
 
 pub fn Board.change_life(edit self, id: PlayerId, change: Int) {
   @players[id].life = @players[id].life.checked_add(change) else fail NumberTooLarge {}
+}
+
+pub fn Board.change_counters(edit self, holder: Thing, name: Str, change: Int) {
+  require not (holder is :card(id) and @cards[id].zone is not :play)
+  require change >= -@counters(holder).count(name)
+
+  count = @counters(holder).count(name).checked_add(change) else fail NumberTooLarge {}
+  match holder {
+    :player(id) => @players[id].counters.set(name, count)
+    :card(id) => @cards[id].counters.set(name, count)
+  }
+}
+
+pub fn Board.counters(self, holder: Thing) -> read Counters {
+  match holder {
+    :player(id) => @players[id].counters
+    :card(id) => @cards[id].counters
+  }
+}
+
+// All the counters on the table: the players' first, then the cards' as they were listed, and each
+// one's in alphabetical order.
+pub fn Board.tallies(self) -> List<Tally> {
+  var tallies = List<Tally>()
+  for holder in @things() {
+    held = @counters(holder)
+    for name in held.names() {
+      tallies.push(Tally { holder, name, count: held.count(name) })
+    }
+  }
+
+  tallies
 }
 
 pub fn Board.player_ids(self) -> List<PlayerId> {

@@ -10,12 +10,15 @@ pub table Zone | phrase: Str {
 }
 
 // All that can happen to a card or a player. `from` is where the card has to be, if that matters,
-// and `to` is where it goes, if it moves.
+// and `to` is where it goes, if it moves. `put` and `remove` are about counters, whose name goes
+// beside the verb in a field called `counter`. For any other verb, that field is empty.
 pub table Verb | on_cards: Bool | on_players: Bool | has_amount: Bool | from: Zone? | to: Zone? {
   damage       | true           | true             | true             | :play       | none
   heal         | true           | false            | true             | :play       | none
   gain         | false          | true             | true             | none        | none
   lose         | false          | true             | true             | none        | none
+  put          | true           | true             | true             | :play       | none
+  remove       | true           | true             | true             | :play       | none
   draw         | false          | true             | false            | none        | none
   tap          | true           | false            | false            | :play       | none
   untap        | true           | false            | false            | :play       | none
@@ -70,12 +73,18 @@ pub type Who = the(Mention) | owner_of(Mention) | each(Filter)
 pub type Amount = fixed(Int) | plus(Int) | twice | half
 
 // Only a player can play a card, so no ability puts one on the stack.
-pub data Instruction { verb: Verb, who: Who, amount: Amount = :fixed(1) } where verb is not :play
+pub data Instruction { verb: Verb, who: Who, amount: Amount = :fixed(1), counter: Text = "" }
+  where verb is not :play
 
 pub type Happening = verb(Verb) | leaving_play
 
 // Describes events, as in "a creature takes damage from a spell".
-pub data Pattern { happening: Happening, subject: Filter, source: Filter? = none }
+pub data Pattern {
+  happening: Happening,
+  subject: Filter,
+  source: Filter? = none,
+  counter: Text = "",
+}
 
 pub fn Pattern.can_happen_to_card(self) -> Bool {
   @subject.has_cards() and not (@happening is :verb(verb) and not verb.on_cards)

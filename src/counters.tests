@@ -1,4 +1,4 @@
-import ./samples { expect_rulings }
+import ./samples { expect_rulings, outcome_of }
 
 // Ana, who has 2 mana counters, uses the first of a Wand's abilities. Ben has a Bear in play.
 fn wand_game(abilities: [Str], condition: Str = "3 charge counters") -> Text {
@@ -31,4 +31,74 @@ test "a card that moves loses its counters, even if it comes back" {
     ("exile this; return this to play", "play"),
   )
   _ = expect_rulings(wand_game(["action: {effects}"]), ["{pile}: Wand\n"])
+}
+
+test "counters are put on and removed from each card or player, and no more than there are" {
+  effects =
+    "put a Charge counters on each card or you; remove 2 charge counter from each card or player"
+  _ = expect_rulings(wand_game(["action: {effects}"]), [
+    "Ana gets 1 charge counter (now 1).",
+    "Wand gets 1 charge counter (now 4).",
+    "Ana loses 1 charge counter (now 0).",
+    "Ben would lose 0 charge counters, but that comes to nothing.",
+    "Wand loses 2 charge counters (now 2).",
+    "Bear loses 1 charge counter (now 0).",
+    "Ana (life 9, 2 mana counters)\n",
+    "play: Bear\n",
+  ])
+}
+
+test "a card out of play neither gets nor loses counters, and moving it isn't losing them" {
+  text = wand_game([
+    "action: exile this; put an ash counter on this; remove a charge counter from this",
+    "when this loses charge counters: gain 1 life",
+    "if this would get ash counters: gain 1 life instead",
+  ])
+  _ = expect_rulings(text, [
+    "Wand would get 1 ash counter, but it's in exile.",
+    "Wand would lose 0 charge counters, but it's in exile.",
+    "Ana (life 9,",
+  ])
+}
+
+test "every form of 'that many' goes by the counters that the event really takes or gives" {
+  (amount, count) = each(
+    ("that many", 3),
+    ("that much", 3),
+    ("twice that many", 6),
+    ("half that many", 1),
+    ("that many plus 1", 4),
+    ("that much minus 1", 2),
+  )
+  name = each("ash", "plus", "minus", "counter", "a", "on", "7")
+  effect = "put {amount} {name} counters on you"
+  (action, ability) = each(
+    ("remove 5 charge counters from this", "when this loses charge counters: {effect}"),
+    ("remove 5 charge counters from this", "if this would lose charge counters: {effect} instead"),
+    ("put 3 mana counters on you", "when you get mana counters: {effect}"),
+    ("put 3 mana counters on you", "if you would get mana counter: {effect} instead"),
+  )
+  _ = expect_rulings(wand_game(["action: {action}", ability]), ["Ana gets {count} {name} counter"])
+}
+
+test "an event is only about counters of its own name, and life counters aren't life" {
+  text = wand_game([
+    "action: put 2 life counters on you; remove a life counter from you",
+    "when you lose life counters: tap this",
+    "when you lose life: exile this",
+    "when you lose mana counters: exile this",
+    "if you would get mana counters: exile this instead",
+  ])
+  _ = expect_rulings(text, [
+    "There is 1 reaction.",
+    "Wand (ability 2) reacts because Ana loses 1 life counter.",
+    "Ana (life 9, 1 life counter, 2 mana counters)",
+  ])
+}
+
+test "counters that outgrow 64 bits leave the chain undecided, and as many as they were" {
+  most = "{Int.max_value()} charge counters"
+  text = wand_game(["action: put a charge counter on this"], most)
+  expect outcome_of(text).stop == :number_too_large
+  _ = expect_rulings(text, ["Wand ({most})"])
 }

@@ -5,19 +5,35 @@ import ./targets { describes, fits }
 
 // `source` is the card that causes it, and `from` is where the subject is beforehand, if it's a
 // card.
-pub data Event { verb: Verb, subject: Thing, amount: Int, source: CardId, from: Zone? }
-  where amount >= 0
+pub data Event {
+  verb: Verb,
+  subject: Thing,
+  amount: Int,
+  source: CardId,
+  from: Zone?,
+  counter: Text,
+} where amount >= 0
 
-pub fn Event.new(board: Board, verb: Verb, subject: Thing, amount: Int, source: CardId) -> Event {
+pub fn Event.new(
+  board: Board,
+  verb: Verb,
+  subject: Thing,
+  amount: Int,
+  source: CardId,
+  counter: Str = "",
+) -> Event {
   claim result.verb == verb and result.subject == subject and result.source == source
   claim result.from == if subject is :card(id) { board.cards[id].zone } else { none }
 
-  :card(id) = subject else return Event { verb, subject, amount, source, from: none }
-  card = board.cards[id]
+  // Only damage that's there can be healed, and only counters that are there can be removed.
+  actual = match (verb, subject) {
+    (:heal, :card(id)) => min(amount, board.cards[id].damage)
+    (:remove, _) => min(amount, board.counters(subject).count(counter))
+    else => amount
+  }
 
-  // Only damage that's there can be healed.
-  actual = if verb is :heal { min(amount, card.damage) } else { amount }
-  Event { verb, subject, amount: actual, source, from: card.zone }
+  from: Zone? = if subject is :card(id) { board.cards[id].zone } else { none }
+  Event { verb, subject, amount: actual, source, from, counter }
 }
 
 // An event that a replacement on the card `replacer` makes in place of this one.
@@ -28,6 +44,7 @@ pub fn Event.turned_into(
   subject: Thing,
   amount: Int,
   replacer: CardId,
+  counter: Str,
 ) -> Event {
   claim result.verb == verb and result.subject == subject
 
@@ -35,7 +52,7 @@ pub fn Event.turned_into(
   claim if @verb is :damage and result.verb is :damage { result.source == @source }
 
   source = if @verb is :damage and verb is :damage { @source } else { replacer }
-  Event.new(board, verb, subject, amount, source)
+  Event.new(board, verb, subject, amount, source, counter)
 }
 
 // Whether a card that the event would move is still where the event says that it is.
@@ -85,7 +102,7 @@ pub fn Event.card_to_move(self, board: Board) -> CardId? {
 }
 
 // What an event left behind, for its ruling.
-pub type Result = done | life(Int) | damage(Int, health: Int) | drew(CardId)
+pub type Result = done | life(Int) | damage(Int, health: Int) | drew(CardId) | counters(Int)
 
 pub fn Event.apply(self, edit board: Board) -> Result {
   require @obstacle(board) is none
@@ -98,6 +115,11 @@ pub fn Event.apply(self, edit board: Board) -> Result {
       } else {
         (old board).is_on_stack(id)
       }
+  }
+
+  if @verb is :put | :remove {
+    board.change_counters(@subject, @counter, if @verb is :put { @amount } else { -@amount })
+    return :counters(board.counters(@subject).count(@counter))
   }
 
   match @subject {
@@ -137,9 +159,10 @@ fn Event.apply_to_card(self, edit board: Board, id: CardId) -> Result {
 
 // What a pattern means. The claims use this, so that they share nothing with `matches`.
 pub spec fn Event.fits_pattern(self, pattern: Pattern, board: Board, holder: CardId) -> Bool {
-  stays_put = @verb is :damage | :heal | :gain | :lose | :draw | :tap | :untap
+  stays_put = @verb is :damage | :heal | :gain | :lose | :put | :remove | :draw | :tap | :untap
   leaves_play = @from == :play and not stays_put
   (pattern.happening == :verb(@verb) or (pattern.happening is :leaving_play and leaves_play))
+    and pattern.counter == @counter
     and fits(pattern.subject, board, holder, @subject)
     and (if pattern.source is some(filter) { fits(filter, board, holder, :card(@source)) })
 }
@@ -172,7 +195,9 @@ pub fn Event.matches(self, pattern: Pattern, board: Board, holder: CardId) -> Bo
     return false
   }
 
-  is_that_happening and describes(pattern.subject, board, holder, @subject)
+  is_that_happening
+    and pattern.counter == @counter
+    and describes(pattern.subject, board, holder, @subject)
 }
 
 // A card's abilities only work in play, except for those about what happens to "this".

@@ -10,14 +10,21 @@ pub type Entry =
   | moves(CardId)
   | resolves(CardId)
   | replaced(AbilityId, Verb, Thing)
-  | happens(Verb, Thing, amount: Int, damage_source: CardId?)
+  | happens(Verb, Thing, amount: Int, counter: Text, damage_source: CardId?)
   | reacts(AbilityId)
 
 pub type Ending = settled | lost(List<PlayerId>) | refused(line: Int) | asks(AbilityId) | goes_on
 
 pub data Piece { zone: Zone, damage: Int = 0, is_tapped: Bool = false }
 
-data Deed { verb: Verb, subject: Thing, amount: Int, source: CardId, was_in_play: Bool }
+data Deed {
+  verb: Verb,
+  subject: Thing,
+  amount: Int,
+  counter: Text,
+  source: CardId,
+  was_in_play: Bool,
+}
 
 // An effect. A card that moves is rubbed out of those that are waiting.
 data Job {
@@ -33,6 +40,7 @@ pub type Model {
   pub readonly pieces: Map<CardId, Piece> = Map(),
   pub readonly order: List<CardId> = [],  // From the first to arrive to the last.
   pub readonly lives: Map<PlayerId, Int> = Map(),
+  pub readonly counters: Map<(Thing, Text), Int> = Map(),
   pub readonly log: List<Entry> = [],
   moved: List<Thing> = [],  // Each move so far, by its card.
   pending: List<Job> = [],
@@ -42,10 +50,15 @@ pub type Model {
 
 pub fn Model.new(start: Board) -> Model {
   var model = Model { start }
-  for id: PlayerId, player in start.players { model.lives[id] = player.life }
+  for id: PlayerId, player in start.players {
+    model.lives[id] = player.life
+    for name, count in player.counters.counts { model.counters[(:player(id), name)] = count }
+  }
+
   for id: CardId, card in start.cards {
     model.pieces[id] = Piece { zone: card.zone, damage: card.damage, is_tapped: card.is_tapped }
     model.order.push(id)
+    for name, count in card.counters.counts { model.counters[(:card(id), name)] = count }
   }
 
   model
@@ -77,6 +90,7 @@ fn Model.move(edit self, card: CardId, zone: Zone) {
   for edit job in @pending { job.named.retain((_, thing) => thing != :card(card)) }
   for edit job in @triggered { job.named.retain((_, thing) => thing != :card(card)) }
   @pieces[card] = Piece { zone }
+  @counters.retain((key, _) => key.0 != :card(card))
   @order.retain(each => each != card)
   @order.push(card)
   @moved.push(:card(card))
@@ -110,7 +124,7 @@ fn Model.can_target(self, filters: [Filter], holder: CardId, things: [Thing]) ->
 
 fn Model.notices(self, pattern: Pattern, holder: CardId, is_active: Bool, deed: Deed) -> Bool {
   is_that = match pattern.happening {
-    :verb(verb) => verb == deed.verb
+    :verb(verb) => verb == deed.verb and pattern.counter == deed.counter
     :leaving_play => deed.was_in_play and deed.verb is :destroy | :exile | :to_hand | :to_deck
   }
 
@@ -127,14 +141,14 @@ fn Model.top_card(self, player: Thing) -> CardId? {
 fn Model.is_possible(self, deed: Deed) -> Bool {
   if deed.amount <= 0 { return false }
   :card(id) = deed.subject
-    else return deed.verb is :damage | :gain | :lose
+    else return deed.verb is :damage | :gain | :lose | :put | :remove
       or (deed.verb is :draw and @top_card(deed.subject) is not none)
 
   (piece, design) = (@pieces[id], @start.cards[id].design)
   match deed.verb {
     :gain | :lose | :draw => false
     :damage => piece.zone is :play and design.health is not none
-    :heal | :destroy => piece.zone is :play
+    :heal | :destroy | :put | :remove => piece.zone is :play
     :tap => piece.zone is :play and not piece.is_tapped
     :untap => piece.is_tapped
     :play | :discard => piece.zone is :hand
@@ -152,11 +166,14 @@ fn Model.carry_out(edit self, deed: Deed) {
       deed.verb,
       deed.subject,
       deed.amount,
+      deed.counter,
       if deed.verb is :damage { deed.source } else { none },
     )
   )
   match (deed.verb, deed.subject) {
     (:draw, _) => @move(@top_card(deed.subject) else panic("the draw is possible"), :hand)
+    (:put, _) => @counters.get_or_insert((deed.subject, deed.counter), 0) += deed.amount
+    (:remove, _) => @counters[(deed.subject, deed.counter)] -= deed.amount
     (:gain, :player(id)) => @lives[id] += deed.amount
     (_, :player(id)) => @lives[id] -= deed.amount
     (:damage, :card(id)) => @pieces[id].damage += deed.amount
@@ -289,6 +306,7 @@ fn Model.attempt(
   subject: Thing,
   amount: Int,
   source: CardId,
+  counter: Text,
   used: [AbilityId],
   edit round: Round,
 ) {
@@ -297,11 +315,15 @@ fn Model.attempt(
     verb,
     subject,
     amount: if verb is :draw { 1 } else { amount },
+    counter,
     source,
     was_in_play,
   }
 
   if verb is :heal and subject is :card(id) { deed.amount = min(amount, @pieces[id].damage) }
+  if verb is :remove {
+    deed.amount = min(amount, @counters.get((subject, counter)) else 0)
+  }
 
   times = if verb is :draw { amount } else { 1 }
   for _ in 0..times {
@@ -324,7 +346,15 @@ fn Model.attempt(
       }
 
       for thing in things {
-        @attempt(step.verb, thing, job.amount(step.amount), from, used + [id], edit round)
+        @attempt(
+          step.verb,
+          thing,
+          job.amount(step.amount),
+          from,
+          step.counter,
+          used + [id],
+          edit round,
+        )
       }
 
       round.began_in_play = outer
@@ -335,11 +365,20 @@ fn Model.attempt(
   }
 }
 
-fn Model.at_once(edit self, verb: Verb, subjects: [Thing], amount: Int, source: CardId) {
+fn Model.at_once(
+  edit self,
+  verb: Verb,
+  subjects: [Thing],
+  amount: Int,
+  source: CardId,
+  counter: Text = "",
+) {
   earlier = copy @pieces
   acted_on = subjects.filter_map(thing => if thing is :card(id) { id } else { none })
   var round = Round { began_in_play: Map.of(acted_on, id => (id, @is_in_play(id))) }
-  for subject in subjects { @attempt(verb, subject, amount, source, [], edit round) }
+  for subject in subjects {
+    @attempt(verb, subject, amount, source, counter, [], edit round)
+  }
 
   for done in round.deeds {
     deed = done.deed
@@ -380,7 +419,7 @@ fn Model.resolve(edit self, take job: Job) {
   }
 
   for step in ability.instructions {
-    @at_once(step.verb, @subjects(job, step.who), job.amount(step.amount), job.card)
+    @at_once(step.verb, @subjects(job, step.who), job.amount(step.amount), job.card, step.counter)
   }
 }
 

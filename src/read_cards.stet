@@ -2,6 +2,7 @@
 import ./cards {
   Ability, Amount, Cost, Design, Filter, Instruction, Mention, Pattern, Role, Verb, Who,
 }
+import ./read_counters { is_at_counter_name, read_counter_name }
 import ./read_filters { read_filter, read_replaced, read_trigger }
 import ./words { Line, Section }
 
@@ -142,6 +143,8 @@ fn EffectReader.instruction(edit self) -> Instruction {
   @earlier_targets = @targets.size
   if @line.eat("deal") { return @damage_instruction(:damage, "damage to") }
   if @line.eat("heal") { return @damage_instruction(:heal, "damage from") }
+  if @line.eat("put") { return @counter_instruction(:put, "on") }
+  if @line.eat("remove") { return @counter_instruction(:remove, "from") }
   if @line.eat("return") { return @return_instruction() }
   for verb in [Verb.tap, Verb.untap, Verb.cancel, Verb.destroy, Verb.discard, Verb.exile] {
     if @line.eat(verb.name) { return Instruction { verb, who: @who_for(verb) } }
@@ -154,6 +157,13 @@ fn EffectReader.damage_instruction(edit self, verb: Verb, link: Str) -> Instruct
   amount = @amount()
   @line.need(link)
   Instruction { verb, who: @who_for(verb), amount }
+}
+
+fn EffectReader.counter_instruction(edit self, verb: Verb, link: Str) -> Instruction {
+  amount: Amount = if @line.eat("a") or @line.eat("an") { :fixed(1) } else { @amount() }
+  counter = read_counter_name(edit @line)
+  @line.need(link)
+  Instruction { verb, who: @who_for(verb), amount, counter }
 }
 
 fn EffectReader.return_instruction(edit self) -> Instruction {
@@ -193,7 +203,7 @@ fn EffectReader.player_instruction(edit self) -> Instruction {
 
   if named is not none { fail @line.expected("'gains', 'loses' or 'draws'") }
   fail @line.expected(
-    "an effect (deal, heal, gain, lose, draw, tap, untap, cancel, destroy, discard, exile, return)"
+    "an effect (deal, heal, gain, lose, draw, tap, untap, cancel, destroy, discard, exile, return, put, remove)"
   )
 }
 
@@ -212,10 +222,11 @@ fn EffectReader.amount(edit self) -> Amount {
   }
 
   if not (@pattern?.happening is some(:verb(verb)) and verb.has_amount) {
-    fail @line.mistake("'that much' needs a 'when' or an 'if' about damage or life")
+    fail @line.mistake("'that much' needs a 'when' or an 'if' about damage or life, or counters")
   }
 
   if scaled is some(amount) { return amount }
+  if is_at_counter_name(@line) { return :plus(0) }
   if @line.eat("plus") { return :plus(@line.number()) }
   if @line.eat("minus") { return :plus(-@line.number()) }
   :plus(0)

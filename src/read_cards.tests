@@ -57,7 +57,10 @@ test "a target that may be a player can go on to gain life" {
 }
 
 test "only an event with an amount has a 'that much'" {
-  for event in ["takes damage", "is healed", "gains life", "loses life"] {
+  for event in [
+    "takes damage", "is healed", "gains life", "loses life", "gets age counters",
+    "loses age counters",
+  ] {
     expect mistake_in("card A\n  when a card or player {event}: gain that much life")
       == "no mistake"
   }
@@ -101,7 +104,7 @@ test "an ability that makes no sense is refused, with the reason" {
     ("action: gain 1 life now", "expected the end of the line, but found 'now'"),
     (
       "when this dies: gain that much life",
-      "'that much' needs a 'when' or an 'if' about damage or life",
+      "'that much' needs a 'when' or an 'if' about damage or life, or counters",
     ),
     ("when this dies: tap the source", "'the source' needs a 'when' or an 'if' about damage"),
     ("if this would die: exile this", "expected 'instead', but the line ends"),

@@ -2,6 +2,11 @@
 import unicode
 import ./words { Line }
 
+// Whether a name and "counters" come next. Any word can be the name, even "life" or "plus".
+pub fn is_at_counter_name(line: Line, skipping: Int = 0) -> Bool {
+  line.is_at("counter", skipping + 1) or line.is_at("counters", skipping + 1)
+}
+
 // Reads "charge counters", and returns "charge".
 pub fn read_counter_name(edit line: Line) -> Text {
   name = line.word("a counter's name")

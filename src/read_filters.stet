@@ -1,5 +1,6 @@
 // Reads the parts of an ability that describe cards, players and events.
 import ./cards { Filter, Happening, Noun, Pattern, Zone, spell_kind }
+import ./read_counters { is_at_counter_name, read_counter_name }
 import ./words { Line }
 
 // `kinds` has every kind that some card has. A card is looked for in `usual`, unless the filter
@@ -59,24 +60,34 @@ fn read_noun(edit line: Line, kinds: [Text], usual: Zone?) -> Noun {
   }
 }
 
-// How an event is worded after "when", and after "would".
-table Wording | happening: Happening | when: Str         | would: Str? {
-  damage      | :verb(:damage)       | "takes damage"    | "take damage"
-  heal        | :verb(:heal)         | "is healed"       | "be healed"
-  gain        | :verb(:gain)         | "gains life"      | "gain life"
-  lose        | :verb(:lose)         | "loses life"      | "lose life"
-  draw        | :verb(:draw)         | "draws a card"    | "draw a card"
-  tap         | :verb(:tap)          | "is tapped"       | "be tapped"
-  untap       | :verb(:untap)        | "is untapped"     | "be untapped"
-  play        | :verb(:play)         | "is played"       | none
-  cancel      | :verb(:cancel)       | "is canceled"     | "be canceled"
-  destroy     | :verb(:destroy)      | "dies"            | "die"
-  discard     | :verb(:discard)      | "is discarded"    | "be discarded"
-  exile       | :verb(:exile)        | "is exiled"       | "be exiled"
-  to_play     | :verb(:to_play)      | "enters play"     | "enter play"
-  to_hand     | :verb(:to_hand)      | "returns to hand" | "return to hand"
-  to_deck     | :verb(:to_deck)      | "returns to deck" | "return to deck"
-  leave       | :leaving_play        | "leaves play"     | "leave play"
+// How an event is worded after "when", and after "would". The dots stand for a counter's name.
+table Wording | happening: Happening | when: Str          | would: Str? {
+  put         | :verb(:put)          | "gets … counters"  | "get … counters"
+  remove      | :verb(:remove)       | "loses … counters" | "lose … counters"
+  damage      | :verb(:damage)       | "takes damage"     | "take damage"
+  heal        | :verb(:heal)         | "is healed"        | "be healed"
+  gain        | :verb(:gain)         | "gains life"       | "gain life"
+  lose        | :verb(:lose)         | "loses life"       | "lose life"
+  draw        | :verb(:draw)         | "draws a card"     | "draw a card"
+  tap         | :verb(:tap)          | "is tapped"        | "be tapped"
+  untap       | :verb(:untap)        | "is untapped"      | "be untapped"
+  play        | :verb(:play)         | "is played"        | none
+  cancel      | :verb(:cancel)       | "is canceled"      | "be canceled"
+  destroy     | :verb(:destroy)      | "dies"             | "die"
+  discard     | :verb(:discard)      | "is discarded"     | "be discarded"
+  exile       | :verb(:exile)        | "is exiled"        | "be exiled"
+  to_play     | :verb(:to_play)      | "enters play"      | "enter play"
+  to_hand     | :verb(:to_hand)      | "returns to hand"  | "return to hand"
+  to_deck     | :verb(:to_deck)      | "returns to deck"  | "return to deck"
+  leave       | :leaving_play        | "leaves play"      | "leave play"
+}
+
+// Reads one of those phrases if it comes next, and returns the name of its counters, if it has one.
+// Those with a name are listed first, so that "loses life counters" isn't taken for "loses life".
+fn eat_wording(edit line: Line, phrase: Str) -> Text? {
+  verb = phrase.strip_suffix(" … counters") else return if line.eat(phrase) { "" } else { none }
+  if not (is_at_counter_name(line, skipping: 1) and line.eat(verb)) { return none }
+  read_counter_name(edit line)
 }
 
 // Reads "a creature dies".
@@ -84,8 +95,10 @@ pub fn read_trigger(edit line: Line, kinds: [Text]) -> Pattern {
   subject = read_filter(edit line, kinds, none)
   for wording in Wording.all {
     // The second form is for "you gain life".
-    if line.eat(wording.when) or (wording.would is some(phrase) and line.eat(phrase)) {
-      return finish_pattern(edit line, kinds, wording, subject)
+    for phrase in [wording.when, wording.would else wording.when] {
+      if eat_wording(edit line, phrase) is some(counter) {
+        return finish_pattern(edit line, kinds, wording, subject, counter)
+      }
     }
   }
 
@@ -97,15 +110,21 @@ pub fn read_replaced(edit line: Line, kinds: [Text]) -> Pattern {
   subject = read_filter(edit line, kinds, none)
   line.need("would")
   for wording in Wording.all {
-    if wording.would is some(phrase) and line.eat(phrase) {
-      return finish_pattern(edit line, kinds, wording, subject)
+    if wording.would is some(phrase) and eat_wording(edit line, phrase) is some(counter) {
+      return finish_pattern(edit line, kinds, wording, subject, counter)
     }
   }
 
   fail line.expected("an event ({Wording.all.filter_map(wording => wording.would).join(", ")})")
 }
 
-fn finish_pattern(edit line: Line, kinds: [Text], wording: Wording, subject: Filter) -> Pattern {
+fn finish_pattern(
+  edit line: Line,
+  kinds: [Text],
+  wording: Wording,
+  subject: Filter,
+  counter: Str,
+) -> Pattern {
   happening = wording.happening
   can_happen = match happening {
     :verb(verb) => subject.suits(verb)
@@ -121,5 +140,6 @@ fn finish_pattern(edit line: Line, kinds: [Text], wording: Wording, subject: Fil
     happening,
     subject,
     source: if has_source { read_filter(edit line, kinds, none) } else { none },
+    counter,
   }
 }

@@ -4,13 +4,18 @@
 // No ability can read a life total or look at older pending effects. So if the same effect is about
 // to resolve on the same cards, and nothing beneath it has resolved in between, the same steps will
 // follow again. An ability that could read either would have to add it to `Position`.
-import ./board { Board, CardId, PlayerId }
+import ./board { Board, CardId, PlayerId, Tally }
 import ./cards { Zone }
 import ./effects { Origin, Scope, Stack }
 
 data CardState { zone: Zone, damage: Int, is_tapped: Bool }
 
-data Position { cards: List<CardState>, decks: List<List<CardId>>, newest: (Origin, Scope)? }
+data Position {
+  cards: List<CardState>,
+  decks: List<List<CardId>>,
+  counters: List<Tally>,
+  newest: (Origin, Scope)?,
+}
 
 // Whether it has all that can decide what happens next, apart from the players' choices.
 spec fn Position.shows(self, board: Board, stack: Stack) -> Bool {
@@ -41,6 +46,7 @@ fn Position.new(board: Board, stack: Stack) -> Position {
       is_tapped: card.is_tapped,
     }),
     decks: board.player_ids().map(player => board.pile(player, :deck)),
+    counters: board.tallies(),
     newest: stack.items.last().map(item => (item.effect.origin, item.effect.scope(board))),
   }
 }

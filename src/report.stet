@@ -150,6 +150,11 @@ fn wording(event: Event) -> (Text, Text) {
     :heal => ("is healed of {amount} damage", "be healed")
     :gain => ("gains {amount} life", "gain {amount} life")
     :lose => ("loses {amount} life", "lose {amount} life")
+    :put | :remove => {
+      verb = if event.verb is :put { "get" } else { "lose" }
+      phrase = counter_phrase(amount, event.counter)
+      ("{verb}s {phrase}", "{verb} {phrase}")
+    }
     :draw => ("draws", "draw a card")
     :tap => ("is tapped", "be tapped")
     :untap => ("is untapped", "be untapped")
@@ -176,6 +181,7 @@ fn Writer.happened(self, event: Event, outcome: Result) -> Text {
     :life(life) => "{@event(event)} (life {life})"
     :damage(damage, health) => "{@event(event)} (damage {damage}, health {health})"
     :drew(card) => "{@event(event)} {@card(card)}"
+    :counters(count) => "{@event(event)} (now {count})"
   }
 }
 

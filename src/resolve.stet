@@ -55,10 +55,11 @@ pub fn Game.resolve_newest(edit self) {
   claim only_reacts_to_events(old self, self)
 
   // All that's done is an instruction of the newest effect, with its targets checked again.
-  claim before Game.do_at_once(game, verb, subjects, _, _) {
+  claim before Game.do_at_once(game, verb, subjects, _, _, counter) {
     (old @stack).items.last() is some(newest)
       and any instruction in newest.effect.origin.ability(old @board).instructions {
         verb == instruction.verb
+          and counter == instruction.counter
           and subjects == newest.effect.scope(old @board).subjects(game.board, instruction.who)
       }
   }
@@ -86,7 +87,8 @@ pub fn Game.resolve_newest(edit self) {
       )
 
       subjects = @subjects_of(instruction, scope)
-      @do_at_once(instruction.verb, subjects, scope.amount(instruction.amount), scope.holder)
+      amount = scope.amount(instruction.amount)
+      @do_at_once(instruction.verb, subjects, amount, scope.holder, instruction.counter)
     }
   }
 
@@ -133,7 +135,14 @@ fn Game.subjects_of(edit self, instruction: Instruction, scope: Scope) -> List<T
 }
 
 // Does one thing to several cards or players at the same time.
-pub fn Game.do_at_once(edit self, verb: Verb, subjects: [Thing], amount: Int, source: CardId) {
+pub fn Game.do_at_once(
+  edit self,
+  verb: Verb,
+  subjects: [Thing],
+  amount: Int,
+  source: CardId,
+  counter: Str = "",
+) {
   claim if verb is not :play { stays_in_step(old self, self, none) }
   claim if subjects is [:card(card)] { stays_in_step(old self, self, card) }
   claim only_reacts_to_events(old self, self)
@@ -144,7 +153,7 @@ pub fn Game.do_at_once(edit self, verb: Verb, subjects: [Thing], amount: Int, so
     invariant records_what_happens(old @journal, [], @journal, batch.happened)
 
     @attempt_each(
-      Event.new(@board, verb, subject, amount, source),
+      Event.new(@board, verb, subject, amount, source, counter),
       History.new(),
       sweep,
       edit batch,
@@ -288,7 +297,7 @@ fn Game.replace(
     wider = sweep.including(@board, subjects)
     for subject in subjects {
       @attempt_each(
-        event.turned_into(@board, instruction.verb, subject, amount, id.card),
+        event.turned_into(@board, instruction.verb, subject, amount, id.card, instruction.counter),
         inherited,
         wider,
         edit batch,

@@ -50,19 +50,31 @@ const grammar: List<(Text, Text)> = [
   ("LESS", "minus 1|minus 3"),
 ]
 
-fn expand(edit rng: Rng, text: Str) -> Text {
+// What a game with counters adds to those rules.
+const counter_grammar: List<(Text, Text)> = [
+  ("TRIGGER", "HOLDER gets NAME counters|HOLDER loses NAME counters"),
+  ("THREAT", "HOLDER would get NAME counters|HOLDER would lose NAME counters"),
+  ("HOLDER", "CARD|PLAYER|a card or player"),
+  ("EFFECT", "COUNT|COUNT|COUNT|COUNT"),
+  ("COUNT", "put AMOUNT NAME counters on ANYONE|remove AMOUNT NAME counters from ANYONE"),
+  ("ANYONE", "WHAT|WHOM"),
+  ("NAME", "charge|life"),
+]
+
+fn expand(edit rng: Rng, rules: [(Text, Text)], text: Str) -> Text {
   start = text.bytes.find_where(byte => byte is 'A'..='Z') else return text
   size = text.bytes[start..].find_where(byte => byte is not 'A'..='Z') else (text.size - start)
-  rule = grammar.first_where(each => each.0 == text[start..start + size]) else panic("no such rule")
-  options = rule.1.split('|').list()
-  chosen = expand(edit rng, options[rng.below(options.size)])
-  "{text[..start]}{chosen}{expand(edit rng, text[start + size..])}"
+  options = rules
+    .filter(rule => rule.0 == text[start..start + size])
+    .flat_map(rule => rule.1.split('|').map(option => "{option}"))
+  chosen = expand(edit rng, rules, options[rng.below(options.size)])
+  "{text[..start]}{chosen}{expand(edit rng, rules, text[start + size..])}"
 }
 
 // Adds an ability to a card. The grammar also writes some that make no sense, which are refused.
-fn add_ability(edit rng: Rng, edit card: Text, form: Str) {
+fn add_ability(edit rng: Rng, rules: [(Text, Text)], edit card: Text, form: Str) {
   for _ in 0..100 {
-    longer = "{card}\n  {expand(edit rng, form)}"
+    longer = "{card}\n  {expand(edit rng, rules, form)}"
     _ = read_cards(words.sections("f", "{longer}\ncard Other (creature)")) catch _ { continue }
     card = longer
     return
@@ -78,7 +90,8 @@ const letters: List<Text> = ["A", "B", "R", "C", "S", "T", "D", "E", "F"]
 
 fn pick<T: Copy>(edit rng: Rng, items: [T]) -> T { items[rng.below(items.size)] }
 
-fn cards_and_table(edit rng: Rng, player: Str) -> Text {
+fn cards_and_table(edit rng: Rng, player: Str, has_counters: Bool) -> Text {
+  rules = if has_counters { grammar + counter_grammar } else { grammar }
   var text = ""
   for letter in letters {
     kind = match letter {
@@ -88,17 +101,18 @@ fn cards_and_table(edit rng: Rng, player: Str) -> Text {
     }
 
     var card = "card {letter} of {player} ({kind})"
-    add_ability(edit rng, edit card, "ACTION")
+    add_ability(edit rng, rules, edit card, "ACTION")
     if kind != "spell" {
-      for _ in 0..2 { add_ability(edit rng, edit card, "ABILITY") }
+      for _ in 0..2 { add_ability(edit rng, rules, edit card, "ABILITY") }
     }
 
     text.add("{card}\n")
   }
 
+  held = if has_counters { ", 2 charge counters, 1 life counter" } else { "" }
   position = """
-    player * (life 12)
-      play: A of * (damage 1), B of * (tapped), R of *
+    player * (life 12{held})
+      play: A of * (damage 1{held}), B of * (tapped{held}), R of *
       hand: C of *, S of *, T of *
       deck: D of *, E of *
       discard: F of *
@@ -193,9 +207,9 @@ fn Chooser.chain(edit self) -> Chain {
 }
 
 // Returns a situation, and then what it becomes as each choice that's refused is taken out.
-pub fn wide_games(seed: Int) -> List<Situation> {
+pub fn wide_games(seed: Int, has_counters: Bool = false) -> List<Situation> {
   var rng = random.new(seed)
-  text = players.map(player => cards_and_table(edit rng, player)).join("")
+  text = players.map(player => cards_and_table(edit rng, player, has_counters)).join("")
   var situation = read_situation(words.sections("f", text)), games = List<Situation>()
   var chooser = Chooser { rng, board: situation.board }
   for _ in 0..4 { situation.chains.push(chooser.chain()) }

@@ -89,10 +89,10 @@ pub fn Line.expected(self, what: Str) -> Mistake {
   @mistake("expected {what}, but found '{next.text}'")
 }
 
-// Whether the words of `phrase`, which is in lower case, come next.
-pub fn Line.is_at(self, phrase: Str) -> Bool {
+// Whether the words of `phrase`, which is in lower case, come next, after `skipping` others.
+pub fn Line.is_at(self, phrase: Str, skipping: Int = 0) -> Bool {
   for offset, word in phrase.words().list() {
-    token = @tokens.get(@position + offset) else return false
+    token = @tokens.get(@position + skipping + offset) else return false
     if token.form is :quoted or not token.text.equals_no_case_ascii(word) { return false }
   }
 
