@@ -94,7 +94,8 @@ pub fn Pattern.can_happen_to_player(self) -> Bool {
   @subject.has_players() and @happening is :verb(verb) and verb.on_players
 }
 
-pub type Cost = tap | life(Int) | sacrifice(Filter)
+pub type Payer = this | you
+pub type Cost = tap | life(Int) | sacrifice(Filter) | counters(Int, name: Text, from: Payer)
 
 pub type Role =
   | action(costs: List<Cost>)

@@ -102,3 +102,44 @@ test "counters that outgrow 64 bits leave the chain undecided, and as many as th
   expect outcome_of(text).stop == :number_too_large
   _ = expect_rulings(text, ["Wand ({most})"])
 }
+
+test "there have to be enough counters beforehand for all the costs together" {
+  (costs, ruling) = each(
+    (
+      "remove 2 charge counters from this, remove 2 charge counters from this",
+      "charge counters than it has",
+    ),
+    ("remove a charge counter from you", "charge counters than its owner has"),
+    ("remove a mana counter from this", "mana counters than it has"),
+    (
+      "remove a mana counter from you, remove {Int.max_value()} mana counters from you",
+      "mana counters than its owner has",
+    ),
+  )
+  _ = expect_rulings(wand_game(["action (tap this, pay 1 life, {costs}): gain 1 life"]), [
+    "Wand costs more {ruling}",
+    "Ana (life 9, 2 mana counters)\n    play: Wand (3 charge counters)",
+  ])
+}
+
+test "costs are paid in the order written, and may take the last counter" {
+  costs = "remove 2 mana counters from you, remove a charge counter from this, sacrifice this"
+  _ = expect_rulings(
+    wand_game(["action ({costs}, remove 2 charge counters from this): gain 1 life"]),
+    [
+      "Ana loses 2 mana counters (now 0).",
+      "Wand loses 1 charge counter (now 2).",
+      "Wand dies.",
+      "Wand would lose 0 charge counters, but it's in discard.",
+      "Ana gains 1 life",
+    ],
+  )
+}
+
+test "a cost in counters that's replaced still counts as paid" {
+  text = wand_game([
+    "action (remove 3 charge counters from this): tap this",
+    "if this would lose charge counters: nothing happens instead",
+  ])
+  _ = expect_rulings(text, ["replaces that", "Wand (tapped, 3 charge counters)"])
+}

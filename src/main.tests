@@ -502,3 +502,43 @@ test "counters on a card in hand are a mistake in the file" with scenarios {
     }
   })
 }
+
+test "counters are paid as events, and a choice that can't pay them all pays none" with scenarios {
+  game = """
+    card Wand (relic)
+      action (remove a mana counter from you, remove 2 charge counters from this): deal 1 damage to target player
+    card Leech (relic)
+      when an enemy relic loses charge counters: gain that much life
+    player Ana (life 20, 4 Mana counters)
+      play: Wand (3 charge counters)
+    player Ben (life 20)
+      play: Leech
+    choices
+      Ana uses Wand targeting Ben
+      Ana uses Wand targeting Ben
+    """
+  expected = """
+    Chain 1
+      1. Ana uses Wand.
+         Ana loses 1 mana counter (now 3).
+         Wand loses 2 charge counters (now 1).
+         #1 Wand is pending, targeting Ben.
+      2. There is 1 reaction.
+         Leech reacts because Wand loses 2 charge counters.
+         #2 Leech is pending.
+      3. #2 Leech resolves, as the newest of 2 pending effects.
+         Ben gains 2 life (life 22).
+      4. #1 Wand resolves.
+         Ben is still a legal target.
+         Ben takes 1 damage (life 21).
+
+    STOPPED at game.txt:11: Wand costs more charge counters than it has
+
+    Table
+      Ana (life 20, 3 mana counters)
+        play: Wand (1 charge counter)
+      Ben (life 21)
+        play: Leech
+    """
+  expect_report(game, expected, exit_code: 2)
+}

@@ -424,27 +424,36 @@ fn Model.resolve(edit self, take job: Job) {
 }
 
 // Returns none if the costs can't be paid.
-fn Model.bill(self, move: Move, costs: [Cost]) -> List<(Verb, Thing, Int)>? {
+fn Model.bill(self, move: Move, costs: [Cost]) -> List<(Verb, Thing, Int, Text)>? {
   card = move.ability.card
-  var bill = List<(Verb, Thing, Int)>(), offered = move.sacrifices.reversed()
+  var bill = List<(Verb, Thing, Int, Text)>(), offered = move.sacrifices.reversed()
   for cost in costs {
     match cost {
-      :tap if @is_in_play(card) and not @pieces[card].is_tapped => bill.push((:tap, :card(card), 1))
+      :tap if @is_in_play(card) and not @pieces[card].is_tapped =>
+        bill.push((:tap, :card(card), 1, ""))
       :tap => return none
-      :life(amount) => bill.push((:lose, :player(move.player), amount))
+      :life(amount) => bill.push((:lose, :player(move.player), amount, ""))
+      :counters(amount, name, :this) => bill.push((:remove, :card(card), amount, name))
+      :counters(amount, name, :you) => bill.push((:remove, :player(move.player), amount, name))
       :sacrifice(filter) => {
         victim = if filter.nouns == [:this] { Thing.card(card) } else { try offered.pop() }
         is_mine = victim is :card(id) and @is_in_play(id) and @owner(victim) == move.player
-        if not is_mine or not @fits(filter, card, victim) or bill.has((:destroy, victim, 1)) {
+        if not is_mine or not @fits(filter, card, victim) or bill.has((:destroy, victim, 1, "")) {
           return none
         }
 
-        bill.push((:destroy, victim, 1))
+        bill.push((:destroy, victim, 1, ""))
       }
     }
   }
 
-  life = bill.sum(((verb, _, amount)) => if verb is :lose { amount } else { 0 })
+  var left = copy @counters
+  for (verb, subject, amount, name) in bill {
+    if verb is :remove { left.get_or_insert((subject, name), 0) -= amount }
+  }
+
+  if left.any((_, count) => count < 0) { return none }
+  life = bill.sum(((verb, _, amount, _)) => if verb is :lose { amount } else { 0 })
   if offered.is_empty() and life <= @lives[move.player] { bill } else { none }
 }
 
@@ -470,7 +479,7 @@ fn Model.make_move(edit self, move: Move) {
   @note(:moves(card))
   @pending.push(job)
   if is_played { @at_once(:play, [:card(card)], 1, card) }
-  for (verb, subject, amount) in bill { @at_once(verb, [subject], amount, card) }
+  for (verb, subject, amount, name) in bill { @at_once(verb, [subject], amount, card, name) }
   if not is_played or @pieces[card].zone is :stack {
     @pending[@pending.size - 1].named[:this] = :card(card)
   }

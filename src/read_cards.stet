@@ -1,8 +1,8 @@
 // Reads the `card` sections: each card's heading, and an ability on each line below it.
 import ./cards {
-  Ability, Amount, Cost, Design, Filter, Instruction, Mention, Pattern, Role, Verb, Who,
+  Ability, Amount, Cost, Design, Filter, Instruction, Mention, Pattern, Payer, Role, Verb, Who,
 }
-import ./read_counters { is_at_counter_name, read_counter_name }
+import ./read_counters { is_at_counter_name, read_counter_name, read_counters }
 import ./read_filters { read_filter, read_replaced, read_trigger }
 import ./words { Line, Section }
 
@@ -119,8 +119,15 @@ fn read_costs(edit line: Line, kinds: [Text]) -> List<Cost> {
       filter = read_filter(edit line, kinds, :play)
       if not filter.suits(:destroy) { fail line.mistake("only a card in play can be sacrificed") }
       costs.push(:sacrifice(filter))
+    } else if line.eat("remove") {
+      (count, name) = read_counters(edit line)
+      line.need("from")
+      payer = Payer.all.first_where(each => line.is_at(each.name))
+        else fail line.expected("'this' or 'you'")
+      line.need(payer.name)
+      costs.push(:counters(count, name, payer))
     } else {
-      fail line.expected("'tap this', 'pay' or 'sacrifice'")
+      fail line.expected("'tap this', 'pay', 'sacrifice' or 'remove'")
     }
 
     if not line.eat(",") { break }

@@ -54,6 +54,7 @@ const grammar: List<(Text, Text)> = [
 const counter_grammar: List<(Text, Text)> = [
   ("TRIGGER", "HOLDER gets NAME counters|HOLDER loses NAME counters"),
   ("THREAT", "HOLDER would get NAME counters|HOLDER would lose NAME counters"),
+  ("COST", "remove 2 NAME counters from this|remove a NAME counter from you"),
   ("HOLDER", "CARD|PLAYER|a card or player"),
   ("EFFECT", "COUNT|COUNT|COUNT|COUNT"),
   ("COUNT", "put AMOUNT NAME counters on ANYONE|remove AMOUNT NAME counters from ANYONE"),
