@@ -101,6 +101,14 @@ pub fn Board.change_counters(edit self, holder: Thing, name: Str, change: Int) {
   }
 }
 
+// This is none if there's no such card or player.
+pub spec fn Board.held_by(self, holder: Thing) -> Counters? {
+  match holder {
+    :player(id) => @players.get(Int(id))?.counters
+    :card(id) => @cards.get(Int(id))?.counters
+  }
+}
+
 pub fn Board.counters(self, holder: Thing) -> read Counters {
   match holder {
     :player(id) => @players[id].counters

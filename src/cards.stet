@@ -41,14 +41,19 @@ pub const spell_kind = "spell"
 
 pub type Noun = this | you | opponent | player | card(kind: Text?, zone: Zone?)
 
+// "With 2 charge counters" asks for at least 2. For "with no charge counters", `least` is none.
+pub data CounterTest { name: Text, least: Int? }
+
 // Describes cards or players, as in "another enemy creature or player". The adjectives go with
-// every card noun, and all but "tapped" with "player". `text` is how the designer wrote it.
+// every card noun, and all but "tapped" with "player". `counters` goes with every noun. `text` is
+// how the designer wrote it.
 pub data Filter {
   text: Text = "",
   nouns: List<Noun> = [],
   is_other: Bool = false,
   is_friendly: Bool? = none,
   is_tapped: Bool? = none,
+  counters: CounterTest? = none,
 }
 
 pub fn Filter.has_cards(self) -> Bool { @nouns.any(noun => noun is :this | :card(_, _)) }
@@ -67,7 +72,8 @@ pub fn Filter.suits(self, verb: Verb) -> Bool {
 // event that it reacts to or replaces.
 pub type Mention = this | subject | source | target(Int)
 
-pub type Who = the(Mention) | owner_of(Mention) | each(Filter)
+// `this_with` is "this with 3 doom counters". Unlike `each`, it loses track of a card that moves.
+pub type Who = the(Mention) | owner_of(Mention) | each(Filter) | this_with(Filter)
 
 // All but `fixed` start from the amount of the event that's reacted to or replaced.
 pub type Amount = fixed(Int) | plus(Int) | twice | half

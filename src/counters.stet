@@ -1,4 +1,5 @@
 // The counters on one card or player.
+import ./cards { CounterTest }
 
 // Names are in lower case.
 pub type Counters { pub readonly counts: Map<Text, Int> = Map() }
@@ -20,6 +21,11 @@ pub fn Counters.set(edit self, name: Str, count: Int) {
   }
 
   if count == 0 { @counts.swap_remove(name) } else { @counts[name] = count }
+}
+
+pub fn Counters.passes(self, wanted: CounterTest) -> Bool {
+  count = @count(wanted.name)
+  if wanted.least is some(least) { count >= least } else { count == 0 }
 }
 
 // Those that it has any of, in alphabetical order.

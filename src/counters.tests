@@ -143,3 +143,71 @@ test "a cost in counters that's replaced still counts as paid" {
   ])
   _ = expect_rulings(text, ["replaces that", "Wand (tapped, 3 charge counters)"])
 }
+
+test "'with' narrows every word of a description" {
+  (who, marked) = each(
+    ("each card or player with 3 charge counters", "Wand"),
+    ("each card or player with 4 charge counters", ""),
+    ("each this or you or opponent with a mana counter", "Ana"),
+    ("each this or you or opponent with no mana counters", "Ben Wand"),
+    ("each card in play with no charge counter", "Bear"),
+    ("you with 2 mana counters", "Ana"),
+    ("you with 3 mana counters", ""),
+    ("this with 2 charge counters", "Wand"),
+    ("this with no charge counters", ""),
+  )
+  board = outcome_of(wand_game(["action: put a mark counter on {who}"])).game.board
+  marks = board.tallies().filter(tally => tally.name == "mark")
+  expect marks.map(tally => board.name(tally.holder)).join(" ") == marked
+}
+
+test "an event's description goes by the counters just before that event" {
+  (effect, event, reactions) = each(
+    ("put an age counter on this", "this with no age counters gets age counters", 1),
+    ("put an age counter on this", "this with an age counter gets age counters", 0),
+    ("remove 2 mana counters from you", "you with 2 mana counters lose mana counters", 1),
+    ("remove 2 mana counters from you", "you with no mana counters lose mana counters", 0),
+    ("exile this", "a relic with 3 charge counters leaves play", 1),
+    // Ana takes damage, then the replacement takes the counters, and then the Bear takes damage.
+    (
+      "deal 1 damage to each player or creature",
+      "you take damage from this with a charge counter",
+      1,
+    ),
+    (
+      "deal 1 damage to each player or creature",
+      "a card takes damage from this with a charge counter",
+      0,
+    ),
+  )
+  text = wand_game([
+    "action: {effect}",
+    "when {event}: gain 1 life",
+    "if an opponent would take damage: remove 3 charge counters from this instead",
+  ])
+  expect expect_rulings(text, ["Nothing is left pending"]).count("reacts") == reactions
+}
+
+test "each draw looks at the counters again" {
+  text = wand_game([
+    "action: draw 3 cards",
+    "if you with a mana counter would draw a card: remove a mana counter from you instead",
+  ]).replace("player Ben", "  deck: Bear\nplayer Ben")
+  _ = expect_rulings(text, ["(now 1)", "(now 0)", "Ana draws Bear 1"])
+}
+
+test "'this with' says whether its card has moved or just lacks the counters" {
+  (effects, ruling) = each(
+    ("gain 1 life", "Wand is tapped"),
+    (
+      "gain 1 life; remove 3 charge counters from this",
+      "nothing fits 'this with a charge counter'",
+    ),
+    (
+      "gain 1 life; exile this; return this to play; put a charge counter on this",
+      "its own card has moved",
+    ),
+  )
+  text = wand_game(["action: {effects}", "when you gain life: tap this with a charge counter"])
+  _ = expect_rulings(text, [ruling])
+}

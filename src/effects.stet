@@ -1,7 +1,7 @@
 // Pending effects, and the stack that they wait on.
 import ./board { Board, CardId, NumberTooLarge, PlayerId, Thing }
 import ./cards { Ability, Amount, Instruction, Mention, Role, Who }
-import ./targets { Sighting, all_described, is_still_legal, recheck }
+import ./targets { Sighting, all_described, describes, is_still_legal, recheck }
 
 // One ability of one card on the table.
 pub data AbilityId { card: CardId, index: Int }
@@ -130,6 +130,11 @@ pub fn Scope.subjects(self, board: Board, who: Who) -> List<Thing> {
 
   match who {
     :each(filter) => all_described(filter, board, @holder)
+    :this_with(filter) => if @this is some(thing) and describes(filter, board, @holder, thing) {
+      [thing]
+    } else {
+      []
+    }
     :the(mention) => if @mentioned(mention) is some(thing) { [thing] } else { [] }
     :owner_of(:subject) => [:player(@known_event().subject_owner)]
     :owner_of(mention) => if @mentioned(mention) is some(thing) {

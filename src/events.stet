@@ -1,7 +1,8 @@
 // Events: the single changes to the table that cards replace and react to.
 import ./board { Board, CardId, NumberTooLarge, PlayerId, Thing }
 import ./cards { Pattern, Verb, Zone }
-import ./targets { describes, fits }
+import ./counters { Counters }
+import ./targets { describes_with, fits_with }
 
 // `source` is the card that causes it, and `from` is where the subject is beforehand, if it's a
 // card.
@@ -157,14 +158,32 @@ fn Event.apply_to_card(self, edit board: Board, id: CardId) -> Result {
   :done
 }
 
+// What an event's subject and source had just before it, which is what a pattern goes by.
+pub data CountersBefore { subject: Counters, source: Counters }
+
+// Call this before the event happens.
+pub fn Event.counters_before(self, board: Board) -> CountersBefore {
+  claim board.held_by(@subject) == result.subject and board.held_by(:card(@source)) == result.source
+
+  CountersBefore { subject: board.counters(@subject), source: board.cards[@source].counters }
+}
+
 // What a pattern means. The claims use this, so that they share nothing with `matches`.
-pub spec fn Event.fits_pattern(self, pattern: Pattern, board: Board, holder: CardId) -> Bool {
+pub spec fn Event.fits_pattern(
+  self,
+  pattern: Pattern,
+  board: Board,
+  holder: CardId,
+  had: CountersBefore,
+) -> Bool {
   stays_put = @verb is :damage | :heal | :gain | :lose | :put | :remove | :draw | :tap | :untap
   leaves_play = @from == :play and not stays_put
   (pattern.happening == :verb(@verb) or (pattern.happening is :leaving_play and leaves_play))
     and pattern.counter == @counter
-    and fits(pattern.subject, board, holder, @subject)
-    and (if pattern.source is some(filter) { fits(filter, board, holder, :card(@source)) })
+    and fits_with(pattern.subject, board, holder, @subject, had.subject)
+    and (if pattern.source is some(filter) {
+      fits_with(filter, board, holder, :card(@source), had.source)
+    })
 }
 
 // Whether an ability with this pattern notices the event. Out of play, it only notices what happens
@@ -174,30 +193,38 @@ pub spec fn Event.is_noticed(
   pattern: Pattern,
   board: Board,
   holder: CardId,
+  had: CountersBefore,
   is_in_play: Bool,
 ) -> Bool {
-  @fits_pattern(pattern, board, holder)
+  @fits_pattern(pattern, board, holder, had)
     and (if not is_in_play {
       @subject == :card(holder) and pattern.subject.nouns.has(:this)
     })
 }
 
 // Whether the pattern, which is printed on `holder`, describes the event.
-pub fn Event.matches(self, pattern: Pattern, board: Board, holder: CardId) -> Bool {
-  claim result == @fits_pattern(pattern, board, holder)
+pub fn Event.matches(
+  self,
+  pattern: Pattern,
+  board: Board,
+  holder: CardId,
+  had: CountersBefore,
+) -> Bool {
+  claim result == @fits_pattern(pattern, board, holder, had)
 
   is_that_happening = match pattern.happening {
     :verb(verb) => verb == @verb
     :leaving_play => @from == :play and @verb.to is not none
   }
 
-  if pattern.source is some(filter) and not describes(filter, board, holder, :card(@source)) {
+  if pattern.source is some(filter)
+      and not describes_with(filter, board, holder, :card(@source), had.source) {
     return false
   }
 
   is_that_happening
     and pattern.counter == @counter
-    and describes(pattern.subject, board, holder, @subject)
+    and describes_with(pattern.subject, board, holder, @subject, had.subject)
 }
 
 // A card's abilities only work in play, except for those about what happens to "this".

@@ -17,6 +17,10 @@ fn event_on(board: Board, verb: Verb, name: Str, amount: Int = 1, source: Str = 
   Event.new(board, verb, thing_named(board, name), amount, card_named(board, source))
 }
 
+fn Event.would_match(self, pattern: Pattern, board: Board, holder: CardId) -> Bool {
+  @matches(pattern, board, holder, @counters_before(board))
+}
+
 test "events change life, damage and places" {
   var board = sample_board()
   expect event_on(board, :damage, "Ana", 2).apply(edit board) == :life(3)
@@ -45,11 +49,12 @@ test "a pattern tests the happening, the subject and the source" {
   board = sample_board()
   bear = card_named(board, "Bear")
   patterns = board.cards[bear].design.abilities.filter_map(ability => ability.role.pattern())
-  expect event_on(board, each(Verb.destroy, Verb.to_hand), "Bear").matches(patterns[0], board, bear)
-  expect not event_on(board, :tap, "Bear").matches(patterns[0], board, bear)
-  expect not event_on(board, :destroy, "Urn").matches(patterns[0], board, bear)
-  expect event_on(board, :damage, "Ana").matches(patterns[1], board, bear)
-  expect not event_on(board, :damage, "Ana", source: "Urn").matches(patterns[1], board, bear)
+  expect event_on(board, each(Verb.destroy, Verb.to_hand), "Bear")
+    .would_match(patterns[0], board, bear)
+  expect not event_on(board, :tap, "Bear").would_match(patterns[0], board, bear)
+  expect not event_on(board, :destroy, "Urn").would_match(patterns[0], board, bear)
+  expect event_on(board, :damage, "Ana").would_match(patterns[1], board, bear)
+  expect not event_on(board, :damage, "Ana", source: "Urn").would_match(patterns[1], board, bear)
 }
 
 test "only a card that moves out of play leaves play" {
@@ -61,6 +66,6 @@ test "only a card that moves out of play leaves play" {
   if event.obstacle(board) is not none { return }
 
   pattern = board.cards[bear].design.abilities[0].role.pattern() else panic("it's a reaction")
-  expect event.matches(pattern, board, bear)
+  expect event.would_match(pattern, board, bear)
     == (zone is :play and verb is :destroy | :exile | :to_hand | :to_deck)
 }

@@ -24,6 +24,7 @@ data Deed {
   counter: Text,
   source: CardId,
   was_in_play: Bool,
+  counters: Map<(Thing, Text), Int> = Map(),  // All that there were just before.
 }
 
 // An effect. A card that moves is rubbed out of those that are waiting.
@@ -97,6 +98,21 @@ fn Model.move(edit self, card: CardId, zone: Zone) {
 }
 
 fn Model.fits(self, filter: Filter, holder: CardId, thing: Thing) -> Bool {
+  @fitted(filter, holder, thing, @counters)
+}
+
+fn Model.fitted(
+  self,
+  filter: Filter,
+  holder: CardId,
+  thing: Thing,
+  counters: Map<(Thing, Text), Int>,
+) -> Bool {
+  if filter.counters is some(wanted) {
+    has_enough = (counters.get((thing, wanted.name)) else 0) >= (wanted.least else 1)
+    if has_enough == (wanted.least is none) { return false }
+  }
+
   is_mine = @owner(thing) == @owner(:card(holder))
   is_me = thing == :card(holder) or (thing is :player(_) and is_mine)
   passes = not (filter.is_other and is_me) and (filter.is_friendly else is_mine) == is_mine
@@ -130,8 +146,9 @@ fn Model.notices(self, pattern: Pattern, holder: CardId, is_active: Bool, deed: 
 
   is_that
     and (is_active or (deed.subject == :card(holder) and pattern.subject.nouns.has(:this)))
-    and @fits(pattern.subject, holder, deed.subject)
-    and not (pattern.source is some(filter) and not @fits(filter, holder, :card(deed.source)))
+    and @fitted(pattern.subject, holder, deed.subject, deed.counters)
+    and not (pattern.source is some(filter)
+      and not @fitted(filter, holder, :card(deed.source), deed.counters))
 }
 
 fn Model.top_card(self, player: Thing) -> CardId? {
@@ -206,6 +223,8 @@ fn Model.subjects(self, job: Job, who: Who) -> List<Thing> {
 
   match who {
     :each(filter) => @all_fitting(filter, job.card)
+    :this_with(filter) =>
+      @subjects(job, :the(:this)).filter(thing => @fits(filter, job.card, thing))
     :the(mention) => if job.named.get(mention) is some(thing) { [thing] } else { [] }
     :owner_of(mention) => if job.named.get(mention) is some(thing) {
       [:player(@owner(thing))]
@@ -328,6 +347,7 @@ fn Model.attempt(
   times = if verb is :draw { amount } else { 1 }
   for _ in 0..times {
     if not @is_possible(deed) { return }
+    deed.counters = @counters
     id = @replacer(deed, used, round) else {
       @carry_out(deed)
       round.deeds.push(Done { deed, moves: @moved.size })

@@ -2,7 +2,7 @@
 import ./board { Board, CardId, PlayerId, Thing }
 import ./choices { AbilityName }
 import ./effects { AbilityId, Cause, Effect, ability_ids }
-import ./events { Event }
+import ./events { CountersBefore, Event }
 import ./replacements { FinalEvent, History }
 import ./targets { Sighting, sight }
 import ./timeline { Timeline }
@@ -12,6 +12,7 @@ import ./timeline { Timeline }
 pub type Occurrence {
   pub readonly event: Event,
   pub readonly history: History,
+  pub readonly had: CountersBefore,
   pub readonly subject: Sighting,
   moment: Int,  // On its batch's timeline.
 }
@@ -36,7 +37,14 @@ pub fn Batch.new(board: Board) -> Batch {
 pub fn Batch.record(edit self, final: FinalEvent, moved: Sighting?, board: Board) {
   subject = sight(board, final.event.subject)
   moment = @happened.size
-  @happened.push(Occurrence { event: final.event, history: final.history, subject, moment })
+  @happened.push(Occurrence {
+    event: final.event,
+    history: final.history,
+    had: final.had,
+    subject,
+    moment,
+  })
+
   @timeline.add_event(final.event, moved)
 }
 
@@ -71,7 +79,7 @@ spec fn Batch.sets_off(self, id: AbilityId, occurrence: Occurrence, board: Board
   is_in_play = board.cards.get(Int(id.card))?.zone == :play
   counts = @timeline.counts_as_in_play(id.card, occurrence.moment) else (was_in_play or is_in_play)
   id.role(board) is some(:reaction(pattern, _))
-    and occurrence.event.is_noticed(pattern, board, id.card, counts)
+    and occurrence.event.is_noticed(pattern, board, id.card, occurrence.had, counts)
 }
 
 // The reactions to one of the batch's events, once all of them have happened.
@@ -126,7 +134,7 @@ fn Batch.reacts(self, id: AbilityId, occurrence: Occurrence, board: Board) -> Bo
 
   event = occurrence.event
   id.ability(board).role is :reaction(pattern, _)
-    and event.matches(pattern, board, id.card)
+    and event.matches(pattern, board, id.card, occurrence.had)
     and (event.is_about_itself(pattern, id.card) or @is_watching(id.card, occurrence.moment, board))
 }
 

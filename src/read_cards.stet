@@ -254,6 +254,7 @@ fn EffectReader.who(edit self, usual: cards.Zone) -> Who? {
     return :each(read_filter(edit @line, @kinds, usual))
   }
 
+  if @line.is_at("this with") { return :this_with(read_filter(edit @line, @kinds, usual)) }
   if @line.eat("this") { return :the(:this) }
   if @line.eat("it") { return :the(@antecedent()) }
   if @line.eat("its owner") { return :owner_of(@antecedent()) }
@@ -312,7 +313,7 @@ fn EffectReader.check_suits(self, who: Who, verb: Verb, written: Str) {
     :the(:target(index)) => @targets[index].suits(verb)
     :the(:subject) => @pattern is some(pattern) and pattern.subject.suits(verb)
     :owner_of(_) => verb.on_players
-    :each(filter) => filter.suits(verb)
+    :each(filter) | :this_with(filter) => filter.suits(verb)
   }
 
   if not suits {

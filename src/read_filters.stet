@@ -1,6 +1,6 @@
 // Reads the parts of an ability that describe cards, players and events.
-import ./cards { Filter, Happening, Noun, Pattern, Zone, spell_kind }
-import ./read_counters { is_at_counter_name, read_counter_name }
+import ./cards { CounterTest, Filter, Happening, Noun, Pattern, Zone, spell_kind }
+import ./read_counters { is_at_counter_name, read_counter_name, read_counters }
 import ./words { Line }
 
 // `kinds` has every kind that some card has. A card is looked for in `usual`, unless the filter
@@ -39,7 +39,17 @@ pub fn read_filter(edit line: Line, kinds: [Text], usual: Zone?) -> Filter {
       filter.nouns.map(noun => if noun is :card(kind, _) { Noun.card(kind, named) } else { noun })
   }
 
+  if line.eat("with") { filter.counters = read_counter_test(edit line) }
   Filter { ..filter, text: line.text_since(start) }
+}
+
+fn read_counter_test(edit line: Line) -> CounterTest {
+  if line.eat("no") {
+    return CounterTest { name: read_counter_name(edit line), least: none }
+  }
+
+  (least, name) = read_counters(edit line)
+  CounterTest { name, least }
 }
 
 fn eat_either(edit line: Line, yes: Str, no: Str) -> Bool? {

@@ -1,7 +1,7 @@
 // Decides whether an event stands or is replaced.
 import ./board { Board, CardId, Thing }
 import ./effects { AbilityId, ability_ids }
-import ./events { Event }
+import ./events { CountersBefore, Event }
 
 // The replacements that led to an event. Whatever replaces an event inherits its history.
 pub type History { pub readonly applied: List<AbilityId> = [] }
@@ -58,13 +58,23 @@ pub fn Sweep.replacing_cards(self, board: Board) -> List<Bool> {
 
 // An event in the form that nothing replaces. Only `judge` makes one, and only these are recorded
 // for reactions.
-pub type FinalEvent { pub readonly event: Event, pub readonly history: History }
+pub type FinalEvent {
+  pub readonly event: Event,
+  pub readonly history: History,
+  pub readonly had: CountersBefore,
+}
 
 pub type Verdict = stands(FinalEvent) | replaceable(List<AbilityId>)
 
-spec fn replaces(id: AbilityId, event: Event, board: Board, in_play: [Bool]) -> Bool {
+spec fn replaces(
+  id: AbilityId,
+  event: Event,
+  board: Board,
+  had: CountersBefore,
+  in_play: [Bool],
+) -> Bool {
   id.role(board) is some(:replacement(pattern))
-    and event.is_noticed(pattern, board, id.card, in_play.get(Int(id.card)) == true)
+    and event.is_noticed(pattern, board, id.card, had, in_play.get(Int(id.card)) == true)
 }
 
 // `in_play` says for each card whether it counts as being in play.
@@ -73,11 +83,14 @@ pub fn judge(event: Event, history: History, board: Board, in_play: [Bool]) -> V
   // stands if there's none.
   claim every id: AbilityId {
     (result is :replaceable(ids) and ids.has(id))
-      == (replaces(id, event, board, in_play) and not history.applied.has(id))
+      == (replaces(id, event, board, event.counters_before(board), in_play)
+        and not history.applied.has(id))
   }
 
   claim if result is :stands(final) {
-    final.event == event and final.history.applied == history.applied
+    final.event == event
+      and final.history.applied == history.applied
+      and final.had == event.counters_before(board)
   }
 
   claim if result is :replaceable(ids) {
@@ -85,16 +98,20 @@ pub fn judge(event: Event, history: History, board: Board, in_play: [Bool]) -> V
   }
 
   unused = matching(event, board, in_play).filter(id => not history.applied.has(id))
-  if unused.is_empty() { :stands(FinalEvent { event, history }) } else { :replaceable(unused) }
+  if not unused.is_empty() { return :replaceable(unused) }
+  :stands(FinalEvent { event, history, had: event.counters_before(board) })
 }
 
 // The replacements whose words fit the event, whether or not they've already applied to it.
 pub fn matching(event: Event, board: Board, in_play: [Bool]) -> List<AbilityId> {
-  claim every id: AbilityId { result.has(id) == replaces(id, event, board, in_play) }
+  claim every id: AbilityId {
+    result.has(id) == replaces(id, event, board, event.counters_before(board), in_play)
+  }
 
+  had = event.counters_before(board)
   ability_ids(board).filter(id => {
     id.ability(board).role is :replacement(pattern)
       and (in_play[Int(id.card)] or event.is_about_itself(pattern, id.card))
-      and event.matches(pattern, board, id.card)
+      and event.matches(pattern, board, id.card, had)
   })
 }

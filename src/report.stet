@@ -202,6 +202,7 @@ fn why_not(obstacle: Obstacle) -> Text {
 fn why_nobody(who: Who) -> Text {
   match who {
     :each(filter) => "nothing fits 'each {filter.text}'"
+    :this_with(filter) => "nothing fits '{filter.text}'"
     :the(mention) | :owner_of(mention) => why_missing(mention)
   }
 }

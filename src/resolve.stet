@@ -130,7 +130,11 @@ fn Game.is_wanted(edit self, origin: Origin) -> Bool {
 
 fn Game.subjects_of(edit self, instruction: Instruction, scope: Scope) -> List<Thing> {
   subjects = scope.subjects(@board, instruction.who)
-  if subjects.is_empty() { @journal.add(:lost_track(instruction.who)) }
+  if subjects.is_empty() {
+    has_moved = instruction.who is :this_with(_) and scope.this is none
+    @journal.add(:lost_track(if has_moved { :the(:this) } else { instruction.who }))
+  }
+
   subjects
 }
 

@@ -1,10 +1,28 @@
 // What a filter describes, and whether a target that was chosen earlier is still legal.
 import ./board { Board, CardId, PlayerId, Thing }
 import ./cards { Filter, Noun }
+import ./counters { Counters }
 
 // What a description means, as README.md has it. The claims use this, so that they share nothing
 // with `describes`.
 pub spec fn fits(filter: Filter, board: Board, holder: CardId, thing: Thing) -> Bool {
+  fits_with(filter, board, holder, thing, board.held_by(thing))
+}
+
+// The same, supposing that the thing had the counters in `held`.
+pub spec fn fits_with(
+  filter: Filter,
+  board: Board,
+  holder: CardId,
+  thing: Thing,
+  held: Counters?,
+) -> Bool {
+  if filter.counters is some(wanted) {
+    count = held?.counts.get(wanted.name) else 0
+    if wanted.least is none and count != 0 { return false }
+    if wanted.least is some(least) and count < least { return false }
+  }
+
   you = board.cards.get(Int(holder))?.owner
   match thing {
     :player(id) => if you == id {
@@ -32,6 +50,20 @@ pub spec fn fits(filter: Filter, board: Board, holder: CardId, thing: Thing) -> 
 pub fn describes(filter: Filter, board: Board, holder: CardId, thing: Thing) -> Bool {
   claim result == fits(filter, board, holder, thing)
 
+  describes_with(filter, board, holder, thing, board.counters(thing))
+}
+
+// The same, supposing that the thing had the counters in `held`.
+pub fn describes_with(
+  filter: Filter,
+  board: Board,
+  holder: CardId,
+  thing: Thing,
+  held: Counters,
+) -> Bool {
+  claim result == fits_with(filter, board, holder, thing, held)
+
+  if filter.counters is some(wanted) and not held.passes(wanted) { return false }
   filter.nouns.any(noun => noun_describes(noun, filter, board, holder, thing))
 }
 

@@ -54,11 +54,16 @@ const grammar: List<(Text, Text)> = [
 const counter_grammar: List<(Text, Text)> = [
   ("TRIGGER", "HOLDER gets NAME counters|HOLDER loses NAME counters"),
   ("THREAT", "HOLDER would get NAME counters|HOLDER would lose NAME counters"),
-  ("COST", "remove 2 NAME counters from this|remove a NAME counter from you"),
+  ("COST", "remove 2 NAME counters from this|remove a NAME counter from you|sacrifice this WITH"),
   ("HOLDER", "CARD|PLAYER|a card or player"),
   ("EFFECT", "COUNT|COUNT|COUNT|COUNT"),
   ("COUNT", "put AMOUNT NAME counters on ANYONE|remove AMOUNT NAME counters from ANYONE"),
   ("ANYONE", "WHAT|WHOM"),
+  ("CARD", "this WITH|a card WITH|this or an enemy creature WITH"),
+  ("PLAYER", "you WITH|a player WITH"),
+  ("WHAT", "this WITH|target KIND WITH|each KIND WITH"),
+  ("WHOM", "you WITH|each opponent WITH"),
+  ("WITH", "with no NAME counters|with a NAME counter|with 2 NAME counters"),
   ("NAME", "charge|life"),
 ]
 
