@@ -1,7 +1,7 @@
 // Compares the referee with the plain one in model.tests, ruling by ruling.
 import ./cards
 import ./model { Ending, Entry, Model, Piece }
-import ./random_games { random_game }
+import ./random_games { counter_game, random_game }
 import ./referee
 import ./rulings { Ruling, Stop }
 import ./same_words { bomb_game }
@@ -64,6 +64,10 @@ fn expect_agreement(situation: Situation) {
 
 test "the referee agrees with the model on games that often loop" {
   expect_agreement(read_situation(words.sections("f", random_game(each(0..500)))))
+}
+
+test "the referee agrees with the model on games that loop with counters" {
+  expect_agreement(read_situation(words.sections("f", counter_game(each(0..500)))))
 }
 
 test "the referee agrees with the model on games that are full of replacements" {

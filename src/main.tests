@@ -756,3 +756,102 @@ test "a chain that counts up to its end isn't a loop" with scenarios {
     """
   expect_report(game, expected)
 }
+
+test "a combination that makes more mana than it spends is a repeat" with scenarios {
+  game = """
+    card Well (relic)
+      action (tap this): put 2 mana counters on you
+    card Key (relic)
+      action (remove a mana counter from you): untap target relic
+    player Ana (life 20)
+      play: Well, Key
+    player Ben (life 20)
+    choices
+      Ana uses Well
+      Ana uses Key targeting Well
+    """
+  expected = """
+    Chain 1
+      1. Ana uses Well.
+         Well is tapped.
+         #1 Well is pending.
+      2. #1 Well resolves.
+         Ana gets 2 mana counters (now 2).
+
+    Chain 2
+      3. Ana uses Key.
+         Ana loses 1 mana counter (now 1).
+         #2 Key is pending, targeting Well.
+      4. #2 Key resolves.
+         Well is still a legal target.
+         Well is untapped.
+      !! REPEAT of the position before step 1, with 1 more mana counter on Ana. The players' choices brought it back.
+
+    Nothing is left pending.
+
+    Table
+      Ana (life 20, 1 mana counter)
+        play: Well, Key
+      Ben (life 20)
+    """
+  expect_report(game, expected, exit_code: 1)
+}
+
+test "a loop is caught though its counters grow" with scenarios {
+  game = """
+    card Idol (relic)
+      when an opponent gains life: gain that much life
+    card Cub (creature, health 1)
+      when an opponent gains life: put a growth counter on this; gain 1 life
+    card Salve (spell)
+      action: gain 1 life
+    player Ana (life 20)
+      play: Idol
+      hand: Salve
+    player Ben (life 20)
+      play: Cub
+    choices
+      Ana plays Salve
+    """
+  expected = """
+    Chain 1
+      1. Ana plays Salve.
+         Salve goes from hand to the stack.
+         #1 Salve is pending.
+      2. #1 Salve resolves.
+         Ana gains 1 life (life 21).
+         Salve goes to the discard.
+      3. There is 1 reaction.
+         Cub reacts because Ana gains 1 life.
+         #2 Cub is pending.
+      4. #2 Cub resolves.
+         Cub gets 1 growth counter (now 1).
+         Ben gains 1 life (life 21).
+      5. There is 1 reaction.
+         Idol reacts because Ben gains 1 life.
+         #3 Idol is pending.
+      6. #3 Idol resolves.
+         Ana gains 1 life (life 22).
+      7. There is 1 reaction.
+         Cub reacts because Ana gains 1 life.
+         #4 Cub is pending.
+      8. #4 Cub resolves.
+         Cub gets 1 growth counter (now 2).
+         Ben gains 1 life (life 22).
+      9. There is 1 reaction.
+         Idol reacts because Ben gains 1 life.
+         #5 Idol is pending.
+      !! REPEAT of the position before step 6, with 1 more life for Ana, 1 more life for Ben and 1 more growth counter on Cub. It will keep coming back.
+
+    LOOP: this chain never ends, unless a response breaks it.
+    Still pending, newest first: #5 Idol.
+
+    Table
+      Ana (life 22)
+        play: Idol
+        discard: Salve
+      Ben (life 22)
+        play: Cub (2 growth counters)
+    """
+  expect_report(game, expected, exit_code: 1)
+}

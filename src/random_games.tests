@@ -92,3 +92,50 @@ pub fn random_game(seed: Int) -> Text {
     moves,
   ).replace("life 3", "life 12")
 }
+
+const counter_events: List<(Text, Text)> = [
+  ("a player gains life", "you would gain life"),
+  ("a card gets age counters", "this would get age counters"),
+  ("a card or player gets fuel counters", "a card would get fuel counters"),
+  ("a card loses fuel counters", "this would lose fuel counters"),
+  ("a player with a fuel counter gains life", "a card with 2 fuel counters would leave play"),
+  (
+    "a card with no fuel counters leaves play",
+    "a card with no fuel counters would get age counters",
+  ),
+]
+
+const counter_effects: List<Text> = [
+  "gain 1 life",
+  "gain 1 life",
+  "put an age counter on this",
+  "put an age counter on each card or you",
+  "put a fuel counter on this",
+  "remove a fuel counter from this",
+  "remove a fuel counter from each other card or you",
+  "exile this; return this to play",
+  "destroy each card with 7 fuel counters",
+  "destroy this with 6 age counters",
+]
+
+// A few cards that keep each other going, unless their counters run out or pile up.
+pub fn counter_game(seed: Int) -> Text {
+  var rng = random.new(seed), designs = ""
+  for name in ["A", "B", "C"] {
+    designs.add("card {name}\n  action: gain 1 life; put an age counter on this\n")
+    for _ in 0..=rng.below(2) {
+      (when, would) = counter_events[rng.below(counter_events.size)]
+      effects = "{pick(edit rng, counter_effects)}; {pick(edit rng, counter_effects)}"
+      designs.add(
+        if rng.below(4) == 0 {
+          "  if {would}: {effects} instead\n"
+        } else {
+          "  when {when}: {effects}\n"
+        }
+      )
+    }
+  }
+
+  samples.duel(designs, "play: A (3 fuel counters), B", "play: C (2 age counters)", ["Ana uses A"])
+    .replace("life 3", "life 3, 4 fuel counters")
+}

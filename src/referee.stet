@@ -18,7 +18,7 @@ pub data Outcome { game: Game, stop: Stop? = none, unreached: List<Spot> = [] }
 
 type Referee {
   game: Game,
-  watch: Watch = Watch.new(),
+  watch: Watch,
   // The abilities that have been aimed in this chain without using up a line.
   freely_aimed: Set<AbilityId> = Set(),
 }
@@ -44,7 +44,11 @@ pub fn rule(board: Board, chains: [Chain], max_rulings: Int) -> Outcome {
   claim never uses Board.add_card
   claim never uses effects.Stack.push except [Referee.make_pending]
 
-  var referee = Referee { game: Game { board, journal: Journal.new(max_rulings) } }
+  var referee = Referee {
+    game: Game { board, journal: Journal.new(max_rulings) },
+    watch: Watch.new(board),
+  }
+
   for index, chain in chains {
     referee.run_chain(chain) catch failure {
       stop: Stop = match failure {
@@ -150,7 +154,7 @@ fn Referee.check_life_and_damage(edit self) {
   claim @game.is_in_step()
 
   // Replacements can turn deaths into more lethal damage, and so loop with no effect resolving.
-  var death_watch = Watch.new()
+  var death_watch = @watch.fresh()
   loop {
     losers = @game.board.player_ids().filter(id => @game.board.players[id].life <= 0)
     if not losers.is_empty() { fail Stop.lost(losers) }

@@ -1,4 +1,4 @@
-import ./random_games { random_game }
+import ./random_games { counter_game, random_game }
 import ./samples { expect_rulings, outcome_of }
 import ./situation { read_situation }
 
@@ -153,7 +153,11 @@ fn Referee.run_blind(edit self, chain: Chain) {
 
 fn blind_stop(text: Str, max_rulings: Int) -> Stop? {
   situation = read_situation(words.sections("f", text))
-  var blind = Referee { game: Game { board: situation.board, journal: Journal.new(max_rulings) } }
+  var blind = Referee {
+    game: Game { board: situation.board, journal: Journal.new(max_rulings) },
+    watch: Watch.new(situation.board),
+  }
+
   blind.run_blind(situation.chains[0]) catch Stop(stop) { return stop }
   none
 }
@@ -181,4 +185,28 @@ test "a random chain is called endless exactly when it doesn't end by being play
   }
 
   expect endless >= 25 and draining >= 5
+}
+
+test "a chain with counters is endless exactly when it doesn't end, unless steering ones pile up" {
+  set_time_limit(120s)
+  var growing = 0, undecided = 0, long = 0
+  for seed in 0..500 {
+    text = counter_game(seed)
+    outcome = outcome_of(text, 2000)
+    played_out = blind_stop(text, 2000)
+    if played_out is not some(:too_long(_)) {
+      expect (seed, outcome.stop) == (seed, played_out)
+      if outcome.game.journal.step_number > 12 { long += 1 }
+    } else if outcome.game.journal.rulings.last() is some(:repeat(repeat)) {
+      expect (seed, repeat.outlook) == (seed, :endless)
+      if repeat.gains.size > 0 { growing += 1 }
+    } else {
+      most = outcome.game.board.tallies().filter(tally => tally.count > 15).map(tally => tally.name)
+      expect (seed, most.has("fuel") or (most.has("age") and text.contains("with 6 age")))
+        == (seed, true)
+      undecided += 1
+    }
+  }
+
+  expect growing >= 25 and undecided >= 25 and long >= 10
 }

@@ -4,16 +4,20 @@
 // No ability can read a life total or look at older pending effects. So if the same effect is about
 // to resolve on the same cards, and nothing beneath it has resolved in between, the same steps will
 // follow again. An ability that could read either would have to add it to `Position`.
+//
+// Counters that can steer a chain are part of the position. No effect can read the others, so like
+// life they may have grown.
 import ./board { Board, CardId, PlayerId, Tally }
 import ./cards { Zone }
 import ./effects { Origin, Scope, Stack }
+import ./steering { steering_names }
 
 data CardState { zone: Zone, damage: Int, is_tapped: Bool }
 
 data Position {
   cards: List<CardState>,
   decks: List<List<CardId>>,
-  counters: List<Tally>,
+  steering: List<Tally>,
   newest: (Origin, Scope)?,
 }
 
@@ -36,7 +40,7 @@ spec fn Position.shows(self, board: Board, stack: Stack) -> Bool {
     }
 }
 
-fn Position.new(board: Board, stack: Stack) -> Position {
+fn Position.new(board: Board, stack: Stack, take steering: List<Tally>) -> Position {
   claim result.shows(board, stack)
 
   Position {
@@ -46,7 +50,7 @@ fn Position.new(board: Board, stack: Stack) -> Position {
       is_tapped: card.is_tapped,
     }),
     decks: board.player_ids().map(player => board.pile(player, :deck)),
-    counters: board.tallies(),
+    steering,
     newest: stack.items.last().map(item => (item.effect.origin, item.effect.scope(board))),
   }
 }
@@ -64,18 +68,36 @@ pub data Repeat {
   outlook: Outlook,
   earlier_step: Int,
   life_changes: List<i128>,  // For each player.
+  gains: List<Tally>,        // How many more counters there are.
   piled_up: Int,             // How many more effects are pending.
   had_options: Bool,
 }
 
-// `beneath` is the number of the pending effect just below the newest.
-data Visit { progress: Progress, lives: List<Int>, depth: Int, beneath: Int? }
+// `spare` has the counters that can't steer a chain, and `beneath` is the number of the pending
+// effect just below the newest.
+data Visit { progress: Progress, lives: List<Int>, spare: List<Tally>, depth: Int, beneath: Int? }
 
-// The latest visit to each position is enough, since an earlier one that could still match has done
-// so.
-pub type Watch { visits: Map<Position, Visit> = Map(), flagged: Set<(Outlook, Int)> = Set() }
+// Whether nothing has resolved that was beneath the newest effect.
+fn Visit.is_open(self, stack: Stack) -> Bool {
+  stack.items.size >= @depth and number_beneath(stack, @depth) == @beneath
+}
 
-pub fn Watch.new() -> Watch { Watch {} }
+fn Visit.has_spent_nothing(self, board: Board) -> Bool {
+  @spare.all(tally => board.counters(tally.holder).count(tally.name) >= tally.count)
+}
+
+// It keeps all of a position's open visits, oldest first, since the latest may have had more
+// counters than there are now.
+pub type Watch {
+  steering: Frozen<Set<Text>>,
+  visits: Map<Position, List<Visit>> = Map(),
+  flagged: Set<(Outlook, Int)> = Set(),
+}
+
+pub fn Watch.new(board: Board) -> Watch { Watch { steering: Frozen.of(steering_names(board)) } }
+
+// Another watch on the same table, which has seen nothing yet.
+pub fn Watch.fresh(self) -> Watch { Watch { steering: @steering } }
 
 // Call this just before an effect resolves, or with nothing pending. Every step of a loop is a
 // repeat, so only the first since a player's last choice is returned.
@@ -83,49 +105,64 @@ pub fn Watch.visit(edit self, board: Board, stack: Stack, progress: Progress) ->
   // A chain is only called endless if it was in this position before. Since then no choice has been
   // used up, nobody has less life, and the effect beneath the newest is still waiting.
   claim if result?.outlook == :endless {
-    any position, earlier in old @visits {
-      position.shows(board, stack)
-        and progress.choices_used <= earlier.progress.choices_used
-        and (every index, player in board.players {
-          earlier.lives.get(index) is some(life) and life <= player.life
-        })
-        and stack.items.size >= earlier.depth
-        and stack.items.get(earlier.depth - 2)?.number == earlier.beneath
+    any position, seen in old @visits {
+      position.shows(board, stack) and any earlier in seen {
+        progress.choices_used <= earlier.progress.choices_used
+          and (every index, player in board.players {
+            earlier.lives.get(index) is some(life) and life <= player.life
+          })
+          and stack.items.size >= earlier.depth
+          and stack.items.get(earlier.depth - 2)?.number == earlier.beneath
+      }
     }
   }
 
   // It only remembers what it was shown.
-  claim every position, visit in @visits {
-    (old @visits).get(position) == visit
-      or (position.shows(board, stack)
-        and visit.progress == progress
-        and visit.lives == board.players.map(player => player.life)
-        and visit.depth == stack.items.size
-        and visit.beneath == stack.items.get(stack.items.size - 2)?.number)
+  claim every position, seen in @visits {
+    every visit in seen {
+      ((old @visits).get(position) is some(earlier) and earlier.has(visit))
+        or (position.shows(board, stack)
+          and visit.progress == progress
+          and visit.lives == board.players.map(player => player.life)
+          and visit.depth == stack.items.size
+          and visit.beneath == stack.items.get(stack.items.size - 2)?.number)
+    }
   }
 
+  tallies = board.tallies()
   depth = stack.items.size
   now = Visit {
     progress,
     lives: board.players.map(player => player.life),
+    spare: tallies.filter(tally => not @steering.has(tally.name)),
     depth,
     beneath: number_beneath(stack, depth),
   }
 
-  position = Position.new(board, stack)
-  latest: Visit? = copy @visits.get(position)
-  @visits[position] = now
+  position = Position.new(board, stack, tallies.filter(tally => @steering.has(tally.name)))
+  edit visits = @visits.get_or_insert(position, [])
+  latest = latest_repeated(edit visits, now, board, stack)
+  visits.push(now)
 
-  earlier = try latest
-  if depth < earlier.depth or number_beneath(stack, earlier.depth) != earlier.beneath {
-    return none
-  }
-
-  repeat = compare(earlier, now)
+  repeat = compare(try latest, now)
   flag = (repeat.outlook, progress.choices_used)
   if @flagged.has(flag) { return none }
   @flagged.add(flag)
   repeat
+}
+
+// Returns the latest of a position's visits that `now` repeats, and forgets those that are over.
+fn latest_repeated(edit visits: List<Visit>, now: Visit, board: Board, stack: Stack) -> Visit? {
+  var is_running_down = false
+  while visits.last() is some(last) and not last.is_open(stack) {
+    if last.spare == now.spare { is_running_down = true }
+    _ = visits.pop()
+  }
+
+  latest = try visits.last_where(visit => visit.is_open(stack) and visit.has_spent_nothing(board))
+
+  // That visit has come back once already with just these counters, when more was pending.
+  if is_running_down and latest.spare == now.spare { none } else { latest }
 }
 
 fn number_beneath(stack: Stack, depth: Int) -> Int? { stack.items.get(depth - 2)?.number }
@@ -145,7 +182,18 @@ fn compare(earlier: Visit, now: Visit) -> Repeat {
     outlook,
     earlier_step: earlier.progress.next_step,
     life_changes,
+    gains: gains(earlier.spare, now.spare),
     piled_up: now.depth - earlier.depth,
     had_options: now.progress.decisions > earlier.progress.decisions,
   }
+}
+
+fn gains(earlier: [Tally], now: [Tally]) -> List<Tally> {
+  had = Map.of(earlier, tally => ((tally.holder, tally.name), tally.count))
+  now
+    .map(tally => Tally {
+      ..tally,
+      count: tally.count - (had.get((tally.holder, tally.name)) else 0),
+    })
+    .filter(gain => gain.count > 0)
 }

@@ -178,3 +178,114 @@ test "a chain whose amounts keep growing is undecided" {
   expect outcome_of(sparked("Swell")).stop == :too_long(1000)
   expect outcome_of(sparked("Surge")).stop == :number_too_large
 }
+
+// Ana starts an Engine that does these effects whenever she gains life.
+fn engine_game(effects: Str, other: Str = "action: gain 1 life", pile: Str = "exile") -> Text {
+  samples.duel(
+    "card Engine\n  action: gain 1 life\n  when you gain life: {effects}\ncard Other\n  {other}",
+    "play: Engine (3 fuel counters)",
+    if pile.is_empty() { "hand:" } else { "{pile}: Other" },
+    ["Ana uses Engine"],
+  )
+}
+
+test "a description or a 'remove' effect on any card of the table lets a name steer a chain" {
+  (ability, can_steer) = each(
+    ("action: tap target card with an age counter", true),
+    ("action: tap each card with no age counters", true),
+    ("action: tap this with 2 age counters", true),
+    ("action: remove an age counter from you", true),
+    ("when a card with an age counter dies: tap this", true),
+    ("if you would take damage from a card with an age counter: nothing happens instead", true),
+    ("action: remove a fuel counter from each card with a fuel counter", false),
+    ("action (remove an age counter from this): tap this", false),
+    ("action (sacrifice a card with an age counter): tap this", false),
+    ("when a card gets age counters: tap this", false),
+    ("if a card would lose age counters: tap this instead", false),
+  )
+  pile = each("hand", "deck", "discard", "exile", "")
+  text = engine_game("put an age counter on this; gain 1 life", ability, pile)
+  expect outcome_of(text).stop
+    == if can_steer and pile != "" { :too_long(1000) } else { :endless(false) }
+}
+
+test "a chain that runs out of counters isn't a repeat, but one that gets them back is" {
+  burn = "remove a fuel counter from this"
+  reward = "when a card loses fuel counters: its owner gains 1 life"
+  printed = expect_rulings(engine_game(burn, reward, "play"), ["Nothing is left pending"])
+  expect not printed.contains("REPEAT")
+  _ = expect_rulings(engine_game("{burn}; put a fuel counter on this", reward, "play"), [
+    "with 1 more life for Ana. It will keep coming back.",
+  ])
+}
+
+test "gains are listed after life and before pending effects, players first and then by name" {
+  effects = "put 2 zeal counters on each card or opponent; put an age counter on this; gain 1 life; gain 1 life"
+  gained: List<Text> = [
+    "with 2 more life for Ana",
+    "2 more zeal counters on Ben",
+    "1 more age counter on Engine",
+    "2 more zeal counters on Engine",
+    "2 more zeal counters on Other and 1 more pending effect.",
+  ]
+  _ = expect_rulings(engine_game(effects, pile: "play"), [gained.join(", ")])
+}
+
+test "a repeat names the latest position that had no more counters of any name" (
+  actions: [Bool?; 12],
+) {
+  well = """
+    card Well
+      action: put 2 mana counters on this
+      action (remove a mana counter from this): put an ore counter on this
+      action (remove an ore counter from this): gain 1 life
+    """
+
+  // Before each step: the ability that's pending or else 0, the mana and the ore.
+  var seen: List<(Int, Int, Int)> = [(0, 20, 20)], moves = List<Text>(), expected = List<Int>()
+  for action in actions {
+    (_, mana, ore) = seen[seen.size - 1]
+    (paid, resolved) = match action {
+      none => ((1, mana, ore), (0, mana + 2, ore))
+      some(true) => ((2, mana - 1, ore), (0, mana - 1, ore + 1))
+      some(false) => ((3, mana, ore - 1), (0, mana, ore - 1))
+    }
+
+    var repeated = List<Int>()
+    for now in [paid, resolved] {
+      latest = seen.find_last_where(had => had.0 == now.0 and had.1 <= now.1 and had.2 <= now.2)
+      if latest is some(index) { repeated.push(index + 1) }
+      seen.push(now)
+    }
+
+    expected.extend(repeated.first_items(1))  // Only the first after each choice is flagged.
+    moves.push("Ana uses Well (ability {paid.0})")
+  }
+
+  start = "play: Well (20 mana counters, 20 ore counters)"
+  var named = List<Int>()
+  for ruling in outcome_of(samples.duel(well, start, "hand:", moves)).game.journal.rulings {
+    if ruling is :repeat(repeat) { named.push(repeat.earlier_step) }
+  }
+
+  expect named == expected
+}
+
+test "a position that has come back with more pending isn't flagged again as that runs down" {
+  start = engine_game("you may gain 1 life; gain 1 life; gain 1 life")
+  text = "{start}\n  Ana accepts Engine{"\n  Ana declines Engine".repeat(3)}"
+  printed = expect_rulings(text, ["and 2 more pending effects.", "Nothing is left pending"])
+  expect not printed.contains("1 more pending effect")
+}
+
+test "a loop of replaced deaths goes by the counters too" {
+  (ability, ruling) = each(
+    ("this would die: put an age counter on this", "1 more age counter on Lich. It will keep"),
+    ("this with a soul counter would die: remove a soul counter from this", "Lich dies"),
+  )
+  lich = "card Lich (creature, health 1)\n  if {ability}; deal 1 damage to this instead"
+  text = samples.duel("{designs}\n{lich}", "hand: Jab", "play: Lich (4 soul counters)", [
+    "Ana plays Jab",
+  ])
+  _ = expect_rulings(text, [ruling])
+}

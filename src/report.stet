@@ -104,6 +104,12 @@ fn Writer.repeat(self, repeat: Repeat) -> Text {
     if change < 0 { differences.push("{-change} less life for {name}") }
   }
 
+  for gain in repeat.gains {
+    differences.push(
+      "{counter_phrase(gain.count, "more {gain.name}")} on {@board.name(gain.holder)}"
+    )
+  }
+
   if repeat.piled_up > 0 {
     differences.push(repeat.piled_up.with_noun("more pending effect", "more pending effects"))
   }
