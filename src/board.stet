@@ -120,14 +120,14 @@ pub fn Board.counters(self, holder: Thing) -> read Counters {
 // one's in alphabetical order.
 pub fn Board.tallies(self) -> List<Tally> {
   var tallies = List<Tally>()
-  for holder in @things() {
-    held = @counters(holder)
-    for name in held.names() {
-      tallies.push(Tally { holder, name, count: held.count(name) })
-    }
-  }
-
+  for id: PlayerId, player in @players { add_tallies(edit tallies, :player(id), player.counters) }
+  for id: CardId, card in @cards { add_tallies(edit tallies, :card(id), card.counters) }
   tallies
+}
+
+inline fn add_tallies(edit tallies: List<Tally>, holder: Thing, held: Counters) {
+  if held.counts.is_empty() { return }  // This runs for every card at every step.
+  tallies.append(held.names().map(name => Tally { holder, name, count: held.count(name) }))
 }
 
 pub fn Board.player_ids(self) -> List<PlayerId> {

@@ -47,14 +47,14 @@ pub spec fn fits_with(
 }
 
 // Whether the filter, which is printed on `holder`, describes the thing as it is now.
-pub fn describes(filter: Filter, board: Board, holder: CardId, thing: Thing) -> Bool {
+pub inline fn describes(filter: Filter, board: Board, holder: CardId, thing: Thing) -> Bool {
   claim result == fits(filter, board, holder, thing)
 
   describes_with(filter, board, holder, thing, board.counters(thing))
 }
 
 // The same, supposing that the thing had the counters in `held`.
-pub fn describes_with(
+pub inline fn describes_with(
   filter: Filter,
   board: Board,
   holder: CardId,
@@ -67,7 +67,13 @@ pub fn describes_with(
   filter.nouns.any(noun => noun_describes(noun, filter, board, holder, thing))
 }
 
-fn noun_describes(noun: Noun, filter: Filter, board: Board, holder: CardId, thing: Thing) -> Bool {
+inline fn noun_describes(
+  noun: Noun,
+  filter: Filter,
+  board: Board,
+  holder: CardId,
+  thing: Thing,
+) -> Bool {
   you = board.cards[holder].owner
   match noun {
     :this => thing == :card(holder)
