@@ -21,6 +21,10 @@ pub data Card {
   counters: Counters = Counters.new(),
 }
 
+pub spec fn Card.has_counters_only_in_play(self) -> Bool {
+  @zone is :play or @counters.counts.is_empty()
+}
+
 pub fn Card.has_lethal_damage(self) -> Bool { @design.health is some(health) and @damage >= health }
 
 // The players are in turn order, beginning with the active one.
@@ -30,8 +34,10 @@ pub type Board {
   clock: Int = 0,
 }
   claim every card in @cards { card.arrival < @clock }
-  // A card that isn't in play has no counters.
-  claim every card in @cards { card.zone is :play or card.counters.counts.is_empty() }
+  claim every card in @cards { card.has_counters_only_in_play() }
+  claim every method except [add_player, add_card, move, change_counters] {
+    every holder: Thing { identical(@held_by(holder), (old self).held_by(holder)) }
+  }
   // Once it's on the table, a card is never lost, and keeps its name and its owner.
   claim every method except [add_card] {
     @cards.size == (old @cards).size and every index, card in @cards {
@@ -53,7 +59,7 @@ pub fn Board.add_player(edit self, take player: Player) -> PlayerId {
 }
 
 pub fn Board.add_card(edit self, take card: Card) -> CardId {
-  proved require card.zone is :play or card.counters.counts.is_empty()
+  proved require card.has_counters_only_in_play()
 
   @cards.push(Card { ..card, arrival: @clock })
   @clock += 1
@@ -93,6 +99,12 @@ pub fn Board.change_life(edit self, id: PlayerId, change: Int) {
 pub fn Board.change_counters(edit self, holder: Thing, name: Str, change: Int) {
   require not (holder is :card(id) and @cards[id].zone is not :play)
   require change >= -@counters(holder).count(name)
+  claim every thing: Thing {
+    every each: Text {
+      @count(thing, each) - (old self).count(thing, each)
+        == if succeeds and thing == holder and each == name { change } else { 0 }
+    }
+  }
 
   count = @counters(holder).count(name).checked_add(change) else fail NumberTooLarge {}
   match holder {
@@ -107,6 +119,10 @@ pub spec fn Board.held_by(self, holder: Thing) -> Counters? {
     :player(id) => @players.get(Int(id))?.counters
     :card(id) => @cards.get(Int(id))?.counters
   }
+}
+
+pub spec fn Board.count(self, holder: Thing, name: Str) -> Int {
+  @held_by(holder)?.counts.get(name) else 0
 }
 
 pub fn Board.counters(self, holder: Thing) -> read Counters {

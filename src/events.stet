@@ -26,6 +26,10 @@ pub fn Event.new(
   claim result.verb == verb and result.subject == subject and result.source == source
   claim result.from == if subject is :card(id) { board.cards[id].zone } else { none }
 
+  // Removing takes as many counters as were asked for, or else all that there are.
+  claim result.counter == counter
+  claim if verb is :remove { result.amount == min(amount, board.count(subject, counter)) }
+
   // Only damage that's there can be healed, and only counters that are there can be removed.
   actual = match (verb, subject) {
     (:heal, :card(id)) => min(amount, board.cards[id].damage)
@@ -105,8 +109,31 @@ pub fn Event.card_to_move(self, board: Board) -> CardId? {
 // What an event left behind, for its ruling.
 pub type Result = done | life(Int) | damage(Int, health: Int) | drew(CardId) | counters(Int)
 
+// Whether the counters on `later` are those on `earlier`, changed by just this event, or by nothing
+// if it didn't happen.
+pub spec fn Event.explains_counters(
+  self,
+  earlier: Board,
+  later: Board,
+  has_happened: Bool,
+) -> Bool {
+  every holder: Thing {
+    every name: Text {
+      had = earlier.count(holder, name)
+      later.count(holder, name) == match @verb {
+        _ if not has_happened or holder != @subject => had
+        :put if name == @counter => had + @amount
+        :remove if name == @counter => had - @amount
+        _ if @verb.to is not none => 0
+        else => had
+      }
+    }
+  }
+}
+
 pub fn Event.apply(self, edit board: Board) -> Result {
   require @obstacle(board) is none
+  claim @explains_counters(old board, board, succeeds)
 
   // Only a card that's played goes onto the stack, and only one that's moved leaves it.
   claim every id: CardId {

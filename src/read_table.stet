@@ -18,7 +18,9 @@ pub fn read_table(sections: [Section], designs: Map<Text, Frozen<Design>>) -> (B
 
   var board = Board.new(), names = Names {}, listed = List<(words.Spot, Card)>()
   for section in sections {
-    invariant every entry in listed { entry.1.zone is not :stack }
+    invariant every entry in listed {
+      entry.1.zone is not :stack and entry.1.has_counters_only_in_play()
+    }
 
     player = read_player(section.heading)
     owner = board.add_player(player)
@@ -56,7 +58,7 @@ fn read_player(take line: Line) -> Player {
 // Reads "play: Bear (tapped, damage 1), Altar (2 charge counters)".
 fn read_pile(take line: Line, owner: PlayerId, designs: Map<Text, Frozen<Design>>) -> List<Card> {
   claim if succeeds {
-    every card in result { card.zone is not :stack }
+    every card in result { card.zone is not :stack and card.has_counters_only_in_play() }
   }
 
   zone = Zone.all.first_where(each => each != :stack and line.is_at(each.name))

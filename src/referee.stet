@@ -44,6 +44,11 @@ pub fn rule(board: Board, chains: [Chain], max_rulings: Int) -> Outcome {
   claim never uses Board.add_card
   claim never uses effects.Stack.push except [Referee.make_pending]
 
+  // Unless their card moves, counters only change by an event, and each event gets its ruling.
+  claim never uses Board.add_player
+  claim never uses Board.change_counters except [Event.apply]
+  claim never uses Event.apply except [Game.happen]
+
   var referee = Referee {
     game: Game { board, journal: Journal.new(max_rulings) },
     watch: Watch.new(board),

@@ -333,6 +333,8 @@ fn Game.happen(edit self, event: Event) {
     Event.apply(event) returned _ and @journal.events() == (old @journal).events() + [event]
   }
 
+  // Counters only change if the event is ruled to have happened, and then as it says.
+  claim event.explains_counters(old @board, @board, succeeds)
   claim stays_in_step(old self, self, card_played_by(event))
 
   @journal.check_room(1)  // The table mustn't change without a ruling.
