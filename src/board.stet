@@ -132,16 +132,43 @@ pub fn Board.counters(self, holder: Thing) -> read Counters {
   }
 }
 
+pub spec fn Board.has_tally(self, tally: Tally) -> Bool {
+  tally.count > 0 and tally.count == @count(tally.holder, tally.name)
+}
+
 // All the counters on the table: the players' first, then the cards' as they were listed, and each
 // one's in alphabetical order.
 pub fn Board.tallies(self) -> List<Tally> {
+  claim every tally: Tally { result.has(tally) == @has_tally(tally) }
+
   var tallies = List<Tally>()
-  for id: PlayerId, player in @players { add_tallies(edit tallies, :player(id), player.counters) }
-  for id: CardId, card in @cards { add_tallies(edit tallies, :card(id), card.counters) }
+  for id: PlayerId, player in @players {
+    invariant every tally: Tally {
+      tallies.has(tally) == (@has_tally(tally) and tally.holder is :player(done) and Int(done) < id)
+    }
+
+    add_tallies(edit tallies, :player(id), player.counters)
+  }
+
+  for id: CardId, card in @cards {
+    invariant every tally: Tally {
+      tallies.has(tally)
+        == (@has_tally(tally) and if tally.holder is :card(done) { Int(done) < id })
+    }
+
+    add_tallies(edit tallies, :card(id), card.counters)
+  }
+
   tallies
 }
 
 inline fn add_tallies(edit tallies: List<Tally>, holder: Thing, held: Counters) {
+  claim every tally: Tally {
+    tallies.has(tally)
+      == ((old tallies).has(tally)
+        or (tally.holder == holder and held.counts.get(tally.name) == tally.count))
+  }
+
   if held.counts.is_empty() { return }  // This runs for every card at every step.
   tallies.append(held.names().map(name => Tally { holder, name, count: held.count(name) }))
 }

@@ -29,4 +29,8 @@ pub fn Counters.passes(self, wanted: CounterTest) -> Bool {
 }
 
 // Those that it has any of, in alphabetical order.
-pub fn Counters.names(self) -> List<Text> { @counts.keys().sorted() }
+pub fn Counters.names(self) -> List<Text> {
+  claim every name: Text { result.has(name) == @counts.has(name) }
+
+  @counts.keys().sorted()
+}

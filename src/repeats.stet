@@ -10,7 +10,7 @@
 import ./board { Board, CardId, PlayerId, Tally }
 import ./cards { Zone }
 import ./effects { Origin, Scope, Stack }
-import ./steering { steering_names }
+import ./steering { can_steer, steering_names }
 
 data CardState { zone: Zone, damage: Int, is_tapped: Bool }
 
@@ -22,7 +22,8 @@ data Position {
 }
 
 // Whether it has all that can decide what happens next, apart from the players' choices.
-spec fn Position.shows(self, board: Board, stack: Stack) -> Bool {
+spec fn Position.shows(self, board: Board, stack: Stack, steering: Set<Text>) -> Bool {
+  opaque
   @cards.size == board.cards.size
     and (every index, card in board.cards {
       @cards[index].zone == card.zone
@@ -33,6 +34,9 @@ spec fn Position.shows(self, board: Board, stack: Stack) -> Bool {
     and (every player: PlayerId {
       if @decks.get(Int(player)) is some(deck) { deck == board.pile(player, :deck) }
     })
+    and (every tally: Tally {
+      @steering.has(tally) == (board.has_tally(tally) and steering.has(tally.name))
+    })
     and if stack.items.last() is some(item) {
       @newest == (item.effect.origin, item.effect.scope(board))
     } else {
@@ -40,8 +44,9 @@ spec fn Position.shows(self, board: Board, stack: Stack) -> Bool {
     }
 }
 
-fn Position.new(board: Board, stack: Stack, take steering: List<Tally>) -> Position {
-  claim result.shows(board, stack)
+fn Position.new(board: Board, stack: Stack, tallies: [Tally], steering: Set<Text>) -> Position {
+  proved require every tally: Tally { tallies.has(tally) == board.has_tally(tally) }
+  claim result.shows(board, stack, steering)
 
   Position {
     cards: board.cards.map(card => CardState {
@@ -50,7 +55,7 @@ fn Position.new(board: Board, stack: Stack, take steering: List<Tally>) -> Posit
       is_tapped: card.is_tapped,
     }),
     decks: board.player_ids().map(player => board.pile(player, :deck)),
-    steering,
+    steering: tallies.filter(tally => steering.has(tally.name)),
     newest: stack.items.last().map(item => (item.effect.origin, item.effect.scope(board))),
   }
 }
@@ -93,23 +98,36 @@ pub type Watch {
   visits: Map<Position, List<Visit>> = Map(),
   flagged: Set<(Outlook, Int)> = Set(),
 }
+  claim every method { identical(@steering, old @steering) }
 
-pub fn Watch.new(board: Board) -> Watch { Watch { steering: Frozen.of(steering_names(board)) } }
+pub fn Watch.new(board: Board) -> Watch {
+  claim every name: Text { result.steering.has(name) == can_steer(board, name) }
+
+  Watch { steering: Frozen.of(steering_names(board)) }
+}
 
 // Another watch on the same table, which has seen nothing yet.
-pub fn Watch.fresh(self) -> Watch { Watch { steering: @steering } }
+pub fn Watch.fresh(self) -> Watch {
+  claim identical(result.steering, @steering)
+
+  Watch { steering: @steering }
+}
 
 // Call this just before an effect resolves, or with nothing pending. Every step of a loop is a
 // repeat, so only the first since a player's last choice is returned.
 pub fn Watch.visit(edit self, board: Board, stack: Stack, progress: Progress) -> Repeat? {
   // A chain is only called endless if it was in this position before. Since then no choice has been
-  // used up, nobody has less life, and the effect beneath the newest is still waiting.
+  // used up, nobody has less life or fewer counters, and the effect beneath the newest is still
+  // waiting.
   claim if result?.outlook == :endless {
     any position, seen in old @visits {
-      position.shows(board, stack) and any earlier in seen {
+      position.shows(board, stack, @steering.value) and any earlier in seen {
         progress.choices_used <= earlier.progress.choices_used
           and (every index, player in board.players {
             earlier.lives.get(index) is some(life) and life <= player.life
+          })
+          and (every tally in earlier.spare {
+            tally.count <= board.count(tally.holder, tally.name)
           })
           and stack.items.size >= earlier.depth
           and stack.items.get(earlier.depth - 2)?.number == earlier.beneath
@@ -121,9 +139,12 @@ pub fn Watch.visit(edit self, board: Board, stack: Stack, progress: Progress) ->
   claim every position, seen in @visits {
     every visit in seen {
       ((old @visits).get(position) is some(earlier) and earlier.has(visit))
-        or (position.shows(board, stack)
+        or (position.shows(board, stack, @steering.value)
           and visit.progress == progress
           and visit.lives == board.players.map(player => player.life)
+          and (every tally: Tally {
+            visit.spare.has(tally) == (board.has_tally(tally) and not @steering.has(tally.name))
+          })
           and visit.depth == stack.items.size
           and visit.beneath == stack.items.get(stack.items.size - 2)?.number)
     }
@@ -139,7 +160,7 @@ pub fn Watch.visit(edit self, board: Board, stack: Stack, progress: Progress) ->
     beneath: number_beneath(stack, depth),
   }
 
-  position = Position.new(board, stack, tallies.filter(tally => @steering.has(tally.name)))
+  position = Position.new(board, stack, tallies, @steering.value)
   edit visits = @visits.get_or_insert(position, [])
   latest = latest_repeated(edit visits, now, board, stack)
   visits.push(now)
@@ -153,6 +174,13 @@ pub fn Watch.visit(edit self, board: Board, stack: Stack, progress: Progress) ->
 
 // Returns the latest of a position's visits that `now` repeats, and forgets those that are over.
 fn latest_repeated(edit visits: List<Visit>, now: Visit, board: Board, stack: Stack) -> Visit? {
+  claim every visit in visits { (old visits).has(visit) }
+  claim if result is some(latest) {
+    (old visits).has(latest)
+      and latest.is_open(stack)
+      and every tally in latest.spare { tally.count <= board.count(tally.holder, tally.name) }
+  }
+
   var is_running_down = false
   while visits.last() is some(last) and not last.is_open(stack) {
     if last.spare == now.spare { is_running_down = true }
