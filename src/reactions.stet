@@ -18,6 +18,9 @@ pub type Occurrence {
 }
   claim @subject.is_of(@event.subject)
 
+// Whether it's one of the things that a replacement did.
+pub spec fn Occurrence.is_part_of_replacement(self) -> Bool { not @history.applied.is_empty() }
+
 // The events of one instruction. They count as happening at the same time, except that a
 // replacement's effects follow each other.
 pub type Batch {
@@ -25,16 +28,31 @@ pub type Batch {
   timeline: Timeline,
   pub readonly happened: List<Occurrence> = [],
 }
+  claim @timeline.now() == @happened.size
+  claim every index, occurrence in @happened {
+    occurrence.moment == index
+      and if @timeline.is_in_replacement(index) { occurrence.is_part_of_replacement() }
+  }
+
+pub spec fn Batch.began_on(self, board: Board) -> Bool {
+  @was_in_play == board.cards.map(card => card.zone == :play)
+}
+
+spec fn Batch.has_recorded(self, occurrence: Occurrence) -> Bool {
+  @happened.get(occurrence.moment) is some(recorded) and identical(recorded, occurrence)
+}
 
 pub fn Batch.new(board: Board) -> Batch {
   claim result.happened.is_empty()
-  claim result.was_in_play == board.cards.map(card => card.zone == :play)
+  claim result.began_on(board)
 
   Batch { was_in_play: board.cards.map(card => card.zone is :play), timeline: Timeline.new() }
 }
 
 // Call this as soon as the event has happened. `moved` is the card that it moved, as it was before.
 pub fn Batch.record(edit self, final: FinalEvent, moved: Sighting?, board: Board) {
+  claim @happened.last()?.had == final.had
+
   subject = sight(board, final.event.subject)
   moment = @happened.size
   @happened.push(Occurrence {
@@ -49,7 +67,13 @@ pub fn Batch.record(edit self, final: FinalEvent, moved: Sighting?, board: Board
 }
 
 // `moments` has how many events had happened when it began, and then after each of its effects.
-pub fn Batch.record_replacement(edit self, moments: [Int]) { @timeline.add_replacement(moments) }
+pub fn Batch.record_replacement(edit self, moments: [Int]) {
+  proved require every start in moments {
+    every index, occurrence in @happened { index < start or occurrence.is_part_of_replacement() }
+  }
+
+  @timeline.add_replacement(moments)
+}
 
 // A reaction that isn't pending yet. Its effect has no targets so far.
 pub type Trigger {
@@ -84,11 +108,25 @@ spec fn Batch.sets_off(self, id: AbilityId, occurrence: Occurrence, board: Board
 
 // The reactions to one of the batch's events, once all of them have happened.
 pub fn Batch.triggers(self, occurrence: Occurrence, board: Board) -> List<Trigger> {
+  proved require @has_recorded(occurrence)
+
   // Each reaction that fits the event is triggered once, and no other.
   claim every trigger in result { trigger.event == occurrence.event }
   claim every id: AbilityId {
     result.count(trigger => trigger.id == id)
       == if @sets_off(id, occurrence, board) { 1 } else { 0 }
+  }
+
+  // If the event is no part of a replacement, the cards that count are exactly those in play just
+  // before or just after the batch. This doesn't take the timeline's word.
+  claim if not occurrence.is_part_of_replacement() {
+    every id: AbilityId {
+      counts =
+        @was_in_play.get(Int(id.card)) == true or board.cards.get(Int(id.card))?.zone == :play
+      fits = id.role(board) is some(:reaction(pattern, _))
+        and occurrence.event.is_noticed(pattern, board, id.card, occurrence.had, counts)
+      result.count(trigger => trigger.id == id) == if fits { 1 } else { 0 }
+    }
   }
 
   // It only knows the event's card in the place where the event left it.

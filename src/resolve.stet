@@ -151,6 +151,14 @@ pub fn Game.do_at_once(
   claim if subjects is [:card(card)] { stays_in_step(old self, self, card) }
   claim only_reacts_to_events(old self, self)
 
+  // Who reacts goes by the table just before this effect, and just after it.
+  claim every Batch.triggers(events, _, board) returned _ {
+    events.began_on(old @board) and identical(board, @board)
+  }
+
+  // Only what a replacement does is recorded as part of one.
+  claim never uses History.followed_by except [Game.replace]
+
   var batch = Batch.new(@board)
   sweep = Sweep.empty().including(@board, subjects)
   for subject in subjects {

@@ -21,6 +21,12 @@ pub type Timeline {
 
 pub fn Timeline.new() -> Timeline { Timeline {} }
 
+pub spec fn Timeline.now(self) -> Int { @parts.size }
+
+pub spec fn Timeline.is_in_replacement(self, moment: Int) -> Bool {
+  @parts.get(moment) is some(parts) and not parts.is_empty()
+}
+
 // `moved` is the card that the event moved, as it was just before.
 pub fn Timeline.add_event(edit self, event: Event, moved: Sighting?) {
   if moved is some(:card(card, arrival)) {
@@ -38,6 +44,15 @@ pub fn Timeline.add_event(edit self, event: Event, moved: Sighting?) {
 // Call this as soon as a replacement has finished. `moments` has when it began, and then when each
 // of its effects ended.
 pub fn Timeline.add_replacement(edit self, moments: [Int]) {
+  claim @now() == (old self).now()
+
+  // It says nothing of an event from before it began.
+  claim every moment: Int {
+    if @is_in_replacement(moment) {
+      (old self).is_in_replacement(moment) or any start in moments { start <= moment }
+    }
+  }
+
   replacement = Span { start: moments[0], end: @parts.size }
   for index in 1..moments.size {
     effect = Span { start: moments[index - 1], end: moments[index] }
@@ -48,6 +63,8 @@ pub fn Timeline.add_replacement(edit self, moments: [Int]) {
 // Whether a card counts as in play for an event. The innermost replacement that took it into or out
 // of play decides, and this is none if there's no such replacement.
 pub fn Timeline.counts_as_in_play(self, card: CardId, moment: Int) -> Bool? {
+  claim if not @is_in_replacement(moment) { result is none }
+
   part = try @parts[moment].first_where(each => {
     @transfers_in(each.replacement, card)
       .any(transfer => transfer.leaves_play or transfer.enters_play)
