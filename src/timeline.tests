@@ -95,3 +95,11 @@ test "a card that a replacement has taken out of play still reacts to what happe
   ])
   _ = expect_rulings(text, ["reacts because Wand is exiled", "Ana loses 1 life"])
 }
+
+test "each application of a replacement is its own replacement" {
+  text = wand_game(
+    ["action: destroy each creature", "if a creature would die: exile it instead"],
+    each("Leech, Bear", "Bear, Leech"),
+  ).replace("when you gain life", "when a bear is exiled")
+  _ = expect_rulings(text, ["Leech reacts because Bear is exiled", "Leech returns to hand"])
+}
