@@ -3,7 +3,7 @@
 ## Open questions
 These were decided here. The designer should confirm them.
 
-- **Does a description inside a cost let a name steer a chain, as in `sacrifice a creature with 2 doom counters`?** No. It's part of a cost, and costs don't count.
+- **Does a description inside a cost let a name steer a chain, as in `sacrifice a creature with 2 doom counters`?** No. It's part of a cost, and costs don't count. So a combination that only `sacrifice a creature with no ash counters` stops is still flagged as one that the players' choices brought back.
 - **May an effect's plain `this` end with `with`, as in `destroy this with 3 doom counters`?** Yes, as `you` may. The effect skips the card if it doesn't have the counters, and still loses track of it if it has moved.
 
 ## Rules that must always hold
@@ -58,5 +58,6 @@ These were decided here. The designer should confirm them.
 - Like any number in an effect, a written number of counters is at least 1. So `with 0 charge counters` is a mistake, and the way to say it is `with no charge counters`.
 - When one effect causes several events, each one's description goes by the counters that the earlier ones left. So one shield counter stops only the first of two draws.
 - A cost in counters is legal if there were enough beforehand, even if an earlier cost then moves the card. It takes as many as are still there.
+- A position that has come back with more effects pending isn't flagged again as those resolve, unless it has gained counters.
 - Counters' names are sorted by their characters' codes, so `+1/+1` comes before `age`, and an accented letter after `z`.
 - A number that outgrows 64 bits leaves the chain undecided.

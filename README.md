@@ -5,7 +5,7 @@
     stet build -o tmp/rulings
     tmp/rulings examples/cards.txt examples/three-at-once.txt
 
-examples/ also has `responses.txt`, `replacements.txt` and `loops.txt`. A situation can be in one file or several, and a file of cards by itself is just checked.
+examples/ also has `responses.txt`, `replacements.txt`, `loops.txt` and `counters.txt`. A situation can be in one file or several, and a file of cards by itself is just checked.
 
 ```
 card Phoenix (creature, health 1)
@@ -45,20 +45,27 @@ A card's heading gives its kinds, which are yours to invent, and its health if i
 
 | Ability | Write |
 |-|-|
-| Action | `action: EFFECTS`, or with costs, `action (tap this, pay 2 life, sacrifice a creature): EFFECTS` |
+| Action | `action: EFFECTS`, or with costs, `action (tap this, pay 2 life, sacrifice a creature, remove 2 charge counters from this): EFFECTS` |
 | Reaction | `when a creature dies: EFFECTS`, or to make it optional, `when a creature dies: you may EFFECTS` |
 | Replacement | `if a creature would die: EFFECTS instead`, or `if a creature would die: nothing happens instead` |
 
 | Part | Words |
 |-|-|
-| Events | `takes damage` (which may go on `from a spell`), `is healed`, `gains life`, `loses life`, `draws a card`, `is tapped`, `is untapped`, `is played`, `is canceled`, `dies`, `is discarded`, `is exiled`, `enters play`, `leaves play`, `returns to hand`, `returns to deck`. After `would`, write `take damage`, `be healed` and so on. Playing can't be replaced. |
-| Effects | `deal N damage to WHO`, `heal N damage from WHO`, `WHO gains N life`, `WHO loses N life`, `WHO draws N cards`, `tap WHO`, `untap WHO`, `cancel WHO`, `destroy WHO`, `discard WHO`, `exile WHO`, `return WHO to play` (or `hand` or `deck`). `gain 1 life`, `lose 1 life` and `draw a card` mean you. |
+| Events | `takes damage` (which may go on `from a spell`), `is healed`, `gains life`, `loses life`, `gets charge counters`, `loses charge counters`, `draws a card`, `is tapped`, `is untapped`, `is played`, `is canceled`, `dies`, `is discarded`, `is exiled`, `enters play`, `leaves play`, `returns to hand`, `returns to deck`. After `would`, write `take damage`, `be healed` and so on. Playing can't be replaced. |
+| Effects | `deal N damage to WHO`, `heal N damage from WHO`, `WHO gains N life`, `WHO loses N life`, `WHO draws N cards`, `put N charge counters on WHO`, `remove N charge counters from WHO`, `tap WHO`, `untap WHO`, `cancel WHO`, `destroy WHO`, `discard WHO`, `exile WHO`, `return WHO to play` (or `hand` or `deck`). `gain 1 life`, `lose 1 life` and `draw a card` mean you. |
 | WHO | `this`, `you`, `target …` or `each …`. `it` and `its owner` mean the latest target, or else what the event happens to. `that card` or `that player` always means what the event happens to, and is refused if that can't be a card, or a player. `the source` is what deals the event's damage. |
-| Descriptions | `this`, `you`, `opponent`, `player`, `card` or a kind, joined by `or`. Before them can come `other` or `another`, `friendly` or `enemy`, and `tapped` or `untapped`, which go with the whole list but don't narrow `this`, `you` or `opponent`. After `target` or `each`, they can end with `in hand`, `in deck`, `in discard`, `in exile` or `on the stack`. |
+| Descriptions | `this`, `you`, `opponent`, `player`, `card` or a kind, joined by `or`. Before them can come `other` or `another`, `friendly` or `enemy`, and `tapped` or `untapped`, which go with the whole list but don't narrow `this`, `you` or `opponent`. After `target` or `each`, they can end with `in hand`, `in deck`, `in discard`, `in exile` or `on the stack`. Last can come `with 2 charge counters`, which means at least 2, or `with no charge counters`. That narrows the whole list, including `this`, `you` and `opponent`. |
 | N | A number, `that much`, `twice that much`, `half that much` (rounded down), `that much plus 1` or `that much minus 1`, which stops at 0. |
 
+### Counters
+Players and cards in play can have counters, whose name is any one word. `counter` and `counters` are read alike, and `a` or `an` means 1.
+- A card that moves loses them all, which isn't an event.
+- Putting or removing them is one event for each card or player. Removing takes no more than there are, and that's the event's amount. The event can't happen if that's 0, or to a card that isn't in play.
+- A cost removes them `from this` or `from you`. There have to be enough beforehand for all the costs together, or nothing is paid.
+- An event's description, including its source, goes by the counters just before that event. So `when this with no ash counters dies: return this to play; put an ash counter on this` returns a card once.
+
 ## The table
-List the players in turn order, beginning with the active one. Below each go any of `play:`, `hand:`, `deck:` (top card first), `discard:` and `exile:`. A card in play can be `Bear (tapped, damage 1)`. Copies of a card are numbered as they're listed, so choices say `Bear 1` and `Bear 2`.
+List the players in turn order, beginning with the active one. Below each go any of `play:`, `hand:`, `deck:` (top card first), `discard:` and `exile:`. A card in play can be `Bear (tapped, damage 1, 2 growth counters)`, and a player `player Ana (life 20, 3 mana counters)`. A count is at least 1, and each name is given once. Copies of a card are numbered as they're listed, so choices say `Bear 1` and `Bear 2`.
 
 ## Choices
 `plays` or `uses` begins a chain, and the lines after it belong to that chain. Where a card has several abilities, `Salve (ability 2)` names one.
@@ -77,12 +84,16 @@ List the players in turn order, beginning with the active one. Below each go any
 Responses are made in the order that they're written. The last four wait until their question comes up, and are used once, or all through the chain if you write `Ben always aims …`. If no `orders` line has all its names reacting, the `always orders` line that covers the most is used. If a target or a `you may` needs an answer, the command stops and shows the line to add. If no order is given, it picks one and says so.
 
 ## Repeats
-A position repeats when every card is as it was, and the same effect is about to resolve or nothing is pending. Life totals may differ, and more effects may have piled up. A `REPEAT` line says which of these it is:
+A position repeats when every card is as it was, and the same effect is about to resolve or nothing is pending. Life totals may differ, and more effects may have piled up.
+
+Every card and player has to have the same counters too, except that they may have more, but never fewer, of a name that can't steer a chain. A name can steer one if any card on the table, in any pile, has it in a description or a `remove` effect. Costs don't count, and neither does the name after `gets` or `loses`.
+
+A `REPEAT` line names the latest position that's repeated, lists what has changed since, and says which of these it is:
 - **Endless.** It comes back by itself and nobody is worse off for life, so the rulings stop with `LOOP`.
 - **Draining.** It comes back by itself until a player loses, and is played out as far as `--max-rulings` allows.
 - **Repeatable.** The players' choices brought it back, as with a combination that costs no card.
 
-A chain whose amounts keep growing never repeats. It's `UNDECIDED` after 10,000 rulings, or as many as `--max-rulings` says.
+A chain whose amounts keep growing never repeats, and nor does one whose steering counters grow for ever, even if the card that asks about them is never played. It's `UNDECIDED` after 10,000 rulings, or as many as `--max-rulings` says.
 
 The exit code is 0 if all was settled, 1 if a repeat was flagged, 2 for a mistake in a file or a choice that's illegal or missing, 3 if a chain is undecided, and 4 if output was lost.
 
@@ -91,13 +102,14 @@ The proofs start from the cards and choices as they were read, and end before th
 
 - **Order.** It's proved that what resolves is the newest pending effect, that taking a card off the stack leaves the other effects in order, and that sorting reactions by an `orders` line has the named ones resolve first. It's proved that a player is never ruled to have given no order while an `always orders` line that the referee holds names one of the reactions. That it holds just that chain's lines, turn order, and which `orders` line is used, are only tested.
 - **Replacements.** It's proved that none applies twice to an event, or to what it turned that event into. Given which cards count as in play, those on offer are exactly the unused ones whose words fit the event, and the event stands only if there's none. Which cards count while an effect is moving them, which replacement is picked, and carrying out its words, including where its damage comes from, are only tested.
-- **Reactions.** It's proved that each reaction that becomes pending is to an event that was ruled to have happened, and that no ability reacts to an event more often than it happened. Once an event is replaced, only the replacement's results are recorded for cards to react to. For a recorded event, and given which cards count as in play, each reaction that fits is found once, and no other. Which cards count for each of a replacement's effects, that all the reactions found go on to become pending, and what an event does to the table, are only tested.
+- **Reactions.** It's proved that each reaction that becomes pending is to an event that was ruled to have happened, and that no ability reacts to an event more often than it happened. Once an event is replaced, only the replacement's results are recorded for cards to react to. For a recorded event, and given which cards count as in play, each reaction that fits is found once, and no other. For an event that's no part of a replacement, it's proved that those are the cards in play just before or just after its effect. Which cards count for each of a replacement's effects, that all the reactions found go on to become pending, and what an event does to the table apart from its counters, are only tested.
 - **Targets.** It's proved that a description picks out what a separate definition says it should, and that the check at resolution keeps exactly the targets that haven't moved and still fit. An effect's words for any other target stand for nothing, and an effect with no target left causes no event. A move that plays a card is never accepted with that card as a target. That legal moves are accepted, which `aims` line is used, and losing track of a card that isn't a target, are only tested.
 - **Places.** It's proved that each card is in exactly one pile, once, and that a game makes and loses no card and changes no owner. Between steps, a card is on the stack exactly when the effect of playing it is pending, and none is left there once every chain has settled. If the rulings stop partway through a step, the card that was being paid for or resolved may still be on the stack.
-- **Repeats.** It's proved that a position holds every card's zone, damage and tapping, each deck's order and the effect that's about to resolve. A repeat is only called endless if that position was seen before, nobody has less life, and the effect beneath is still waiting. That no choice has been used up since, that such a chain really can't end, and that every repeat is flagged, are only tested.
+- **Counters.** It's proved that nobody has fewer than 0, and that a card that isn't in play has none. They change only because their card moves, or by an event that's ruled to have happened, and by its amount. Removing takes as many as were asked for, or else all that there are. An event's description goes by the counters that there were when the event was checked for replacements. That this is just before it happens, and whether there are enough to pay a cost, are only tested.
+- **Repeats.** It's proved that a position holds every card's zone, damage and tapping, each deck's order, all the steering counters and the effect that's about to resolve. The names that are found to steer are exactly those that the rule above gives for the starting table. A repeat is only called endless if that position was seen before, nobody has less life or fewer counters, and the effect beneath is still waiting. That no choice has been used up since, that such a chain really can't end, whether by its counters or otherwise, which position is named, and that every repeat is flagged, are only tested.
 - **Checked at run time:** that no effect or cost plays a card, which the proof about the stack relies on, that no event's amount is below 0, and that an impossible event is never applied.
 - **Also only tested:** amounts, costs, lethal damage, losing, reading the files and the wording of the rulings.
 
-Besides worked examples, the tests have 1,500 random games. A third are made to loop, a third use the whole language, and a third are full of replacements. Each is played again by a second, plain referee (src/model.tests) that doesn't look for repeats, and the two have to agree on its first 400 moves, events and reactions, and on the final table if it ends by then. Both follow NOTES.md, so they'd share a mistake in it. The rulings of 700 of the games are also replayed with real piles of cards. Other random tests check that effects do the same in a replacement as in an action and that cards react to them the same, and that adding the line which the command asks for changes no earlier ruling.
+Besides worked examples, the tests have 2,500 random games. 500 are full of replacements, 1,000 are made to loop and 1,000 use the whole language. Half of those last two kinds have counters. Each is played again by a second, plain referee (src/model.tests) that doesn't look for repeats, and the two have to agree on its first 400 moves, events and reactions, and on the final table if it ends by then. Both follow NOTES.md, so they'd share a mistake in it. The rulings of 700 of the games are also replayed with real piles of cards. The looping games are also played out with no check for repeats, to see that they're called endless only if they don't end. Other random tests check that effects do the same in a replacement as in an action and that cards react to them the same, and that adding the line which the command asks for changes no earlier ruling.
 
 NOTES.md has the smaller rules, and any question that is still open.

@@ -5,6 +5,9 @@ card Bear (creature, health 2)
 card Phoenix (creature, health 1)
   when this dies: return this to play
 
+card Revenant (creature, health 1)
+  when this with no ash counters dies: return this to play; put an ash counter on this
+
 card Mourner (creature, health 1)
   when another creature dies: target player loses 1 life; gain 1 life
 
@@ -25,6 +28,12 @@ card Buckler (relic)
 
 card Jealous Idol (relic)
   when an opponent gains life: gain that much life
+
+card Well (relic)
+  action (tap this): put 2 mana counters on you
+
+card Key (relic)
+  action (remove a mana counter from you): untap target relic
 
 card Bolt (spell)
   action: deal 3 damage to target creature or player

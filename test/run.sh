@@ -29,6 +29,7 @@ expect_example three-at-once 0 'exile: Phoenix'
 expect_example responses 0 'Bear is no longer a legal target'
 expect_example replacements 0 'exile: Bear'
 expect_example loops 1 'LOOP: this chain never ends'
+expect_example counters 1 'with 1 more mana counter on Ana'
 
 # A long chain on a full table is followed to its end, if the limit allows.
 cat > long <<END
@@ -49,6 +50,13 @@ expect_exit 3 "$PROGRAM" long
 expect_text out UNDECIDED
 expect_exit 1 "$PROGRAM" long --max-rulings 200000
 expect_text out 'Ana (life 20002)'
+
+# So is one that only its counters bring to an end.
+sed 's/each opponent loses 1 life/put an age counter on this; destroy this with 20000 age counters/' \
+  long > counting
+expect_exit 3 "$PROGRAM" counting
+expect_exit 0 "$PROGRAM" counting --max-rulings 200000
+expect_text out 'Leech dies'
 
 expect_exit 2 "$PROGRAM" missing
 expect_text err 'no such file or folder'
