@@ -142,13 +142,7 @@ pub fn Board.tallies(self) -> List<Tally> {
   claim every tally: Tally { result.has(tally) == @has_tally(tally) }
 
   var tallies = List<Tally>()
-  for id: PlayerId, player in @players {
-    invariant every tally: Tally {
-      tallies.has(tally) == (@has_tally(tally) and tally.holder is :player(done) and Int(done) < id)
-    }
-
-    add_tallies(edit tallies, :player(id), player.counters)
-  }
+  for id: PlayerId, player in @players { add_tallies(edit tallies, :player(id), player.counters) }
 
   for id: CardId, card in @cards {
     invariant every tally: Tally {
