@@ -1,10 +1,9 @@
 # Notes
 
 ## Open questions
-These were decided here. The designer should confirm them.
+This was decided here. The designer should confirm it.
 
-- **Does a description inside a cost let a name steer a chain, as in `sacrifice a creature with 2 doom counters`?** No. It's part of a cost, and costs don't count. So a combination that only `sacrifice a creature with no ash counters` stops is still flagged as one that the players' choices brought back.
-- **May an effect's plain `this` end with `with`, as in `destroy this with 3 doom counters`?** Yes, as `you` may. The effect skips the card if it doesn't have the counters, and still loses track of it if it has moved.
+- **Does a position repeat if an ability with a limit has been used in between?** Not within a chain: each ability needs the same uses left, or a chain that a limit ends would be called endless. So an endless loop that also sets off such an ability is only flagged once its uses run out, and is undecided if that takes too many rulings. When a chain has ended, all uses count as back, so a combination that works once in every chain is still flagged as one that the players' choices brought back.
 
 ## Rules that must always hold
 1. Pending effects resolve from newest to oldest.
@@ -18,7 +17,8 @@ These were decided here. The designer should confirm them.
 9. No effect's amount is below 0, though a life total can be.
 10. Nobody has fewer than 0 counters of any name, and a card that isn't in play has none.
 11. Counters change only by an event that's ruled to have happened, and by its amount, or because their card moves.
-12. A chain that counters would bring to an end is never called endless.
+12. A chain that counters or a limit would bring to an end is never called endless.
+13. No ability is used more often in one chain than its limit allows.
 
 ## Other rules
 - When several cards react at once, the active player's reactions become pending first, and then each other player's in turn, so the active player's resolve last. Each player may order their own.
@@ -56,8 +56,11 @@ These were decided here. The designer should confirm them.
 - Plain `aims` lines go to an ability's reactions in turn, even to one with a single option, and come before any `always aims`. So if an earlier reaction went without one, the line to add says `always`.
 - A choice without `always` that never comes up in its chain is a mistake.
 - Like any number in an effect, a written number of counters is at least 1. So `with 0 charge counters` is a mistake, and the way to say it is `with no charge counters`.
+- An effect's plain `this` may end with `with`, as in `destroy this with 3 doom counters`. The effect skips the card if it doesn't have the counters, and still loses track of it if it has moved.
 - When one effect causes several events, each one's description goes by the counters that the earlier ones left. So one shield counter stops only the first of two draws.
 - A cost in counters is legal if there were enough beforehand, even if an earlier cost then moves the card. It takes as many as are still there.
 - A position that has come back with more effects pending isn't flagged again as those resolve, unless it has gained counters.
 - Counters' names are sorted by their characters' codes, so `+1/+1` comes before `age`, and an accented letter after `z`.
+- A limit of 1 may also be written `(1 times each chain)`. There's no `twice`.
+- A replacement that has already applied to an event is only ruled unable to apply again, even if that was its last use. One that had no uses left is ruled to have reached its limit for each form of the event that it fits.
 - A number that outgrows 64 bits leaves the chain undecided.
