@@ -86,7 +86,7 @@ Responses are made in the order that they're written. The last four wait until t
 ## Repeats
 A position repeats when every card is as it was, and the same effect is about to resolve or nothing is pending. Life totals may differ, and more effects may have piled up.
 
-Every card and player has to have the same counters too, except that they may have more, but never fewer, of a name that can't steer a chain. A name can steer one if any card on the table, in any pile, has it in a description or a `remove` effect. Costs don't count, and neither does the name after `gets` or `loses`.
+Every card and player has to have the same counters too, except that they may have more, but never fewer, of a name that can't steer a chain. A name can steer one if any card on the table, in any pile, has it in a description or a `remove` effect. In a cost, only a name after `with no` counts, since more of it makes the cost impossible to pay. The name after `gets` or `loses` doesn't count.
 
 A `REPEAT` line names the latest position that's repeated, lists what has changed since, and says which of these it is:
 - **Endless.** It comes back by itself and nobody is worse off for life, so the rulings stop with `LOOP`.

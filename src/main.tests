@@ -855,3 +855,40 @@ test "a loop is caught though its counters grow" with scenarios {
     """
   expect_report(game, expected, exit_code: 1)
 }
+
+test "a combination that a cost's 'with no' stops isn't a repeat" with scenarios {
+  game = """
+    card Altar (relic)
+      action (sacrifice a creature with no ash counters): deal 1 damage to target player
+    card Phoenix (creature, health 1)
+      when this dies: return this to play; put an ash counter on this
+    player Ana (life 20)
+      play: Altar, Phoenix
+    player Ben (life 20)
+    choices
+      Ana uses Altar sacrificing Phoenix targeting Ben
+    """
+  expected = """
+    Chain 1
+      1. Ana uses Altar.
+         Phoenix dies.
+         #1 Altar is pending, targeting Ben.
+      2. There is 1 reaction.
+         Phoenix reacts because Phoenix dies.
+         #2 Phoenix is pending.
+      3. #2 Phoenix resolves, as the newest of 2 pending effects.
+         Phoenix enters play.
+         Phoenix gets 1 ash counter (now 1).
+      4. #1 Altar resolves.
+         Ben is still a legal target.
+         Ben takes 1 damage (life 19).
+
+    Nothing is left pending.
+
+    Table
+      Ana (life 20)
+        play: Altar, Phoenix (1 ash counter)
+      Ben (life 19)
+    """
+  expect_report(game, expected)
+}

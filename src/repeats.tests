@@ -197,6 +197,9 @@ test "a description or a 'remove' effect on any card of the table lets a name st
     ("action: remove an age counter from you", true),
     ("when a card with an age counter dies: tap this", true),
     ("if you would take damage from a card with an age counter: nothing happens instead", true),
+    ("action (sacrifice a card with no age counters): tap this", true),
+    ("action (pay 1 life, sacrifice this with no age counters): gain 1 life", true),
+    ("action (sacrifice a card with no fuel counters): tap this", false),
     ("action: remove a fuel counter from each card with a fuel counter", false),
     ("action (remove an age counter from this): tap this", false),
     ("action (sacrifice a card with an age counter): tap this", false),
