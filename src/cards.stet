@@ -115,7 +115,15 @@ pub fn Role.pattern(self) -> Pattern? {
   }
 }
 
-pub data Ability { role: Role, targets: List<Filter>, instructions: List<Instruction> }
+// How many times a reaction or a replacement can be used in one chain.
+pub type UseLimit = Int where it >= 1
+
+pub data Ability {
+  role: Role,
+  targets: List<Filter>,
+  instructions: List<Instruction>,
+  limit: UseLimit? = none,
+}
 
 // `kinds` holds each kind's key.
 pub data Design {

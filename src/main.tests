@@ -892,3 +892,13 @@ test "a combination that a cost's 'with no' stops isn't a repeat" with scenarios
     """
   expect_report(game, expected)
 }
+
+test "a limit on an action is a mistake in the file" with scenarios {
+  with_tool(() => {
+    write_file("game.txt", "card Well (relic)\n  action (once each chain): gain 1 life\n")
+    expect run_command("game.txt") == CommandResult {
+      exit_code: 2,
+      stderr: "rulings: game.txt:2: an action can't have a limit\n",
+    }
+  })
+}

@@ -1,6 +1,7 @@
 // Reads the `card` sections: each card's heading, and an ability on each line below it.
 import ./cards {
-  Ability, Amount, Cost, Design, Filter, Instruction, Mention, Pattern, Payer, Role, Verb, Who,
+  Ability, Amount, Cost, Design, Filter, Instruction, Mention, Pattern, Payer, Role, UseLimit, Verb,
+  Who,
 }
 import ./read_counters { is_at_counter_name, read_counter_name, read_counters }
 import ./read_filters { read_filter, read_replaced, read_trigger }
@@ -65,7 +66,7 @@ fn read_heading(take line: Line) -> Design {
 }
 
 fn read_ability(take line: Line, kinds: [Text]) -> Ability {
-  role = read_role(edit line, kinds)
+  (role, limit) = read_role(edit line, kinds)
   var reader = EffectReader { line, kinds, pattern: role.pattern() }
   var instructions = List<Instruction>()
   if not (role is :replacement(_) and reader.line.eat("nothing happens")) {
@@ -83,24 +84,49 @@ fn read_ability(take line: Line, kinds: [Text]) -> Ability {
   }
 
   reader.line.finish()
-  Ability { role, targets: reader.targets, instructions }
+  Ability { role, targets: reader.targets, instructions, limit }
 }
 
-fn read_role(edit line: Line, kinds: [Text]) -> Role {
+// Reads all that comes before an ability's effects.
+fn read_role(edit line: Line, kinds: [Text]) -> (Role, UseLimit?) {
   if line.eat("action") {
     costs = read_costs(edit line, kinds)
+    if line.is_at("(") { refuse_limit(line, skipping: 1) }
     line.need(":")
-    :action(costs)
+    (:action(costs), none)
   } else if line.eat("when") or line.eat("whenever") {
     pattern = read_trigger(edit line, kinds)
+    limit = read_limit(edit line)
     line.need(":")
-    :reaction(pattern, line.eat("you may"))
+    (:reaction(pattern, line.eat("you may")), limit)
   } else if line.eat("if") {
     pattern = read_replaced(edit line, kinds)
+    limit = read_limit(edit line)
     line.need(":")
-    :replacement(pattern)
+    (:replacement(pattern), limit)
   } else {
     fail line.expected("'action', 'when' or 'if'")
+  }
+}
+
+// Reads "(once each chain)" or "(3 times each chain)", if there is one.
+fn read_limit(edit line: Line) -> UseLimit? {
+  if not line.eat("(") { return none }
+
+  var limit: UseLimit = 1
+  if not line.eat("once") {
+    if not line.is_at_number() { fail line.expected("'once' or a number that's at least 1") }
+    limit = line.number(least: 1)
+    line.need("times")
+  }
+
+  for word in ["each", "chain", ")"] { line.need(word) }
+  limit
+}
+
+fn refuse_limit(line: Line, skipping: Int = 0) {
+  if line.is_at("once each chain", skipping) or line.is_at("times each chain", skipping + 1) {
+    fail line.mistake("an action can't have a limit")
   }
 }
 
@@ -127,6 +153,7 @@ fn read_costs(edit line: Line, kinds: [Text]) -> List<Cost> {
       line.need(payer.name)
       costs.push(:counters(count, name, payer))
     } else {
+      refuse_limit(line)
       fail line.expected("'tap this', 'pay', 'sacrifice' or 'remove'")
     }
 

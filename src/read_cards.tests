@@ -96,6 +96,35 @@ test "the verb says where its target is" {
     == [[:card("creature", :stack)], [:card(none, :hand)]]
 }
 
+test "a reaction or a replacement may have a limit just before its colon" {
+  (start, effects) = each(
+    ("when this dies", "you may gain 1 life"),
+    ("when a player loses life", "draw a card"),
+    ("if you would take damage from a card with no ash counters", "nothing happens instead"),
+  )
+  (written, limit) = each(("once", 1), ("1 times", 1), ("30 Times", 30))
+  plain = ability_of("{start}: {effects}")
+  expect plain.limit is none
+  expect ability_of("{start} ({written} each chain): {effects}") == Ability { ..plain, limit }
+}
+
+test "a limit is refused if it's below 1, misworded or on an action" {
+  (start, reason) = each(
+    ("when this dies (0 times each chain)", "expected a number that's at least 1, but found '0'"),
+    (
+      "if this would die (-1 times each chain)",
+      "expected 'once' or a number that's at least 1, but found '-1'",
+    ),
+    ("when this dies (2 each chain)", "expected 'times', but found 'each'"),
+    ("when this dies (once each turn)", "expected 'chain', but found 'turn'"),
+    ("when this dies (once each chain) (once each chain)", "expected ':', but found '('"),
+    ("action (once each chain)", "an action can't have a limit"),
+    ("action (tap this, 2 times each chain)", "an action can't have a limit"),
+    ("action (tap this) (2 times each chain)", "an action can't have a limit"),
+  )
+  expect mistake_in("card A\n  {start}: gain 1 life") == "f:2: {reason}"
+}
+
 test "an ability that makes no sense is refused, with the reason" {
   for (text, reason) in [
     ("deal 1 damage to you", "expected 'action', 'when' or 'if', but found 'deal'"),
