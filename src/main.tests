@@ -902,3 +902,206 @@ test "a limit on an action is a mistake in the file" with scenarios {
     }
   })
 }
+
+test "a reaction only becomes pending as often as its limit allows" with scenarios {
+  game = """
+    card Crow (creature, health 1)
+      when another creature dies (2 times each chain): gain 1 life
+    card Rat (creature, health 1)
+    card Plague (spell)
+      action: destroy each enemy creature
+    player Ana (life 20)
+      play: Crow
+      hand: Plague
+    player Ben (life 20)
+      play: Rat, Rat, Rat
+    choices
+      Ana plays Plague
+    """
+  expected = """
+    Chain 1
+      1. Ana plays Plague.
+         Plague goes from hand to the stack.
+         #1 Plague is pending.
+      2. #1 Plague resolves.
+         Rat 1 dies.
+         Rat 2 dies.
+         Rat 3 dies.
+         Plague goes to the discard.
+      3. There are 3 reactions at once.
+         Crow reacts because Rat 1 dies.
+         #2 Crow is pending.
+         Crow reacts because Rat 2 dies.
+         #3 Crow is pending.
+         Crow reacts because Rat 3 dies.
+         Crow has reached its limit for this chain.
+      4. #3 Crow resolves, as the newest of 2 pending effects.
+         Ana gains 1 life (life 21).
+      5. #2 Crow resolves.
+         Ana gains 1 life (life 22).
+
+    Nothing is left pending.
+
+    Table
+      Ana (life 22)
+        play: Crow
+        discard: Plague
+      Ben (life 20)
+        discard: Rat 1, Rat 2, Rat 3
+    """
+  expect_report(game, expected)
+}
+
+test "a card that moves gets no use back" with scenarios {
+  game = """
+    card Phoenix (creature, health 1)
+      when this dies (once each chain): return this to play
+    card Plague (spell)
+      action: destroy each enemy creature
+    player Ana (life 20)
+      hand: Plague, Plague
+    player Ben (life 20)
+      play: Phoenix
+    choices
+      Ana plays Plague 1
+      Ana responds with Plague 2
+    """
+  expected = """
+    Chain 1
+      1. Ana plays Plague 1.
+         Plague 1 goes from hand to the stack.
+         #1 Plague 1 is pending.
+      2. Ana responds with Plague 2.
+         Plague 2 goes from hand to the stack.
+         #2 Plague 2 is pending.
+      3. #2 Plague 2 resolves, as the newest of 2 pending effects.
+         Phoenix dies.
+         Plague 2 goes to the discard.
+      4. There is 1 reaction.
+         Phoenix reacts because Phoenix dies.
+         #3 Phoenix is pending.
+      5. #3 Phoenix resolves, as the newest of 2 pending effects.
+         Phoenix enters play.
+      6. #1 Plague 1 resolves.
+         Phoenix dies.
+         Plague 1 goes to the discard.
+      7. There is 1 reaction.
+         Phoenix reacts because Phoenix dies.
+         Phoenix has reached its limit for this chain.
+
+    Nothing is left pending.
+
+    Table
+      Ana (life 20)
+        discard: Plague 2, Plague 1
+      Ben (life 20)
+        discard: Phoenix
+    """
+  expect_report(game, expected)
+}
+
+test "a reaction that's declined has been used" with scenarios {
+  game = """
+    card Sentry (relic)
+      when an enemy card is played (once each chain): you may tap target enemy creature
+    card Rat (creature, health 1)
+    player Ana (life 20)
+      play: Rat, Rat
+      hand: Rat, Rat
+    player Ben (life 20)
+      play: Sentry
+    choices
+      Ana plays Rat 3
+      Ben aims Sentry at Rat 1
+      Ana responds to Rat 3 with Rat 4
+      Ben declines Sentry
+    """
+  expected = """
+    Chain 1
+      1. Ana plays Rat 3.
+         Rat 3 goes from hand to the stack.
+         #1 Rat 3 is pending.
+      2. There is 1 reaction.
+         Sentry reacts because Rat 3 goes from hand to the stack.
+         #2 Sentry is pending, targeting Rat 1.
+      3. #2 Sentry resolves, as the newest of 2 pending effects.
+         Rat 1 is still a legal target.
+         Ben declines.
+      4. Ana responds with Rat 4.
+         Rat 4 goes from hand to the stack.
+         #3 Rat 4 is pending.
+      5. There is 1 reaction.
+         Sentry reacts because Rat 4 goes from hand to the stack.
+         Sentry has reached its limit for this chain.
+      6. #3 Rat 4 resolves, as the newest of 2 pending effects.
+         Rat 4 enters play.
+      7. #1 Rat 3 resolves.
+         Rat 3 enters play.
+
+    Nothing is left pending.
+
+    Table
+      Ana (life 20)
+        play: Rat 1, Rat 2, Rat 4, Rat 3
+      Ben (life 20)
+        play: Sentry
+    """
+  expect_report(game, expected)
+}
+
+test "a reaction with nothing to target isn't used" with scenarios {
+  game = """
+    card Sentry (relic)
+      when an enemy spell is played (once each chain): tap target enemy creature
+    card Rat (creature, health 1)
+    card Salve (spell)
+      action: gain 2 life
+    player Ana (life 20)
+      hand: Salve, Rat, Salve
+    player Ben (life 20)
+      play: Sentry
+    choices
+      Ana plays Salve 1
+      Ana responds with Rat
+      Ana responds to Salve 1 with Salve 2
+    """
+  expected = """
+    Chain 1
+      1. Ana plays Salve 1.
+         Salve 1 goes from hand to the stack.
+         #1 Salve 1 is pending.
+      2. There is 1 reaction.
+         Sentry reacts because Salve 1 goes from hand to the stack.
+         Sentry has nothing to target, and is dropped.
+      3. Ana responds with Rat.
+         Rat goes from hand to the stack.
+         #2 Rat is pending.
+      4. #2 Rat resolves, as the newest of 2 pending effects.
+         Rat enters play.
+      5. Ana responds with Salve 2.
+         Salve 2 goes from hand to the stack.
+         #3 Salve 2 is pending.
+      6. There is 1 reaction.
+         Sentry reacts because Salve 2 goes from hand to the stack.
+         #4 Sentry is pending, targeting Rat.
+      7. #4 Sentry resolves, as the newest of 3 pending effects.
+         Rat is still a legal target.
+         Rat is tapped.
+      8. #3 Salve 2 resolves, as the newest of 2 pending effects.
+         Ana gains 2 life (life 22).
+         Salve 2 goes to the discard.
+      9. #1 Salve 1 resolves.
+         Ana gains 2 life (life 24).
+         Salve 1 goes to the discard.
+
+    Nothing is left pending.
+
+    Table
+      Ana (life 24)
+        play: Rat (tapped)
+        discard: Salve 2, Salve 1
+      Ben (life 20)
+        play: Sentry
+    """
+  expect_report(game, expected)
+}

@@ -11,6 +11,7 @@ import ./repeats { Progress, Watch }
 import ./resolve { Game, only_reacts_to_events }
 import ./rulings { Journal, Stop }
 import ./targets { Sighting, all_described, sight }
+import ./uses_left { UsesLeft }
 import ./words { Mistake, Spot }
 
 // `stop` is none if every chain settled. `unreached` has the choices that a stop cut off.
@@ -50,7 +51,7 @@ pub fn rule(board: Board, chains: [Chain], max_rulings: Int) -> Outcome {
   claim never uses Event.apply except [Game.happen]
 
   var referee = Referee {
-    game: Game { board, journal: Journal.new(max_rulings) },
+    game: Game { board, journal: Journal.new(max_rulings), uses_left: UsesLeft.new(board) },
     watch: Watch.new(board),
   }
 
@@ -78,6 +79,7 @@ fn Referee.run_chain(edit self, chain: Chain) {
 
   if @game.script.used == 0 { flag_repeat(edit @game, edit @watch) }  // The starting position.
   @game.script.begin(chain)
+  @game.uses_left = UsesLeft.new(@game.board)
   @freely_aimed.clear()
   @game.journal.begin_chain()
   @make_move(chain.opening)
@@ -224,8 +226,11 @@ fn Referee.make_each_pending(edit self, triggers: [Trigger]) {
     invariant only_reacts_by(triggers[..done], old @game, @game)
 
     @game.journal.add(:reacts(trigger.id, trigger.event))
-    if @choose_targets(trigger.id) is some(targets) {
+    if not @game.uses_left.allows(trigger.id) {
+      @game.journal.add(:at_limit(trigger.id))
+    } else if @choose_targets(trigger.id) is some(targets) {
       @make_pending(Effect { ..trigger.effect, targets })
+      @game.uses_left.spend(trigger.id)
     } else {
       @game.journal.add(:no_target(trigger.id))
     }

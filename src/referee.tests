@@ -154,7 +154,11 @@ fn Referee.run_blind(edit self, chain: Chain) {
 fn blind_stop(text: Str, max_rulings: Int) -> Stop? {
   situation = read_situation(words.sections("f", text))
   var blind = Referee {
-    game: Game { board: situation.board, journal: Journal.new(max_rulings) },
+    game: Game {
+      board: situation.board,
+      journal: Journal.new(max_rulings),
+      uses_left: UsesLeft.new(situation.board),
+    },
     watch: Watch.new(situation.board),
   }
 

@@ -77,6 +77,7 @@ fn Writer.ruling(self, ruling: Ruling) -> Text {
       "{@player(player)} gave no order, so theirs become pending as they were triggered."
     :reacts(id, event) => "{@ability(id)} reacts because {@event(event)}."
     :no_target(id) => "{@ability(id)} has nothing to target, and is dropped."
+    :at_limit(id) => "{@ability(id)} has reached its limit for this chain."
     :accepted(player, true) => "{@player(player)} accepts."
     :accepted(player, false) => "{@player(player)} declines."
     :repeat(repeat) => @repeat(repeat)

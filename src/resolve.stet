@@ -8,10 +8,12 @@ import ./reactions { Batch, Occurrence, Trigger, times_triggered }
 import ./replacements { History, Sweep, judge, matching }
 import ./rulings { Journal, Stop, TargetCheck }
 import ./targets { sight }
+import ./uses_left { UsesLeft }
 
 pub data Game {
   board: Board,
   journal: Journal,
+  uses_left: UsesLeft,
   stack: Stack = Stack.new(),
   script: Script = Script.empty(),
   triggers: List<Trigger> = [],  // These become pending once the current effect has finished.

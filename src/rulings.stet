@@ -32,6 +32,7 @@ pub type Ruling =
   | ordered(PlayerId, is_chosen: Bool)
   | reacts(AbilityId, Event)
   | no_target(AbilityId)
+  | at_limit(AbilityId)
   | accepted(PlayerId, Bool)
   | repeat(Repeat)
 
