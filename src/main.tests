@@ -1105,3 +1105,99 @@ test "a reaction with nothing to target isn't used" with scenarios {
     """
   expect_report(game, expected)
 }
+
+test "a replacement gets its use back in the next chain, but not after a response" with scenarios {
+  game = """
+    card Ward (relic)
+      if you would take damage (once each chain): nothing happens instead
+    card Bolt (spell)
+      action: deal 3 damage to target player
+    player Ana (life 20)
+      hand: Bolt, Bolt, Bolt
+    player Ben (life 20)
+      play: Ward
+    choices
+      Ana plays Bolt 1 targeting Ben
+      Ana responds with Bolt 2 targeting Ben
+      Ana plays Bolt 3 targeting Ben
+    """
+  expected = """
+    Chain 1
+      1. Ana plays Bolt 1.
+         Bolt 1 goes from hand to the stack.
+         #1 Bolt 1 is pending, targeting Ben.
+      2. Ana responds with Bolt 2.
+         Bolt 2 goes from hand to the stack.
+         #2 Bolt 2 is pending, targeting Ben.
+      3. #2 Bolt 2 resolves, as the newest of 2 pending effects.
+         Ben is still a legal target.
+         Ben would take 3 damage, but Ward replaces that. Cards only react to what happens instead.
+         Bolt 2 goes to the discard.
+      4. #1 Bolt 1 resolves.
+         Ben is still a legal target.
+         Ward has reached its limit for this chain.
+         Ben takes 3 damage (life 17).
+         Bolt 1 goes to the discard.
+
+    Chain 2
+      5. Ana plays Bolt 3.
+         Bolt 3 goes from hand to the stack.
+         #3 Bolt 3 is pending, targeting Ben.
+      6. #3 Bolt 3 resolves.
+         Ben is still a legal target.
+         Ben would take 3 damage, but Ward replaces that. Cards only react to what happens instead.
+         Bolt 3 goes to the discard.
+
+    Nothing is left pending.
+
+    Table
+      Ana (life 20)
+        discard: Bolt 2, Bolt 1, Bolt 3
+      Ben (life 17)
+        play: Ward
+    """
+  expect_report(game, expected)
+}
+
+test "each copy of a replacement has its own limit" with scenarios {
+  game = """
+    card Buckler (relic)
+      if you would take damage (once each chain): deal that much minus 1 damage to you instead
+    card Volley (spell)
+      action: deal 3 damage to target player; deal 3 damage to it
+    player Ana (life 20)
+      hand: Volley
+    player Ben (life 20)
+      play: Buckler, Buckler
+    choices
+      Ana plays Volley targeting Ben
+      Ben applies Buckler 2
+    """
+  expected = """
+    Chain 1
+      1. Ana plays Volley.
+         Volley goes from hand to the stack.
+         #1 Volley is pending, targeting Ben.
+      2. #1 Volley resolves.
+         Ben is still a legal target.
+         Buckler 1 and Buckler 2 could each replace the next event. Ben chooses.
+         Ben would take 3 damage, but Buckler 2 replaces that. Cards only react to what happens instead.
+         Buckler 2 can't apply to the same event again.
+         Ben would take 2 damage, but Buckler 1 replaces that. Cards only react to what happens instead.
+         Buckler 1 and Buckler 2 can't apply to the same event again.
+         Ben takes 1 damage (life 19).
+         Buckler 1 has reached its limit for this chain.
+         Buckler 2 has reached its limit for this chain.
+         Ben takes 3 damage (life 16).
+         Volley goes to the discard.
+
+    Nothing is left pending.
+
+    Table
+      Ana (life 20)
+        discard: Volley
+      Ben (life 16)
+        play: Buckler 1, Buckler 2
+    """
+  expect_report(game, expected)
+}

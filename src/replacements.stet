@@ -2,6 +2,7 @@
 import ./board { Board, CardId, Thing }
 import ./effects { AbilityId, ability_ids }
 import ./events { CountersBefore, Event }
+import ./uses_left { UsesLeft }
 
 // The replacements that led to an event. Whatever replaces an event inherits its history.
 pub type History { pub readonly applied: List<AbilityId> = [] }
@@ -78,13 +79,20 @@ spec fn replaces(
 }
 
 // `in_play` says for each card whether it counts as being in play.
-pub fn judge(event: Event, history: History, board: Board, in_play: [Bool]) -> Verdict {
-  // Each replacement that fits the event is offered, unless it has already applied. The event only
-  // stands if there's none.
+pub fn judge(
+  event: Event,
+  history: History,
+  board: Board,
+  in_play: [Bool],
+  uses_left: UsesLeft,
+) -> Verdict {
+  // Each replacement that fits the event is offered, unless it has already applied or has no uses
+  // left. The event only stands if there's none.
   claim every id: AbilityId {
     (result is :replaceable(ids) and ids.has(id))
       == (replaces(id, event, board, event.counters_before(board), in_play)
-        and not history.applied.has(id))
+        and not history.applied.has(id)
+        and uses_left.counts.get(id) != 0)
   }
 
   claim if result is :stands(final) {
@@ -94,11 +102,12 @@ pub fn judge(event: Event, history: History, board: Board, in_play: [Bool]) -> V
   }
 
   claim if result is :replaceable(ids) {
-    ids.size > 0 and every id in ids { not history.applied.has(id) }
+    ids.size > 0 and every id in ids { not history.applied.has(id) and uses_left.allows(id) }
   }
 
-  unused = matching(event, board, in_play).filter(id => not history.applied.has(id))
-  if not unused.is_empty() { return :replaceable(unused) }
+  offered = matching(event, board, in_play)
+    .filter(id => not history.applied.has(id) and uses_left.allows(id))
+  if not offered.is_empty() { return :replaceable(offered) }
   :stands(FinalEvent { event, history, had: event.counters_before(board) })
 }
 

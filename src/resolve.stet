@@ -247,8 +247,8 @@ fn Game.attempt(edit self, event: Event, history: History, sweep: Sweep, edit ba
   if event.obstacle(@board) is some(obstacle) { return @journal.add(:impossible(event, obstacle)) }
 
   in_play = sweep.replacing_cards(@board)
-  @note_already_applied(event, history, in_play)
-  match judge(event, history, @board, in_play) {
+  @note_not_on_offer(event, history, in_play)
+  match judge(event, history, @board, in_play, @uses_left) {
     :stands(final) => {
       moved = event.card_to_move(@board).map(card => sight(@board, :card(card)))
       @happen(event)
@@ -259,11 +259,15 @@ fn Game.attempt(edit self, event: Event, history: History, sweep: Sweep, edit ba
   }
 }
 
-fn Game.note_already_applied(edit self, event: Event, history: History, in_play: [Bool]) {
+fn Game.note_not_on_offer(edit self, event: Event, history: History, in_play: [Bool]) {
   claim @journal.is_quiet_since(old @journal)
 
-  spent = matching(event, @board, in_play).filter(id => history.applied.has(id))
+  fitting = matching(event, @board, in_play)
+  spent = fitting.filter(id => history.applied.has(id))
   if not spent.is_empty() { @journal.add(:already_applied(spent)) }
+  for id in fitting {
+    if not @uses_left.allows(id) and not spent.has(id) { @journal.add(:at_limit(id)) }
+  }
 }
 
 // Returns a position in `ids`. It's the choice of whoever the event would happen to.
@@ -294,6 +298,7 @@ fn Game.replace(
 ) {
   // A replacement applies at most once to any one event.
   proved require not history.applied.has(id)
+  proved require @uses_left.allows(id)
 
   // Reactions are only shown what the replacement made, and never the event as it was.
   claim only_adds_results_of(old batch, batch, history.applied + [id])
@@ -301,6 +306,7 @@ fn Game.replace(
   claim stays_in_step(old self, self, none)
 
   @journal.add(:replaced(event, id, history.applied.size))
+  @uses_left.spend(id)
   inherited = history.followed_by(id)
   scope = replacement_scope(event, id.card, @board)
   ability = copy id.ability(@board)
