@@ -79,7 +79,8 @@ fn Referee.run_chain(edit self, chain: Chain) {
 
   if @game.script.used == 0 { flag_repeat(edit @game, edit @watch) }  // The starting position.
   @game.script.begin(chain)
-  @game.uses_left = UsesLeft.new(@game.board)
+  full = UsesLeft.new(@game.board)
+  @game.uses_left = full
   @freely_aimed.clear()
   @game.journal.begin_chain()
   @make_move(chain.opening)
@@ -93,11 +94,14 @@ fn Referee.run_chain(edit self, chain: Chain) {
       continue
     }
 
-    flag_repeat(edit @game, edit @watch)
     if @game.stack.items.is_empty() { break }
+    flag_repeat(edit @game, edit @watch)
     @game.resolve_newest()
   }
 
+  // The chain is over, so what it used up is no part of the position that it leaves.
+  @game.uses_left = full
+  flag_repeat(edit @game, edit @watch)
   if @game.script.unused().first() is some(spot) {
     fail Mistake { spot, message: "the chain ended, and this choice never came up" }
   }
@@ -110,7 +114,7 @@ fn flag_repeat(edit game: Game, edit watch: Watch) {
     decisions: game.decisions,
   }
 
-  repeat = watch.visit(game.board, game.stack, progress) else return
+  repeat = watch.visit(game.board, game.stack, game.uses_left, progress) else return
   game.journal.add(:repeat(repeat))
   if repeat.outlook is :endless { fail Stop.endless(repeat.had_options) }
 }

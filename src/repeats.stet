@@ -6,11 +6,13 @@
 // follow again. An ability that could read either would have to add it to `Position`.
 //
 // Counters that can steer a chain are part of the position. No effect can read the others, so like
-// life they may have grown.
+// life they may have grown. The uses that abilities have left are part of it too, since a limit can
+// bring a chain to an end.
 import ./board { Board, CardId, PlayerId, Tally }
 import ./cards { Zone }
 import ./effects { Origin, Scope, Stack }
 import ./steering { can_steer, steering_names }
+import ./uses_left { UsesLeft }
 
 data CardState { zone: Zone, damage: Int, is_tapped: Bool }
 
@@ -18,11 +20,18 @@ data Position {
   cards: List<CardState>,
   decks: List<List<CardId>>,
   steering: List<Tally>,
+  uses_left: List<Int>,  // For each ability that has a limit.
   newest: (Origin, Scope)?,
 }
 
 // Whether it has all that can decide what happens next, apart from the players' choices.
-spec fn Position.shows(self, board: Board, stack: Stack, steering: Set<Text>) -> Bool {
+spec fn Position.shows(
+  self,
+  board: Board,
+  stack: Stack,
+  uses_left: UsesLeft,
+  steering: Set<Text>,
+) -> Bool {
   opaque
   @cards.size == board.cards.size
     and (every index, card in board.cards {
@@ -37,6 +46,7 @@ spec fn Position.shows(self, board: Board, stack: Stack, steering: Set<Text>) ->
     and (every tally: Tally {
       @steering.has(tally) == (board.has_tally(tally) and steering.has(tally.name))
     })
+    and @uses_left == uses_left.counts.values()
     and if stack.items.last() is some(item) {
       @newest == (item.effect.origin, item.effect.scope(board))
     } else {
@@ -44,9 +54,15 @@ spec fn Position.shows(self, board: Board, stack: Stack, steering: Set<Text>) ->
     }
 }
 
-fn Position.new(board: Board, stack: Stack, tallies: [Tally], steering: Set<Text>) -> Position {
+fn Position.new(
+  board: Board,
+  stack: Stack,
+  uses_left: UsesLeft,
+  tallies: [Tally],
+  steering: Set<Text>,
+) -> Position {
   proved require every tally: Tally { tallies.has(tally) == board.has_tally(tally) }
-  claim result.shows(board, stack, steering)
+  claim result.shows(board, stack, uses_left, steering)
 
   Position {
     cards: board.cards.map(card => CardState {
@@ -56,6 +72,7 @@ fn Position.new(board: Board, stack: Stack, tallies: [Tally], steering: Set<Text
     }),
     decks: board.player_ids().map(player => board.pile(player, :deck)),
     steering: tallies.filter(tally => steering.has(tally.name)),
+    uses_left: uses_left.counts.values(),
     newest: stack.items.last().map(item => (item.effect.origin, item.effect.scope(board))),
   }
 }
@@ -115,13 +132,19 @@ pub fn Watch.fresh(self) -> Watch {
 
 // Call this just before an effect resolves, or with nothing pending. Every step of a loop is a
 // repeat, so only the first since a player's last choice is returned.
-pub fn Watch.visit(edit self, board: Board, stack: Stack, progress: Progress) -> Repeat? {
+pub fn Watch.visit(
+  edit self,
+  board: Board,
+  stack: Stack,
+  uses_left: UsesLeft,
+  progress: Progress,
+) -> Repeat? {
   // A chain is only called endless if it was in this position before. Since then no choice has been
   // used up, nobody has less life or fewer counters, and the effect beneath the newest is still
   // waiting.
   claim if result?.outlook == :endless {
     any position, seen in old @visits {
-      position.shows(board, stack, @steering.value) and any earlier in seen {
+      position.shows(board, stack, uses_left, @steering.value) and any earlier in seen {
         progress.choices_used <= earlier.progress.choices_used
           and (every index, player in board.players {
             earlier.lives.get(index) is some(life) and life <= player.life
@@ -139,7 +162,7 @@ pub fn Watch.visit(edit self, board: Board, stack: Stack, progress: Progress) ->
   claim every position, seen in @visits {
     every visit in seen {
       ((old @visits).get(position) is some(earlier) and earlier.has(visit))
-        or (position.shows(board, stack, @steering.value)
+        or (position.shows(board, stack, uses_left, @steering.value)
           and visit.progress == progress
           and visit.lives == board.players.map(player => player.life)
           and (every tally: Tally {
@@ -160,7 +183,7 @@ pub fn Watch.visit(edit self, board: Board, stack: Stack, progress: Progress) ->
     beneath: number_beneath(stack, depth),
   }
 
-  position = Position.new(board, stack, tallies, @steering.value)
+  position = Position.new(board, stack, uses_left, tallies, @steering.value)
   edit visits = @visits.get_or_insert(position, [])
   latest = latest_repeated(edit visits, now, board, stack)
   visits.push(now)

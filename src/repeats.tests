@@ -292,3 +292,36 @@ test "a loop of replaced deaths goes by the counters too" {
   ])
   _ = expect_rulings(text, [ruling])
 }
+
+// Gives a limit to each ability whose words before the colon end like this.
+fn limited(text: Str, ending: Str, limit: Int) -> Text {
+  text.replace("{ending}:", "{ending} ({limit} times each chain):")
+}
+
+test "a loop that a limit brings to an end is neither endless nor draining" {
+  limit = each(1, 2, 3, 50)
+  text =
+    limited(sparked(each("Echo", "Leech")), "you gain life", limit).replace("life 3", "life 99")
+  printed = expect_rulings(text, ["its limit", "Nothing is left", "Ana (life {100 + limit})"])
+  expect not printed.contains("REPEAT")
+}
+
+test "a loop of replaced deaths ends with its limit, though nothing is pending" {
+  text = limited(duel("hand: Jab", "play: Zombie", ["Ana plays Jab"]), "would die", 4)
+  printed = expect_rulings(text, ["its limit", "Zombie dies"])
+  expect printed.count("Zombie replaces") == 4 and not printed.contains("REPEAT")
+}
+
+test "a loop that outlasts a limit is flagged once the uses have run out" {
+  text = sparked("Echo, Cap")
+  printed = expect_rulings(limited(text, "would gain life", 5), ["its limit", "REPEAT", "LOOP"])
+  expect printed.count("Cap replaces") == 5
+  expect outcome_of(limited(text, "would gain life", Int.max_value())).stop == :too_long(1000)
+}
+
+test "a combination that works once in every chain is flagged as the chain ends" {
+  text = duel("play: Phoenix, Altar", "hand:", ["Ana uses Altar sacrificing Phoenix"])
+  _ = expect_rulings(limited(text, "this dies", 1), [
+    "before step 1, with 1 less life for Ben. The players' choices",
+  ])
+}
