@@ -1,7 +1,7 @@
 // Compares the referee with the plain one in model.tests, ruling by ruling.
 import ./cards
 import ./model { Ending, Entry, Model, Piece }
-import ./random_games { counter_game, random_game }
+import ./random_games { counter_game, random_game, with_limits }
 import ./referee
 import ./rulings { Ruling, Stop }
 import ./same_words { bomb_game }
@@ -22,6 +22,7 @@ fn entry_for(ruling: Ruling) -> Entry? {
       if event.verb is :damage { event.source } else { none },
     )
     :reacts(id, _) => :reacts(id)
+    :at_limit(id) => :at_limit(id)
     else => none
   }
 }
@@ -100,4 +101,16 @@ test "those games have every kind of event, and each is also replaced and reacte
   expect verbs.filter(verb => not seen.has(("replaced", verb))) == [:play]
   expect verbs.all(verb => seen.has(("reacted to", verb)))
   expect settled >= 50
+}
+
+test "the referee agrees with the model on single chains with limits" {
+  seed = each(0..200)
+  text = each(random_game(seed), counter_game(seed), bomb_game(seed, has_fuse: true))
+  expect_agreement(read_situation(words.sections("f", with_limits(text, seed))))
+}
+
+test "the referee agrees with the model on limits over several chains" {
+  for situation in wide_games(each(0..400), has_counters: true, has_limits: true) {
+    expect_agreement(situation)
+  }
 }

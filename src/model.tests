@@ -12,6 +12,7 @@ pub type Entry =
   | replaced(AbilityId, Verb, Thing)
   | happens(Verb, Thing, amount: Int, counter: Text, damage_source: CardId?)
   | reacts(AbilityId)
+  | at_limit(AbilityId)
 
 pub type Ending = settled | lost(List<PlayerId>) | refused(line: Int) | asks(AbilityId) | goes_on
 
@@ -47,6 +48,7 @@ pub type Model {
   pending: List<Job> = [],
   triggered: List<Job> = [],
   answers: List<Answer> = [],
+  used_in_chain: List<AbilityId> = [],
 }
 
 pub fn Model.new(start: Board) -> Model {
@@ -79,6 +81,10 @@ fn Model.owner(self, thing: Thing) -> PlayerId {
 
 fn Model.ability(self, id: AbilityId) -> Ability {
   @start.cards[id.card].design.abilities[id.index]
+}
+
+fn Model.is_at_limit(self, id: AbilityId) -> Bool {
+  @ability(id).limit is some(limit) and @used_in_chain.count(each => each == id) >= limit
 }
 
 fn Model.is_in_play(self, card: CardId) -> Bool { @pieces[card].zone is :play }
@@ -306,6 +312,8 @@ fn Model.replacer(edit self, deed: Deed, used: [AbilityId], round: Round) -> Abi
   }
 
   ids.retain(id => not used.has(id))
+  for id in ids.filter(each => @is_at_limit(each)) { @note(:at_limit(id)) }
+  ids.retain(id => not @is_at_limit(id))
   if ids.size > 1 {
     answer = @ask(
       @owner(deed.subject),
@@ -355,6 +363,7 @@ fn Model.attempt(
     }
 
     @note(:replaced(id, verb, subject))
+    @used_in_chain.push(id)
     job = Job.answering(id, deed)
     var pauses: List<Pause> = [@pause(round)]
     for step in @ability(id).instructions {
@@ -520,11 +529,14 @@ fn Model.bury_the_dead(edit self) {
 fn Model.aim(edit self, take job: Job) {
   id = AbilityId { card: job.card, index: job.index else panic("it's a reaction") }
   @note(:reacts(id))
-  filters = @ability(id).targets
-  if filters.is_empty() { return @pending.push(job) }
+  if @is_at_limit(id) { return @note(:at_limit(id)) }
 
+  filters = @ability(id).targets
   options = filters.map(filter => @all_fitting(filter, id.card))
   if options.any(things => things.is_empty()) { return }
+
+  @used_in_chain.push(id)
+  if filters.is_empty() { return @pending.push(job) }
 
   var targets = options.map(things => things[0])
   answer = @ask(@owner(:card(id.card)), each => {
@@ -585,6 +597,7 @@ fn Model.react(edit self, player: PlayerId) {
 
 fn Model.run_chain(edit self, chain: Chain) {
   @answers = chain.answers
+  @used_in_chain.clear()
   var responses = copy chain.responses
   @make_move(chain.opening)
   loop {

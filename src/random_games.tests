@@ -139,3 +139,16 @@ pub fn counter_game(seed: Int) -> Text {
   samples.duel(designs, "play: A (3 fuel counters), B", "play: C (2 age counters)", ["Ana uses A"])
     .replace("life 3", "life 3, 4 fuel counters")
 }
+
+// Gives a limit of 1 to 3 to about half of a game's reactions and replacements.
+pub fn with_limits(game: Str, seed: Int) -> Text {
+  var rng = random.new(seed), lines = List<Text>()
+  for line in game.lines() {
+    is_limited = (line.starts_with("  when ") or line.starts_with("  if ")) and rng.below(2) == 0
+    lines.push(
+      if is_limited { line.replace(":", " ({1 + rng.below(3)} times each chain):") } else { line }
+    )
+  }
+
+  lines.join("\n")
+}

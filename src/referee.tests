@@ -1,4 +1,4 @@
-import ./random_games { counter_game, random_game }
+import ./random_games { counter_game, random_game, with_limits }
 import ./samples { expect_rulings, outcome_of }
 import ./situation { read_situation }
 
@@ -213,4 +213,23 @@ test "a chain with counters is endless exactly when it doesn't end, unless steer
   }
 
   expect growing >= 25 and undecided >= 25 and long >= 10
+}
+
+test "a chain with limits is called endless exactly when it doesn't end by being played out" {
+  set_time_limit(120s)
+  var ended_by_limit = 0, outlasted_limit = 0
+  for seed in 0..500 {
+    text = with_limits(random_game(seed), seed)
+    outcome = outcome_of(text, 5000)
+    played_out = blind_stop(text, 5000)
+    if played_out is some(:too_long(_)) {
+      expect (seed, outcome.stop is some(:endless(_))) == (seed, true)
+      if outcome.game.journal.rulings.any(ruling => ruling is :at_limit(_)) { outlasted_limit += 1 }
+    } else {
+      expect (seed, outcome.stop) == (seed, played_out)
+      if outcome_of(random_game(seed)).stop is some(:endless(_)) { ended_by_limit += 1 }
+    }
+  }
+
+  expect ended_by_limit >= 10 and outlasted_limit >= 5
 }

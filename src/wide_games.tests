@@ -5,6 +5,7 @@ import ./board { Board, CardId, Thing }
 import ./cards { Filter }
 import ./choices { AbilityName, Answer, Chain, Decision, Manner, Move, Response }
 import ./effects { ability_ids }
+import ./random_games { with_limits }
 import ./read_cards { read_cards }
 import ./referee
 import ./situation { Situation, read_situation }
@@ -213,9 +214,14 @@ fn Chooser.chain(edit self) -> Chain {
 }
 
 // Returns a situation, and then what it becomes as each choice that's refused is taken out.
-pub fn wide_games(seed: Int, has_counters: Bool = false) -> List<Situation> {
+pub fn wide_games(
+  seed: Int,
+  has_counters: Bool = false,
+  has_limits: Bool = false,
+) -> List<Situation> {
   var rng = random.new(seed)
-  text = players.map(player => cards_and_table(edit rng, player, has_counters)).join("")
+  var text = players.map(player => cards_and_table(edit rng, player, has_counters)).join("")
+  if has_limits { text = with_limits(text, seed) }
   var situation = read_situation(words.sections("f", text)), games = List<Situation>()
   var chooser = Chooser { rng, board: situation.board }
   for _ in 0..4 { situation.chains.push(chooser.chain()) }
