@@ -38,10 +38,12 @@ pub type Board {
   claim every method except [add_player, add_card, move, change_counters] {
     every holder: Thing { identical(@held_by(holder), (old self).held_by(holder)) }
   }
-  // Once it's on the table, a card is never lost, and keeps its name and its owner.
+  // Once it's on the table, a card is never lost, and keeps its name, its design and its owner.
   claim every method except [add_card] {
     @cards.size == (old @cards).size and every index, card in @cards {
-      card.name == (old @cards)[index].name and card.owner == (old @cards)[index].owner
+      card.name == (old @cards)[index].name
+        and card.owner == (old @cards)[index].owner
+        and identical(card.design, (old @cards)[index].design)
     }
   }
 

@@ -1,6 +1,6 @@
 // Pending effects, and the stack that they wait on.
 import ./board { Board, CardId, NumberTooLarge, PlayerId, Thing }
-import ./cards { Ability, Amount, Instruction, Mention, Role, Who }
+import ./cards { Ability, Amount, Instruction, Mention, Role, UseLimit, Who }
 import ./targets { Sighting, all_described, describes, is_still_legal, recheck }
 
 // One ability of one card on the table.
@@ -13,6 +13,10 @@ pub fn AbilityId.ability(self, board: Board) -> read Ability {
 // This is none if there's no such ability.
 pub spec fn AbilityId.role(self, board: Board) -> Role? {
   board.cards.get(Int(@card))?.design.abilities.get(@index)?.role
+}
+
+pub spec fn AbilityId.limit(self, board: Board) -> UseLimit? {
+  board.cards.get(Int(@card))?.design.abilities.get(@index)?.limit
 }
 
 // Every ability on the table, in the order that the cards were listed.

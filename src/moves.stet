@@ -19,6 +19,8 @@ pub fn check_move(move: Move, board: Board) -> LegalMove {
         == if result.origin.is_played() { :hand } else { :play }
   }
 
+  claim if succeeds { result.origin is not :reaction(_) }
+
   // A card that's played is never one of its own targets.
   claim if succeeds and result.origin.is_played() {
     every target in result.targets { not target.is_of(:card(move.ability.card)) }

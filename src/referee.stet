@@ -8,7 +8,7 @@ import ./reactions {
   Trigger, in_chosen_order, is_reaction_to, one_more_owner, owned_by, times_triggered,
 }
 import ./repeats { Progress, Watch }
-import ./resolve { Game, only_reacts_to_events }
+import ./resolve { Game, counts_each_use, only_reacts_to_events }
 import ./rulings { Journal, Stop }
 import ./targets { Sighting, all_described, sight }
 import ./uses_left { UsesLeft }
@@ -77,15 +77,24 @@ fn Referee.run_chain(edit self, chain: Chain) {
   claim only_reacts_to_events(old @game, @game)
   claim if succeeds { @game.is_in_step() and @game.stack.items.is_empty() }
 
+  // No ability is used more often in one chain than its limit allows, even if the chain is cut off.
+  claim every id: AbilityId {
+    if id.limit(old @game.board) is some(limit) {
+      @game.journal.used().count_of(id) - (old @game.journal).used().count_of(id) <= limit
+    }
+  }
+
   if @game.script.used == 0 { flag_repeat(edit @game, edit @watch) }  // The starting position.
   @game.script.begin(chain)
   full = UsesLeft.new(@game.board)
   @game.uses_left = full
   @freely_aimed.clear()
   @game.journal.begin_chain()
+  spec start = @game
   @make_move(chain.opening)
   loop {
     invariant @game.is_in_step() and only_reacts_to_events(old @game, @game)
+    invariant counts_each_use(start, @game)
 
     @check_life_and_damage()
     @make_reactions_pending()
@@ -122,6 +131,7 @@ fn flag_repeat(edit game: Game, edit watch: Watch) {
 fn Referee.make_move(edit self, move: Move) {
   proved require @game.is_in_step()
   claim only_reacts_to_events(old @game, @game)
+  claim counts_each_use(old @game, @game)
   claim if succeeds { @game.is_in_step() }
 
   legal = check_move(move, @game.board)
@@ -152,7 +162,13 @@ fn Referee.make_pending(edit self, effect: Effect) {
     @game.journal.rulings.last() is some(:reacts(id, event)) and is_reaction_to(effect, id, event)
   }
 
-  claim @game.journal.is_quiet_since(old @game.journal)
+  claim @game.journal.events() == (old @game.journal).events()
+  claim @game.journal.reactions() == (old @game.journal).reactions()
+  claim if effect.origin is not :reaction(_) { @game.journal.used() == (old @game.journal).used() }
+  claim every card: CardId {
+    @game.stack.plays_of(card) - (old @game.stack).plays_of(card)
+      == if effect.plays(card) { 1 } else { 0 }
+  }
 
   number = @game.stack.push(effect)
   @game.journal.add(:pending(Pending { number, effect }))
@@ -162,6 +178,7 @@ fn Referee.make_pending(edit self, effect: Effect) {
 fn Referee.check_life_and_damage(edit self) {
   proved require @game.is_in_step()
   claim only_reacts_to_events(old @game, @game)
+  claim counts_each_use(old @game, @game)
   claim @game.is_in_step()
 
   // Replacements can turn deaths into more lethal damage, and so loop with no effect resolving.
@@ -189,6 +206,7 @@ fn Referee.check_life_and_damage(edit self) {
 fn Referee.make_reactions_pending(edit self) {
   proved require @game.is_in_step()
   claim only_reacts_to_events(old @game, @game)
+  claim counts_each_use(old @game, @game)
   claim @game.is_in_step()
 
   triggers = replace(edit @game.triggers, [])
@@ -224,6 +242,7 @@ fn Referee.make_each_pending(edit self, triggers: [Trigger]) {
   proved require @game.is_in_step()
   claim @game.is_in_step()
   claim only_reacts_by(triggers, old @game, @game)
+  claim counts_each_use(old @game, @game)
 
   for done, trigger in triggers {
     invariant @game.is_in_step()

@@ -51,10 +51,24 @@ pub spec fn only_reacts_to_events(earlier: Game, later: Game) -> Bool {
   }
 }
 
+// Whether each ability that has a limit has lost one use for each time that it's ruled to have been
+// used since `earlier`, and no other ability has been given a count.
+pub spec fn counts_each_use(earlier: Game, later: Game) -> Bool {
+  every id: AbilityId {
+    times = later.journal.used().count_of(id) - earlier.journal.used().count_of(id)
+    if earlier.uses_left.counts.get(id) is some(had) {
+      later.uses_left.counts.get(id) is some(left) and left == had - times
+    } else {
+      not later.uses_left.counts.has(id)
+    }
+  }
+}
+
 pub fn Game.resolve_newest(edit self) {
   proved require @is_in_step()
   claim if succeeds { @is_in_step() }
   claim only_reacts_to_events(old self, self)
+  claim counts_each_use(old self, self)
 
   // All that's done is an instruction of the newest effect, with its targets checked again.
   claim before Game.do_at_once(game, verb, subjects, _, _, counter) {
@@ -152,6 +166,7 @@ pub fn Game.do_at_once(
   claim if verb is not :play { stays_in_step(old self, self, none) }
   claim if subjects is [:card(card)] { stays_in_step(old self, self, card) }
   claim only_reacts_to_events(old self, self)
+  claim counts_each_use(old self, self)
 
   // Who reacts goes by the table just before this effect, and just after it.
   claim every Batch.triggers(events, _, board) returned _ {
@@ -225,6 +240,7 @@ fn Game.attempt_each(edit self, event: Event, history: History, sweep: Sweep, ed
   claim stays_in_step(old self, self, card_played_by(event))
   claim only_adds_results_of(old batch, batch, history.applied)
   claim records_what_happens(old @journal, old batch.happened, @journal, batch.happened)
+  claim counts_each_use(old self, self)
 
   if event.verb is not :draw or event.amount <= 0 {
     return @attempt(event, history, sweep, edit batch)
@@ -243,6 +259,7 @@ fn Game.attempt(edit self, event: Event, history: History, sweep: Sweep, edit ba
   claim stays_in_step(old self, self, card_played_by(event))
   claim only_adds_results_of(old batch, batch, history.applied)
   claim records_what_happens(old @journal, old batch.happened, @journal, batch.happened)
+  claim counts_each_use(old self, self)
 
   if event.obstacle(@board) is some(obstacle) { return @journal.add(:impossible(event, obstacle)) }
 
@@ -303,6 +320,7 @@ fn Game.replace(
   // Reactions are only shown what the replacement made, and never the event as it was.
   claim only_adds_results_of(old batch, batch, history.applied + [id])
   claim records_what_happens(old @journal, old batch.happened, @journal, batch.happened)
+  claim counts_each_use(old self, self)
   claim stays_in_step(old self, self, none)
 
   @journal.add(:replaced(event, id, history.applied.size))

@@ -67,9 +67,25 @@ pub spec fn Journal.reactions(self) -> [(AbilityId, Event)] {
   @rulings.flat_map(ruling => if ruling is :reacts(id, event) { [(id, event)] } else { [] })
 }
 
-// Whether nothing has happened or reacted since `earlier`.
+// Each use of an ability: a reaction that became pending, or a replacement that applied.
+pub spec fn Journal.used(self) -> [AbilityId] {
+  opaque
+  @rulings.flat_map(ruling => ruling.used())
+}
+
+pub spec fn Ruling.used(self) -> [AbilityId] {
+  match self {
+    :pending(item) if item.effect.origin is :reaction(id) => [id]
+    :replaced(_, id, _) => [id]
+    else => []
+  }
+}
+
+// Whether nothing has happened, reacted or been used since `earlier`.
 pub spec fn Journal.is_quiet_since(self, earlier: Journal) -> Bool {
-  @events() == earlier.events() and @reactions() == earlier.reactions()
+  @events() == earlier.events()
+    and @reactions() == earlier.reactions()
+    and @used() == earlier.used()
 }
 
 pub fn Journal.new(limit: Int) -> Journal {
@@ -105,6 +121,8 @@ pub fn Journal.add(edit self, take ruling: Ruling) {
     } else {
       (old self).reactions()
     }
+
+  claim @used() == if succeeds { (old self).used() + ruling.used() } else { (old self).used() }
 
   @check_room(1)
   @rulings.push(ruling)

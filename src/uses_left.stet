@@ -4,11 +4,19 @@ import ./effects { AbilityId, ability_ids }
 
 // An ability with no limit has no count.
 pub type UsesLeft { pub readonly counts: Map<AbilityId, Int> }
+  claim every _, count in @counts { count >= 0 }
 
 // What every chain begins with.
 pub fn UsesLeft.new(board: Board) -> UsesLeft {
+  claim every id: AbilityId { result.counts.get(id) == id.limit(board) }
+
   var counts = Map<AbilityId, Int>()
-  for id in ability_ids(board) {
+  ids = ability_ids(board)
+  for done, id in ids {
+    invariant every each: AbilityId {
+      counts.get(each) == if ids[..done].count_of(each) > 0 { each.limit(board) } else { none }
+    }
+
     if id.ability(board).limit is some(limit) { counts[id] = limit }
   }
 
