@@ -5,7 +5,7 @@
     stet build -o tmp/rulings
     tmp/rulings examples/cards.txt examples/three-at-once.txt
 
-examples/ also has `responses.txt`, `replacements.txt`, `loops.txt` and `counters.txt`. A situation can be in one file or several, and a file of cards by itself is just checked.
+examples/ also has `responses.txt`, `replacements.txt`, `loops.txt`, `counters.txt` and `limits.txt`. A situation can be in one file or several, and a file of cards by itself is just checked.
 
 ```
 card Phoenix (creature, health 1)
@@ -64,6 +64,13 @@ Players and cards in play can have counters, whose name is any one word. `counte
 - A cost removes them `from this` or `from you`. There have to be enough beforehand for all the costs together, or nothing is paid.
 - An event's description, including its source, goes by the counters just before that event. So `when this with no ash counters dies: return this to play; put an ash counter on this` returns a card once.
 
+### Limits
+A reaction or a replacement may have `(once each chain)` or `(3 times each chain)` just before its colon, as in `if you would take damage (once each chain): nothing happens instead`. A number below 1, or a limit on an action, is a mistake.
+- Each ability of each copy counts its own uses, and every chain starts afresh. Neither a response nor the card's moving gives a use back.
+- A reaction is used when it becomes pending, even if it's later declined or loses its targets. One that's dropped for having nothing to target isn't used.
+- With no uses left, a reaction is still counted, ordered and ruled to react. The next ruling is `Crow has reached its limit for this chain.` It looks for no target, takes no `aims` line and doesn't become pending.
+- A replacement is used each time that it applies. With no uses left it isn't on offer, and gets that same ruling wherever it otherwise would have been.
+
 ## The table
 List the players in turn order, beginning with the active one. Below each go any of `play:`, `hand:`, `deck:` (top card first), `discard:` and `exile:`. A card in play can be `Bear (tapped, damage 1, 2 growth counters)`, and a player `player Ana (life 20, 3 mana counters)`. A count is at least 1, and each name is given once. Copies of a card are numbered as they're listed, so choices say `Bear 1` and `Bear 2`.
 
@@ -88,12 +95,14 @@ A position repeats when every card is as it was, and the same effect is about to
 
 Every card and player has to have the same counters too, except that they may have more, but never fewer, of a name that can't steer a chain. A name can steer one if any card on the table, in any pile, has it in a description or a `remove` effect. In a cost, only a name after `with no` counts, since more of it makes the cost impossible to pay. The name after `gets` or `loses` doesn't count.
 
+Within a chain, each ability with a limit also has to have the same uses left. So a loop that a limit ends isn't a repeat, and one that goes on regardless is flagged once the uses have run out. When a chain has ended, all its uses are back, so a combination that works once in every chain is still flagged.
+
 A `REPEAT` line names the latest position that's repeated, lists what has changed since, and says which of these it is:
 - **Endless.** It comes back by itself and nobody is worse off for life, so the rulings stop with `LOOP`.
 - **Draining.** It comes back by itself until a player loses, and is played out as far as `--max-rulings` allows.
 - **Repeatable.** The players' choices brought it back, as with a combination that costs no card.
 
-A chain whose amounts keep growing never repeats, and nor does one whose steering counters grow for ever, even if the card that asks about them is never played. It's `UNDECIDED` after 10,000 rulings, or as many as `--max-rulings` says.
+A chain whose amounts keep growing never repeats, and nor does one whose steering counters grow for ever, even if the card that asks about them is never played. It's `UNDECIDED` after 10,000 rulings, or as many as `--max-rulings` says. So is a loop that's still using up a large limit by then.
 
 The exit code is 0 if all was settled, 1 if a repeat was flagged, 2 for a mistake in a file or a choice that's illegal or missing, 3 if a chain is undecided, and 4 if output was lost.
 
@@ -101,15 +110,16 @@ The exit code is 0 if all was settled, 1 if a repeat was flagged, 2 for a mistak
 The proofs start from the cards and choices as they were read, and end before the rulings are put into words. Most rule out a wrong step. That no step is left out is only tested.
 
 - **Order.** It's proved that what resolves is the newest pending effect, that taking a card off the stack leaves the other effects in order, and that sorting reactions by an `orders` line has the named ones resolve first. It's proved that a player is never ruled to have given no order while an `always orders` line that the referee holds names one of the reactions. That it holds just that chain's lines, turn order, and which `orders` line is used, are only tested.
-- **Replacements.** It's proved that none applies twice to an event, or to what it turned that event into. Given which cards count as in play, those on offer are exactly the unused ones whose words fit the event, and the event stands only if there's none. Which cards count while an effect is moving them, which replacement is picked, and carrying out its words, including where its damage comes from, are only tested.
+- **Replacements.** It's proved that none applies twice to an event, or to what it turned that event into. Given which cards count as in play, those on offer are exactly the ones whose words fit the event, that haven't applied to it and that have uses left, and the event stands only if there's none. Which cards count while an effect is moving them, which replacement is picked, and carrying out its words, including where its damage comes from, are only tested.
 - **Reactions.** It's proved that each reaction that becomes pending is to an event that was ruled to have happened, and that no ability reacts to an event more often than it happened. Once an event is replaced, only the replacement's results are recorded for cards to react to. For a recorded event, and given which cards count as in play, each reaction that fits is found once, and no other. For an event that's no part of a replacement, it's proved that those are the cards in play just before or just after its effect. Which cards count for each of a replacement's effects, that all the reactions found go on to become pending, and what an event does to the table apart from its counters, are only tested.
 - **Targets.** It's proved that a description picks out what a separate definition says it should, and that the check at resolution keeps exactly the targets that haven't moved and still fit. An effect's words for any other target stand for nothing, and an effect with no target left causes no event. A move that plays a card is never accepted with that card as a target. That legal moves are accepted, which `aims` line is used, and losing track of a card that isn't a target, are only tested.
 - **Places.** It's proved that each card is in exactly one pile, once, and that a game makes and loses no card and changes no owner. Between steps, a card is on the stack exactly when the effect of playing it is pending, and none is left there once every chain has settled. If the rulings stop partway through a step, the card that was being paid for or resolved may still be on the stack.
 - **Counters.** It's proved that nobody has fewer than 0, and that a card that isn't in play has none. They change only because their card moves, or by an event that's ruled to have happened, and by its amount. Removing takes as many as were asked for, or else all that there are. An event's description goes by the counters that there were when the event was checked for replacements. That this is just before it happens, and whether there are enough to pay a cost, are only tested.
-- **Repeats.** It's proved that a position holds every card's zone, damage and tapping, each deck's order, all the steering counters and the effect that's about to resolve. The names that are found to steer are exactly those that the rule above gives for the starting table. A repeat is only called endless if that position was seen before, nobody has less life or fewer counters, and the effect beneath is still waiting. That no choice has been used up since, that such a chain really can't end, whether by its counters or otherwise, which position is named, and that every repeat is flagged, are only tested.
+- **Limits.** It's proved that in one chain, no reaction is ruled to become pending, and no replacement to apply, more often than its limit allows. A chain begins with all the uses, and only those two things take one away. That a reaction with uses left isn't stopped, and where `has reached its limit` is ruled, are only tested.
+- **Repeats.** It's proved that a position holds every card's zone, damage and tapping, each deck's order, all the steering counters, the uses that are left and the effect that's about to resolve. The names that are found to steer are exactly those that the rule above gives for the starting table. A repeat is only called endless if that position was seen before, nobody has less life or fewer counters, and the effect beneath is still waiting. That no choice has been used up since, that such a chain really can't end, whether by its counters, a limit or otherwise, which position is named, and that every repeat is flagged, are only tested.
 - **Checked at run time:** that no effect or cost plays a card, which the proof about the stack relies on, that no event's amount is below 0, and that an impossible event is never applied.
 - **Also only tested:** amounts, costs, lethal damage, losing, reading the files and the wording of the rulings.
 
-Besides worked examples, the tests have 2,500 random games. 500 are full of replacements, 1,000 are made to loop and 1,000 use the whole language. Half of those last two kinds have counters. Each is played again by a second, plain referee (src/model.tests) that doesn't look for repeats, and the two have to agree on its first 400 moves, events and reactions, and on the final table if it ends by then. Both follow NOTES.md, so they'd share a mistake in it. The rulings of 700 of the games are also replayed with real piles of cards. The looping games are also played out with no check for repeats, to see that they're called endless only if they don't end. Other random tests check that effects do the same in a replacement as in an action and that cards react to them the same, and that adding the line which the command asks for changes no earlier ruling.
+Besides worked examples, the tests have 3,500 random games. 500 are full of replacements, 1,000 are made to loop and 1,000 use the whole language. Half of those last two kinds have counters. Another 1,000, of all those kinds, have limits. Each is played again by a second, plain referee (src/model.tests) that doesn't look for repeats, and the two have to agree on its first 400 moves, events and reactions, and on the final table if it ends by then. Both follow NOTES.md, so they'd share a mistake in it. The rulings of 700 of the games are also replayed with real piles of cards. The looping games are also played out with no check for repeats, to see that they're called endless only if they don't end. Other random tests check that effects do the same in a replacement as in an action and that cards react to them the same, and that adding the line which the command asks for changes no earlier ruling.
 
 NOTES.md has the smaller rules, and any question that is still open.

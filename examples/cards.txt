@@ -26,6 +26,9 @@ card Furnace (relic)
 card Buckler (relic)
   if a friendly creature would take damage: deal that much minus 3 damage to it instead
 
+card Ward (relic)
+  if you would take damage (once each chain): nothing happens instead
+
 card Jealous Idol (relic)
   when an opponent gains life: gain that much life
 

@@ -30,6 +30,7 @@ expect_example responses 0 'Bear is no longer a legal target'
 expect_example replacements 0 'exile: Bear'
 expect_example loops 1 'LOOP: this chain never ends'
 expect_example counters 1 'with 1 more mana counter on Ana'
+expect_example limits 0 'Ben (life 17)'
 
 # A long chain on a full table is followed to its end, if the limit allows.
 cat > long <<END
@@ -57,6 +58,13 @@ sed 's/each opponent loses 1 life/put an age counter on this; destroy this with 
 expect_exit 3 "$PROGRAM" counting
 expect_exit 0 "$PROGRAM" counting --max-rulings 200000
 expect_text out 'Leech dies'
+
+# And one that only a limit does.
+sed 's/when you gain life/& (19999 times each chain)/' long > limited
+expect_exit 3 "$PROGRAM" limited
+expect_exit 0 "$PROGRAM" limited --max-rulings 200000
+expect_text out 'Leech has reached its limit for this chain.'
+expect_text out 'Ben (life 1)'
 
 expect_exit 2 "$PROGRAM" missing
 expect_text err 'no such file or folder'
