@@ -245,7 +245,6 @@ fn Referee.make_each_pending(edit self, triggers: [Trigger]) {
   claim counts_each_use(old @game, @game)
 
   for done, trigger in triggers {
-    invariant @game.is_in_step()
     invariant only_reacts_by(triggers[..done], old @game, @game)
 
     @game.journal.add(:reacts(trigger.id, trigger.event))

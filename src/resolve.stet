@@ -330,6 +330,9 @@ fn Game.replace(
   ability = copy id.ability(@board)
   var moments: List<Int> = [batch.happened.size]
   for instruction in ability.instructions {
+    // Its own use is counted before any that it leads to.
+    invariant counts_each_use(old self, self)
+
     amount = scope.amount(instruction.amount)
     subjects = @subjects_of(instruction, scope)
     wider = sweep.including(@board, subjects)
