@@ -107,19 +107,19 @@ A chain whose amounts keep growing never repeats, and nor does one whose steerin
 The exit code is 0 if all was settled, 1 if a repeat was flagged, 2 for a mistake in a file or a choice that's illegal or missing, 3 if a chain is undecided, and 4 if output was lost.
 
 ## What's proved, and what's tested
-The proofs start from the cards and choices as they were read, and end before the rulings are put into words. Most rule out a wrong step. That no step is left out is only tested.
+The proofs start from the cards and choices as they were read, and end before the rulings are put into words. Most rule out a wrong step. That no step is left out is only tested. So is which cards count as in play for a replacement, or for a reaction to what a replacement did.
 
-- **Order.** It's proved that what resolves is the newest pending effect, that taking a card off the stack leaves the other effects in order, and that sorting reactions by an `orders` line has the named ones resolve first. It's proved that a player is never ruled to have given no order while an `always orders` line that the referee holds names one of the reactions. That it holds just that chain's lines, turn order, and which `orders` line is used, are only tested.
-- **Replacements.** It's proved that none applies twice to an event, or to what it turned that event into. Given which cards count as in play, those on offer are exactly the ones whose words fit the event, that haven't applied to it and that have uses left, and the event stands only if there's none. Which cards count while an effect is moving them, which replacement is picked, and carrying out its words, including where its damage comes from, are only tested.
-- **Reactions.** It's proved that each reaction that becomes pending is to an event that was ruled to have happened, and that no ability reacts to an event more often than it happened. Once an event is replaced, only the replacement's results are recorded for cards to react to. For a recorded event, and given which cards count as in play, each reaction that fits is found once, and no other. For an event that's no part of a replacement, it's proved that those are the cards in play just before or just after its effect. Which cards count for each of a replacement's effects, that all the reactions found go on to become pending, and what an event does to the table apart from its counters, are only tested.
+- **Order.** It's proved that what resolves is the newest pending effect, and that taking a card off the stack leaves the other effects in order. A player is never ruled to have given no order while an `always orders` line that's in force names one of the reactions. Which lines are in force, and the order in which simultaneous reactions become pending, are only tested. Of that order, just the sorting by a given list of names is proved.
+- **Replacements.** It's proved that none applies twice to an event, or to what it turned that event into. Those on offer are exactly the ones whose words fit the event, that haven't applied to it and that have uses left, and the event stands only if there's none. Which replacement is picked, and carrying out its words, including where its damage comes from, are only tested.
+- **Reactions.** It's proved that each reaction that becomes pending is to an event that was ruled to have happened, and that no ability reacts to an event more often than it happened. Once an event is replaced, only the replacement's results are recorded for cards to react to. Each reaction that fits a recorded event is found once, and no other. Unless a replacement made the event, the cards that count as in play are those that were there just before or just after its effect. That all the reactions found go on to become pending, and what an event does to the table apart from its counters, are only tested.
 - **Targets.** It's proved that a description picks out what a separate definition says it should, and that the check at resolution keeps exactly the targets that haven't moved and still fit. An effect's words for any other target stand for nothing, and an effect with no target left causes no event. A move that plays a card is never accepted with that card as a target. That legal moves are accepted, which `aims` line is used, and losing track of a card that isn't a target, are only tested.
 - **Places.** It's proved that each card is in exactly one pile, once, and that a game makes and loses no card and changes no owner. Between steps, a card is on the stack exactly when the effect of playing it is pending, and none is left there once every chain has settled. If the rulings stop partway through a step, the card that was being paid for or resolved may still be on the stack.
 - **Counters.** It's proved that nobody has fewer than 0, and that a card that isn't in play has none. They change only because their card moves, or by an event that's ruled to have happened, and by its amount. Removing takes as many as were asked for, or else all that there are. An event's description goes by the counters that there were when the event was checked for replacements. That this is just before it happens, and whether there are enough to pay a cost, are only tested.
-- **Limits.** It's proved that in one chain, no reaction is ruled to become pending, and no replacement to apply, more often than its limit allows. A chain begins with all the uses, and only those two things take one away. That a reaction with uses left isn't stopped, and where `has reached its limit` is ruled, are only tested.
-- **Repeats.** It's proved that a position holds every card's zone, damage and tapping, each deck's order, all the steering counters, the uses that are left and the effect that's about to resolve. The names that are found to steer are exactly those that the rule above gives for the starting table. A repeat is only called endless if that position was seen before, nobody has less life or fewer counters, and the effect beneath is still waiting. That no choice has been used up since, that such a chain really can't end, whether by its counters, a limit or otherwise, which position is named, and that every repeat is flagged, are only tested.
+- **Limits.** It's proved that in one chain, no reaction is ruled to become pending, and no replacement to apply, more often than its limit allows. Once a chain has begun, only those two things take a use away. That each chain begins with all its uses, that a reaction with uses left isn't stopped, and where `has reached its limit` is ruled, are only tested.
+- **Repeats.** That every repeat is flagged, and that a chain that would end never gets `LOOP`, are only tested. What's proved is the comparison of positions. It finds a repeat endless only if it was shown that position before, nobody has less life or fewer counters, and the older effect just beneath is still waiting. A position holds every card's zone, damage and tapping, each deck's order, the steering counters, the uses that are left and the effect that's about to resolve. The names that steer are exactly those that the rule above gives. That the comparison is shown the game as it stands, including the choices and uses that are left, that only an endless repeat stops the rulings, and which position is named, are only tested.
 - **Checked at run time:** that no effect or cost plays a card, which the proof about the stack relies on, that no event's amount is below 0, and that an impossible event is never applied.
 - **Also only tested:** amounts, costs, lethal damage, losing, reading the files and the wording of the rulings.
 
-Besides worked examples, the tests have 3,500 random games. 500 are full of replacements, 1,000 are made to loop and 1,000 use the whole language. Half of those last two kinds have counters. Another 1,000, of all those kinds, have limits. Each is played again by a second, plain referee (src/model.tests) that doesn't look for repeats, and the two have to agree on its first 400 moves, events and reactions, and on the final table if it ends by then. Both follow NOTES.md, so they'd share a mistake in it. The rulings of 700 of the games are also replayed with real piles of cards. The looping games are also played out with no check for repeats, to see that they're called endless only if they don't end. Other random tests check that effects do the same in a replacement as in an action and that cards react to them the same, and that adding the line which the command asks for changes no earlier ruling.
+Besides worked examples, the tests have 3,500 random games. 500 are full of replacements, 1,000 are made to loop and 1,000 use the whole language. Half of those last two kinds have counters. Another 1,000, of all those kinds, have limits. Each is played again by a second, plain referee (src/model.tests) that doesn't look for repeats, and the two have to agree on its first 400 moves, events and reactions, and on the final table if it ends by then. Both follow NOTES.md, so they'd share a mistake in it. The rulings of 700 of the games are also replayed with real piles of cards. The looping games are also played out with no check for repeats, to see that they're called endless only if they don't end. Other random tests check that effects do the same in a replacement as in an action, and that cards react to them the same. They miss the cases in REVIEWS.md, where a replacement moves the card that its event was about. Random tests also check that adding the line which the command asks for changes no earlier ruling.
 
 NOTES.md has the smaller rules, and any question that is still open.
