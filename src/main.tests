@@ -1201,3 +1201,99 @@ test "each copy of a replacement has its own limit" with scenarios {
     """
   expect_report(game, expected)
 }
+
+test "a combination that's played in response is flagged after one go" with scenarios {
+  game = """
+    card Altar (relic)
+      action (sacrifice a creature): deal 1 damage to target player
+    card Phoenix (creature, health 1)
+      when this dies: return this to play
+    card Bolt (spell)
+      action: deal 3 damage to target creature or player
+    player Ana (life 20)
+      play: Altar, Phoenix
+    player Ben (life 20)
+      hand: Bolt
+    choices
+      Ben plays Bolt targeting Ana
+      Ana responds with Altar sacrificing Phoenix targeting Ben
+    """
+  expected = """
+    Chain 1
+      1. Ben plays Bolt.
+         Bolt goes from hand to the stack.
+         #1 Bolt is pending, targeting Ana.
+      2. Ana responds with Altar.
+         Phoenix dies.
+         #2 Altar is pending, targeting Ben.
+      3. There is 1 reaction.
+         Phoenix reacts because Phoenix dies.
+         #3 Phoenix is pending.
+      4. #3 Phoenix resolves, as the newest of 3 pending effects.
+         Phoenix enters play.
+      5. #2 Altar resolves, as the newest of 2 pending effects.
+         Ben is still a legal target.
+         Ben takes 1 damage (life 19).
+      !! REPEAT of the position before step 2, with 1 less life for Ben. The players' choices brought it back.
+      6. #1 Bolt resolves.
+         Ana is still a legal target.
+         Ana takes 3 damage (life 17).
+         Bolt goes to the discard.
+
+    Nothing is left pending.
+
+    Table
+      Ana (life 17)
+        play: Altar, Phoenix
+      Ben (life 19)
+        discard: Bolt
+    """
+  expect_report(game, expected, exit_code: 1)
+}
+
+test "stacked responses are flagged before they win the game" with scenarios {
+  game = """
+    card Altar (relic)
+      action (sacrifice a creature): deal 1 damage to target player
+    card Ghost (creature, health 1)
+      if this would die: nothing happens instead
+    player Ana (life 20)
+      play: Altar, Ghost
+    player Ben (life 3)
+    choices
+      Ana uses Altar sacrificing Ghost targeting Ben
+      Ana responds with Altar sacrificing Ghost targeting Ben
+      Ana responds with Altar sacrificing Ghost targeting Ben
+    """
+  expected = """
+    Chain 1
+      1. Ana uses Altar.
+         Ghost would die, but Ghost replaces that. Cards only react to what happens instead.
+         #1 Altar is pending, targeting Ben.
+      2. Ana responds with Altar.
+         Ghost would die, but Ghost replaces that. Cards only react to what happens instead.
+         #2 Altar is pending, targeting Ben.
+      !! REPEAT of the position before step 2, with 1 more pending effect. The players' choices brought it back.
+      3. Ana responds with Altar.
+         Ghost would die, but Ghost replaces that. Cards only react to what happens instead.
+         #3 Altar is pending, targeting Ben.
+      !! REPEAT of the position before step 3, with 1 more pending effect. The players' choices brought it back.
+      4. #3 Altar resolves, as the newest of 3 pending effects.
+         Ben is still a legal target.
+         Ben takes 1 damage (life 2).
+      5. #2 Altar resolves, as the newest of 2 pending effects.
+         Ben is still a legal target.
+         Ben takes 1 damage (life 1).
+      6. #1 Altar resolves.
+         Ben is still a legal target.
+         Ben takes 1 damage (life 0).
+
+    The game ends, with no life left for Ben.
+
+    Table
+      Ana (life 20)
+        play: Altar, Ghost
+      Ben (life 0)
+    """
+  expect_report(game, expected, exit_code: 1)
+}
