@@ -1,7 +1,7 @@
 // Compares the referee with the plain one in model.tests, ruling by ruling.
 import ./cards
 import ./model { Ending, Entry, Model, Piece }
-import ./random_games { counter_game, random_game, with_limits }
+import ./random_games { counter_game, random_game, response_game, with_limits }
 import ./referee
 import ./rulings { Ruling, Stop }
 import ./same_words { bomb_game }
@@ -37,12 +37,39 @@ fn ending_for(stop: Stop?) -> Ending {
   }
 }
 
+// Wherever the model is back in a position from before a response, a repeat has to have been
+// flagged since that response. One that was made with more pending doesn't count, since a position
+// isn't flagged again as the effects that piled up resolve.
+fn expect_flags(rulings: [Ruling], model: Model) {
+  var logged = 0, flags = List<Int>()
+  for ruling in rulings {
+    if ruling is :repeat(_) { flags.push(logged) }
+    if entry_for(ruling) is not none { logged += 1 }
+  }
+
+  for index, now in model.chances {
+    response = model.chances[..index].last_where(
+      each => each.is_taken and each.older.size <= now.older.size
+    ) else continue
+    is_back = model.chances.any(earlier => {
+      earlier.logged <= response.logged
+        and now.older.first_items(earlier.older.size) == earlier.older
+        and earlier.position == now.position
+    })
+
+    if is_back and now.logged <= logged {
+      expect flags.any(flag => response.logged < flag <= now.logged)
+    }
+  }
+}
+
 fn expect_agreement(situation: Situation) {
   outcome = referee.rule(situation.board, situation.chains, 5000)
   entries = outcome.game.journal.rulings.filter_map(ruling => entry_for(ruling))
   var model = Model.new(situation.board)
   ending = model.play(situation.chains)
   expect entries.first_items(model.log.size) == model.log.first_items(entries.size)
+  expect_flags(outcome.game.journal.rulings, model)
 
   // Where the model gave up, the referee got at least as far, unless it saw a loop.
   if ending is :goes_on {
@@ -113,4 +140,10 @@ test "the referee agrees with the model on limits over several chains" {
   for situation in wide_games(each(0..400), has_counters: true, has_limits: true) {
     expect_agreement(situation)
   }
+}
+
+test "the referee agrees with the model on games that are full of responses" {
+  seed = each(0..500)
+  text = each(response_game(seed), with_limits(response_game(seed), seed))
+  expect_agreement(read_situation(words.sections("f", text)))
 }

@@ -1,6 +1,6 @@
 // A second, plain referee, which follows the rules in README.md and NOTES.md. It's given the cards
-// and choices as they were read, and calls none of the code that rules on them. It doesn't look for
-// repeats. Keep it apart from that code, or one slip would change both.
+// and choices as they were read, and calls none of the code that rules on them. It notes positions,
+// but doesn't look for repeats. Keep it apart from that code, or one slip would change both.
 import ./board { Board, CardId, PlayerId, Thing }
 import ./cards { Ability, Amount, Cost, Filter, Mention, Pattern, Verb, Who, Zone }
 import ./choices { AbilityName, Answer, Chain, Decision, Move }
@@ -30,11 +30,31 @@ data Deed {
 
 // An effect. A card that moves is rubbed out of those that are waiting.
 data Job {
+  made_at: Int = 0,  // The size of the log, which tells one pending effect from another.
   card: CardId,
   index: Int? = none,  // This is none for a card that's entering play.
   is_played: Bool = false,
   named: Map<Mention, Thing> = Map(),
   deed: Deed? = none,
+}
+
+// All that has to be the same in a repeat, and more: no counters at all may differ.
+pub data Position {
+  pieces: Map<CardId, Piece>,
+  decks: List<CardId>,
+  counters: Map<(Thing, Text), Int>,
+  limited_uses: Map<AbilityId, Int>,
+  newest: (CardId, Int?),
+  named: Map<Mention, Thing>,
+  cause: (Thing, Int)?,
+}
+
+// A point at which a player may respond, or else the newest effect resolves.
+pub data Chance {
+  position: Position,
+  older: List<Int>,  // The other pending effects.
+  logged: Int,       // The size of the log.
+  is_taken: Bool,
 }
 
 pub type Model {
@@ -44,6 +64,7 @@ pub type Model {
   pub readonly lives: Map<PlayerId, Int> = Map(),
   pub readonly counters: Map<(Thing, Text), Int> = Map(),
   pub readonly log: List<Entry> = [],
+  pub readonly chances: List<Chance> = [],
   moved: List<Thing> = [],  // Each move so far, by its card.
   pending: List<Job> = [],
   triggered: List<Job> = [],
@@ -426,15 +447,21 @@ fn Model.at_once(
   }
 }
 
+// What an effect's words stand for, without the targets that no longer fit.
+fn Model.still_named(self, job: Job) -> Map<Mention, Thing> {
+  index = job.index else return job.named
+  filters = @ability(AbilityId { card: job.card, index }).targets
+  job.named.filter(
+    (mention, thing) => not (mention is :target(at) and not @fits(filters[at], job.card, thing))
+  )
+}
+
 fn Model.resolve(edit self, take job: Job) {
   @note(:resolves(job.card))
   index = job.index else return @at_once(:to_play, [:card(job.card)], 1, job.card)
   id = AbilityId { card: job.card, index }
   ability = @ability(id)
-  job.named.retain(
-    (mention, thing) => not (mention is :target(at)
-      and not @fits(ability.targets[at], id.card, thing))
-  )
+  job.named = @still_named(job)
   if ability.targets.size > 0 and not job.named.keys().any(mention => mention is :target(_)) {
     return
   }
@@ -506,6 +533,7 @@ fn Model.make_move(edit self, move: Move) {
   for index, thing in move.targets { job.named[:target(index)] = thing }
 
   @note(:moves(card))
+  job.made_at = @log.size
   @pending.push(job)
   if is_played { @at_once(:play, [:card(card)], 1, card) }
   for (verb, subject, amount, name) in bill { @at_once(verb, [subject], amount, card, name) }
@@ -529,6 +557,7 @@ fn Model.bury_the_dead(edit self) {
 fn Model.aim(edit self, take job: Job) {
   id = AbilityId { card: job.card, index: job.index else panic("it's a reaction") }
   @note(:reacts(id))
+  job.made_at = @log.size
   if @is_at_limit(id) { return @note(:at_limit(id)) }
 
   filters = @ability(id).targets
@@ -595,6 +624,26 @@ fn Model.react(edit self, player: PlayerId) {
   for job in unnamed + named { @aim(job) }
 }
 
+fn Model.note_chance(edit self, newest: Job, is_taken: Bool) {
+  var limited_uses = Map<AbilityId, Int>()
+  for id in @used_in_chain {
+    if @ability(id).limit is not none { limited_uses.increment(id) }
+  }
+
+  position = Position {
+    pieces: @pieces,
+    decks: @order.filter(id => @pieces[id].zone is :deck),
+    counters: @counters.filter((_, count) => count != 0),
+    limited_uses,
+    newest: (newest.card, newest.index),
+    named: @still_named(newest),
+    cause: newest.deed.map(deed => (deed.subject, deed.amount)),
+  }
+
+  older = @pending[..@pending.size - 1].map(job => job.made_at)
+  @chances.push(Chance { position, older, logged: @log.size, is_taken })
+}
+
 fn Model.run_chain(edit self, chain: Chain) {
   @answers = chain.answers
   @used_in_chain.clear()
@@ -606,8 +655,10 @@ fn Model.run_chain(edit self, chain: Chain) {
     @triggered.clear()
 
     newest = copy @pending.last() else break
-    if responses.first() is some(next)
-        and not (next.to is some(name) and not is_named(name, newest.card, newest.index)) {
+    is_due = responses.first() is some(next)
+      and not (next.to is some(name) and not is_named(name, newest.card, newest.index))
+    @note_chance(newest, is_due)
+    if is_due {
       @make_move(responses.remove(0).move)
       continue
     }

@@ -140,6 +140,47 @@ pub fn counter_game(seed: Int) -> Text {
     .replace("life 3", "life 3, 4 fuel counters")
 }
 
+// Most of these can be undone by another.
+const reversible_effects: List<Text> = [
+  "gain 1 life",
+  "each opponent loses 1 life",
+  "tap each creature",
+  "untap each creature",
+  "destroy each creature",
+  "return each creature in discard to play",
+  "put a fuel counter on you",
+  "remove a fuel counter from you",
+]
+
+const reversible_events: List<Text> = [
+  "you gain life",
+  "a creature is tapped",
+  "a creature dies",
+  "you get fuel counters",
+]
+
+// Actions that cost nothing, used again and again in response to each other and to reactions.
+pub fn response_game(seed: Int) -> Text {
+  var rng = random.new(seed), designs = "card Bear (creature)"
+  names: List<Text> = ["A", "B", "C"]
+  for name in names {
+    designs.add("\ncard {name}\n  action: {pick(edit rng, reversible_effects)}")
+    if rng.below(2) == 0 { continue }
+    designs.add(
+      "\n  when {pick(edit rng, reversible_events)}: {pick(edit rng, reversible_effects)}"
+    )
+  }
+
+  var moves: List<Text> = ["Ana uses A"]
+  for _ in 0..=rng.below(6) {
+    to = pick(edit rng, ["", "", "", "to A ", "to A ", "to B "])
+    moves.push("Ana responds {to}with {pick(edit rng, names)}")
+  }
+
+  samples.duel(designs, "play: A, B, C, Bear", "hand:", moves)
+    .replace("life 3", "life 9, 2 fuel counters")
+}
+
 // Gives a limit of 1 to 3 to about half of a game's reactions and replacements.
 pub fn with_limits(game: Str, seed: Int) -> Text {
   var rng = random.new(seed), lines = List<Text>()

@@ -281,6 +281,42 @@ test "a position that has come back with more pending isn't flagged again as tha
   expect not printed.contains("1 more pending effect")
 }
 
+// Ana burns some fuel, and then responds in these ways.
+fn fuel_game(responses: [Str]) -> Text {
+  cards = """
+    card Tank
+      action: remove a fuel counter from this
+      action: put a fuel counter on this
+    card Well
+      action: gain 1 life
+    """
+  var moves: List<Text> = ["Ana uses Tank (ability 1)"]
+  for response in responses { moves.push("Ana responds {response}") }
+  samples.duel(cards, "play: Tank (2 fuel counters), Well", "hand:", moves)
+}
+
+test "a response doesn't make a position count again as what piled up on it resolves" {
+  printed = expect_rulings(fuel_game(["with Tank (ability 1)", "with Tank (ability 2)"]), [
+    "REPEAT of the position before step 2, with 1 more pending effect.",
+    "Nothing is left pending",
+  ])
+  expect printed.count("REPEAT") == 1
+}
+
+test "once what piled up has resolved, a response that brings the position back is flagged" {
+  text = fuel_game([
+    "with Well",
+    "with Tank (ability 1)",
+    "to Well with Well",
+    "to Tank with Tank (ability 2)",
+  ])
+  _ = expect_rulings(text, [
+    "REPEAT of the position before step 2, with 2 more pending effects.",
+    "Tank gets 1 fuel counter (now 2).\n  !! REPEAT of the position before step 2, with 2 more life",
+    "#1 Tank (ability 1) resolves",
+  ])
+}
+
 test "a loop of replaced deaths goes by the counters too" {
   (ability, ruling) = each(
     ("this would die: put an age counter on this", "1 more age counter on Lich. It will keep"),
