@@ -11,7 +11,7 @@ This was decided here. The designer should confirm it.
 3. A replaced event never triggers reactions in its original form. Each reaction is to an event that happened.
 4. Targets are checked again when an effect resolves, and it skips any that's no longer legal.
 5. Every card is in exactly one place at all times. It's on the stack exactly while its cost is being paid, or the effect of playing it is pending or resolving.
-6. A chain that repeats a position is flagged, and a chain that would end is never called endless.
+6. A chain that repeats a position is flagged, also if a response brings it back, and a chain that would end is never called endless.
 7. A player is never told that they gave no order while one of their `always orders` lines in that chain names a reaction that's being ordered.
 8. When a single event is replaced, cards react to the replacement's effects just as they would if an action had caused the same events.
 9. No effect's amount is below 0, though a life total can be.
@@ -59,7 +59,7 @@ This was decided here. The designer should confirm it.
 - An effect's plain `this` may end with `with`, as in `destroy this with 3 doom counters`. The effect skips the card if it doesn't have the counters, and still loses track of it if it has moved.
 - When one effect causes several events, each one's description goes by the counters that the earlier ones left. So one shield counter stops only the first of two draws.
 - A cost in counters is legal if there were enough beforehand, even if an earlier cost then moves the card. It takes as many as are still there.
-- A position that has come back with more effects pending isn't flagged again as those resolve, unless it has gained counters.
+- A position that has come back with more effects pending isn't flagged again as those resolve, unless it has gained counters. That holds even if they're responded to. Once they've resolved, a response that brings it back is flagged.
 - Counters' names are sorted by their characters' codes, so `+1/+1` comes before `age`, and an accented letter after `z`.
 - A limit of 1 may also be written `(1 times each chain)`. There's no `twice`.
 - A replacement that has already applied to an event is only ruled unable to apply again, even if that was its last use. One that had no uses left is ruled to have reached its limit for each form of the event that it fits.

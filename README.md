@@ -91,7 +91,7 @@ List the players in turn order, beginning with the active one. Below each go any
 Responses are made in the order that they're written. The last four wait until their question comes up, and are used once, or all through the chain if you write `Ben always aims …`. If no `orders` line has all its names reacting, the `always orders` line that covers the most is used. If a target or a `you may` needs an answer, the command stops and shows the line to add. If no order is given, it picks one and says so.
 
 ## Repeats
-A position repeats when every card is as it was, and the same effect is about to resolve or nothing is pending. Life totals may differ, and more effects may have piled up.
+A position repeats when every card is as it was, and the same effect is about to resolve or nothing is pending. Life totals may differ, and more effects may have piled up. The position just before a response counts like any other, with the newest effect as the one that's about to resolve. If it's a repeat, it's flagged before the response's step.
 
 Every card and player has to have the same counters too, except that they may have more, but never fewer, of a name that can't steer a chain. A name can steer one if any card on the table, in any pile, has it in a description or a `remove` effect. In a cost, only a name after `with no` counts, since more of it makes the cost impossible to pay. The name after `gets` or `loses` doesn't count.
 

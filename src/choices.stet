@@ -123,10 +123,9 @@ pub fn Script.closest_order(self, player: PlayerId, reacted: Set<AbilityId>) -> 
 }
 
 // Returns the next response, if it's due now that `newest` is about to resolve.
-pub fn Script.take_response(edit self, newest: Origin?) -> Move? {
-  origin = try newest
+pub fn Script.take_response(edit self, newest: Origin) -> Move? {
   next = try @responses.first()
-  if next.to is some(name) and not name.covers_origin(origin) { return none }
+  if next.to is some(name) and not name.covers_origin(newest) { return none }
   @used += 1
   @responses.remove(0).move
 }

@@ -98,14 +98,17 @@ fn Referee.run_chain(edit self, chain: Chain) {
 
     @check_life_and_damage()
     @make_reactions_pending()
-    if @game.script.take_response(@game.stack.items.last()?.effect.origin) is some(move) {
-      @make_move(move)
-      continue
-    }
+    newest = @game.stack.items.last()?.effect.origin else break
 
-    if @game.stack.items.is_empty() { break }
+    // This comes before a response is used up, or a position that the response brings back would
+    // seem to come back by itself.
     flag_repeat(edit @game, edit @watch)
-    @game.resolve_newest()
+    if @game.script.take_response(newest) is some(move) {
+      @watch.note_response(@game.stack)
+      @make_move(move)
+    } else {
+      @game.resolve_newest()
+    }
   }
 
   // The chain is over, so what it used up is no part of the position that it leaves.

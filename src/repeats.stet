@@ -95,9 +95,16 @@ pub data Repeat {
   had_options: Bool,
 }
 
-// `spare` has the counters that can't steer a chain, and `beneath` is the number of the pending
-// effect just below the newest.
-data Visit { progress: Progress, lives: List<Int>, spare: List<Tally>, depth: Int, beneath: Int? }
+// `spare` has the counters that can't steer a chain, `beneath` is the number of the pending effect
+// just below the newest, and `responses` is how many had been made.
+data Visit {
+  progress: Progress,
+  lives: List<Int>,
+  spare: List<Tally>,
+  depth: Int,
+  beneath: Int?,
+  responses: Int,
+}
 
 // Whether nothing has resolved that was beneath the newest effect.
 fn Visit.is_open(self, stack: Stack) -> Bool {
@@ -114,6 +121,7 @@ pub type Watch {
   steering: Frozen<Set<Text>>,
   visits: Map<Position, List<Visit>> = Map(),
   flagged: Set<(Outlook, Int)> = Set(),
+  response_depths: List<Int> = [],  // For each response so far, how many effects were pending.
 }
   claim every method { identical(@steering, old @steering) }
 
@@ -130,8 +138,11 @@ pub fn Watch.fresh(self) -> Watch {
   Watch { steering: @steering }
 }
 
-// Call this just before an effect resolves, or with nothing pending. Every step of a loop is a
-// repeat, so only the first since a player's last choice is returned.
+// Call this just before a response is made.
+pub fn Watch.note_response(edit self, stack: Stack) { @response_depths.push(stack.items.size) }
+
+// Call this just before an effect resolves or is responded to, or with nothing pending. Every step
+// of a loop is a repeat, so only the first since a player's last choice is returned.
 pub fn Watch.visit(
   edit self,
   board: Board,
@@ -181,11 +192,12 @@ pub fn Watch.visit(
     spare: tallies.filter(tally => not @steering.has(tally.name)),
     depth,
     beneath: number_beneath(stack, depth),
+    responses: @response_depths.size,
   }
 
   position = Position.new(board, stack, uses_left, tallies, @steering.value)
   edit visits = @visits.get_or_insert(position, [])
-  latest = latest_repeated(edit visits, now, board, stack)
+  latest = latest_repeated(edit visits, now, board, stack, @response_depths)
   visits.push(now)
 
   repeat = compare(try latest, now)
@@ -196,7 +208,13 @@ pub fn Watch.visit(
 }
 
 // Returns the latest of a position's visits that `now` repeats, and forgets those that are over.
-fn latest_repeated(edit visits: List<Visit>, now: Visit, board: Board, stack: Stack) -> Visit? {
+fn latest_repeated(
+  edit visits: List<Visit>,
+  now: Visit,
+  board: Board,
+  stack: Stack,
+  response_depths: [Int],
+) -> Visit? {
   claim every visit in visits { (old visits).has(visit) }
   claim if result is some(latest) {
     (old visits).has(latest)
@@ -206,13 +224,16 @@ fn latest_repeated(edit visits: List<Visit>, now: Visit, board: Board, stack: St
 
   var is_running_down = false
   while visits.last() is some(last) and not last.is_open(stack) {
-    if last.spare == now.spare { is_running_down = true }
+    is_running_down = is_running_down
+      or (last.spare == now.spare
+        and response_depths[last.responses..].all(depth => depth > now.depth))
     _ = visits.pop()
   }
 
   latest = try visits.last_where(visit => visit.is_open(stack) and visit.has_spent_nothing(board))
 
-  // That visit has come back once already with just these counters, when more was pending.
+  // That visit has come back once already with just these counters, when more was pending. Any
+  // response since then was to those other effects.
   if is_running_down and latest.spare == now.spare { none } else { latest }
 }
 
