@@ -1297,3 +1297,85 @@ test "stacked responses are flagged before they win the game" with scenarios {
     """
   expect_report(game, expected, exit_code: 1)
 }
+
+test "a card that a replacement brings into play replaces its next effect" with scenarios {
+  game = """
+    card Gate (relic)
+      if a creature would enter play: return it to play; deal 2 damage to each player instead
+    card Guardian (creature, health 5)
+      if you would take damage: nothing happens instead
+    player Ana (life 2)
+      hand: Guardian
+    player Ben (life 20)
+      play: Gate
+    choices
+      Ana plays Guardian
+    """
+  expected = """
+    Chain 1
+      1. Ana plays Guardian.
+         Guardian goes from hand to the stack.
+         #1 Guardian is pending.
+      2. #1 Guardian resolves.
+         Guardian would enter play, but Gate replaces that. Cards only react to what happens instead.
+         Gate can't apply to the same event again.
+         Guardian enters play.
+         Ana would take 2 damage, but Guardian replaces that. Cards only react to what happens instead.
+         Ben takes 2 damage (life 18).
+
+    Nothing is left pending.
+
+    Table
+      Ana (life 2)
+        play: Guardian
+      Ben (life 18)
+        play: Gate
+    """
+  expect_report(game, expected)
+}
+
+test "a card that a replacement exiles only goes on replacing for the other cards" with scenarios {
+  game = """
+    card Guardian (creature, health 5)
+      if you would take damage: nothing happens instead
+    card Bear (creature, health 2)
+    card Pit (relic)
+      if a creature would die: exile it; deal 2 damage to its owner instead
+    card Wrath (spell)
+      action: destroy each creature
+    player Ana (life 20)
+      play: Pit
+      hand: Wrath
+    player Ben (life 20)
+      play: Bear, Guardian, Bear
+    choices
+      Ana plays Wrath
+    """
+  expected = """
+    Chain 1
+      1. Ana plays Wrath.
+         Wrath goes from hand to the stack.
+         #1 Wrath is pending.
+      2. #1 Wrath resolves.
+         Bear 1 would die, but Pit replaces that. Cards only react to what happens instead.
+         Bear 1 is exiled.
+         Ben would take 2 damage, but Guardian replaces that. Cards only react to what happens instead.
+         Guardian would die, but Pit replaces that. Cards only react to what happens instead.
+         Guardian is exiled.
+         Ben takes 2 damage (life 18).
+         Bear 2 would die, but Pit replaces that. Cards only react to what happens instead.
+         Bear 2 is exiled.
+         Ben would take 2 damage, but Guardian replaces that. Cards only react to what happens instead.
+         Wrath goes to the discard.
+
+    Nothing is left pending.
+
+    Table
+      Ana (life 20)
+        play: Pit
+        discard: Wrath
+      Ben (life 18)
+        exile: Bear 1, Guardian, Bear 2
+    """
+  expect_report(game, expected)
+}
