@@ -4,7 +4,7 @@ import ./model { Ending, Entry, Model, Piece }
 import ./random_games { counter_game, random_game, response_game, with_limits }
 import ./referee
 import ./rulings { Ruling, Stop }
-import ./same_words { bomb_game }
+import ./same_words { bomb_game, keg_game }
 import ./situation { Situation, read_situation }
 import ./wide_games { wide_games }
 import ./words
@@ -100,6 +100,10 @@ test "the referee agrees with the model on games that loop with counters" {
 
 test "the referee agrees with the model on games that are full of replacements" {
   expect_agreement(read_situation(words.sections("f", bomb_game(each(0..500), has_fuse: true))))
+}
+
+test "the referee agrees with the model on replacements that move each other's cards" {
+  expect_agreement(read_situation(words.sections("f", keg_game(each(0..500), is_replaced: true))))
 }
 
 test "the referee agrees with the model on games that use the whole language" {

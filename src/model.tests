@@ -287,8 +287,15 @@ data Done {
   lost: List<Thing> = [],               // The cards that a replacement's later effect has moved.
 }
 
-// What one instruction has done so far, and whether each card that's being acted on began in play.
-data Round { began_in_play: Map<CardId, Bool>, deeds: List<Done> = [] }
+// What one instruction has done so far. `began_in_play` has a map for it and for each replacement's
+// effect that's under way, with whether the cards that it acts on began in play. One that enters or
+// leaves play is rubbed out of them all, and each map is put back for its effect's next event.
+data Round { began_in_play: List<Map<CardId, Bool>> = [], deeds: List<Done> = [] }
+
+fn Model.are_in_play(self, things: [Thing]) -> Map<CardId, Bool> {
+  cards = things.filter_map(thing => if thing is :card(id) { id } else { none })
+  Map.of(cards, id => (id, @is_in_play(id)))
+}
 
 // How things stand before or after one effect of a replacement.
 data Pause { in_play: List<CardId>, deeds: Int, moves: Int }
@@ -325,7 +332,8 @@ fn Model.replacer(edit self, deed: Deed, used: [AbilityId], round: Round) -> Abi
   var ids = List<AbilityId>()
   for card, _ in @pieces {
     for index, ability in @start.cards[card].design.abilities {
-      is_active = round.began_in_play.get(card) else @is_in_play(card)
+      is_active =
+        round.began_in_play.filter_map(began => began.get(card)).last() else @is_in_play(card)
       if ability.role is :replacement(pattern) and @notices(pattern, card, is_active, deed) {
         ids.push(AbilityId { card, index })
       }
@@ -356,6 +364,7 @@ fn Model.attempt(
   source: CardId,
   counter: Text,
   used: [AbilityId],
+  began: Map<CardId, Bool>,
   edit round: Round,
 ) {
   was_in_play = subject is :card(id) and @is_in_play(id)
@@ -377,8 +386,14 @@ fn Model.attempt(
   for _ in 0..times {
     if not @is_possible(deed) { return }
     deed.counters = @counters
+    round.began_in_play.truncate(used.size)
+    round.began_in_play.push(began)
     id = @replacer(deed, used, round) else {
       @carry_out(deed)
+      if subject is :card(card) and @is_in_play(card) != was_in_play {
+        for edit cards in round.began_in_play { cards.retain((each, _) => each != card) }
+      }
+
       round.deeds.push(Done { deed, moves: @moved.size })
       continue
     }
@@ -390,11 +405,7 @@ fn Model.attempt(
     for step in @ability(id).instructions {
       from = if verb is :damage and step.verb is :damage { source } else { id.card }
       things = @subjects(job, step.who)
-      outer = copy round.began_in_play
-      for thing in things {
-        if thing is :card(card) { round.began_in_play[card] = @is_in_play(card) }
-      }
-
+      acted_on = @are_in_play(things)
       for thing in things {
         @attempt(
           step.verb,
@@ -403,11 +414,11 @@ fn Model.attempt(
           from,
           step.counter,
           used + [id],
+          acted_on,
           edit round,
         )
       }
 
-      round.began_in_play = outer
       pauses.push(@pause(round))
     }
 
@@ -424,10 +435,10 @@ fn Model.at_once(
   counter: Text = "",
 ) {
   earlier = copy @pieces
-  acted_on = subjects.filter_map(thing => if thing is :card(id) { id } else { none })
-  var round = Round { began_in_play: Map.of(acted_on, id => (id, @is_in_play(id))) }
+  began = @are_in_play(subjects)
+  var round = Round {}
   for subject in subjects {
-    @attempt(verb, subject, amount, source, counter, [], edit round)
+    @attempt(verb, subject, amount, source, counter, [], began, edit round)
   }
 
   for done in round.deeds {

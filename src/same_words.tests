@@ -67,6 +67,57 @@ pub fn bomb_game(seed: Int, has_fuse: Bool) -> Text {
   duel(designs, "play: Bomb, Net, A, B\n  hand: Fuse", "play: C\n  discard: D", ["Ana uses Bomb"])
 }
 
+// Each is where the Keg begins, an event that only the Bomb's action causes, and that action.
+const sparks: List<(Text, Text, Text)> = [
+  ("play", "get spark counters", "put a spark counter on each keg"),
+  ("hand", "be discarded", "discard each keg"),
+]
+
+// Effects that move a card into or out of play, or that show whether its replacements work.
+const keg_effects: List<Text> = [
+  "exile each keg",
+  "destroy each creature",
+  "return each keg in hand to play",
+  "return each creature in exile to play",
+  "return each creature in discard to play",
+  "tap each creature",
+  "each player gains 1 life",
+  "draw 2 cards",
+]
+
+const keg_threats: List<Text> = [
+  "a player would gain life",
+  "a player would draw a card",
+  "a creature would be tapped",
+  "a creature would leave play",
+  "a creature would enter play",
+]
+
+// Like `bomb_game`, but the replaced event is about the Keg, which has replacements of its own and
+// is often moved by what happens instead.
+pub fn keg_game(seed: Int, is_replaced: Bool) -> Text {
+  var rng = random.new(seed)
+  (pile, event, spark) = pick(edit rng, sparks)
+  var effects = List<Text>()
+  for _ in 0..4 { effects.push(pick(edit rng, keg_effects)) }
+  var designs = """
+    card Bomb
+      action: {if is_replaced { spark } else { effects.join("; ") }}
+      if a keg would {event}: {effects.join("; ")} instead
+    card Filler
+    """
+  for heading in ["Keg (keg, creature)", "A (creature)", "B (creature)"] {
+    designs.add("\ncard {heading}")
+    for _ in 0..2 {
+      instead = "{pick(edit rng, keg_effects)}; {pick(edit rng, keg_effects)}"
+      designs.add("\n  if {pick(edit rng, keg_threats)} (3 times each chain): {instead} instead")
+    }
+  }
+
+  ana = "play: Bomb, A\n  {pile}: Keg\n  deck: Filler, Filler, Filler"
+  duel(designs, ana, "play: B", ["Ana uses Bomb"])
+}
+
 // What happened, who reacted to it, and which cards they lost track of.
 fn story_of(text: Str) -> List<Text> {
   game = outcome_of(text).game
@@ -81,4 +132,20 @@ fn story_of(text: Str) -> List<Text> {
 test "effects do the same in a replacement as in an action, and cards react to them the same" {
   seed = each(0..500)
   expect story_of(bomb_game(seed, has_fuse: true)) == story_of(bomb_game(seed, has_fuse: false))
+}
+
+// Each replacement that applied, and its event.
+fn replacements_in(text: Str) -> List<Text> {
+  game = outcome_of(text).game
+  game.journal.rulings.filter_map(ruling => match ruling {
+    :replaced(event, id, _) => "{id} replaces {event.verb} {game.board.name(event.subject)}"
+    else => none
+  })
+}
+
+test "replacements apply to what a replacement does as to an action, even if it moves their card" {
+  seed = each(0..500)
+  (replaced, direct) = (keg_game(seed, is_replaced: true), keg_game(seed, is_replaced: false))
+  expect replacements_in(replaced)[1..] == replacements_in(direct)
+  expect story_of(replaced) == story_of(direct)
 }
