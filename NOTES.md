@@ -13,7 +13,7 @@ This was decided here. The designer should confirm it.
 5. Every card is in exactly one place at all times. It's on the stack exactly while its cost is being paid, or the effect of playing it is pending or resolving.
 6. A chain that repeats a position is flagged, also if a response brings it back, and a chain that would end is never called endless.
 7. A player is never told that they gave no order while one of their `always orders` lines in that chain names a reaction that's being ordered.
-8. When a single event is replaced, cards react to the replacement's effects just as they would if an action had caused the same events.
+8. When a single event is replaced, cards react to the replacement's effects, and other replacements apply to them, just as they would if an action had caused the same events.
 9. No effect's amount is below 0, though a life total can be.
 10. Nobody has fewer than 0 counters of any name, and a card that isn't in play has none.
 11. Counters change only by an event that's ruled to have happened, and by its amount, or because their card moves.
@@ -43,7 +43,8 @@ This was decided here. The designer should confirm it.
 - If one replacement applies to several events at once, each application is its own replacement. So when `destroy each creature` is turned into exile, a creature's reaction to another's exile still finds its own card, in exile, however they're listed.
 - Where one replacement leads to another, what the second does is also part of that effect of the first. The innermost replacement that took the card into or out of play decides.
 - A reaction to a replacement's effect loses track of any card, including its own, that a later effect of the replacement moves.
-- A replacement stops working as soon as its card leaves play, unless that card is one of those being acted on at once. Cards that enter play together don't replace each other's arrival.
+- A replacement works from when its card enters play until it leaves. But for each event of an effect that acts on several cards at once, those cards count as being where they began. So cards that enter play together don't replace each other's arrival. If a replacement's effect acts on one of them too, then for that effect's events it counts as being where that effect found it.
+- Once a replacement, or one that it leads to, takes a card into or out of play, that card's replacements work for the rest of that application just as they would in an action.
 - An event that can't happen, such as a draw from an empty deck or 0 damage, is neither replaced nor reacted to. An empty deck doesn't lose the game.
 - Each card that's drawn is its own event, and doesn't count as returning to hand. A spell's going to the discard after it resolves isn't an event.
 - Damage that a replacement changes or redirects keeps its source. Damage that it makes from another kind of event comes from its own card.

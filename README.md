@@ -120,6 +120,6 @@ The proofs start from the cards and choices as they were read, and end before th
 - **Checked at run time:** that no effect or cost plays a card, which the proof about the stack relies on, that no event's amount is below 0, and that an impossible event is never applied.
 - **Also only tested:** amounts, costs, lethal damage, losing, reading the files and the wording of the rulings.
 
-Besides worked examples, the tests have 3,500 random games. 500 are full of replacements, 1,000 are made to loop and 1,000 use the whole language. Half of those last two kinds have counters. Another 1,000, of all those kinds, have limits. Each is played again by a second, plain referee (src/model.tests) that doesn't look for repeats, and the two have to agree on its first 400 moves, events and reactions, and on the final table if it ends by then. Both follow NOTES.md, so they'd share a mistake in it. The rulings of 700 of the games are also replayed with real piles of cards. The looping games are also played out with no check for repeats, to see that they're called endless only if they don't end. Other random tests check that effects do the same in a replacement as in an action, and that cards react to them the same. They miss the cases in REVIEWS.md, where a replacement moves the card that its event was about. Random tests also check that adding the line which the command asks for changes no earlier ruling.
+Besides worked examples, the tests have 3,500 random games. 500 are full of replacements, 1,000 are made to loop and 1,000 use the whole language. Half of those last two kinds have counters. Another 1,000, of all those kinds, have limits. Each is played again by a second, plain referee (src/model.tests) that doesn't look for repeats, and the two have to agree on its first 400 moves, events and reactions, and on the final table if it ends by then. Both follow NOTES.md, so they'd share a mistake in it. The rulings of 700 of the games are also replayed with real piles of cards. The looping games are also played out with no check for repeats, to see that they're called endless only if they don't end. Other random tests check that effects do the same in a replacement as in an action, and that cards react to them and replace them the same, even if the replacement moves the card that its event was about. Random tests also check that adding the line which the command asks for changes no earlier ruling.
 
 NOTES.md has the smaller rules, and any question that is still open.

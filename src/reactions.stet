@@ -25,7 +25,7 @@ pub spec fn Occurrence.is_part_of_replacement(self) -> Bool { not @history.appli
 // replacement's effects follow each other.
 pub type Batch {
   was_in_play: List<Bool>,
-  timeline: Timeline,
+  pub readonly timeline: Timeline,
   pub readonly happened: List<Occurrence> = [],
 }
   claim @timeline.now() == @happened.size

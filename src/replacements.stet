@@ -2,6 +2,7 @@
 import ./board { Board, CardId, Thing }
 import ./effects { AbilityId, ability_ids }
 import ./events { CountersBefore, Event }
+import ./timeline { Timeline }
 import ./uses_left { UsesLeft }
 
 // The replacements that led to an event. Whatever replaces an event inherits its history.
@@ -18,12 +19,17 @@ pub fn History.followed_by(self, id: AbilityId) -> History {
   History { applied: @applied + [id] }
 }
 
+// Where a card was as an instruction began. While one of that instruction's events is being
+// replaced, `replaced_at` is the moment at which the replacement began.
+data Start { is_in_play: Bool, replaced_at: Int? = none }
+
 // The cards that are being acted on at once, by an instruction and by those that it stands in for.
-// They count as being where they began, so it doesn't matter which of them is handled first.
-pub type Sweep { began_in_play: Map<CardId, Bool> = Map() }
+// For each of its events they count as being where they began, until a replacement of that event
+// takes them into or out of play.
+pub type Sweep { starts: Map<CardId, Start> = Map() }
 
 pub fn Sweep.empty() -> Sweep {
-  claim result.began_in_play.is_empty()
+  claim result.starts.is_empty()
 
   Sweep {}
 }
@@ -31,30 +37,52 @@ pub fn Sweep.empty() -> Sweep {
 // Adds the subjects of an instruction that's about to begin.
 pub fn Sweep.including(self, board: Board, subjects: [Thing]) -> Sweep {
   claim every id: CardId {
-    result.began_in_play.get(id)
+    result.starts.get(id)
       == if subjects.has(:card(id)) {
-        board.cards.get(Int(id))?.zone == :play
+        Start { is_in_play: board.cards.get(Int(id))?.zone == :play }
       } else {
-        @began_in_play.get(id)
+        @starts.get(id)
       }
   }
 
   var wider = copy self
   for subject in subjects {
-    if subject is :card(id) { wider.began_in_play[id] = board.cards[id].zone is :play }
+    if subject is :card(id) {
+      wider.starts[id] = Start { is_in_play: board.cards[id].zone is :play }
+    }
   }
 
   wider
 }
 
+// The same cards, for a replacement that begins at `moment`.
+pub fn Sweep.for_replacement(self, moment: Int) -> Sweep {
+  var inner = copy self
+  for _, edit start in inner.starts { start.replaced_at = start.replaced_at else moment }
+  inner
+}
+
 // For each card, whether its replacements work.
-pub fn Sweep.replacing_cards(self, board: Board) -> List<Bool> {
+pub fn Sweep.replacing_cards(self, board: Board, timeline: Timeline) -> List<Bool> {
   claim result.size == board.cards.size
   claim every id: CardId, card in board.cards {
-    result[Int(id)] == (@began_in_play.get(id) else (card.zone == :play))
+    result[Int(id)]
+      == if @starts.get(id) is some(start)
+          and not (start.replaced_at is some(moment) and timeline.has_entered_or_left(id, moment)) {
+            start.is_in_play
+          } else {
+            card.zone == :play
+          }
   }
 
-  board.card_ids().map(id => @began_in_play.get(id) else (board.cards[id].zone is :play))
+  board.card_ids().map(id => @counts_as_in_play(id, timeline) else (board.cards[id].zone is :play))
+}
+
+// This is none if the card counts as being where it really is.
+fn Sweep.counts_as_in_play(self, id: CardId, timeline: Timeline) -> Bool? {
+  start = try @starts.get(id)
+  if start.replaced_at is some(moment) and timeline.has_entered_or_left(id, moment) { return none }
+  start.is_in_play
 }
 
 // An event in the form that nothing replaces. Only `judge` makes one, and only these are recorded

@@ -263,7 +263,7 @@ fn Game.attempt(edit self, event: Event, history: History, sweep: Sweep, edit ba
 
   if event.obstacle(@board) is some(obstacle) { return @journal.add(:impossible(event, obstacle)) }
 
-  in_play = sweep.replacing_cards(@board)
+  in_play = sweep.replacing_cards(@board, batch.timeline)
   @note_not_on_offer(event, history, in_play)
   match judge(event, history, @board, in_play, @uses_left) {
     :stands(final) => {
@@ -326,6 +326,7 @@ fn Game.replace(
   @journal.add(:replaced(event, id, history.applied.size))
   @uses_left.spend(id)
   inherited = history.followed_by(id)
+  ongoing = sweep.for_replacement(batch.happened.size)
   scope = replacement_scope(event, id.card, @board)
   ability = copy id.ability(@board)
   var moments: List<Int> = [batch.happened.size]
@@ -335,7 +336,7 @@ fn Game.replace(
 
     amount = scope.amount(instruction.amount)
     subjects = @subjects_of(instruction, scope)
-    wider = sweep.including(@board, subjects)
+    wider = ongoing.including(@board, subjects)
     for subject in subjects {
       @attempt_each(
         event.turned_into(@board, instruction.verb, subject, amount, id.card, instruction.counter),

@@ -65,12 +65,17 @@ pub fn Timeline.add_replacement(edit self, moments: [Int]) {
 pub fn Timeline.counts_as_in_play(self, card: CardId, moment: Int) -> Bool? {
   claim if not @is_in_replacement(moment) { result is none }
 
-  part = try @parts[moment].first_where(each => {
-    @transfers_in(each.replacement, card)
-      .any(transfer => transfer.leaves_play or transfer.enters_play)
-  })
-
+  part = try @parts[moment].first_where(each => @enters_or_leaves_in(each.replacement, card))
   @is_in_play_at(part.effect.start, card) or @is_in_play_at(part.effect.end, card)
+}
+
+// Whether a card has entered or left play since a moment, even if it has gone back.
+pub fn Timeline.has_entered_or_left(self, card: CardId, since: Int) -> Bool {
+  @enters_or_leaves_in(Span { start: since, end: @parts.size }, card)
+}
+
+fn Timeline.enters_or_leaves_in(self, span: Span, card: CardId) -> Bool {
+  @transfers_in(span, card).any(transfer => transfer.leaves_play or transfer.enters_play)
 }
 
 // If an event is part of a replacement whose later effect moved a card, returns the card as it was
