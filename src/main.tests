@@ -112,6 +112,13 @@ fn expect_report(game: Str, expected: Str, exit_code: u8 = 0) {
   })
 }
 
+fn expect_mistake(game: Str, message: Str) {
+  with_tool(() => {
+    write_file("game.txt", game)
+    expect run_command("game.txt") == CommandResult { exit_code: 2, stderr: "rulings: {message}\n" }
+  })
+}
+
 test "a ruling never speaks of negative damage" with scenarios {
   game = """
     card Bear (creature, health 2)
@@ -1378,4 +1385,23 @@ test "a card that a replacement exiles only goes on replacing for the other card
         exile: Bear 1, Guardian, Bear 2
     """
   expect_report(game, expected)
+}
+
+test "damage from an opponent is a mistake in the file" with scenarios {
+  game = """
+    card Ward (relic)
+      if you would take damage from an opponent: nothing happens instead
+    card Bolt (spell)
+      action: deal 3 damage to target player
+    player Ana (life 20)
+      hand: Bolt
+    player Ben (life 3)
+      play: Ward
+    choices
+      Ana plays Bolt targeting Ben
+    """
+  expect_mistake(
+    game,
+    "game.txt:2: only a card deals damage, so say 'from an enemy card' or 'from a friendly card'",
+  )
 }
