@@ -84,13 +84,13 @@ pub data Instruction { verb: Verb, who: Who, amount: Amount = :fixed(1), counter
 
 pub type Happening = verb(Verb) | leaving_play
 
-// Describes events, as in "a creature takes damage from a spell".
+// Describes events, as in "a creature takes damage from a spell". Only a card deals damage.
 pub data Pattern {
   happening: Happening,
   subject: Filter,
   source: Filter? = none,
   counter: Text = "",
-}
+} where not (source is some(filter) and filter.has_players())
 
 pub fn Pattern.can_happen_to_card(self) -> Bool {
   @subject.has_cards() and not (@happening is :verb(verb) and not verb.on_cards)

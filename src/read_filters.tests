@@ -40,6 +40,34 @@ test "damage can name its source" {
   expect read_trigger(edit line, known_kinds).source?.text == "a spell"
 }
 
+test "a source is accepted only if all of its words describe cards" {
+  nouns: List<(Text, Bool)> = [
+    ("this", true),
+    ("a card", true),
+    ("a spell", true),
+    ("relic", true),
+    ("you", false),
+    ("an opponent", false),
+    ("a player", false),
+    ("Player", false),
+  ]
+  (first, second) = (each(nouns), each(nouns))
+  listed = if first == second { first.0 } else { "{first.0} or {second.0}" }
+  source = "{listed}{each("", " with no ash counters")}"
+  would = each("", "would ")
+  var line = line_of("you {would}take damage from {source}"), is_accepted = true
+  _ = (if would.is_empty() {
+    read_trigger(edit line, known_kinds)
+  } else {
+    read_replaced(edit line, known_kinds)
+  }) catch mistake {
+    expect mistake.message.starts_with("only a card deals damage")
+    is_accepted = false
+  }
+
+  expect is_accepted == (first.1 and second.1)
+}
+
 test "a misspelled kind or an impossible event is refused" {
   var line = line_of(
     each("a creture dies", "a player dies", "this gains life", "a tapped relic dies", "this sings")
