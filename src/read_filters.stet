@@ -145,11 +145,16 @@ fn finish_pattern(
     fail line.mistake("'{subject.text} {wording.when}' can never happen")
   }
 
-  has_source = happening == :verb(:damage) and line.eat("from")
-  Pattern {
-    happening,
-    subject,
-    source: if has_source { read_filter(edit line, kinds, none) } else { none },
-    counter,
+  if not (happening == :verb(:damage) and line.eat("from")) {
+    return Pattern { happening, subject, counter }
   }
+
+  source = read_filter(edit line, kinds, none)
+  if source.has_players() {
+    fail line.mistake(
+      "only a card deals damage, so say 'from an enemy card' or 'from a friendly card'"
+    )
+  }
+
+  Pattern { happening, subject, source, counter }
 }
