@@ -1405,3 +1405,20 @@ test "damage from an opponent is a mistake in the file" with scenarios {
     "game.txt:2: only a card deals damage, so say 'from an enemy card' or 'from a friendly card'",
   )
 }
+
+test "getting a counter with no name is a mistake in the file" with scenarios {
+  game = """
+    card Seal (relic)
+      if a creature would get a counter: nothing happens instead
+    card Bear (creature, health 2)
+    card Hex (spell)
+      action: put a doom counter on target creature; destroy each creature with a doom counter
+    player Ana (life 20)
+      hand: Hex
+    player Ben (life 20)
+      play: Seal, Bear
+    choices
+      Ana plays Hex targeting Bear
+    """
+  expect_mistake(game, "game.txt:2: the counters need a name, as in 'charge counters'")
+}
