@@ -211,3 +211,38 @@ test "'this with' says whether its card has moved or just lacks the counters" {
   text = wand_game(["action: {effects}", "when you gain life: tap this with a charge counter"])
   _ = expect_rulings(text, [ruling])
 }
+
+// Each has stars for a number of counters and their name, or one star if only a name goes there.
+const counter_places: List<Text> = [
+  "  action: put ** on this",
+  "  action: remove ** from you",
+  "  action (remove ** from this): tap this",
+  "  action (sacrifice a card with **): tap this",
+  "  action: tap this with **",
+  "  action: tap target card with **",
+  "  action: tap each card with no *",
+  "  when a card with ** dies: tap this",
+  "  when you take damage from a card with **: tap this",
+  "  when this gets *: tap this",
+  "  when this loses *: tap this",
+  "  if you would get *: nothing happens instead",
+  "  if you would lose *: nothing happens instead",
+  "  when you gain life: put that many * on you",
+  "  when you gain life: put twice that many * on you",
+  "player Ana (life 1, **)",
+  "player Ana (life 1)\n  play: Wand (**)",
+]
+
+test "wherever counters are written, a word that says how many isn't taken for their name" {
+  (word, is_name) = each(
+    (each("a", "An", "any", "NO", "0", "2", "99999999999999999999"), false),
+    (each("ash", "+1/+1", "2nd", "none", "counter"), true),
+  )
+  written = "{word} {each("counter", "counters")}"
+  count = if is_name { each("a ", "2 ") } else { each("a ", "2 ", "") }
+  line = each(counter_places).replace("**", "{count}*").replace("*", written)
+  var verdict = "no mistake"
+  _ = outcome_of("card Wand\n{line}") catch mistake { verdict = mistake.message }
+  expect verdict
+    == if is_name { "no mistake" } else { "the counters need a name, as in 'charge counters'" }
+}
