@@ -58,7 +58,7 @@ A card's heading gives its kinds, which are yours to invent, and its health if i
 | N | A number, `that much`, `twice that much`, `half that much` (rounded down), `that much plus 1` or `that much minus 1`, which stops at 0. |
 
 ### Counters
-Players and cards in play can have counters, whose name is any one word. `counter` and `counters` are read alike, and `a` or `an` means 1.
+Players and cards in play can have counters, whose name is one word, such as `charge` or `+1/+1`. It always has to be given, so `a`, `an`, `any`, `no` or a plain number in its place is a mistake. `counter` and `counters` are read alike, and `a` or `an` means 1.
 - A card that moves loses them all, which isn't an event.
 - Putting or removing them is one event for each card or player. Removing takes no more than there are, and that's the event's amount. The event can't happen if that's 0, or to a card that isn't in play.
 - A cost removes them `from this` or `from you`. There have to be enough beforehand for all the costs together, or nothing is paid.

@@ -70,7 +70,7 @@ test "every form of 'that many' goes by the counters that the event really takes
     ("that many plus 1", 4),
     ("that much minus 1", 2),
   )
-  name = each("ash", "plus", "minus", "counter", "a", "on", "7")
+  name = each("ash", "plus", "minus", "counter", "on", "+1/+1")
   effect = "put {amount} {name} counters on you"
   (action, ability) = each(
     ("remove 5 charge counters from this", "when this loses charge counters: {effect}"),

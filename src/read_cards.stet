@@ -3,7 +3,9 @@ import ./cards {
   Ability, Amount, Cost, Design, Filter, Instruction, Mention, Pattern, Payer, Role, UseLimit, Verb,
   Who,
 }
-import ./read_counters { is_at_counter_name, read_counter_name, read_counters }
+import ./read_counters {
+  is_at_counter_name, read_counter_name, read_counters, refuse_unnamed_counters,
+}
 import ./read_filters { read_filter, read_replaced, read_trigger }
 import ./words { Line, Section }
 
@@ -194,6 +196,7 @@ fn EffectReader.damage_instruction(edit self, verb: Verb, link: Str) -> Instruct
 }
 
 fn EffectReader.counter_instruction(edit self, verb: Verb, link: Str) -> Instruction {
+  refuse_unnamed_counters(@line)
   amount: Amount = if @line.eat("a") or @line.eat("an") { :fixed(1) } else { @amount() }
   counter = read_counter_name(edit @line)
   @line.need(link)

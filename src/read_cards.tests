@@ -150,10 +150,8 @@ test "an ability that makes no sense is refused, with the reason" {
       "expected 'this' or 'you', but found 'it'",
     ),
     ("action: put 0 mana counters on you", "expected a number that's at least 1, but found '0'"),
-    (
-      "action: put a counter on you",
-      "expected a one-word name and then 'counters', but found 'on'",
-    ),
+    ("action: put a counter on you", "the counters need a name, as in 'charge counters'"),
+    ("action: put a charge on you", "expected a one-word name and then 'counters', but found 'on'"),
     ("action: put an age counter on each spell", "this effect can never happen to 'each spell'"),
     ("action: this gains 1 life", "this effect can never happen to 'this'"),
     ("action: target player gains 1 life; tap it", "this effect can never happen to 'it'"),

@@ -3,7 +3,7 @@ import ./board { Board, Card, CardId, Player, PlayerId, Thing }
 import ./cards { Design, Zone }
 import ./choices { written }
 import ./counters { Counters }
-import ./read_counters { is_at_count, read_counters }
+import ./read_counters { is_at_count, read_counters, refuse_unnamed_counters }
 import ./words { Line, Section }
 
 // What the players and the cards on the table are called. Copies of a card are numbered in the
@@ -100,6 +100,7 @@ fn read_condition(edit line: Line, edit card: Card) {
     } else if is_at_count(line) {
       read_held_counters(edit line, edit card.counters)
     } else {
+      refuse_unnamed_counters(line)
       fail line.expected("'tapped', 'damage' or a number of counters")
     }
 

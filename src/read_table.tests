@@ -40,7 +40,8 @@ test "a position that can't exist is refused" {
     ("  deck: Bear (a doom counter)", "only a card in play can have counters"),
     ("  play: Bear (0 doom counters)", "expected a number that's at least 1, but found '0'"),
     ("  play: Bear (a doom counter, tapped, 2 DOOM counters)", "doom counters are given twice"),
-    ("  play: Bear (2 counters)", "expected a one-word name and then 'counters', but found ')'"),
+    ("  play: Bear (2 counters)", "the counters need a name, as in 'charge counters'"),
+    ("  play: Bear (2 doom)", "expected a one-word name and then 'counters', but found ')'"),
     (
       "  play: Bear (taped)",
       "expected 'tapped', 'damage' or a number of counters, but found 'taped'",
