@@ -90,6 +90,25 @@ test "'that card' needs an event that can happen to a card, and 'that player' to
   expect (verdict == "no mistake") == (happens_to.contains(noun) and describes.contains(noun))
 }
 
+test "a list in an effect needs 'target' or 'each' before it" {
+  effect = each(
+    each("deal 1 damage to *", "heal 1 damage from *", "put an age counter on *"),
+    each("remove an age counter from *", "* gains 1 life", "* loses 1 life", "* draws a card"),
+    each("tap *", "untap *", "cancel *", "destroy *", "discard *", "exile *", "return * to hand"),
+  )
+  ability = each("action: *", "when this dies: you may *", "if this would die: tap it; * instead")
+  first =
+    each("you", "YOU", "this", "it", "its owner", "that card", "opponent", "a player", "a card")
+  text = "card A\n  {ability.replace("*", effect)}"
+  listed = "{first} or a card or player"
+  expect mistake_in(text.replace("*", listed)) != "no mistake"
+
+  if first is "it" | "its owner" | "that card" { return }
+  expect mistake_in(text.replace("*", "each {listed}")) == "no mistake"
+  expect (mistake_in(text.replace("*", "target {listed}")) == "no mistake")
+    != ability.starts_with("if")
+}
+
 test "the verb says where its target is" {
   expect ability_of("action: cancel target creature; discard target card").targets
       .map(filter => filter.nouns)
