@@ -53,7 +53,7 @@ A card's heading gives its kinds, which are yours to invent, and its health if i
 |-|-|
 | Events | `takes damage` (which may go on `from a spell`), `is healed`, `gains life`, `loses life`, `gets charge counters`, `loses charge counters`, `draws a card`, `is tapped`, `is untapped`, `is played`, `is canceled`, `dies`, `is discarded`, `is exiled`, `enters play`, `leaves play`, `returns to hand`, `returns to deck`. After `would`, write `take damage`, `be healed` and so on. Playing can't be replaced. Only cards deal damage, so `you`, `opponent` or `player` after `from` is a mistake. Write `from an enemy card` or `from a friendly card`. |
 | Effects | `deal N damage to WHO`, `heal N damage from WHO`, `WHO gains N life`, `WHO loses N life`, `WHO draws N cards`, `put N charge counters on WHO`, `remove N charge counters from WHO`, `tap WHO`, `untap WHO`, `cancel WHO`, `destroy WHO`, `discard WHO`, `exile WHO`, `return WHO to play` (or `hand` or `deck`). `gain 1 life`, `lose 1 life` and `draw a card` mean you. |
-| WHO | `this`, `you`, `target …` or `each …`. `it` and `its owner` mean the latest target, or else what the event happens to. `that card` or `that player` always means what the event happens to, and is refused if that can't be a card, or a player. `the source` is what deals the event's damage. |
+| WHO | `this`, `you`, `target …` or `each …`. A list such as `you or a creature` is a mistake without `target` or `each` before it. `it` and `its owner` mean the latest target, or else what the event happens to. `that card` or `that player` always means what the event happens to, and is refused if that can't be a card, or a player. `the source` is what deals the event's damage. |
 | Descriptions | `this`, `you`, `opponent`, `player`, `card` or a kind, joined by `or`. Before them can come `other` or `another`, `friendly` or `enemy`, and `tapped` or `untapped`, which go with the whole list but don't narrow `this`, `you` or `opponent`. After `target` or `each`, they can end with `in hand`, `in deck`, `in discard`, `in exile` or `on the stack`. Last can come `with 2 charge counters`, which means at least 2, or `with no charge counters`. That narrows the whole list, including `this`, `you` and `opponent`. |
 | N | A number, `that much`, `twice that much`, `half that much` (rounded down), `that much plus 1` or `that much minus 1`, which stops at 0. |
 

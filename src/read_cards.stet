@@ -280,6 +280,10 @@ fn EffectReader.who_for(edit self, verb: Verb) -> Who {
 
 // Returns none, and reads nothing, if the next words don't name anyone.
 fn EffectReader.who(edit self, usual: cards.Zone) -> Who? {
+  if @line.is_at("you or") {
+    fail @line.mistake("'you or …' needs 'target' or 'each' before it")
+  }
+
   if @line.is_at("you") or @line.eat("each") {
     return :each(read_filter(edit @line, @kinds, usual))
   }
