@@ -1,9 +1,7 @@
 # Notes
 
 ## Open questions
-This was decided here. The designer should confirm it.
-
-- **Does a position repeat if an ability with a limit has been used in between?** Not within a chain: each ability needs the same uses left, or a chain that a limit ends would be called endless. So an endless loop that also sets off such an ability is only flagged once its uses run out, and is undecided if that takes too many rulings. When a chain has ended, all uses count as back, so a combination that works once in every chain is still flagged as one that the players' choices brought back.
+There are none.
 
 ## Rules that must always hold
 1. Pending effects resolve from newest to oldest.
@@ -32,10 +30,11 @@ This was decided here. The designer should confirm it.
 - Lethal damage is checked again until there's none, before any reaction or response. So `if this would die: deal 1 damage to this instead` is endless at health 1, even beside a card that would exile it for taking damage.
 - `the source` isn't lost if it moved before it dealt the damage. A reaction finds it wherever it is just after the damage, even in a hand or the discard.
 - A card never changes owner. When it moves, it's untapped and healed, and goes to the bottom of its pile.
-- A pending effect loses track of a card that moves, even if it comes back. So does a reaction, if its event's card moves again before it's pending. An effect still follows a card that it moves itself, and still resolves if its own card has left play.
+- A pending effect loses track of a card that moves, even if it comes back. So does a reaction, if its event's card moves again before it's pending. An effect still follows a card that it moves itself, or that a replacement of its own event has moved, and still resolves if its own card has left play.
 - Targets are checked once, as the effect begins to resolve. Two targets of one effect may be the same.
 - A card that's played from hand, also as a response, can't be one of its own targets. That's reported after other problems with targets and before problems with costs, and nothing is paid or moved. A card in play may target itself, and so may a reaction.
 - After `target` or `each`, a description means cards in play, except that `spell` and `cancel` look on the stack, and `discard` looks in hands. Only a played card can be canceled, and not a reaction or the action of a card in play.
+- A spell is on the stack while it resolves, so `cancel each spell` includes the spell itself. `each other spell` leaves it out.
 - An ability may only name a kind that some card has, which catches misspellings.
 - A reaction or a replacement about what happens to `this` works wherever the card is.
 - All that one effect between semicolons does happens at once. A card reacts to it if it was in play just before or just after.
@@ -50,13 +49,14 @@ This was decided here. The designer should confirm it.
 - Damage that a replacement changes or redirects keeps its source. Damage that it makes from another kind of event comes from its own card.
 - A played card that leaves the stack before its turn doesn't resolve, wherever it goes. One that's still there after it resolves is discarded, even if it isn't a spell.
 - Costs are events. One that's replaced still counts as paid. A sacrificed card dies.
-- After each move and each resolved effect, a player with no life loses, then cards with lethal damage die together, and then reactions become pending. A card that's saved from lethal damage is healed.
+- After each move and each resolved effect, a player with no life loses, then cards with lethal damage die together, and then reactions become pending. Lethal damage is cleared, with no ruling, before a replacement can save the card, so there's none left for the replacement to heal.
 - An `orders` line, plain or `always`, is used if all that it names have reacted at once. If there's none, the player's `always orders` line that covers the most of their abilities that reacted, and at least one, is used. An ability that reacted several times counts once, and a tie goes to the earlier line. Names that didn't react are passed over.
 - With no order given, a player's reactions become pending as they were triggered, and for one event as the cards are listed. So do several reactions of one ability, always. With no choice given, the first listed replacement applies.
 - A reaction with nothing to target is dropped, and one with a single option needs no choice. An `always aims` is passed over while its targets aren't legal.
 - Plain `aims` lines go to an ability's reactions in turn, even to one with a single option, and come before any `always aims`. So if an earlier reaction went without one, the line to add says `always`.
 - A choice without `always` that never comes up in its chain is a mistake.
 - Like any number in an effect, a written number of counters is at least 1. So `with 0 charge counters` is a mistake, and the way to say it is `with no charge counters`.
+- A plain number, which can't be a counter's name, is one that's all digits. So `+1` and `two` are names.
 - An effect's plain `this` may end with `with`, as in `destroy this with 3 doom counters`. The effect skips the card if it doesn't have the counters, and still loses track of it if it has moved.
 - When one effect causes several events, each one's description goes by the counters that the earlier ones left. So one shield counter stops only the first of two draws.
 - A cost in counters is legal if there were enough beforehand, even if an earlier cost then moves the card. It takes as many as are still there.

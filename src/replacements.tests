@@ -156,6 +156,12 @@ test "a card that's saved from lethal damage is healed" {
   ])
 }
 
+test "lethal damage is cleared before a replacement saves the card" {
+  text = duel("hand: Quake", "play: Troll", ["Ana plays Quake"])
+    .replace("die: nothing happens", "die: heal 1 damage from this")
+  _ = expect_rulings(text, ["Troll would be healed, but that comes to nothing.", "play: Troll\n"])
+}
+
 test "a card can replace its own arrival" {
   _ = expect_rulings(duel("hand: Sloth", "hand:", ["Ana plays Sloth"]), ["play: Sloth (tapped)"])
 }

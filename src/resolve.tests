@@ -79,3 +79,21 @@ test "a spell that moves itself finishes resolving, and isn't discarded" {
     "Ana (life 8)\n    hand: Boomerang\n  Ben",
   ])
 }
+
+test "a spell that cancels each spell cancels itself too, and finishes resolving" {
+  hush = "card Hush (spell)\n  action: cancel each spell; gain 1 life"
+  _ = expect_rulings(samples.duel(hush, "hand: Hush", "hand:", ["Ana plays Hush"]), [
+    "Hush is canceled", "Ana gains 1 life",
+  ])
+}
+
+test "an effect follows a card that a replacement of its own event has moved" {
+  cards = """
+    card Imp (creature, health 2)
+      if this would take damage: return this to hand instead
+    card Wand
+      action: deal 1 damage to target creature; exile it
+    """
+  text = samples.duel(cards, "play: Wand", "play: Imp", ["Ana uses Wand targeting Imp"])
+  _ = expect_rulings(text, ["Imp returns to hand", "Imp is exiled"])
+}
