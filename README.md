@@ -106,6 +106,14 @@ A chain whose amounts keep growing never repeats, and nor does one whose steerin
 
 The exit code is 0 if all was settled, 1 if a repeat was flagged, 2 for a mistake in a file or a choice that's illegal or missing, 3 if a chain is undecided, and 4 if output was lost.
 
+## What to watch for
+The command gives no warning of these.
+- **The listing can matter.** One effect's events are handled as the cards are listed. That decides which of them gets a limited replacement, so one that saves a creature once from `destroy each creature` saves the first. It also matters when a replacement for one card moves the others.
+- **`aims` and `accepts` go in opposite orders.** One ability's simultaneous reactions take `aims` lines as they become pending, but `accepts` and `declines` as they resolve. So the first `accepts` or `declines` answers the reaction that took the last `aims`.
+- **A combination that gains steering counters isn't flagged.** If it's spread over several chains, it isn't `UNDECIDED` either. That's so even if the card that makes the counters steer is never played.
+- **A different cause can hide a repeat.** A reaction doesn't count as the same effect if a different card caused its event, as when Phoenix is sacrificed to Altar 1 and then to Altar 2.
+- **Some abilities that can't work are accepted.** A misspelled counter's name isn't caught, nor is every event that can't happen, such as `when a spell dies`.
+
 ## What's proved, and what's tested
 The proofs start from the cards and choices as they were read, and end before the rulings are put into words. Most rule out a wrong step. That no step is left out is only tested. So is which cards count as in play for a replacement, or for a reaction to what a replacement did.
 
@@ -116,10 +124,10 @@ The proofs start from the cards and choices as they were read, and end before th
 - **Places.** It's proved that each card is in exactly one pile, once, and that a game makes and loses no card and changes no owner. Between steps, a card is on the stack exactly when the effect of playing it is pending, and none is left there once every chain has settled. If the rulings stop partway through a step, the card that was being paid for or resolved may still be on the stack.
 - **Counters.** It's proved that nobody has fewer than 0, and that a card that isn't in play has none. They change only because their card moves, or by an event that's ruled to have happened, and by its amount. Removing takes as many as were asked for, or else all that there are. An event's description goes by the counters that there were when the event was checked for replacements. That this is just before it happens, and whether there are enough to pay a cost, are only tested.
 - **Limits.** It's proved that in one chain, no reaction is ruled to become pending, and no replacement to apply, more often than its limit allows. Once a chain has begun, only those two things take a use away. That each chain begins with all its uses, that a reaction with uses left isn't stopped, and where `has reached its limit` is ruled, are only tested.
-- **Repeats.** That every repeat is flagged, and that a chain that would end never gets `LOOP`, are only tested. What's proved is the comparison of positions. It finds a repeat endless only if it was shown that position before, nobody has less life or fewer counters, and the older effect just beneath is still waiting. A position holds every card's zone, damage and tapping, each deck's order, the steering counters, the uses that are left and the effect that's about to resolve. The names that steer are exactly those that the rule above gives. That the comparison is shown the game as it stands, including the choices and uses that are left, that only an endless repeat stops the rulings, and which position is named, are only tested.
+- **Repeats.** That every repeat is flagged, and that a chain that would end never gets `LOOP`, are only tested. What's proved is the comparison of positions. It finds a repeat endless only if it was shown that position before, nobody has less life or fewer counters, and the older effect just beneath is still waiting. A position holds every card's zone, damage and tapping, each deck's order, the steering counters, the uses that are left and the effect that's about to resolve. The names that steer are exactly those that the rule above gives. That the comparison is shown the game as it stands before each response or resolution, including the choices and uses that are left, that only an endless repeat stops the rulings, and which position is named, are only tested.
 - **Checked at run time:** that no effect or cost plays a card, which the proof about the stack relies on, that no event's amount is below 0, and that an impossible event is never applied.
 - **Also only tested:** amounts, costs, lethal damage, losing, reading the files and the wording of the rulings.
 
-Besides worked examples, the tests have 3,500 random games. 500 are full of replacements, 1,000 are made to loop and 1,000 use the whole language. Half of those last two kinds have counters. Another 1,000, of all those kinds, have limits. Each is played again by a second, plain referee (src/model.tests) that doesn't look for repeats, and the two have to agree on its first 400 moves, events and reactions, and on the final table if it ends by then. Both follow NOTES.md, so they'd share a mistake in it. The rulings of 700 of the games are also replayed with real piles of cards. The looping games are also played out with no check for repeats, to see that they're called endless only if they don't end. Other random tests check that effects do the same in a replacement as in an action, and that cards react to them and replace them the same, even if the replacement moves the card that its event was about. Random tests also check that adding the line which the command asks for changes no earlier ruling.
+Besides worked examples, the tests have 5,000 random games. 1,000 are full of replacements, 1,000 are made to loop and 1,000 use the whole language. Half of those last two kinds have counters. Another 1,000, of all those kinds, have limits. The last 1,000 are full of responses, with and without limits. Each is played again by a second, plain referee (src/model.tests) that doesn't look for repeats, and the two have to agree on its first 400 moves, events and reactions, and on the final table if it ends by then. Where a response brings the plain referee back to a position, counters and all, a repeat has to have been flagged. Both follow NOTES.md, so they'd share a mistake in it. The rulings of 700 of the games are also replayed with real piles of cards. The looping games are also played out with no check for repeats, to see that they're called endless only if they don't end. Other random tests check that effects do the same in a replacement as in an action, and that cards react to them and replace them the same, even if the replacement moves the card that its event was about. Random tests also check that adding the line which the command asks for changes no earlier ruling.
 
 NOTES.md has the smaller rules, and any question that is still open.

@@ -1,4 +1,5 @@
 # Reviews
+All that these two reviews found has since been settled. Each point was fixed, or is a warning in README.md or a rule in NOTES.md.
 
 ## 2027-01-08, after limits were added
 Two bugs. Neither is in the limits.
