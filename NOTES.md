@@ -69,9 +69,13 @@ Rule 8 covers the cards that a replacement takes into or out of play.
 - An `orders` line, plain or `always`, is used if all that it names have reacted at once. The `always orders` line that stands in when there's none has to cover at least one of the player's abilities that reacted. An ability that reacted several times counts once, and a tie goes to the earlier line. Names that didn't react are passed over.
 - With no order given, a player's reactions become pending as they were triggered, and for one event as the cards are listed. So do several reactions of one ability, always.
 - The player whom an event would happen to, or who owns the card that it would happen to, picks between two replacements. With no choice given, the first listed applies.
-- A reaction with a single option for its target needs no choice. An `always aims` is passed over while its targets aren't legal.
+- A reaction with nothing to target is dropped, and one with a single option needs no choice. An `always aims` is passed over while its targets aren't legal.
 - Plain `aims` lines go to an ability's reactions in turn, even to one with a single option, and come before any `always aims`. So if an earlier reaction went without one, the line to add says `always`.
 - A choice without `always` that never comes up in its chain is a mistake.
+
+### Limits and repeats
+- A replacement that has already applied to an event is only ruled unable to apply again, even if that was its last use. One that had no uses left is ruled to have reached its limit for each form of the event that it fits.
+- A position that has come back with more effects pending isn't flagged again as those resolve, unless it has gained counters. That holds even if they're responded to. Once they've resolved, a response that brings it back is flagged.
 
 ### Lethal damage, losing and stopping
 - After each move and each resolved effect, a player with no life loses, then cards with lethal damage die together, and then reactions become pending.
