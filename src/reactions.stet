@@ -3,9 +3,9 @@ import ./board { Board, CardId, PlayerId, Thing }
 import ./choices { AbilityName }
 import ./effects { AbilityId, Cause, Effect, ability_ids }
 import ./events { CountersBefore, Event }
+import ./in_play { Timeline }
 import ./replacements { FinalEvent, History }
 import ./targets { Sighting, sight }
-import ./timeline { Timeline }
 
 // An event that has happened. `subject` is as the event left it, since a replacement may move it
 // again before the reactions are found.
@@ -23,20 +23,14 @@ pub spec fn Occurrence.is_part_of_replacement(self) -> Bool { not @history.appli
 
 // The events of one instruction. They count as happening at the same time, except that a
 // replacement's effects follow each other.
-pub type Batch {
-  was_in_play: List<Bool>,
-  pub readonly timeline: Timeline,
-  pub readonly happened: List<Occurrence> = [],
-}
+pub type Batch { pub readonly timeline: Timeline, pub readonly happened: List<Occurrence> = [] }
   claim @timeline.now() == @happened.size
   claim every index, occurrence in @happened {
     occurrence.moment == index
       and if @timeline.is_in_replacement(index) { occurrence.is_part_of_replacement() }
   }
 
-pub spec fn Batch.began_on(self, board: Board) -> Bool {
-  @was_in_play == board.cards.map(card => card.zone == :play)
-}
+pub spec fn Batch.began_on(self, board: Board) -> Bool { @timeline.began_on(board) }
 
 spec fn Batch.has_recorded(self, occurrence: Occurrence) -> Bool {
   @happened.get(occurrence.moment) is some(recorded) and identical(recorded, occurrence)
@@ -46,7 +40,7 @@ pub fn Batch.new(board: Board) -> Batch {
   claim result.happened.is_empty()
   claim result.began_on(board)
 
-  Batch { was_in_play: board.cards.map(card => card.zone is :play), timeline: Timeline.new() }
+  Batch { timeline: Timeline.new(board) }
 }
 
 // Call this as soon as the event has happened. `moved` is the card that it moved, as it was before.
@@ -96,14 +90,15 @@ pub spec fn times_triggered(triggers: [Trigger], id: AbilityId, event: Event) ->
   triggers.count(trigger => trigger.id == id and trigger.event == event)
 }
 
-// A card reacts to a batch's event if it was in play just before the batch, or is just after it,
-// unless the event is part of a replacement that took the card into or out of play.
 spec fn Batch.sets_off(self, id: AbilityId, occurrence: Occurrence, board: Board) -> Bool {
-  was_in_play = @was_in_play.get(Int(id.card)) == true
-  is_in_play = board.cards.get(Int(id.card))?.zone == :play
-  counts = @timeline.counts_as_in_play(id.card, occurrence.moment) else (was_in_play or is_in_play)
   id.role(board) is some(:reaction(pattern, _))
-    and occurrence.event.is_noticed(pattern, board, id.card, occurrence.had, counts)
+    and occurrence.event.is_noticed(
+      pattern,
+      board,
+      id.card,
+      occurrence.had,
+      @timeline.is_in_play_to_react(id.card, occurrence.moment, board),
+    )
 }
 
 // The reactions to one of the batch's events, once all of them have happened.
@@ -118,11 +113,10 @@ pub fn Batch.triggers(self, occurrence: Occurrence, board: Board) -> List<Trigge
   }
 
   // If the event is no part of a replacement, the cards that count are exactly those in play just
-  // before or just after the batch. This doesn't take the timeline's word.
+  // before or just after the batch. This doesn't rely on `is_in_play_to_react`.
   claim if not occurrence.is_part_of_replacement() {
     every id: AbilityId {
-      counts =
-        @was_in_play.get(Int(id.card)) == true or board.cards.get(Int(id.card))?.zone == :play
+      counts = @timeline.begins_or_ends_in_play(id.card, board)
       fits = id.role(board) is some(:reaction(pattern, _))
         and occurrence.event.is_noticed(pattern, board, id.card, occurrence.had, counts)
       result.count(trigger => trigger.id == id) == if fits { 1 } else { 0 }
@@ -173,13 +167,8 @@ fn Batch.reacts(self, id: AbilityId, occurrence: Occurrence, board: Board) -> Bo
   event = occurrence.event
   id.ability(board).role is :reaction(pattern, _)
     and event.matches(pattern, board, id.card, occurrence.had)
-    and (event.is_about_itself(pattern, id.card) or @is_watching(id.card, occurrence.moment, board))
-}
-
-// Cards that leave or enter play together all see each other do so.
-fn Batch.is_watching(self, card: CardId, moment: Int, board: Board) -> Bool {
-  @timeline.counts_as_in_play(card, moment)
-    else (@was_in_play[Int(card)] or board.cards[card].zone is :play)
+    and (event.is_about_itself(pattern, id.card)
+      or @timeline.is_in_play_to_react(id.card, occurrence.moment, board))
 }
 
 // Returns the order in which to make them pending, so that the named ones resolve first.

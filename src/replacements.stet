@@ -2,7 +2,7 @@
 import ./board { Board, CardId, Thing }
 import ./effects { AbilityId, ability_ids }
 import ./events { CountersBefore, Event }
-import ./timeline { Timeline }
+import ./in_play as timeline { Timeline }
 import ./uses_left { UsesLeft }
 
 // The replacements that led to an event. Whatever replaces an event inherits its history.

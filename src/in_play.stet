@@ -1,7 +1,5 @@
-// Where cards were while a batch of events happened, so that they can see a replacement's effects
-// one after another. A moment is how many of the batch's events had happened by then, and an event
-// is known by the moment just before it.
-import ./board { CardId }
+// Which cards count as being in play while an effect is carried out.
+import ./board { Board, CardId }
 import ./events { Event }
 import ./targets { Sighting }
 
@@ -14,17 +12,51 @@ data Part { effect: Span, replacement: Span }
 // One move of a card. `arrival` is the card's in the place that it left.
 data Transfer { moment: Int, arrival: Int, leaves_play: Bool, enters_play: Bool }
 
+// Where cards were while the events of one effect happened. A moment is how many of them had
+// happened by then, and an event is known by the moment just before it.
 pub type Timeline {
+  was_in_play: List<Bool>,  // For each card, before the first event.
   transfers: Map<CardId, List<Transfer>> = Map(),
   parts: List<List<Part>> = [],  // For each event, all that it's part of, innermost first.
 }
 
-pub fn Timeline.new() -> Timeline { Timeline {} }
+pub fn Timeline.new(board: Board) -> Timeline {
+  Timeline { was_in_play: board.cards.map(card => card.zone is :play) }
+}
+
+pub spec fn Timeline.began_on(self, board: Board) -> Bool {
+  @was_in_play == board.cards.map(card => card.zone == :play)
+}
+
+pub spec fn Timeline.begins_or_ends_in_play(self, card: CardId, end: Board) -> Bool {
+  @was_in_play.get(Int(card)) == true or end.cards.get(Int(card))?.zone == :play
+}
 
 pub spec fn Timeline.now(self) -> Int { @parts.size }
 
 pub spec fn Timeline.is_in_replacement(self, moment: Int) -> Bool {
   @parts.get(moment) is some(parts) and not parts.is_empty()
+}
+
+// A card counts for an event if it's in play just before or just after the whole effect, which left
+// the table as `end`. But if the event is part of a replacement that took the card into or out of
+// play, the card goes by just that effect of the replacement.
+pub fn Timeline.is_in_play_to_react(self, card: CardId, moment: Int, end: Board) -> Bool {
+  claim if @deciding_effect(card, moment) is none { result == @begins_or_ends_in_play(card, end) }
+
+  if @deciding_effect(card, moment) is some(effect) {
+    @is_in_play_at(effect.start, card) or @is_in_play_at(effect.end, card)
+  } else {
+    @was_in_play[Int(card)] or end.cards[card].zone is :play
+  }
+}
+
+// The effect that an event is part of, in the innermost replacement that took the card into or out
+// of play.
+fn Timeline.deciding_effect(self, card: CardId, moment: Int) -> Span? {
+  claim if not @is_in_replacement(moment) { result is none }
+
+  @parts[moment].first_where(part => @enters_or_leaves_in(part.replacement, card))?.effect
 }
 
 // `moved` is the card that the event moved, as it was just before.
@@ -58,15 +90,6 @@ pub fn Timeline.add_replacement(edit self, moments: [Int]) {
     effect = Span { start: moments[index - 1], end: moments[index] }
     for moment in effect.start..effect.end { @parts[moment].push(Part { effect, replacement }) }
   }
-}
-
-// Whether a card counts as in play for an event. The innermost replacement that took it into or out
-// of play decides, and this is none if there's no such replacement.
-pub fn Timeline.counts_as_in_play(self, card: CardId, moment: Int) -> Bool? {
-  claim if not @is_in_replacement(moment) { result is none }
-
-  part = try @parts[moment].first_where(each => @enters_or_leaves_in(each.replacement, card))
-  @is_in_play_at(part.effect.start, card) or @is_in_play_at(part.effect.end, card)
 }
 
 // Whether a card has entered or left play since a moment, even if it has gone back.
