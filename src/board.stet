@@ -15,7 +15,8 @@ pub data Card {
   design: Frozen<Design>,
   owner: PlayerId,
   zone: Zone,
-  arrival: Int = 0,  // This is later with each move. A deck's top card is its earliest.
+  arrival: Int = 0,            // This is later with each move. A deck's top card is its earliest.
+  last_crossing: Int? = none,  // The `arrival` of its latest move into or out of play.
   damage: Int = 0,
   is_tapped: Bool = false,
   counters: Counters = Counters.new(),
@@ -25,13 +26,19 @@ pub spec fn Card.has_counters_only_in_play(self) -> Bool {
   @zone is :play or @counters.counts.is_empty()
 }
 
+// Whether it has entered or left play since the board's clock said `time`, even if it has gone
+// back.
+pub fn Card.has_crossed_since(self, time: Int) -> Bool {
+  @last_crossing is some(last) and last >= time
+}
+
 pub fn Card.has_lethal_damage(self) -> Bool { @design.health is some(health) and @damage >= health }
 
 // The players are in turn order, beginning with the active one.
 pub type Board {
   pub readonly players: List<Player> = [],
   pub readonly cards: List<Card> = [],
-  clock: Int = 0,
+  pub readonly clock: Int = 0,  // The `arrival` of the next card to move.
 }
   claim every card in @cards { card.arrival < @clock }
   claim every card in @cards { card.has_counters_only_in_play() }
@@ -79,10 +86,12 @@ pub fn Board.move(edit self, id: CardId, zone: Zone) {
     other == Int(id) or identical(@cards[other], (old @cards)[other])
   }
 
+  is_crossing = @cards[id].zone is :play or zone is :play
   @cards[id] = Card {
     ..@cards[id],
     zone,
     arrival: @clock,
+    last_crossing: if is_crossing { @clock } else { @cards[id].last_crossing },
     damage: 0,
     is_tapped: false,
     counters: Counters.new(),

@@ -1,7 +1,67 @@
-// Which cards count as being in play while an effect is carried out.
-import ./board { Board, CardId }
+// Which cards count as being in play while an effect is carried out. There are two rules:
+// - `Sweep.is_in_play_to_replace` is asked before each event, so it goes by where the cards began.
+// - `Timeline.is_in_play_to_react` is asked after the last, and also goes by where they ended up.
+import ./board { Board, CardId, Thing }
 import ./events { Event }
 import ./targets { Sighting }
+
+// Where a card was as an effect began. While one of that effect's events is being replaced,
+// `replaced_at` is when the replacement began, by the board's clock.
+data Start { is_in_play: Bool, replaced_at: Int? = none }
+
+// The cards that are being acted on at once, by an effect and by those that it stands in for.
+pub type Sweep { starts: Map<CardId, Start> = Map() }
+
+pub fn Sweep.empty() -> Sweep {
+  claim result.starts.is_empty()
+
+  Sweep {}
+}
+
+// For each event of an effect, the cards that it acts on count as being where they began, until a
+// replacement of that event takes them into or out of play. Any other card counts where it is.
+pub fn Sweep.is_in_play_to_replace(self, id: CardId, board: Board) -> Bool {
+  claim result
+    == if @starts.get(id) is some(start)
+        and not (start.replaced_at is some(time) and board.cards[id].has_crossed_since(time)) {
+          start.is_in_play
+        } else {
+          board.cards[id].zone == :play
+        }
+
+  card = board.cards[id]
+  start = @starts.get(id) else return card.zone is :play
+  is_moved_instead = start.replaced_at is some(time) and card.has_crossed_since(time)
+  if is_moved_instead { card.zone is :play } else { start.is_in_play }
+}
+
+// Adds the subjects of an effect that's about to begin.
+pub fn Sweep.including(self, board: Board, subjects: [Thing]) -> Sweep {
+  claim every id: CardId {
+    result.starts.get(id)
+      == if subjects.has(:card(id)) {
+        Start { is_in_play: board.cards.get(Int(id))?.zone == :play }
+      } else {
+        @starts.get(id)
+      }
+  }
+
+  var wider = copy self
+  for subject in subjects {
+    if subject is :card(id) {
+      wider.starts[id] = Start { is_in_play: board.cards[id].zone is :play }
+    }
+  }
+
+  wider
+}
+
+// The same cards, for a replacement that's about to begin.
+pub fn Sweep.for_replacement(self, board: Board) -> Sweep {
+  var inner = copy self
+  for _, edit start in inner.starts { start.replaced_at = start.replaced_at else board.clock }
+  inner
+}
 
 // The events between two moments.
 data Span { start: Int, end: Int }
@@ -90,11 +150,6 @@ pub fn Timeline.add_replacement(edit self, moments: [Int]) {
     effect = Span { start: moments[index - 1], end: moments[index] }
     for moment in effect.start..effect.end { @parts[moment].push(Part { effect, replacement }) }
   }
-}
-
-// Whether a card has entered or left play since a moment, even if it has gone back.
-pub fn Timeline.has_entered_or_left(self, card: CardId, since: Int) -> Bool {
-  @enters_or_leaves_in(Span { start: since, end: @parts.size }, card)
 }
 
 fn Timeline.enters_or_leaves_in(self, span: Span, card: CardId) -> Bool {

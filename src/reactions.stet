@@ -23,7 +23,7 @@ pub spec fn Occurrence.is_part_of_replacement(self) -> Bool { not @history.appli
 
 // The events of one instruction. They count as happening at the same time, except that a
 // replacement's effects follow each other.
-pub type Batch { pub readonly timeline: Timeline, pub readonly happened: List<Occurrence> = [] }
+pub type Batch { timeline: Timeline, pub readonly happened: List<Occurrence> = [] }
   claim @timeline.now() == @happened.size
   claim every index, occurrence in @happened {
     occurrence.moment == index

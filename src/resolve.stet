@@ -4,8 +4,9 @@ import ./cards { Instruction, Verb }
 import ./choices { Answer, Script }
 import ./effects { AbilityId, Effect, EventScope, Origin, Scope, Stack }
 import ./events { Event }
+import ./in_play { Sweep }
 import ./reactions { Batch, Occurrence, Trigger, times_triggered }
-import ./replacements { History, Sweep, judge, matching }
+import ./replacements { History, judge, matching }
 import ./rulings { Journal, Stop, TargetCheck }
 import ./targets { sight }
 import ./uses_left { UsesLeft }
@@ -263,9 +264,8 @@ fn Game.attempt(edit self, event: Event, history: History, sweep: Sweep, edit ba
 
   if event.obstacle(@board) is some(obstacle) { return @journal.add(:impossible(event, obstacle)) }
 
-  in_play = sweep.replacing_cards(@board, batch.timeline)
-  @note_not_on_offer(event, history, in_play)
-  match judge(event, history, @board, in_play, @uses_left) {
+  @note_not_on_offer(event, history, sweep)
+  match judge(event, history, @board, sweep, @uses_left) {
     :stands(final) => {
       moved = event.card_to_move(@board).map(card => sight(@board, :card(card)))
       @happen(event)
@@ -276,10 +276,10 @@ fn Game.attempt(edit self, event: Event, history: History, sweep: Sweep, edit ba
   }
 }
 
-fn Game.note_not_on_offer(edit self, event: Event, history: History, in_play: [Bool]) {
+fn Game.note_not_on_offer(edit self, event: Event, history: History, sweep: Sweep) {
   claim @journal.is_quiet_since(old @journal)
 
-  fitting = matching(event, @board, in_play)
+  fitting = matching(event, @board, sweep)
   spent = fitting.filter(id => history.applied.has(id))
   if not spent.is_empty() { @journal.add(:already_applied(spent)) }
   for id in fitting {
@@ -326,7 +326,7 @@ fn Game.replace(
   @journal.add(:replaced(event, id, history.applied.size))
   @uses_left.spend(id)
   inherited = history.followed_by(id)
-  ongoing = sweep.for_replacement(batch.happened.size)
+  ongoing = sweep.for_replacement(@board)
   scope = replacement_scope(event, id.card, @board)
   ability = copy id.ability(@board)
   var moments: List<Int> = [batch.happened.size]
