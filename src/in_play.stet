@@ -64,7 +64,7 @@ pub fn Sweep.for_replacement(self, board: Board) -> Sweep {
 }
 
 // The events between two moments.
-data Span { start: Int, end: Int }
+pub data Span { start: Int, end: Int }
 
 // One effect of a replacement, on one occasion that it applied.
 data Part { effect: Span, replacement: Span }
@@ -133,21 +133,20 @@ pub fn Timeline.add_event(edit self, event: Event, moved: Sighting?) {
   @parts.push([])
 }
 
-// Call this as soon as a replacement has finished. `moments` has when it began, and then when each
-// of its effects ended.
-pub fn Timeline.add_replacement(edit self, moments: [Int]) {
+// Call this as soon as a replacement has finished, with the span of each of its effects.
+pub fn Timeline.add_replacement(edit self, effects: [Span]) {
   claim @now() == (old self).now()
 
   // It says nothing of an event from before it began.
   claim every moment: Int {
     if @is_in_replacement(moment) {
-      (old self).is_in_replacement(moment) or any start in moments { start <= moment }
+      (old self).is_in_replacement(moment) or any effect in effects { effect.start <= moment }
     }
   }
 
-  replacement = Span { start: moments[0], end: @parts.size }
-  for index in 1..moments.size {
-    effect = Span { start: moments[index - 1], end: moments[index] }
+  first = effects.first() else return
+  replacement = Span { start: first.start, end: @parts.size }
+  for effect in effects {
     for moment in effect.start..effect.end { @parts[moment].push(Part { effect, replacement }) }
   }
 }

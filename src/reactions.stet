@@ -3,7 +3,7 @@ import ./board { Board, CardId, PlayerId, Thing }
 import ./choices { AbilityName }
 import ./effects { AbilityId, Cause, Effect, ability_ids }
 import ./events { CountersBefore, Event }
-import ./in_play { Timeline }
+import ./in_play { Span, Timeline }
 import ./replacements { FinalEvent, History }
 import ./targets { Sighting, sight }
 
@@ -43,12 +43,15 @@ pub fn Batch.new(board: Board) -> Batch {
   Batch { timeline: Timeline.new(board) }
 }
 
+// The moment that its timeline has reached.
+pub fn Batch.now(self) -> Int { @happened.size }
+
 // Call this as soon as the event has happened. `moved` is the card that it moved, as it was before.
 pub fn Batch.record(edit self, final: FinalEvent, moved: Sighting?, board: Board) {
   claim @happened.last()?.had == final.had
 
   subject = sight(board, final.event.subject)
-  moment = @happened.size
+  moment = @now()
   @happened.push(Occurrence {
     event: final.event,
     history: final.history,
@@ -60,13 +63,15 @@ pub fn Batch.record(edit self, final: FinalEvent, moved: Sighting?, board: Board
   @timeline.add_event(final.event, moved)
 }
 
-// `moments` has how many events had happened when it began, and then after each of its effects.
-pub fn Batch.record_replacement(edit self, moments: [Int]) {
-  proved require every start in moments {
-    every index, occurrence in @happened { index < start or occurrence.is_part_of_replacement() }
+// Call this as soon as a replacement has finished, with the span of each of its effects.
+pub fn Batch.record_replacement(edit self, spans: [Span]) {
+  proved require every span in spans {
+    every index, occurrence in @happened {
+      index < span.start or occurrence.is_part_of_replacement()
+    }
   }
 
-  @timeline.add_replacement(moments)
+  @timeline.add_replacement(spans)
 }
 
 // A reaction that isn't pending yet. Its effect has no targets so far.

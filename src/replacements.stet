@@ -1,5 +1,5 @@
 // Decides whether an event stands or is replaced.
-import ./board { Board }
+import ./board { Board, Thing }
 import ./effects { AbilityId, ability_ids }
 import ./events { CountersBefore, Event }
 import ./in_play as timeline { Sweep }
@@ -17,6 +17,24 @@ pub fn History.followed_by(self, id: AbilityId) -> History {
   claim result.applied == @applied + [id]
 
   History { applied: @applied + [id] }
+}
+
+// What an event is part of, which decides the replacements that may apply to it.
+pub type Context { pub readonly history: History, sweep: Sweep }
+
+// For events that no replacement has led to.
+pub fn Context.new() -> Context { Context { history: History.new(), sweep: Sweep.empty() } }
+
+// For the events of an effect that's about to begin.
+pub fn Context.acting_on(self, subjects: [Thing], board: Board) -> Context {
+  Context { history: @history, sweep: @sweep.including(board, subjects) }
+}
+
+// For the effects of a replacement that's about to begin.
+pub fn Context.replaced_by(self, id: AbilityId, board: Board) -> Context {
+  proved require not @history.applied.has(id)
+
+  Context { history: @history.followed_by(id), sweep: @sweep.for_replacement(board) }
 }
 
 // An event in the form that nothing replaces. Only `judge` makes one, and only these are recorded
@@ -40,48 +58,44 @@ spec fn replaces(
     and event.is_noticed(pattern, board, id.card, had, sweep.is_in_play_to_replace(id.card, board))
 }
 
-pub fn judge(
-  event: Event,
-  history: History,
-  board: Board,
-  sweep: Sweep,
-  uses_left: UsesLeft,
-) -> Verdict {
+pub fn judge(event: Event, context: Context, board: Board, uses_left: UsesLeft) -> Verdict {
   // Each replacement that fits the event is offered, unless it has already applied or has no uses
   // left. The event only stands if there's none.
   claim every id: AbilityId {
     (result is :replaceable(ids) and ids.has(id))
-      == (replaces(id, event, board, event.counters_before(board), sweep)
-        and not history.applied.has(id)
+      == (replaces(id, event, board, event.counters_before(board), context.sweep)
+        and not context.history.applied.has(id)
         and uses_left.counts.get(id) != 0)
   }
 
   claim if result is :stands(final) {
     final.event == event
-      and final.history.applied == history.applied
+      and final.history.applied == context.history.applied
       and final.had == event.counters_before(board)
   }
 
   claim if result is :replaceable(ids) {
-    ids.size > 0 and every id in ids { not history.applied.has(id) and uses_left.allows(id) }
+    ids.size > 0
+      and every id in ids { not context.history.applied.has(id) and uses_left.allows(id) }
   }
 
-  offered =
-    matching(event, board, sweep).filter(id => not history.applied.has(id) and uses_left.allows(id))
+  offered = matching(event, board, context)
+    .filter(id => not context.history.applied.has(id) and uses_left.allows(id))
   if not offered.is_empty() { return :replaceable(offered) }
-  :stands(FinalEvent { event, history, had: event.counters_before(board) })
+  :stands(FinalEvent { event, history: context.history, had: event.counters_before(board) })
 }
 
 // The replacements whose words fit the event, whether or not they've already applied to it.
-pub fn matching(event: Event, board: Board, sweep: Sweep) -> List<AbilityId> {
+pub fn matching(event: Event, board: Board, context: Context) -> List<AbilityId> {
   claim every id: AbilityId {
-    result.has(id) == replaces(id, event, board, event.counters_before(board), sweep)
+    result.has(id) == replaces(id, event, board, event.counters_before(board), context.sweep)
   }
 
   had = event.counters_before(board)
   ability_ids(board).filter(id => {
     id.ability(board).role is :replacement(pattern)
-      and (sweep.is_in_play_to_replace(id.card, board) or event.is_about_itself(pattern, id.card))
+      and (context.sweep.is_in_play_to_replace(id.card, board)
+        or event.is_about_itself(pattern, id.card))
       and event.matches(pattern, board, id.card, had)
   })
 }

@@ -4,9 +4,9 @@ import ./cards { Instruction, Verb }
 import ./choices { Answer, Script }
 import ./effects { AbilityId, Effect, EventScope, Origin, Scope, Stack }
 import ./events { Event }
-import ./in_play { Sweep }
+import ./in_play { Span }
 import ./reactions { Batch, Occurrence, Trigger, times_triggered }
-import ./replacements { History, judge, matching }
+import ./replacements { Context, History, judge, matching }
 import ./rulings { Journal, Stop, TargetCheck }
 import ./targets { sight }
 import ./uses_left { UsesLeft }
@@ -178,16 +178,11 @@ pub fn Game.do_at_once(
   claim never uses History.followed_by except [Game.replace]
 
   var batch = Batch.new(@board)
-  sweep = Sweep.empty().including(@board, subjects)
+  context = Context.new().acting_on(subjects, @board)
   for subject in subjects {
     invariant records_what_happens(old @journal, [], @journal, batch.happened)
 
-    @attempt_each(
-      Event.new(@board, verb, subject, amount, source, counter),
-      History.new(),
-      sweep,
-      edit batch,
-    )
+    @attempt_each(Event.new(@board, verb, subject, amount, source, counter), context, edit batch)
   }
 
   for done, occurrence in batch.happened {
@@ -236,51 +231,48 @@ spec fn records_what_happens(
 }
 
 // Each card that's drawn is an event of its own.
-fn Game.attempt_each(edit self, event: Event, history: History, sweep: Sweep, edit batch: Batch) {
+fn Game.attempt_each(edit self, event: Event, context: Context, edit batch: Batch) {
   proved require event.is_current(@board)
   claim stays_in_step(old self, self, card_played_by(event))
-  claim only_adds_results_of(old batch, batch, history.applied)
+  claim only_adds_results_of(old batch, batch, context.history.applied)
   claim records_what_happens(old @journal, old batch.happened, @journal, batch.happened)
   claim counts_each_use(old self, self)
 
-  if event.verb is not :draw or event.amount <= 0 {
-    return @attempt(event, history, sweep, edit batch)
-  }
+  if event.verb is not :draw or event.amount <= 0 { return @attempt(event, context, edit batch) }
 
   single = Event { ..event, amount: 1 }
   for _ in 0..event.amount {
     is_last = single.obstacle(@board) is not none
-    @attempt(single, history, sweep, edit batch)
+    @attempt(single, context, edit batch)
     if is_last { break }
   }
 }
 
-fn Game.attempt(edit self, event: Event, history: History, sweep: Sweep, edit batch: Batch) {
+fn Game.attempt(edit self, event: Event, context: Context, edit batch: Batch) {
   proved require event.is_current(@board)
   claim stays_in_step(old self, self, card_played_by(event))
-  claim only_adds_results_of(old batch, batch, history.applied)
+  claim only_adds_results_of(old batch, batch, context.history.applied)
   claim records_what_happens(old @journal, old batch.happened, @journal, batch.happened)
   claim counts_each_use(old self, self)
 
   if event.obstacle(@board) is some(obstacle) { return @journal.add(:impossible(event, obstacle)) }
 
-  @note_not_on_offer(event, history, sweep)
-  match judge(event, history, @board, sweep, @uses_left) {
+  @note_not_on_offer(event, context)
+  match judge(event, context, @board, @uses_left) {
     :stands(final) => {
       moved = event.card_to_move(@board).map(card => sight(@board, :card(card)))
       @happen(event)
       batch.record(final, moved, @board)
     }
-    :replaceable(ids) =>
-      @replace(event, ids[@choose_replacement(event, ids)], history, sweep, edit batch)
+    :replaceable(ids) => @replace(event, ids[@choose_replacement(event, ids)], context, edit batch)
   }
 }
 
-fn Game.note_not_on_offer(edit self, event: Event, history: History, sweep: Sweep) {
+fn Game.note_not_on_offer(edit self, event: Event, context: Context) {
   claim @journal.is_quiet_since(old @journal)
 
-  fitting = matching(event, @board, sweep)
-  spent = fitting.filter(id => history.applied.has(id))
+  fitting = matching(event, @board, context)
+  spent = fitting.filter(id => context.history.applied.has(id))
   if not spent.is_empty() { @journal.add(:already_applied(spent)) }
   for id in fitting {
     if not @uses_left.allows(id) and not spent.has(id) { @journal.add(:at_limit(id)) }
@@ -305,51 +297,43 @@ fn preferred(answer: Answer, ids: [AbilityId]) -> Int? {
   ids.find_where(id => name.covers(id))
 }
 
-fn Game.replace(
-  edit self,
-  event: Event,
-  id: AbilityId,
-  history: History,
-  sweep: Sweep,
-  edit batch: Batch,
-) {
+fn Game.replace(edit self, event: Event, id: AbilityId, context: Context, edit batch: Batch) {
   // A replacement applies at most once to any one event.
-  proved require not history.applied.has(id)
+  proved require not context.history.applied.has(id)
   proved require @uses_left.allows(id)
 
   // Reactions are only shown what the replacement made, and never the event as it was.
-  claim only_adds_results_of(old batch, batch, history.applied + [id])
+  claim only_adds_results_of(old batch, batch, context.history.applied + [id])
   claim records_what_happens(old @journal, old batch.happened, @journal, batch.happened)
   claim counts_each_use(old self, self)
   claim stays_in_step(old self, self, none)
 
-  @journal.add(:replaced(event, id, history.applied.size))
+  @journal.add(:replaced(event, id, context.history.applied.size))
   @uses_left.spend(id)
-  inherited = history.followed_by(id)
-  ongoing = sweep.for_replacement(@board)
+  inherited = context.replaced_by(id, @board)
   scope = replacement_scope(event, id.card, @board)
   ability = copy id.ability(@board)
-  var moments: List<Int> = [batch.happened.size]
+  var spans = List<Span>()
   for instruction in ability.instructions {
     // Its own use is counted before any that it leads to.
     invariant counts_each_use(old self, self)
 
     amount = scope.amount(instruction.amount)
     subjects = @subjects_of(instruction, scope)
-    wider = ongoing.including(@board, subjects)
+    inner = inherited.acting_on(subjects, @board)
+    start = batch.now()
     for subject in subjects {
       @attempt_each(
         event.turned_into(@board, instruction.verb, subject, amount, id.card, instruction.counter),
-        inherited,
-        wider,
+        inner,
         edit batch,
       )
     }
 
-    moments.push(batch.happened.size)
+    spans.push(Span { start, end: batch.now() })
   }
 
-  batch.record_replacement(moments)
+  batch.record_replacement(spans)
 }
 
 fn replacement_scope(event: Event, holder: CardId, board: Board) -> Scope {
