@@ -5,6 +5,7 @@ import ./random_games { counter_game, random_game, response_game, with_limits }
 import ./referee
 import ./rulings { Ruling, Stop }
 import ./same_words { bomb_game, keg_game }
+import ./samples { all_verbs }
 import ./situation { Situation, read_situation }
 import ./wide_games { wide_games }
 import ./words
@@ -18,7 +19,6 @@ fn entry_for(ruling: Ruling) -> Entry? {
       event.verb,
       event.subject,
       event.amount,
-      event.counter,
       if event.verb is :damage { event.source } else { none },
     )
     :reacts(id, _) => :reacts(id)
@@ -128,7 +128,7 @@ test "those games have every kind of event, and each is also replaced and reacte
     }
   }
 
-  verbs = cards.Verb.all.filter(verb => has_counters or verb is not :put | :remove)
+  verbs = all_verbs.filter(verb => has_counters or verb is not :put(_) | :remove(_))
   expect verbs.filter(verb => not seen.has(("replaced", verb))) == [:play]
   expect verbs.all(verb => seen.has(("reacted to", verb)))
   expect settled >= 50

@@ -9,27 +9,29 @@ pub table Zone | phrase: Str {
   stack        | "on the stack"  // It has been played, and hasn't resolved.
 }
 
+// One word in lower case, such as "charge".
+pub type CounterName = Text where not it.is_empty()
+
 // All that can happen to a card or a player. `from` is where the card has to be, if that matters,
-// and `to` is where it goes, if it moves. `put` and `remove` are about counters, whose name goes
-// beside the verb in a field called `counter`. For any other verb, that field is empty.
-pub table Verb | on_cards: Bool | on_players: Bool | has_amount: Bool | from: Zone? | to: Zone? {
-  damage       | true           | true             | true             | :play       | none
-  heal         | true           | false            | true             | :play       | none
-  gain         | false          | true             | true             | none        | none
-  lose         | false          | true             | true             | none        | none
-  put          | true           | true             | true             | :play       | none
-  remove       | true           | true             | true             | :play       | none
-  draw         | false          | true             | false            | none        | none
-  tap          | true           | false            | false            | :play       | none
-  untap        | true           | false            | false            | :play       | none
-  play         | true           | false            | false            | :hand       | :stack
-  cancel       | true           | false            | false            | :stack      | :discard
-  destroy      | true           | false            | false            | :play       | :discard
-  discard      | true           | false            | false            | :hand       | :discard
-  exile        | true           | false            | false            | none        | :exile
-  to_play      | true           | false            | false            | none        | :play
-  to_hand      | true           | false            | false            | none        | :hand
-  to_deck      | true           | false            | false            | none        | :deck
+// and `to` is where it goes, if it moves.
+pub table Verb        | on_cards: Bool | on_players: Bool | has_amount: Bool | from: Zone? | to: Zone? {
+  damage              | true           | true             | true             | :play       | none
+  heal                | true           | false            | true             | :play       | none
+  gain                | false          | true             | true             | none        | none
+  lose                | false          | true             | true             | none        | none
+  put(CounterName)    | true           | true             | true             | :play       | none
+  remove(CounterName) | true           | true             | true             | :play       | none
+  draw                | false          | true             | false            | none        | none
+  tap                 | true           | false            | false            | :play       | none
+  untap               | true           | false            | false            | :play       | none
+  play                | true           | false            | false            | :hand       | :stack
+  cancel              | true           | false            | false            | :stack      | :discard
+  destroy             | true           | false            | false            | :play       | :discard
+  discard             | true           | false            | false            | :hand       | :discard
+  exile               | true           | false            | false            | none        | :exile
+  to_play             | true           | false            | false            | none        | :play
+  to_hand             | true           | false            | false            | none        | :hand
+  to_deck             | true           | false            | false            | none        | :deck
 }
 
 pub fn Verb.works_in(self, zone: Zone) -> Bool {
@@ -79,18 +81,13 @@ pub type Who = the(Mention) | owner_of(Mention) | each(Filter) | this_with(Filte
 pub type Amount = fixed(Int) | plus(Int) | twice | half
 
 // Only a player can play a card, so no ability puts one on the stack.
-pub data Instruction { verb: Verb, who: Who, amount: Amount = :fixed(1), counter: Text = "" }
-  where verb is not :play
+pub data Instruction { verb: Verb, who: Who, amount: Amount = :fixed(1) } where verb is not :play
 
 pub type Happening = verb(Verb) | leaving_play
 
 // Describes events, as in "a creature takes damage from a spell". Only a card deals damage.
-pub data Pattern {
-  happening: Happening,
-  subject: Filter,
-  source: Filter? = none,
-  counter: Text = "",
-} where not (source is some(filter) and filter.has_players())
+pub data Pattern { happening: Happening, subject: Filter, source: Filter? = none }
+  where not (source is some(filter) and filter.has_players())
 
 pub fn Pattern.can_happen_to_card(self) -> Bool {
   @subject.has_cards() and not (@happening is :verb(verb) and not verb.on_cards)
@@ -101,7 +98,7 @@ pub fn Pattern.can_happen_to_player(self) -> Bool {
 }
 
 pub type Payer = this | you
-pub type Cost = tap | life(Int) | sacrifice(Filter) | counters(Int, name: Text, from: Payer)
+pub type Cost = tap | life(Int) | sacrifice(Filter) | counters(Int, name: CounterName, from: Payer)
 
 pub type Role =
   | action(costs: List<Cost>)

@@ -6,39 +6,25 @@ import ./targets { describes_with, fits_with }
 
 // `source` is the card that causes it, and `from` is where the subject is beforehand, if it's a
 // card.
-pub data Event {
-  verb: Verb,
-  subject: Thing,
-  amount: Int,
-  source: CardId,
-  from: Zone?,
-  counter: Text,
-} where amount >= 0
+pub data Event { verb: Verb, subject: Thing, amount: Int, source: CardId, from: Zone? }
+  where amount >= 0
 
-pub fn Event.new(
-  board: Board,
-  verb: Verb,
-  subject: Thing,
-  amount: Int,
-  source: CardId,
-  counter: Str = "",
-) -> Event {
+pub fn Event.new(board: Board, verb: Verb, subject: Thing, amount: Int, source: CardId) -> Event {
   claim result.verb == verb and result.subject == subject and result.source == source
   claim result.from == if subject is :card(id) { board.cards[id].zone } else { none }
 
   // Removing takes as many counters as were asked for, or else all that there are.
-  claim result.counter == counter
-  claim if verb is :remove { result.amount == min(amount, board.count(subject, counter)) }
+  claim if verb is :remove(name) { result.amount == min(amount, board.count(subject, name)) }
 
   // Only damage that's there can be healed, and only counters that are there can be removed.
   actual = match (verb, subject) {
     (:heal, :card(id)) => min(amount, board.cards[id].damage)
-    (:remove, _) => min(amount, board.counters(subject).count(counter))
+    (:remove(name), _) => min(amount, board.counters(subject).count(name))
     else => amount
   }
 
   from: Zone? = if subject is :card(id) { board.cards[id].zone } else { none }
-  Event { verb, subject, amount: actual, source, from, counter }
+  Event { verb, subject, amount: actual, source, from }
 }
 
 // An event that a replacement on the card `replacer` makes in place of this one.
@@ -49,7 +35,6 @@ pub fn Event.turned_into(
   subject: Thing,
   amount: Int,
   replacer: CardId,
-  counter: Str,
 ) -> Event {
   claim result.verb == verb and result.subject == subject
 
@@ -57,7 +42,7 @@ pub fn Event.turned_into(
   claim if @verb is :damage and result.verb is :damage { result.source == @source }
 
   source = if @verb is :damage and verb is :damage { @source } else { replacer }
-  Event.new(board, verb, subject, amount, source, counter)
+  Event.new(board, verb, subject, amount, source)
 }
 
 // Whether a card that the event would move is still where the event says that it is.
@@ -122,8 +107,8 @@ pub spec fn Event.explains_counters(
       had = earlier.count(holder, name)
       later.count(holder, name) == match @verb {
         _ if not has_happened or holder != @subject => had
-        :put if name == @counter => had + @amount
-        :remove if name == @counter => had - @amount
+        :put(changed) if changed == name => had + @amount
+        :remove(changed) if changed == name => had - @amount
         _ if @verb.to is not none => 0
         else => had
       }
@@ -145,9 +130,9 @@ pub fn Event.apply(self, edit board: Board) -> Result {
       }
   }
 
-  if @verb is :put | :remove {
-    board.change_counters(@subject, @counter, if @verb is :put { @amount } else { -@amount })
-    return :counters(board.counters(@subject).count(@counter))
+  if @verb is :put(name) | :remove(name) {
+    board.change_counters(@subject, name, if @verb is :put(_) { @amount } else { -@amount })
+    return :counters(board.counters(@subject).count(name))
   }
 
   match @subject {
@@ -203,10 +188,10 @@ pub spec fn Event.fits_pattern(
   holder: CardId,
   had: CountersBefore,
 ) -> Bool {
-  stays_put = @verb is :damage | :heal | :gain | :lose | :put | :remove | :draw | :tap | :untap
+  stays_put =
+    @verb is :damage | :heal | :gain | :lose | :put(_) | :remove(_) | :draw | :tap | :untap
   leaves_play = @from == :play and not stays_put
   (pattern.happening == :verb(@verb) or (pattern.happening is :leaving_play and leaves_play))
-    and pattern.counter == @counter
     and fits_with(pattern.subject, board, holder, @subject, had.subject)
     and (if pattern.source is some(filter) {
       fits_with(filter, board, holder, :card(@source), had.source)
@@ -249,9 +234,7 @@ pub fn Event.matches(
     return false
   }
 
-  is_that_happening
-    and pattern.counter == @counter
-    and describes_with(pattern.subject, board, holder, @subject, had.subject)
+  is_that_happening and describes_with(pattern.subject, board, holder, @subject, had.subject)
 }
 
 // A card's abilities only work in play, except for those about what happens to "this".

@@ -1,4 +1,4 @@
-import ./samples { board_of, card_named, thing_named }
+import ./samples { all_verbs, board_of, card_named, thing_named }
 
 fn sample_board() -> Board {
   board_of(
@@ -58,7 +58,7 @@ test "a pattern tests the happening, the subject and the source" {
 }
 
 test "only a card that moves out of play leaves play" {
-  (verb, zone) = (each(Verb.all), each(Zone.all))
+  (verb, zone) = (each(all_verbs), each(Zone.all))
   var board = sample_board()
   bear = card_named(board, "Bear")
   if zone is not :play { board.move(bear, zone) }

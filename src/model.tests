@@ -10,7 +10,7 @@ pub type Entry =
   | moves(CardId)
   | resolves(CardId)
   | replaced(AbilityId, Verb, Thing)
-  | happens(Verb, Thing, amount: Int, counter: Text, damage_source: CardId?)
+  | happens(Verb, Thing, amount: Int, damage_source: CardId?)
   | reacts(AbilityId)
   | at_limit(AbilityId)
 
@@ -22,7 +22,6 @@ data Deed {
   verb: Verb,
   subject: Thing,
   amount: Int,
-  counter: Text,
   source: CardId,
   was_in_play: Bool,
   counters: Map<(Thing, Text), Int> = Map(),  // All that there were just before.
@@ -167,7 +166,7 @@ fn Model.can_target(self, filters: [Filter], holder: CardId, things: [Thing]) ->
 
 fn Model.notices(self, pattern: Pattern, holder: CardId, is_active: Bool, deed: Deed) -> Bool {
   is_that = match pattern.happening {
-    :verb(verb) => verb == deed.verb and pattern.counter == deed.counter
+    :verb(verb) => verb == deed.verb
     :leaving_play => deed.was_in_play and deed.verb is :destroy | :exile | :to_hand | :to_deck
   }
 
@@ -185,14 +184,14 @@ fn Model.top_card(self, player: Thing) -> CardId? {
 fn Model.is_possible(self, deed: Deed) -> Bool {
   if deed.amount <= 0 { return false }
   :card(id) = deed.subject
-    else return deed.verb is :damage | :gain | :lose | :put | :remove
+    else return deed.verb is :damage | :gain | :lose | :put(_) | :remove(_)
       or (deed.verb is :draw and @top_card(deed.subject) is not none)
 
   (piece, design) = (@pieces[id], @start.cards[id].design)
   match deed.verb {
     :gain | :lose | :draw => false
     :damage => piece.zone is :play and design.health is not none
-    :heal | :destroy | :put | :remove => piece.zone is :play
+    :heal | :destroy | :put(_) | :remove(_) => piece.zone is :play
     :tap => piece.zone is :play and not piece.is_tapped
     :untap => piece.is_tapped
     :play | :discard => piece.zone is :hand
@@ -210,14 +209,13 @@ fn Model.carry_out(edit self, deed: Deed) {
       deed.verb,
       deed.subject,
       deed.amount,
-      deed.counter,
       if deed.verb is :damage { deed.source } else { none },
     )
   )
   match (deed.verb, deed.subject) {
     (:draw, _) => @move(@top_card(deed.subject) else panic("the draw is possible"), :hand)
-    (:put, _) => @counters.get_or_insert((deed.subject, deed.counter), 0) += deed.amount
-    (:remove, _) => @counters[(deed.subject, deed.counter)] -= deed.amount
+    (:put(name), _) => @counters.get_or_insert((deed.subject, name), 0) += deed.amount
+    (:remove(name), _) => @counters[(deed.subject, name)] -= deed.amount
     (:gain, :player(id)) => @lives[id] += deed.amount
     (_, :player(id)) => @lives[id] -= deed.amount
     (:damage, :card(id)) => @pieces[id].damage += deed.amount
@@ -362,7 +360,6 @@ fn Model.attempt(
   subject: Thing,
   amount: Int,
   source: CardId,
-  counter: Text,
   used: [AbilityId],
   began: Map<CardId, Bool>,
   edit round: Round,
@@ -372,14 +369,13 @@ fn Model.attempt(
     verb,
     subject,
     amount: if verb is :draw { 1 } else { amount },
-    counter,
     source,
     was_in_play,
   }
 
   if verb is :heal and subject is :card(id) { deed.amount = min(amount, @pieces[id].damage) }
-  if verb is :remove {
-    deed.amount = min(amount, @counters.get((subject, counter)) else 0)
+  if verb is :remove(name) {
+    deed.amount = min(amount, @counters.get((subject, name)) else 0)
   }
 
   times = if verb is :draw { amount } else { 1 }
@@ -407,16 +403,7 @@ fn Model.attempt(
       things = @subjects(job, step.who)
       acted_on = @are_in_play(things)
       for thing in things {
-        @attempt(
-          step.verb,
-          thing,
-          job.amount(step.amount),
-          from,
-          step.counter,
-          used + [id],
-          acted_on,
-          edit round,
-        )
+        @attempt(step.verb, thing, job.amount(step.amount), from, used + [id], acted_on, edit round)
       }
 
       pauses.push(@pause(round))
@@ -426,19 +413,12 @@ fn Model.attempt(
   }
 }
 
-fn Model.at_once(
-  edit self,
-  verb: Verb,
-  subjects: [Thing],
-  amount: Int,
-  source: CardId,
-  counter: Text = "",
-) {
+fn Model.at_once(edit self, verb: Verb, subjects: [Thing], amount: Int, source: CardId) {
   earlier = copy @pieces
   began = @are_in_play(subjects)
   var round = Round {}
   for subject in subjects {
-    @attempt(verb, subject, amount, source, counter, [], began, edit round)
+    @attempt(verb, subject, amount, source, [], began, edit round)
   }
 
   for done in round.deeds {
@@ -486,41 +466,40 @@ fn Model.resolve(edit self, take job: Job) {
   }
 
   for step in ability.instructions {
-    @at_once(step.verb, @subjects(job, step.who), job.amount(step.amount), job.card, step.counter)
+    @at_once(step.verb, @subjects(job, step.who), job.amount(step.amount), job.card)
   }
 }
 
 // Returns none if the costs can't be paid.
-fn Model.bill(self, move: Move, costs: [Cost]) -> List<(Verb, Thing, Int, Text)>? {
+fn Model.bill(self, move: Move, costs: [Cost]) -> List<(Verb, Thing, Int)>? {
   card = move.ability.card
-  var bill = List<(Verb, Thing, Int, Text)>(), offered = move.sacrifices.reversed()
+  var bill = List<(Verb, Thing, Int)>(), offered = move.sacrifices.reversed()
   for cost in costs {
     match cost {
-      :tap if @is_in_play(card) and not @pieces[card].is_tapped =>
-        bill.push((:tap, :card(card), 1, ""))
+      :tap if @is_in_play(card) and not @pieces[card].is_tapped => bill.push((:tap, :card(card), 1))
       :tap => return none
-      :life(amount) => bill.push((:lose, :player(move.player), amount, ""))
-      :counters(amount, name, :this) => bill.push((:remove, :card(card), amount, name))
-      :counters(amount, name, :you) => bill.push((:remove, :player(move.player), amount, name))
+      :life(amount) => bill.push((:lose, :player(move.player), amount))
+      :counters(amount, name, :this) => bill.push((:remove(name), :card(card), amount))
+      :counters(amount, name, :you) => bill.push((:remove(name), :player(move.player), amount))
       :sacrifice(filter) => {
         victim = if filter.nouns == [:this] { Thing.card(card) } else { try offered.pop() }
         is_mine = victim is :card(id) and @is_in_play(id) and @owner(victim) == move.player
-        if not is_mine or not @fits(filter, card, victim) or bill.has((:destroy, victim, 1, "")) {
+        if not is_mine or not @fits(filter, card, victim) or bill.has((:destroy, victim, 1)) {
           return none
         }
 
-        bill.push((:destroy, victim, 1, ""))
+        bill.push((:destroy, victim, 1))
       }
     }
   }
 
   var left = copy @counters
-  for (verb, subject, amount, name) in bill {
-    if verb is :remove { left.get_or_insert((subject, name), 0) -= amount }
+  for (verb, subject, amount) in bill {
+    if verb is :remove(name) { left.get_or_insert((subject, name), 0) -= amount }
   }
 
   if left.any((_, count) => count < 0) { return none }
-  life = bill.sum(((verb, _, amount, _)) => if verb is :lose { amount } else { 0 })
+  life = bill.sum(((verb, _, amount)) => if verb is :lose { amount } else { 0 })
   if offered.is_empty() and life <= @lives[move.player] { bill } else { none }
 }
 
@@ -547,7 +526,7 @@ fn Model.make_move(edit self, move: Move) {
   job.made_at = @log.size
   @pending.push(job)
   if is_played { @at_once(:play, [:card(card)], 1, card) }
-  for (verb, subject, amount, name) in bill { @at_once(verb, [subject], amount, card, name) }
+  for (verb, subject, amount) in bill { @at_once(verb, [subject], amount, card) }
   if not is_played or @pieces[card].zone is :stack {
     @pending[@pending.size - 1].named[:this] = :card(card)
   }

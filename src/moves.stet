@@ -6,8 +6,8 @@ import ./effects { AbilityId, Origin }
 import ./targets { Sighting, describes, fits, is_still_legal, sight }
 import ./words { Mistake, Spot }
 
-pub data Payment { verb: Verb, subject: Thing, amount: Int = 1, counter: Text = "" }
-  where verb is :tap | :lose | :destroy | :remove
+pub data Payment { verb: Verb, subject: Thing, amount: Int = 1 }
+  where verb is :tap | :lose | :destroy | :remove(_)
 
 pub data LegalMove { origin: Origin, targets: List<Sighting>, payments: List<Payment> }
 
@@ -159,13 +159,14 @@ fn payments_for(costs: [Cost], move: Move, board: Board) -> List<Payment> {
       }
       :counters(amount, counter, payer) => {
         subject: Thing = if payer is :this { :card(holder) } else { :player(move.player) }
-        earlier = payments.filter(each => each.subject == subject and each.counter == counter)
+        verb = Verb.remove(counter)
+        earlier = payments.filter(each => each.subject == subject and each.verb == verb)
         if amount > board.counters(subject).count(counter) - earlier.sum(each => each.amount) {
           who = if payer is :this { "it" } else { "its owner" }
           fail refusal(move.spot, "{card.name} costs more {counter} counters than {who} has")
         }
 
-        Payment { verb: :remove, subject, amount, counter }
+        Payment { verb, subject, amount }
       }
     })
   }

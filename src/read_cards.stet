@@ -1,7 +1,7 @@
 // Reads the `card` sections: each card's heading, and an ability on each line below it.
 import ./cards {
-  Ability, Amount, Cost, Design, Filter, Instruction, Mention, Pattern, Payer, Role, UseLimit, Verb,
-  Who,
+  Ability, Amount, Cost, CounterName, Design, Filter, Instruction, Mention, Pattern, Payer, Role,
+  UseLimit, Verb, Who,
 }
 import ./read_counters {
   is_at_counter_name, read_counter_name, read_counters, refuse_unnamed_counters,
@@ -179,8 +179,8 @@ fn EffectReader.instruction(edit self) -> Instruction {
   @earlier_targets = @targets.size
   if @line.eat("deal") { return @damage_instruction(:damage, "damage to") }
   if @line.eat("heal") { return @damage_instruction(:heal, "damage from") }
-  if @line.eat("put") { return @counter_instruction(:put, "on") }
-  if @line.eat("remove") { return @counter_instruction(:remove, "from") }
+  if @line.eat("put") { return @counter_instruction("on", name => :put(name)) }
+  if @line.eat("remove") { return @counter_instruction("from", name => :remove(name)) }
   if @line.eat("return") { return @return_instruction() }
   for verb in [Verb.tap, Verb.untap, Verb.cancel, Verb.destroy, Verb.discard, Verb.exile] {
     if @line.eat(verb.name) { return Instruction { verb, who: @who_for(verb) } }
@@ -195,12 +195,16 @@ fn EffectReader.damage_instruction(edit self, verb: Verb, link: Str) -> Instruct
   Instruction { verb, who: @who_for(verb), amount }
 }
 
-fn EffectReader.counter_instruction(edit self, verb: Verb, link: Str) -> Instruction {
+fn EffectReader.counter_instruction(
+  edit self,
+  link: Str,
+  verb_for: fn(CounterName) -> Verb,
+) -> Instruction {
   refuse_unnamed_counters(@line)
   amount: Amount = if @line.eat("a") or @line.eat("an") { :fixed(1) } else { @amount() }
-  counter = read_counter_name(edit @line)
+  verb = verb_for(read_counter_name(edit @line))
   @line.need(link)
-  Instruction { verb, who: @who_for(verb), amount, counter }
+  Instruction { verb, who: @who_for(verb), amount }
 }
 
 fn EffectReader.return_instruction(edit self) -> Instruction {

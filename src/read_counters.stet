@@ -1,5 +1,6 @@
 // Reads the words for counters, which are the same on the table and in abilities.
 import unicode
+import ./cards { CounterName }
 import ./words { Line }
 
 fn is_at_counters(line: Line, skipping: Int) -> Bool {
@@ -21,7 +22,7 @@ pub fn refuse_unnamed_counters(line: Line) {
 }
 
 // Reads "charge counters", and returns "charge".
-pub fn read_counter_name(edit line: Line) -> Text {
+pub fn read_counter_name(edit line: Line) -> CounterName {
   refuse_unnamed_counters(line)
   name = line.word("a counter's name")
   if not (line.eat("counter") or line.eat("counters")) {
@@ -36,7 +37,7 @@ pub fn is_at_count(line: Line) -> Bool {
 }
 
 // Reads "2 charge counters" or "a charge counter".
-pub fn read_counters(edit line: Line) -> (Int, Text) {
+pub fn read_counters(edit line: Line) -> (Int, CounterName) {
   refuse_unnamed_counters(line)
   count = if line.eat("a") or line.eat("an") { 1 } else { line.number(least: 1) }
   (count, read_counter_name(edit line))

@@ -1,5 +1,7 @@
 // Reads the parts of an ability that describe cards, players and events.
-import ./cards { CounterTest, Filter, Happening, Noun, Pattern, Zone, spell_kind }
+import ./cards {
+  CounterName, CounterTest, Filter, Happening, Noun, Pattern, Verb, Zone, spell_kind,
+}
 import ./read_counters { is_at_counter_name, read_counter_name, read_counters }
 import ./words { Line }
 
@@ -70,32 +72,45 @@ fn read_noun(edit line: Line, kinds: [Text], usual: Zone?) -> Noun {
   }
 }
 
+// Like `Happening`, except that the counters in `put` and `remove` have yet to be named.
+type Meaning = put | remove | verb(Verb) | leaving_play
+
 // How an event is worded after "when", and after "would". The dots stand for a counter's name.
-table Wording | happening: Happening | when: Str          | would: Str? {
-  put         | :verb(:put)          | "gets … counters"  | "get … counters"
-  remove      | :verb(:remove)       | "loses … counters" | "lose … counters"
-  damage      | :verb(:damage)       | "takes damage"     | "take damage"
-  heal        | :verb(:heal)         | "is healed"        | "be healed"
-  gain        | :verb(:gain)         | "gains life"       | "gain life"
-  lose        | :verb(:lose)         | "loses life"       | "lose life"
-  draw        | :verb(:draw)         | "draws a card"     | "draw a card"
-  tap         | :verb(:tap)          | "is tapped"        | "be tapped"
-  untap       | :verb(:untap)        | "is untapped"      | "be untapped"
-  play        | :verb(:play)         | "is played"        | none
-  cancel      | :verb(:cancel)       | "is canceled"      | "be canceled"
-  destroy     | :verb(:destroy)      | "dies"             | "die"
-  discard     | :verb(:discard)      | "is discarded"     | "be discarded"
-  exile       | :verb(:exile)        | "is exiled"        | "be exiled"
-  to_play     | :verb(:to_play)      | "enters play"      | "enter play"
-  to_hand     | :verb(:to_hand)      | "returns to hand"  | "return to hand"
-  to_deck     | :verb(:to_deck)      | "returns to deck"  | "return to deck"
-  leave       | :leaving_play        | "leaves play"      | "leave play"
+table Wording | meaning: Meaning | when: Str          | would: Str? {
+  put         | :put             | "gets … counters"  | "get … counters"
+  remove      | :remove          | "loses … counters" | "lose … counters"
+  damage      | :verb(:damage)   | "takes damage"     | "take damage"
+  heal        | :verb(:heal)     | "is healed"        | "be healed"
+  gain        | :verb(:gain)     | "gains life"       | "gain life"
+  lose        | :verb(:lose)     | "loses life"       | "lose life"
+  draw        | :verb(:draw)     | "draws a card"     | "draw a card"
+  tap         | :verb(:tap)      | "is tapped"        | "be tapped"
+  untap       | :verb(:untap)    | "is untapped"      | "be untapped"
+  play        | :verb(:play)     | "is played"        | none
+  cancel      | :verb(:cancel)   | "is canceled"      | "be canceled"
+  destroy     | :verb(:destroy)  | "dies"             | "die"
+  discard     | :verb(:discard)  | "is discarded"     | "be discarded"
+  exile       | :verb(:exile)    | "is exiled"        | "be exiled"
+  to_play     | :verb(:to_play)  | "enters play"      | "enter play"
+  to_hand     | :verb(:to_hand)  | "returns to hand"  | "return to hand"
+  to_deck     | :verb(:to_deck)  | "returns to deck"  | "return to deck"
+  leave       | :leaving_play    | "leaves play"      | "leave play"
 }
 
-// Reads one of those phrases if it comes next, and returns the name of its counters, if it has one.
-// Those with a name are listed first, so that "loses life counters" isn't taken for "loses life".
-fn eat_wording(edit line: Line, phrase: Str) -> Text? {
-  verb = phrase.strip_suffix(" … counters") else return if line.eat(phrase) { "" } else { none }
+// Reads one of those phrases if it comes next. Those with a name are listed first, so that "loses
+// life counters" isn't taken for "loses life".
+fn eat_wording(edit line: Line, phrase: Str, meaning: Meaning) -> Happening? {
+  match meaning {
+    :put => :verb(:put(try eat_counter_wording(edit line, phrase)))
+    :remove => :verb(:remove(try eat_counter_wording(edit line, phrase)))
+    :verb(verb) => if line.eat(phrase) { :verb(verb) } else { none }
+    :leaving_play => if line.eat(phrase) { :leaving_play } else { none }
+  }
+}
+
+// Reads a phrase such as "gets … counters" if it comes next, and returns the name in it.
+fn eat_counter_wording(edit line: Line, phrase: Str) -> CounterName? {
+  verb = phrase.trim_suffix(" … counters")
   if not (is_at_counter_name(line, skipping: 1) and line.eat(verb)) { return none }
   read_counter_name(edit line)
 }
@@ -106,8 +121,8 @@ pub fn read_trigger(edit line: Line, kinds: [Text]) -> Pattern {
   for wording in Wording.all {
     // The second form is for "you gain life".
     for phrase in [wording.when, wording.would else wording.when] {
-      if eat_wording(edit line, phrase) is some(counter) {
-        return finish_pattern(edit line, kinds, wording, subject, counter)
+      if eat_wording(edit line, phrase, wording.meaning) is some(happening) {
+        return finish_pattern(edit line, kinds, wording, subject, happening)
       }
     }
   }
@@ -120,8 +135,9 @@ pub fn read_replaced(edit line: Line, kinds: [Text]) -> Pattern {
   subject = read_filter(edit line, kinds, none)
   line.need("would")
   for wording in Wording.all {
-    if wording.would is some(phrase) and eat_wording(edit line, phrase) is some(counter) {
-      return finish_pattern(edit line, kinds, wording, subject, counter)
+    if wording.would is some(phrase)
+        and eat_wording(edit line, phrase, wording.meaning) is some(happening) {
+      return finish_pattern(edit line, kinds, wording, subject, happening)
     }
   }
 
@@ -133,9 +149,8 @@ fn finish_pattern(
   kinds: [Text],
   wording: Wording,
   subject: Filter,
-  counter: Str,
+  happening: Happening,
 ) -> Pattern {
-  happening = wording.happening
   can_happen = match happening {
     :verb(verb) => subject.suits(verb)
     :leaving_play => subject.has_cards()
@@ -146,7 +161,7 @@ fn finish_pattern(
   }
 
   if not (happening == :verb(:damage) and line.eat("from")) {
-    return Pattern { happening, subject, counter }
+    return Pattern { happening, subject }
   }
 
   source = read_filter(edit line, kinds, none)
@@ -156,5 +171,5 @@ fn finish_pattern(
     )
   }
 
-  Pattern { happening, subject, source, counter }
+  Pattern { happening, subject, source }
 }

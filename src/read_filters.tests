@@ -1,3 +1,4 @@
+import ./samples { all_verbs }
 import ./words { Mistake, Spot }
 
 const known_kinds: List<Text> = ["creature", "relic"]
@@ -22,16 +23,31 @@ test "a spell is looked for on the stack, since it's never in play" {
     == [:card("spell", :stack), :card("creature", :play), :opponent]
 }
 
+fn happening_of(wording: Wording, name: CounterName) -> Happening {
+  match wording.meaning {
+    :put => :verb(:put(name))
+    :remove => :verb(:remove(name))
+    :verb(verb) => :verb(verb)
+    :leaving_play => :leaving_play
+  }
+}
+
+test "the verbs that have words are those that the other tests try" {
+  expect Set.of(Wording.all.map(wording => happening_of(wording, "charge")))
+    == Set.of(all_verbs.map(verb => Happening.verb(verb)) + [Happening.leaving_play])
+}
+
 test "every event has its own words, and all but playing can be replaced" {
   wording = each(Wording.all)
+  happening = happening_of(wording, "…")
   var line = line_of("a card or player {wording.when}")
-  expect read_trigger(edit line, known_kinds).happening == wording.happening
+  expect read_trigger(edit line, known_kinds).happening == happening
 
   line = line_of("a card or player would {wording.would else "be played"}")
   if wording is :play {
     expect read_replaced(edit line, known_kinds) fails Mistake { .. }
   } else {
-    expect read_replaced(edit line, known_kinds).happening == wording.happening
+    expect read_replaced(edit line, known_kinds).happening == happening
   }
 }
 

@@ -147,7 +147,7 @@ fn Referee.make_move(edit self, move: Move) {
       if legal.origin.is_played() { card } else { none },
     )
 
-    @game.do_at_once(payment.verb, [payment.subject], payment.amount, card, payment.counter)
+    @game.do_at_once(payment.verb, [payment.subject], payment.amount, card)
   }
 
   // Whatever replaced a cost may have taken the card off the stack.

@@ -157,9 +157,9 @@ fn wording(event: Event) -> (Text, Text) {
     :heal => ("is healed of {amount} damage", "be healed")
     :gain => ("gains {amount} life", "gain {amount} life")
     :lose => ("loses {amount} life", "lose {amount} life")
-    :put | :remove => {
-      verb = if event.verb is :put { "get" } else { "lose" }
-      phrase = counter_phrase(amount, event.counter)
+    :put(name) | :remove(name) => {
+      verb = if event.verb is :put(_) { "get" } else { "lose" }
+      phrase = counter_phrase(amount, name)
       ("{verb}s {phrase}", "{verb} {phrase}")
     }
     :draw => ("draws", "draw a card")

@@ -72,11 +72,10 @@ pub fn Game.resolve_newest(edit self) {
   claim counts_each_use(old self, self)
 
   // All that's done is an instruction of the newest effect, with its targets checked again.
-  claim before Game.do_at_once(game, verb, subjects, _, _, counter) {
+  claim before Game.do_at_once(game, verb, subjects, _, _) {
     (old @stack).items.last() is some(newest)
       and any instruction in newest.effect.origin.ability(old @board).instructions {
         verb == instruction.verb
-          and counter == instruction.counter
           and subjects == newest.effect.scope(old @board).subjects(game.board, instruction.who)
       }
   }
@@ -105,7 +104,7 @@ pub fn Game.resolve_newest(edit self) {
 
       subjects = @subjects_of(instruction, scope)
       amount = scope.amount(instruction.amount)
-      @do_at_once(instruction.verb, subjects, amount, scope.holder, instruction.counter)
+      @do_at_once(instruction.verb, subjects, amount, scope.holder)
     }
   }
 
@@ -156,14 +155,7 @@ fn Game.subjects_of(edit self, instruction: Instruction, scope: Scope) -> List<T
 }
 
 // Does one thing to several cards or players at the same time.
-pub fn Game.do_at_once(
-  edit self,
-  verb: Verb,
-  subjects: [Thing],
-  amount: Int,
-  source: CardId,
-  counter: Str = "",
-) {
+pub fn Game.do_at_once(edit self, verb: Verb, subjects: [Thing], amount: Int, source: CardId) {
   claim if verb is not :play { stays_in_step(old self, self, none) }
   claim if subjects is [:card(card)] { stays_in_step(old self, self, card) }
   claim only_reacts_to_events(old self, self)
@@ -182,7 +174,7 @@ pub fn Game.do_at_once(
   for subject in subjects {
     invariant records_what_happens(old @journal, [], @journal, batch.happened)
 
-    @attempt_each(Event.new(@board, verb, subject, amount, source, counter), context, edit batch)
+    @attempt_each(Event.new(@board, verb, subject, amount, source), context, edit batch)
   }
 
   for done, occurrence in batch.happened {
@@ -324,7 +316,7 @@ fn Game.replace(edit self, event: Event, id: AbilityId, context: Context, edit b
     start = batch.now()
     for subject in subjects {
       @attempt_each(
-        event.turned_into(@board, instruction.verb, subject, amount, id.card, instruction.counter),
+        event.turned_into(@board, instruction.verb, subject, amount, id.card),
         inner,
         edit batch,
       )

@@ -1,11 +1,33 @@
 // Builds tables for the other tests.
 import ./board { Board, CardId, Thing }
+import ./cards { Verb }
 import ./read_cards { read_cards }
 import ./read_table { read_table }
 import ./referee { Outcome }
 import ./report { report }
 import ./situation { read_situation }
 import ./words
+
+// A test in read_filters.tests keeps this complete.
+pub const all_verbs: List<Verb> = [
+  :damage,
+  :heal,
+  :gain,
+  :lose,
+  :put("charge"),
+  :remove("charge"),
+  :draw,
+  :tap,
+  :untap,
+  :play,
+  :cancel,
+  :destroy,
+  :discard,
+  :exile,
+  :to_play,
+  :to_hand,
+  :to_deck,
+]
 
 pub fn board_of(cards: Str, players: Str) -> Board {
   read_table(words.sections("players", players), read_cards(words.sections("cards", cards))).0

@@ -19,7 +19,7 @@ spec fn reads(ability: Ability, name: Str) -> Bool {
       cost is :sacrifice(filter) and asks_for(filter, name) and filter.counters?.least is none
     })
     or any instruction in ability.instructions {
-      (instruction.verb is :remove and instruction.counter == name)
+      (instruction.verb is :remove(removed) and removed == name)
         or (instruction.who is :each(filter) | :this_with(filter) and asks_for(filter, name))
     }
 }
@@ -53,7 +53,7 @@ fn name_in_cost(cost: Cost) -> List<Text> {
 fn names_in_effect(instruction: Instruction) -> List<Text> {
   var names = List<Text>()
   if instruction.who is :each(filter) | :this_with(filter) { names += name_in(filter) }
-  if instruction.verb is :remove { names.push(instruction.counter) }
+  if instruction.verb is :remove(name) { names.push(name) }
   names
 }
 
