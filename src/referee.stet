@@ -104,7 +104,7 @@ fn Referee.run_chain(edit self, chain: Chain) {
     // seem to come back by itself.
     flag_repeat(edit @game, edit @watch)
     if @game.script.take_response(newest) is some(move) {
-      @watch.note_response(@game.stack)
+      @watch.note_response(@game.stack, progress_of(@game))
       @make_move(move)
     } else {
       @game.resolve_newest()
@@ -119,14 +119,16 @@ fn Referee.run_chain(edit self, chain: Chain) {
   }
 }
 
-fn flag_repeat(edit game: Game, edit watch: Watch) {
-  progress = Progress {
+fn progress_of(game: Game) -> Progress {
+  Progress {
     next_step: game.journal.step_number + 1,
     choices_used: game.script.used,
     decisions: game.decisions,
   }
+}
 
-  repeat = watch.visit(game.board, game.stack, game.uses_left, progress) else return
+fn flag_repeat(edit game: Game, edit watch: Watch) {
+  repeat = watch.visit(game.board, game.stack, game.uses_left, progress_of(game)) else return
   game.journal.add(:repeat(repeat))
   if repeat.outlook is :endless { fail Stop.endless(repeat.had_options) }
 }

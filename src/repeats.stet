@@ -95,25 +95,21 @@ pub data Repeat {
   had_options: Bool,
 }
 
-// `spare` has the counters that can't steer a chain, `beneath` is the number of the pending effect
-// just below the newest, and `responses` is how many had been made.
-data Visit {
-  progress: Progress,
-  lives: List<Int>,
-  spare: List<Tally>,
-  depth: Int,
-  beneath: Int?,
-  responses: Int,
-}
+// One occasion on which the game was in a position. `spare` has the counters that can't steer a
+// chain, and `beneath` is the number of the pending effect just below the newest.
+data Visit { progress: Progress, lives: List<Int>, spare: List<Tally>, depth: Int, beneath: Int? }
 
 // Whether nothing has resolved that was beneath the newest effect.
 fn Visit.is_open(self, stack: Stack) -> Bool {
   stack.items.size >= @depth and number_beneath(stack, @depth) == @beneath
 }
 
-fn Visit.has_spent_nothing(self, board: Board) -> Bool {
+fn Visit.has_lost_no_counters(self, board: Board) -> Bool {
   @spare.all(tally => board.counters(tally.holder).count(tally.name) >= tally.count)
 }
+
+// The step at which a response was made, and how many effects were pending just before it.
+data ResponseMade { step: Int, depth: Int }
 
 // It keeps all of a position's open visits, oldest first, since the latest may have had more
 // counters than there are now.
@@ -121,7 +117,7 @@ pub type Watch {
   steering: Frozen<Set<Text>>,
   visits: Map<Position, List<Visit>> = Map(),
   flagged: Set<(Outlook, Int)> = Set(),
-  response_depths: List<Int> = [],  // For each response so far, how many effects were pending.
+  responses: List<ResponseMade> = [],  // Oldest first.
 }
   claim every method { identical(@steering, old @steering) }
 
@@ -139,7 +135,9 @@ pub fn Watch.fresh(self) -> Watch {
 }
 
 // Call this just before a response is made.
-pub fn Watch.note_response(edit self, stack: Stack) { @response_depths.push(stack.items.size) }
+pub fn Watch.note_response(edit self, stack: Stack, progress: Progress) {
+  @responses.push(ResponseMade { step: progress.next_step, depth: stack.items.size })
+}
 
 // Call this just before an effect resolves or is responded to, or with nothing pending. Every step
 // of a loop is a repeat, so only the first since a player's last choice is returned.
@@ -192,49 +190,60 @@ pub fn Watch.visit(
     spare: tallies.filter(tally => not @steering.has(tally.name)),
     depth,
     beneath: number_beneath(stack, depth),
-    responses: @response_depths.size,
   }
 
   position = Position.new(board, stack, uses_left, tallies, @steering.value)
   edit visits = @visits.get_or_insert(position, [])
-  latest = latest_repeated(edit visits, now, board, stack, @response_depths)
+  closed = forget_closed(edit visits, stack)
+  latest = latest_repeated(visits, board, stack)
   visits.push(now)
 
-  repeat = compare(try latest, now)
+  earlier = try latest
+  if is_pile_resolving(earlier, closed, now, @responses) { return none }
+
+  repeat = compare(earlier, now)
   flag = (repeat.outlook, progress.choices_used)
   if @flagged.has(flag) { return none }
   @flagged.add(flag)
   repeat
 }
 
-// Returns the latest of a position's visits that `now` repeats, and forgets those that are over.
-fn latest_repeated(
-  edit visits: List<Visit>,
-  now: Visit,
-  board: Board,
-  stack: Stack,
-  response_depths: [Int],
-) -> Visit? {
+// Removes the visits at the end of the list that are no longer open, and returns them.
+fn forget_closed(edit visits: List<Visit>, stack: Stack) -> List<Visit> {
   claim every visit in visits { (old visits).has(visit) }
+
+  last_open = visits.find_last_where(visit => visit.is_open(stack))
+  visits.split_off(if last_open is some(index) { index + 1 } else { 0 })
+}
+
+// Returns the latest of a position's visits that the game now repeats.
+fn latest_repeated(visits: [Visit], board: Board, stack: Stack) -> Visit? {
   claim if result is some(latest) {
-    (old visits).has(latest)
+    visits.has(latest)
       and latest.is_open(stack)
       and every tally in latest.spare { tally.count <= board.count(tally.holder, tally.name) }
   }
 
-  var is_running_down = false
-  while visits.last() is some(last) and not last.is_open(stack) {
-    is_running_down = is_running_down
-      or (last.spare == now.spare
-        and response_depths[last.responses..].all(depth => depth > now.depth))
-    _ = visits.pop()
-  }
+  try visits.last_where(visit => visit.is_open(stack) and visit.has_lost_no_counters(board))
+}
 
-  latest = try visits.last_where(visit => visit.is_open(stack) and visit.has_spent_nothing(board))
+// A position that has come back with more effects pending isn't flagged again as those resolve,
+// unless it has gained counters. That holds even if they're responded to, but not if a response
+// brings it back once they've resolved. `closed` has the visits on which more was pending.
+fn is_pile_resolving(
+  earlier: Visit,
+  closed: [Visit],
+  now: Visit,
+  responses: [ResponseMade],
+) -> Bool {
+  earlier.spare == now.spare and closed.any(piled => {
+    piled.spare == now.spare
+      and responses_since(piled, responses).all(response => response.depth > now.depth)
+  })
+}
 
-  // That visit has come back once already with just these counters, when more was pending. Any
-  // response since then was to those other effects.
-  if is_running_down and latest.spare == now.spare { none } else { latest }
+fn responses_since(visit: Visit, responses: [ResponseMade]) -> [ResponseMade] {
+  responses[responses.partition_point(response => response.step < visit.progress.next_step)..]
 }
 
 fn number_beneath(stack: Stack, depth: Int) -> Int? { stack.items.get(depth - 2)?.number }
