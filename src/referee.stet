@@ -24,6 +24,13 @@ type Referee {
   freely_aimed: Set<AbilityId> = Set(),
 }
 
+fn Referee.new(board: Board, max_rulings: Int) -> Referee {
+  game = Game { board, journal: Journal.new(max_rulings), uses_left: UsesLeft.new(board) }
+  var watch = Watch.new(board)
+  watch.note_start(board, game.stack, game.uses_left, progress_of(game))
+  Referee { game, watch }
+}
+
 pub fn rule(board: Board, chains: [Chain], max_rulings: Int) -> Outcome {
   proved require every card in board.cards { card.zone is not :stack }
 
@@ -50,11 +57,7 @@ pub fn rule(board: Board, chains: [Chain], max_rulings: Int) -> Outcome {
   claim never uses Board.change_counters except [Event.apply]
   claim never uses Event.apply except [Game.happen]
 
-  var referee = Referee {
-    game: Game { board, journal: Journal.new(max_rulings), uses_left: UsesLeft.new(board) },
-    watch: Watch.new(board),
-  }
-
+  var referee = Referee.new(board, max_rulings)
   for index, chain in chains {
     referee.run_chain(chain) catch failure {
       stop: Stop = match failure {
@@ -84,7 +87,6 @@ fn Referee.run_chain(edit self, chain: Chain) {
     }
   }
 
-  if @game.script.used == 0 { flag_repeat(edit @game, edit @watch) }  // The starting position.
   @game.script.begin(chain)
   full = UsesLeft.new(@game.board)
   @game.uses_left = full

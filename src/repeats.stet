@@ -99,6 +99,22 @@ pub data Repeat {
 // chain, and `beneath` is the number of the pending effect just below the newest.
 data Visit { progress: Progress, lives: List<Int>, spare: List<Tally>, depth: Int, beneath: Int? }
 
+spec fn Visit.shows(
+  self,
+  board: Board,
+  stack: Stack,
+  progress: Progress,
+  steering: Set<Text>,
+) -> Bool {
+  @progress == progress
+    and @lives == board.players.map(player => player.life)
+    and (every tally: Tally {
+      @spare.has(tally) == (board.has_tally(tally) and not steering.has(tally.name))
+    })
+    and @depth == stack.items.size
+    and @beneath == stack.items.get(stack.items.size - 2)?.number
+}
+
 // Whether nothing has resolved that was beneath the newest effect.
 fn Visit.is_open(self, stack: Stack) -> Bool {
   stack.items.size >= @depth and number_beneath(stack, @depth) == @beneath
@@ -132,6 +148,24 @@ pub fn Watch.fresh(self) -> Watch {
   claim identical(result.steering, @steering)
 
   Watch { steering: @steering }
+}
+
+// Call this before the first chain, so that a chain can come back to how the game began.
+pub fn Watch.note_start(
+  edit self,
+  board: Board,
+  stack: Stack,
+  uses_left: UsesLeft,
+  progress: Progress,
+) {
+  claim every position, seen in @visits {
+    position.shows(board, stack, uses_left, @steering.value)
+      and every visit in seen { visit.shows(board, stack, progress, @steering.value) }
+  }
+
+  (position, start) = @observe(board, stack, uses_left, progress)
+  @visits = Map()
+  @visits[position] = [start]
 }
 
 // Call this just before a response is made.
@@ -172,27 +206,11 @@ pub fn Watch.visit(
     every visit in seen {
       ((old @visits).get(position) is some(earlier) and earlier.has(visit))
         or (position.shows(board, stack, uses_left, @steering.value)
-          and visit.progress == progress
-          and visit.lives == board.players.map(player => player.life)
-          and (every tally: Tally {
-            visit.spare.has(tally) == (board.has_tally(tally) and not @steering.has(tally.name))
-          })
-          and visit.depth == stack.items.size
-          and visit.beneath == stack.items.get(stack.items.size - 2)?.number)
+          and visit.shows(board, stack, progress, @steering.value))
     }
   }
 
-  tallies = board.tallies()
-  depth = stack.items.size
-  now = Visit {
-    progress,
-    lives: board.players.map(player => player.life),
-    spare: tallies.filter(tally => not @steering.has(tally.name)),
-    depth,
-    beneath: number_beneath(stack, depth),
-  }
-
-  position = Position.new(board, stack, uses_left, tallies, @steering.value)
+  (position, now) = @observe(board, stack, uses_left, progress)
   edit visits = @visits.get_or_insert(position, [])
   closed = forget_closed(edit visits, stack)
   latest = latest_repeated(visits, board, stack)
@@ -206,6 +224,30 @@ pub fn Watch.visit(
   if @flagged.has(flag) { return none }
   @flagged.add(flag)
   repeat
+}
+
+// Splits the game as it stands into what a repeat has to share, and what may differ.
+fn Watch.observe(
+  self,
+  board: Board,
+  stack: Stack,
+  uses_left: UsesLeft,
+  progress: Progress,
+) -> (Position, Visit) {
+  claim result.0.shows(board, stack, uses_left, @steering.value)
+  claim result.1.shows(board, stack, progress, @steering.value)
+
+  tallies = board.tallies()
+  depth = stack.items.size
+  visit = Visit {
+    progress,
+    lives: board.players.map(player => player.life),
+    spare: tallies.filter(tally => not @steering.has(tally.name)),
+    depth,
+    beneath: number_beneath(stack, depth),
+  }
+
+  (Position.new(board, stack, uses_left, tallies, @steering.value), visit)
 }
 
 // Removes the visits at the end of the list that are no longer open, and returns them.
