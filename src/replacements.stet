@@ -47,6 +47,9 @@ pub type FinalEvent {
 
 pub type Verdict = stands(FinalEvent) | replaceable(List<AbilityId>)
 
+// The two lists have the replacements that fit the event but aren't on offer, by the reason why.
+pub data Judgment { verdict: Verdict, already_applied: List<AbilityId>, at_limit: List<AbilityId> }
+
 spec fn replaces(
   id: AbilityId,
   event: Event,
@@ -58,44 +61,57 @@ spec fn replaces(
     and event.is_noticed(pattern, board, id.card, had, sweep.is_in_play_to_replace(id.card, board))
 }
 
-pub fn judge(event: Event, context: Context, board: Board, uses_left: UsesLeft) -> Verdict {
+pub fn judge(event: Event, context: Context, board: Board, uses_left: UsesLeft) -> Judgment {
   // Each replacement that fits the event is offered, unless it has already applied or has no uses
   // left. The event only stands if there's none.
   claim every id: AbilityId {
-    (result is :replaceable(ids) and ids.has(id))
+    (result.verdict is :replaceable(ids) and ids.has(id))
       == (replaces(id, event, board, event.counters_before(board), context.sweep)
         and not context.history.applied.has(id)
         and uses_left.counts.get(id) != 0)
   }
 
-  claim if result is :stands(final) {
+  claim if result.verdict is :stands(final) {
     final.event == event
       and final.history.applied == context.history.applied
       and final.had == event.counters_before(board)
   }
 
-  claim if result is :replaceable(ids) {
+  claim if result.verdict is :replaceable(ids) {
     ids.size > 0
       and every id in ids { not context.history.applied.has(id) and uses_left.allows(id) }
   }
 
-  offered = matching(event, board, context)
-    .filter(id => not context.history.applied.has(id) and uses_left.allows(id))
-  if not offered.is_empty() { return :replaceable(offered) }
-  :stands(FinalEvent { event, history: context.history, had: event.counters_before(board) })
+  var already_applied = List<AbilityId>(), at_limit = List<AbilityId>(), offered = List<AbilityId>()
+  for id in matching(event, board, context.sweep) {
+    if context.history.applied.has(id) {
+      already_applied.push(id)
+    } else if not uses_left.allows(id) {
+      at_limit.push(id)
+    } else {
+      offered.push(id)
+    }
+  }
+
+  verdict: Verdict = if offered.is_empty() {
+    :stands(FinalEvent { event, history: context.history, had: event.counters_before(board) })
+  } else {
+    :replaceable(offered)
+  }
+
+  Judgment { verdict, already_applied, at_limit }
 }
 
 // The replacements whose words fit the event, whether or not they've already applied to it.
-pub fn matching(event: Event, board: Board, context: Context) -> List<AbilityId> {
+fn matching(event: Event, board: Board, sweep: Sweep) -> List<AbilityId> {
   claim every id: AbilityId {
-    result.has(id) == replaces(id, event, board, event.counters_before(board), context.sweep)
+    result.has(id) == replaces(id, event, board, event.counters_before(board), sweep)
   }
 
   had = event.counters_before(board)
   ability_ids(board).filter(id => {
     id.ability(board).role is :replacement(pattern)
-      and (context.sweep.is_in_play_to_replace(id.card, board)
-        or event.is_about_itself(pattern, id.card))
+      and (sweep.is_in_play_to_replace(id.card, board) or event.is_about_itself(pattern, id.card))
       and event.matches(pattern, board, id.card, had)
   })
 }

@@ -6,7 +6,7 @@ import ./effects { AbilityId, Effect, EventScope, Origin, Scope, Stack }
 import ./events { Event }
 import ./in_play { Span }
 import ./reactions { Batch, Occurrence, Trigger, times_triggered }
-import ./replacements { Context, History, judge, matching }
+import ./replacements { Context, History, Judgment, judge }
 import ./rulings { Journal, Stop, TargetCheck }
 import ./targets { sight }
 import ./uses_left { UsesLeft }
@@ -249,8 +249,9 @@ fn Game.attempt(edit self, event: Event, context: Context, edit batch: Batch) {
 
   if event.obstacle(@board) is some(obstacle) { return @journal.add(:impossible(event, obstacle)) }
 
-  @note_not_on_offer(event, context)
-  match judge(event, context, @board, @uses_left) {
+  Judgment { verdict, already_applied, at_limit } = judge(event, context, @board, @uses_left)
+  @note_not_on_offer(already_applied, at_limit)
+  match verdict {
     :stands(final) => {
       moved = event.card_to_move(@board).map(card => sight(@board, :card(card)))
       @happen(event)
@@ -260,15 +261,11 @@ fn Game.attempt(edit self, event: Event, context: Context, edit batch: Batch) {
   }
 }
 
-fn Game.note_not_on_offer(edit self, event: Event, context: Context) {
+fn Game.note_not_on_offer(edit self, take already_applied: List<AbilityId>, at_limit: [AbilityId]) {
   claim @journal.is_quiet_since(old @journal)
 
-  fitting = matching(event, @board, context)
-  spent = fitting.filter(id => context.history.applied.has(id))
-  if not spent.is_empty() { @journal.add(:already_applied(spent)) }
-  for id in fitting {
-    if not @uses_left.allows(id) and not spent.has(id) { @journal.add(:at_limit(id)) }
-  }
+  if not already_applied.is_empty() { @journal.add(:already_applied(already_applied)) }
+  for id in at_limit { @journal.add(:at_limit(id)) }
 }
 
 // Returns a position in `ids`. It's the choice of whoever the event would happen to.
