@@ -1,6 +1,6 @@
 // Pending effects, and the stack that they wait on.
 import ./board { Board, CardId, NumberTooLarge, PlayerId, Thing }
-import ./cards { Ability, Amount, Instruction, Mention, Role, UseLimit, Who }
+import ./cards { Ability, Amount, Filter, Instruction, Mention, Role, UseLimit, Who }
 import ./targets { Sighting, all_described, describes, is_still_legal, recheck }
 
 // One ability of one card on the table.
@@ -145,6 +145,25 @@ pub fn Scope.subjects(self, board: Board, who: Who) -> List<Thing> {
       [:player(board.owner(thing))]
     } else {
       []
+    }
+  }
+}
+
+// Why an instruction acts on nothing.
+pub type Skip =
+  | lost_track(Mention)  // The card has moved, or the target is no longer legal.
+  | nothing_fits(Filter)
+  | this_does_not_fit(Filter)
+
+// Call this when `subjects` has found none.
+pub fn Scope.why_skipped(self, who: Who) -> Skip {
+  match who {
+    :the(mention) | :owner_of(mention) => :lost_track(mention)
+    :each(filter) => :nothing_fits(filter)
+    :this_with(filter) => if @this is none {
+      :lost_track(:this)
+    } else {
+      :this_does_not_fit(filter)
     }
   }
 }

@@ -1,9 +1,9 @@
 // Puts the referee's rulings into words.
 import ./board { Board, CardId, PlayerId, Thing }
-import ./cards { Mention, Who, Zone }
+import ./cards { Zone }
 import ./choices { written }
 import ./counters { Counters }
-import ./effects { AbilityId, Pending }
+import ./effects { AbilityId, Pending, Skip }
 import ./events { Event, Obstacle, Result }
 import ./referee { Outcome }
 import ./repeats { Repeat }
@@ -60,7 +60,7 @@ fn Writer.ruling(self, ruling: Ruling) -> Text {
     :target(thing, :unfit) =>
       "{@board.name(thing)} is no longer a legal target: it doesn't fit the description now."
     :fizzles => "With no legal target left, the effect does nothing."
-    :lost_track(who) => "One part is skipped: {why_nobody(who)}."
+    :skipped(skip) => "One part is skipped: {why_skipped(skip)}."
     :impossible(event, obstacle) => "{@would(event)}, but {why_not(obstacle)}."
     :contested(event, ids, is_chosen) => {
       chooser = @player(@board.owner(event.subject))
@@ -71,7 +71,7 @@ fn Writer.ruling(self, ruling: Ruling) -> Text {
       "{@would(event)}, but {@ability(id)} replaces that. Cards only react to what happens instead."
     :already_applied(ids) => "{@abilities(ids)} can't apply to the same event again."
     :happens(event, outcome) => "{@happened(event, outcome)}."
-    :spent(card) => "{@card(card)} goes to the discard."
+    :goes_to_discard(card) => "{@card(card)} goes to the discard."
     :ordered(player, true) => "{@player(player)} chooses the order of their own."
     :ordered(player, false) =>
       "{@player(player)} gave no order, so theirs become pending as they were triggered."
@@ -206,19 +206,15 @@ fn why_not(obstacle: Obstacle) -> Text {
   }
 }
 
-fn why_nobody(who: Who) -> Text {
-  match who {
-    :each(filter) => "nothing fits 'each {filter.text}'"
-    :this_with(filter) => "nothing fits '{filter.text}'"
-    :the(mention) | :owner_of(mention) => why_missing(mention)
+fn why_skipped(skip: Skip) -> Text {
+  match skip {
+    :lost_track(:this) => "its own card has moved"
+    :lost_track(:subject) => "the card that it reacted to has moved"
+    :lost_track(:source) => "the source has moved"
+    :lost_track(:target(_)) => "its target isn't legal"
+    :nothing_fits(filter) => "nothing fits 'each {filter.text}'"
+    :this_does_not_fit(filter) => "nothing fits '{filter.text}'"
   }
-}
-
-table why_missing(mention: Mention) -> Str {
-  :this      => "its own card has moved"
-  :subject   => "the card that it reacted to has moved"
-  :source    => "the source has moved"
-  :target(_) => "its target isn't legal"
 }
 
 fn Writer.player(self, id: PlayerId) -> Str { @board.players[id].name }

@@ -109,7 +109,7 @@ pub fn Game.resolve_newest(edit self) {
   }
 
   if effect.origin.is_played() and @board.cards[scope.holder].zone is :stack {
-    @journal.add(:spent(scope.holder))
+    @journal.add(:goes_to_discard(scope.holder))
     @board.move(scope.holder, :discard)
   }
 }
@@ -146,11 +146,7 @@ fn Game.is_wanted(edit self, origin: Origin) -> Bool {
 
 fn Game.subjects_of(edit self, instruction: Instruction, scope: Scope) -> List<Thing> {
   subjects = scope.subjects(@board, instruction.who)
-  if subjects.is_empty() {
-    has_moved = instruction.who is :this_with(_) and scope.this is none
-    @journal.add(:lost_track(if has_moved { :the(:this) } else { instruction.who }))
-  }
-
+  if subjects.is_empty() { @journal.add(:skipped(scope.why_skipped(instruction.who))) }
   subjects
 }
 
@@ -297,7 +293,7 @@ fn Game.replace(edit self, event: Event, id: AbilityId, context: Context, edit b
   claim counts_each_use(old self, self)
   claim stays_in_step(old self, self, none)
 
-  @journal.add(:replaced(event, id, context.history.applied.size))
+  @journal.add(:replaced(event, id, depth: context.history.applied.size))
   @uses_left.spend(id)
   inherited = context.replaced_by(id, @board)
   scope = replacement_scope(event, id.card, @board)

@@ -1,8 +1,7 @@
 // What the referee decided, as data. The report module puts it into words.
 import ./board { CardId, PlayerId, Thing }
-import ./cards { Who }
 import ./choices { Move }
-import ./effects { AbilityId, Pending }
+import ./effects { AbilityId, Pending, Skip }
 import ./events { Event, Obstacle, Result }
 import ./repeats { Repeat }
 import ./words { Mistake }
@@ -22,13 +21,16 @@ pub type Ruling =
   | pending(Pending)
   | target(Thing, TargetCheck)
   | fizzles
-  | lost_track(Who)
+  | skipped(Skip)
   | impossible(Event, Obstacle)
   | contested(Event, List<AbilityId>, is_chosen: Bool)
-  | replaced(Event, AbilityId, earlier: Int)
+  // `depth` is how many replacements led to this event. It isn't printed, but nothing else marks
+  // where a replacement ends, which the audit in rulings.tests needs to see that none applies
+  // twice.
+  | replaced(Event, AbilityId, depth: Int)
   | already_applied(List<AbilityId>)
   | happens(Event, Result)
-  | spent(CardId)
+  | goes_to_discard(CardId)  // It was still on the stack after it resolved. This isn't an event.
   | ordered(PlayerId, is_chosen: Bool)
   | reacts(AbilityId, Event)
   | no_target(AbilityId)

@@ -68,8 +68,8 @@ fn Audit.follow(edit self, ruling: Ruling) {
         == (thing is :card(card) and (@moved_at.get(card) else 0) > @targets_chosen_at)
       @verdicts.push(verdict)
     }
-    :replaced(_, id, earlier) => {
-      @replaced_by.truncate(earlier)
+    :replaced(_, id, depth) => {
+      @replaced_by.truncate(depth)
       expect not @replaced_by.has(id)
       @replaced_by.push(id)
     }
@@ -85,7 +85,7 @@ fn Audit.follow(edit self, ruling: Ruling) {
         @move(card, from, to)
       }
     }
-    :spent(card) => @move(card, :stack, :discard)
+    :goes_to_discard(card) => @move(card, :stack, :discard)
     :reacts(id, event) => {
       @reacted.push((id, event))
       expect @reacted.count(each => each == (id, event)) <= @happened.count(each => each == event)

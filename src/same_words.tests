@@ -124,7 +124,7 @@ fn story_of(text: Str) -> List<Text> {
   game.journal.rulings.filter_map(ruling => match ruling {
     :happens(event, _) => "{event.verb} {game.board.name(event.subject)}"
     :reacts(id, event) => "{id} sees {event.verb} {game.board.name(event.subject)}"
-    :lost_track(:the(mention)) => "loses {mention}"
+    :skipped(:lost_track(mention)) => "loses {mention}"
     else => none
   })
 }
