@@ -98,11 +98,17 @@ pub spec fn Timeline.is_in_replacement(self, moment: Int) -> Bool {
   @parts.get(moment) is some(parts) and not parts.is_empty()
 }
 
+// The claims use this in place of `is_in_play_to_react`.
+pub spec fn Timeline.lets_react(self, card: CardId, moment: Int, end: Board) -> Bool {
+  effect = @deciding_effect(card, moment) else return @begins_or_ends_in_play(card, end)
+  @is_in_play_at(effect.start, card) or @is_in_play_at(effect.end, card)
+}
+
 // A card counts for an event if it's in play just before or just after the whole effect, which left
 // the table as `end`. But if the event is part of a replacement that took the card into or out of
 // play, the card goes by just that effect of the replacement.
 pub fn Timeline.is_in_play_to_react(self, card: CardId, moment: Int, end: Board) -> Bool {
-  claim if @deciding_effect(card, moment) is none { result == @begins_or_ends_in_play(card, end) }
+  claim result == @lets_react(card, moment, end)
 
   if @deciding_effect(card, moment) is some(effect) {
     @is_in_play_at(effect.start, card) or @is_in_play_at(effect.end, card)

@@ -96,14 +96,9 @@ pub spec fn times_triggered(triggers: [Trigger], id: AbilityId, event: Event) ->
 }
 
 spec fn Batch.sets_off(self, id: AbilityId, occurrence: Occurrence, board: Board) -> Bool {
+  counts = @timeline.lets_react(id.card, occurrence.moment, board)
   id.role(board) is some(:reaction(pattern, _))
-    and occurrence.event.is_noticed(
-      pattern,
-      board,
-      id.card,
-      occurrence.had,
-      @timeline.is_in_play_to_react(id.card, occurrence.moment, board),
-    )
+    and occurrence.event.is_noticed(pattern, board, id.card, occurrence.had, counts)
 }
 
 // The reactions to one of the batch's events, once all of them have happened.
@@ -118,7 +113,7 @@ pub fn Batch.triggers(self, occurrence: Occurrence, board: Board) -> List<Trigge
   }
 
   // If the event is no part of a replacement, the cards that count are exactly those in play just
-  // before or just after the batch. This doesn't rely on `is_in_play_to_react`.
+  // before or just after the batch. This doesn't rely on `lets_react`.
   claim if not occurrence.is_part_of_replacement() {
     every id: AbilityId {
       counts = @timeline.begins_or_ends_in_play(id.card, board)

@@ -27,12 +27,15 @@ pub fn Context.new() -> Context { Context { history: History.new(), sweep: Sweep
 
 // For the events of an effect that's about to begin.
 pub fn Context.acting_on(self, subjects: [Thing], board: Board) -> Context {
+  claim result.history.applied == @history.applied
+
   Context { history: @history, sweep: @sweep.including(board, subjects) }
 }
 
 // For the effects of a replacement that's about to begin.
 pub fn Context.replaced_by(self, id: AbilityId, board: Board) -> Context {
   proved require not @history.applied.has(id)
+  claim result.history.applied == @history.applied + [id]
 
   Context { history: @history.followed_by(id), sweep: @sweep.for_replacement(board) }
 }
@@ -83,7 +86,12 @@ pub fn judge(event: Event, context: Context, board: Board, uses_left: UsesLeft) 
   }
 
   var already_applied = List<AbilityId>(), at_limit = List<AbilityId>(), offered = List<AbilityId>()
-  for id in matching(event, board, context.sweep) {
+  fitting = matching(event, board, context.sweep)
+  for done, id in fitting {
+    invariant offered == fitting[..done].filter(
+      each => not context.history.applied.has(each) and uses_left.allows(each)
+    )
+
     if context.history.applied.has(id) {
       already_applied.push(id)
     } else if not uses_left.allows(id) {
