@@ -127,13 +127,29 @@ fn Visit.has_lost_no_counters(self, board: Board) -> Bool {
 // The step at which a response was made, and how many effects were pending just before it.
 data ResponseMade { step: Int, depth: Int }
 
+// The responses so far, oldest first. One is dropped as soon as another is made with no more
+// pending, so the depths rise.
+type Responses { kept: List<ResponseMade> = [] }
+
+fn Responses.add(edit self, response: ResponseMade) {
+  @kept.truncate(@kept.partition_point(earlier => earlier.depth < response.depth))
+  @kept.push(response)
+}
+
+// Whether every response since the visit was made with more than `depth` effects pending.
+fn Responses.are_all_above(self, depth: Int, since: Visit) -> Bool {
+  index = @kept.partition_point(response => response.step < since.progress.next_step)
+  lowest = @kept.get(index) else return true
+  lowest.depth > depth
+}
+
 // It keeps all of a position's open visits, oldest first, since the latest may have had more
 // counters than there are now.
 pub type Watch {
   steering: Frozen<Set<Text>>,
   visits: Map<Position, List<Visit>> = Map(),
   flagged: Set<(Outlook, Int)> = Set(),
-  responses: List<ResponseMade> = [],  // Oldest first.
+  responses: Responses = Responses {},
 }
   claim every method { identical(@steering, old @steering) }
 
@@ -170,7 +186,7 @@ pub fn Watch.note_start(
 
 // Call this just before a response is made.
 pub fn Watch.note_response(edit self, stack: Stack, progress: Progress) {
-  @responses.push(ResponseMade { step: progress.next_step, depth: stack.items.size })
+  @responses.add(ResponseMade { step: progress.next_step, depth: stack.items.size })
 }
 
 // Call this just before an effect resolves or is responded to, or with nothing pending. Every step
@@ -272,20 +288,10 @@ fn latest_repeated(visits: [Visit], board: Board, stack: Stack) -> Visit? {
 // A position that has come back with more effects pending isn't flagged again as those resolve,
 // unless it has gained counters. That holds even if they're responded to, but not if a response
 // brings it back once they've resolved. `closed` has the visits on which more was pending.
-fn is_pile_resolving(
-  earlier: Visit,
-  closed: [Visit],
-  now: Visit,
-  responses: [ResponseMade],
-) -> Bool {
+fn is_pile_resolving(earlier: Visit, closed: [Visit], now: Visit, responses: Responses) -> Bool {
   earlier.spare == now.spare and closed.any(piled => {
-    piled.spare == now.spare
-      and responses_since(piled, responses).all(response => response.depth > now.depth)
+    piled.spare == now.spare and responses.are_all_above(now.depth, since: piled)
   })
-}
-
-fn responses_since(visit: Visit, responses: [ResponseMade]) -> [ResponseMade] {
-  responses[responses.partition_point(response => response.step < visit.progress.next_step)..]
 }
 
 fn number_beneath(stack: Stack, depth: Int) -> Int? { stack.items.get(depth - 2)?.number }
