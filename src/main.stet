@@ -62,7 +62,7 @@ fn print(text: Str, exit: Exit) -> u8 {
   exit.code
 }
 
-fn main() -> u8 {
+pub fn main() -> u8 {
   options = cli.read<Options>("rulings") catch e { return cli.report(e) }
   situation = read_files(options.files) catch failure {
     return match failure {

@@ -1,5 +1,6 @@
 // These tests run the real main on a simulated machine.
 import server/scenarios { CommandResult, run_command, start_command, write_file }
+import ./commands { expect_mistake, expect_report }
 import ./random_games { random_game }
 
 const card_file = """
@@ -103,20 +104,6 @@ test "a damaged file is refused or ruled on, and never crashes" (
 
   situation = read_situation(words.sections("f", pieces.join(" "))) catch _ { return }
   expect report(referee.rule(situation.board, situation.chains, 200)).contains("Table")
-}
-
-fn expect_report(game: Str, expected: Str, exit_code: u8 = 0) {
-  with_tool(() => {
-    write_file("game.txt", game)
-    expect run_command("game.txt") == CommandResult { exit_code, stdout: "{expected}\n" }
-  })
-}
-
-fn expect_mistake(game: Str, message: Str) {
-  with_tool(() => {
-    write_file("game.txt", game)
-    expect run_command("game.txt") == CommandResult { exit_code: 2, stderr: "rulings: {message}\n" }
-  })
 }
 
 test "a ruling never speaks of negative damage" with scenarios {
@@ -501,13 +488,7 @@ test "counters on a card in hand are a mistake in the file" with scenarios {
     choices
       Ana plays Wand 2
     """
-  with_tool(() => {
-    write_file("game.txt", game)
-    expect run_command("game.txt") == CommandResult {
-      exit_code: 2,
-      stderr: "rulings: game.txt:4: only a card in play can have counters\n",
-    }
-  })
+  expect_mistake(game, "game.txt:4: only a card in play can have counters")
 }
 
 test "counters are paid as events, and a choice that can't pay them all pays none" with scenarios {
@@ -901,13 +882,8 @@ test "a combination that a cost's 'with no' stops isn't a repeat" with scenarios
 }
 
 test "a limit on an action is a mistake in the file" with scenarios {
-  with_tool(() => {
-    write_file("game.txt", "card Well (relic)\n  action (once each chain): gain 1 life\n")
-    expect run_command("game.txt") == CommandResult {
-      exit_code: 2,
-      stderr: "rulings: game.txt:2: an action can't have a limit\n",
-    }
-  })
+  game = "card Well (relic)\n  action (once each chain): gain 1 life\n"
+  expect_mistake(game, "game.txt:2: an action can't have a limit")
 }
 
 test "a reaction only becomes pending as often as its limit allows" with scenarios {
