@@ -1,3 +1,5 @@
+import server/scenarios
+import ./commands { expect_mistake, expect_report }
 import ./samples { expect_rulings, outcome_of }
 
 // Ana, who has 2 mana counters, uses the first of a Wand's abilities. Ben has a Bear in play.
@@ -245,4 +247,228 @@ test "wherever counters are written, a word that says how many isn't taken for t
   _ = outcome_of("card Wand\n{line}") catch mistake { verdict = mistake.message }
   expect verdict
     == if is_name { "no mistake" } else { "the counters need a name, as in 'charge counters'" }
+}
+
+test "counters on a card in hand are a mistake in the file" with scenarios {
+  game = """
+    card Wand (relic)
+    player Ana (life 20, 2 mana counters)
+      play: Wand (1 charge counter)
+      hand: Wand (2 charge counters)
+    player Ben (life 20)
+    choices
+      Ana plays Wand 2
+    """
+  expect_mistake(game, "game.txt:4: only a card in play can have counters")
+}
+
+test "getting a counter with no name is a mistake in the file" with scenarios {
+  game = """
+    card Seal (relic)
+      if a creature would get a counter: nothing happens instead
+    card Bear (creature, health 2)
+    card Hex (spell)
+      action: put a doom counter on target creature; destroy each creature with a doom counter
+    player Ana (life 20)
+      hand: Hex
+    player Ben (life 20)
+      play: Seal, Bear
+    choices
+      Ana plays Hex targeting Bear
+    """
+  expect_mistake(game, "game.txt:2: the counters need a name, as in 'charge counters'")
+}
+
+test "counters are paid as events, and a choice that can't pay them all pays none" with scenarios {
+  game = """
+    card Wand (relic)
+      action (remove a mana counter from you, remove 2 charge counters from this): deal 1 damage to target player
+    card Leech (relic)
+      when an enemy relic loses charge counters: gain that much life
+    player Ana (life 20, 4 Mana counters)
+      play: Wand (3 charge counters)
+    player Ben (life 20)
+      play: Leech
+    choices
+      Ana uses Wand targeting Ben
+      Ana uses Wand targeting Ben
+    """
+  expected = """
+    Chain 1
+      1. Ana uses Wand.
+         Ana loses 1 mana counter (now 3).
+         Wand loses 2 charge counters (now 1).
+         #1 Wand is pending, targeting Ben.
+      2. There is 1 reaction.
+         Leech reacts because Wand loses 2 charge counters.
+         #2 Leech is pending.
+      3. #2 Leech resolves, as the newest of 2 pending effects.
+         Ben gains 2 life (life 22).
+      4. #1 Wand resolves.
+         Ben is still a legal target.
+         Ben takes 1 damage (life 21).
+
+    STOPPED at game.txt:11: Wand costs more charge counters than it has
+
+    Table
+      Ana (life 20, 3 mana counters)
+        play: Wand (1 charge counter)
+      Ben (life 21)
+        play: Leech
+    """
+  expect_report(game, expected, exit_code: 2)
+}
+
+test "a card that asks for no ash counters returns once" with scenarios {
+  game = """
+    card Phoenix (creature, health 1)
+      when this with no ash counters dies: return this to play; put an ash counter on this
+    card Altar (relic)
+      action (sacrifice a creature): deal 1 damage to target player
+    player Ana (life 20)
+      play: Altar, Phoenix (2 growth counters)
+    player Ben (life 20)
+    choices
+      Ana uses Altar sacrificing Phoenix targeting Ben
+      Ana uses Altar sacrificing Phoenix targeting Ben
+    """
+  expected = """
+    Chain 1
+      1. Ana uses Altar.
+         Phoenix dies.
+         #1 Altar is pending, targeting Ben.
+      2. There is 1 reaction.
+         Phoenix reacts because Phoenix dies.
+         #2 Phoenix is pending.
+      3. #2 Phoenix resolves, as the newest of 2 pending effects.
+         Phoenix enters play.
+         Phoenix gets 1 ash counter (now 1).
+      4. #1 Altar resolves.
+         Ben is still a legal target.
+         Ben takes 1 damage (life 19).
+
+    Chain 2
+      5. Ana uses Altar.
+         Phoenix dies.
+         #3 Altar is pending, targeting Ben.
+      6. #3 Altar resolves.
+         Ben is still a legal target.
+         Ben takes 1 damage (life 18).
+
+    Nothing is left pending.
+
+    Table
+      Ana (life 20)
+        play: Altar
+        discard: Phoenix
+      Ben (life 18)
+    """
+  expect_report(game, expected)
+}
+
+test "getting counters is replaced and reacted to, and a shield is used up" with scenarios {
+  game = """
+    card Knight (creature, health 2)
+      if this with a shield counter would take damage: remove that many shield counters from this instead
+    card Banner (relic)
+      if a friendly creature would get shield counters: put twice that many shield counters on it instead
+    card Squire (creature, health 2)
+      when another creature gets shield counters: put that many zeal counters on this
+    card Ward (spell)
+      action: put a shield counter on target creature
+    card Bolt (spell)
+      action: deal 3 damage to target creature
+    player Ana (life 20)
+      hand: Bolt
+    player Ben (life 20)
+      play: Knight, Banner, Squire (a zeal counter, damage 1, 2 age counters, tapped)
+      hand: Ward
+    choices
+      Ana plays Bolt targeting Knight
+      Ben responds with Ward targeting Knight
+    """
+  expected = """
+    Chain 1
+      1. Ana plays Bolt.
+         Bolt goes from hand to the stack.
+         #1 Bolt is pending, targeting Knight.
+      2. Ben responds with Ward.
+         Ward goes from hand to the stack.
+         #2 Ward is pending, targeting Knight.
+      3. #2 Ward resolves, as the newest of 2 pending effects.
+         Knight is still a legal target.
+         Knight would get 1 shield counter, but Banner replaces that. Cards only react to what happens instead.
+         Banner can't apply to the same event again.
+         Knight gets 2 shield counters (now 2).
+         Ward goes to the discard.
+      4. There is 1 reaction.
+         Squire reacts because Knight gets 2 shield counters.
+         #3 Squire is pending.
+      5. #3 Squire resolves, as the newest of 2 pending effects.
+         Squire gets 2 zeal counters (now 3).
+      6. #1 Bolt resolves.
+         Knight is still a legal target.
+         Knight would take 3 damage, but Knight replaces that. Cards only react to what happens instead.
+         Knight loses 2 shield counters (now 0).
+         Bolt goes to the discard.
+
+    Nothing is left pending.
+
+    Table
+      Ana (life 20)
+        discard: Bolt
+      Ben (life 20)
+        play: Knight, Banner, Squire (tapped, damage 1, 2 age counters, 3 zeal counters)
+        discard: Ward
+    """
+  expect_report(game, expected)
+}
+
+test "a target that has lost its counters is no longer legal" with scenarios {
+  game = """
+    card Bear (creature, health 2)
+    card Wolf (creature, health 2)
+    card Reap (spell)
+      action: destroy target creature with 2 doom counters
+    card Cleanse (spell)
+      action: remove 2 doom counters from each creature; put a doom counter on this
+    player Ana (life 20)
+      play: Wolf
+      hand: Reap
+    player Ben (life 20)
+      play: Bear (3 doom counters)
+      hand: Cleanse
+    choices
+      Ana plays Reap targeting Bear
+      Ben responds with Cleanse
+    """
+  expected = """
+    Chain 1
+      1. Ana plays Reap.
+         Reap goes from hand to the stack.
+         #1 Reap is pending, targeting Bear.
+      2. Ben responds with Cleanse.
+         Cleanse goes from hand to the stack.
+         #2 Cleanse is pending.
+      3. #2 Cleanse resolves, as the newest of 2 pending effects.
+         Wolf would lose 0 doom counters, but that comes to nothing.
+         Bear loses 2 doom counters (now 1).
+         Cleanse would get 1 doom counter, but it's on the stack.
+         Cleanse goes to the discard.
+      4. #1 Reap resolves.
+         Bear is no longer a legal target: it doesn't fit the description now.
+         With no legal target left, the effect does nothing.
+         Reap goes to the discard.
+
+    Nothing is left pending.
+
+    Table
+      Ana (life 20)
+        play: Wolf
+        discard: Reap
+      Ben (life 20)
+        play: Bear (1 doom counter)
+        discard: Cleanse
+    """
+  expect_report(game, expected)
 }
