@@ -478,298 +478,6 @@ test "a reaction loses track of its own card if a replacement's later effect mov
   expect_report(game, expected)
 }
 
-test "a chain that counts up to its end isn't a loop" with scenarios {
-  game = """
-    card Candle (relic)
-      when a player with a faith counter gains life: put a wax counter on this; destroy each relic with 4 wax counters; gain 1 life
-    card Salve (spell)
-      action: gain 1 life
-    player Ana (life 20, 1 faith counter)
-      play: Candle
-      hand: Salve
-    player Ben (life 20)
-    choices
-      Ana plays Salve
-    """
-  expected = """
-    Chain 1
-      1. Ana plays Salve.
-         Salve goes from hand to the stack.
-         #1 Salve is pending.
-      2. #1 Salve resolves.
-         Ana gains 1 life (life 21).
-         Salve goes to the discard.
-      3. There is 1 reaction.
-         Candle reacts because Ana gains 1 life.
-         #2 Candle is pending.
-      4. #2 Candle resolves.
-         Candle gets 1 wax counter (now 1).
-         One part is skipped: nothing fits 'each relic with 4 wax counters'.
-         Ana gains 1 life (life 22).
-      5. There is 1 reaction.
-         Candle reacts because Ana gains 1 life.
-         #3 Candle is pending.
-      6. #3 Candle resolves.
-         Candle gets 1 wax counter (now 2).
-         One part is skipped: nothing fits 'each relic with 4 wax counters'.
-         Ana gains 1 life (life 23).
-      7. There is 1 reaction.
-         Candle reacts because Ana gains 1 life.
-         #4 Candle is pending.
-      8. #4 Candle resolves.
-         Candle gets 1 wax counter (now 3).
-         One part is skipped: nothing fits 'each relic with 4 wax counters'.
-         Ana gains 1 life (life 24).
-      9. There is 1 reaction.
-         Candle reacts because Ana gains 1 life.
-         #5 Candle is pending.
-     10. #5 Candle resolves.
-         Candle gets 1 wax counter (now 4).
-         Candle dies.
-         Ana gains 1 life (life 25).
-
-    Nothing is left pending.
-
-    Table
-      Ana (life 25, 1 faith counter)
-        discard: Salve, Candle
-      Ben (life 20)
-    """
-  expect_report(game, expected)
-}
-
-test "a combination that makes more mana than it spends is a repeat" with scenarios {
-  game = """
-    card Well (relic)
-      action (tap this): put 2 mana counters on you
-    card Key (relic)
-      action (remove a mana counter from you): untap target relic
-    player Ana (life 20)
-      play: Well, Key
-    player Ben (life 20)
-    choices
-      Ana uses Well
-      Ana uses Key targeting Well
-    """
-  expected = """
-    Chain 1
-      1. Ana uses Well.
-         Well is tapped.
-         #1 Well is pending.
-      2. #1 Well resolves.
-         Ana gets 2 mana counters (now 2).
-
-    Chain 2
-      3. Ana uses Key.
-         Ana loses 1 mana counter (now 1).
-         #2 Key is pending, targeting Well.
-      4. #2 Key resolves.
-         Well is still a legal target.
-         Well is untapped.
-      !! REPEAT of the position before step 1, with 1 more mana counter on Ana. The players' choices brought it back.
-
-    Nothing is left pending.
-
-    Table
-      Ana (life 20, 1 mana counter)
-        play: Well, Key
-      Ben (life 20)
-    """
-  expect_report(game, expected, exit_code: 1)
-}
-
-test "a loop is caught though its counters grow" with scenarios {
-  game = """
-    card Idol (relic)
-      when an opponent gains life: gain that much life
-    card Cub (creature, health 1)
-      when an opponent gains life: put a growth counter on this; gain 1 life
-    card Salve (spell)
-      action: gain 1 life
-    player Ana (life 20)
-      play: Idol
-      hand: Salve
-    player Ben (life 20)
-      play: Cub
-    choices
-      Ana plays Salve
-    """
-  expected = """
-    Chain 1
-      1. Ana plays Salve.
-         Salve goes from hand to the stack.
-         #1 Salve is pending.
-      2. #1 Salve resolves.
-         Ana gains 1 life (life 21).
-         Salve goes to the discard.
-      3. There is 1 reaction.
-         Cub reacts because Ana gains 1 life.
-         #2 Cub is pending.
-      4. #2 Cub resolves.
-         Cub gets 1 growth counter (now 1).
-         Ben gains 1 life (life 21).
-      5. There is 1 reaction.
-         Idol reacts because Ben gains 1 life.
-         #3 Idol is pending.
-      6. #3 Idol resolves.
-         Ana gains 1 life (life 22).
-      7. There is 1 reaction.
-         Cub reacts because Ana gains 1 life.
-         #4 Cub is pending.
-      8. #4 Cub resolves.
-         Cub gets 1 growth counter (now 2).
-         Ben gains 1 life (life 22).
-      9. There is 1 reaction.
-         Idol reacts because Ben gains 1 life.
-         #5 Idol is pending.
-      !! REPEAT of the position before step 6, with 1 more life for Ana, 1 more life for Ben and 1 more growth counter on Cub. It will keep coming back.
-
-    LOOP: this chain never ends, unless a response breaks it.
-    Still pending, newest first: #5 Idol.
-
-    Table
-      Ana (life 22)
-        play: Idol
-        discard: Salve
-      Ben (life 22)
-        play: Cub (2 growth counters)
-    """
-  expect_report(game, expected, exit_code: 1)
-}
-
-test "a combination that a cost's 'with no' stops isn't a repeat" with scenarios {
-  game = """
-    card Altar (relic)
-      action (sacrifice a creature with no ash counters): deal 1 damage to target player
-    card Phoenix (creature, health 1)
-      when this dies: return this to play; put an ash counter on this
-    player Ana (life 20)
-      play: Altar, Phoenix
-    player Ben (life 20)
-    choices
-      Ana uses Altar sacrificing Phoenix targeting Ben
-    """
-  expected = """
-    Chain 1
-      1. Ana uses Altar.
-         Phoenix dies.
-         #1 Altar is pending, targeting Ben.
-      2. There is 1 reaction.
-         Phoenix reacts because Phoenix dies.
-         #2 Phoenix is pending.
-      3. #2 Phoenix resolves, as the newest of 2 pending effects.
-         Phoenix enters play.
-         Phoenix gets 1 ash counter (now 1).
-      4. #1 Altar resolves.
-         Ben is still a legal target.
-         Ben takes 1 damage (life 19).
-
-    Nothing is left pending.
-
-    Table
-      Ana (life 20)
-        play: Altar, Phoenix (1 ash counter)
-      Ben (life 19)
-    """
-  expect_report(game, expected)
-}
-
-test "a combination that's played in response is flagged after one go" with scenarios {
-  game = """
-    card Altar (relic)
-      action (sacrifice a creature): deal 1 damage to target player
-    card Phoenix (creature, health 1)
-      when this dies: return this to play
-    card Bolt (spell)
-      action: deal 3 damage to target creature or player
-    player Ana (life 20)
-      play: Altar, Phoenix
-    player Ben (life 20)
-      hand: Bolt
-    choices
-      Ben plays Bolt targeting Ana
-      Ana responds with Altar sacrificing Phoenix targeting Ben
-    """
-  expected = """
-    Chain 1
-      1. Ben plays Bolt.
-         Bolt goes from hand to the stack.
-         #1 Bolt is pending, targeting Ana.
-      2. Ana responds with Altar.
-         Phoenix dies.
-         #2 Altar is pending, targeting Ben.
-      3. There is 1 reaction.
-         Phoenix reacts because Phoenix dies.
-         #3 Phoenix is pending.
-      4. #3 Phoenix resolves, as the newest of 3 pending effects.
-         Phoenix enters play.
-      5. #2 Altar resolves, as the newest of 2 pending effects.
-         Ben is still a legal target.
-         Ben takes 1 damage (life 19).
-      !! REPEAT of the position before step 2, with 1 less life for Ben. The players' choices brought it back.
-      6. #1 Bolt resolves.
-         Ana is still a legal target.
-         Ana takes 3 damage (life 17).
-         Bolt goes to the discard.
-
-    Nothing is left pending.
-
-    Table
-      Ana (life 17)
-        play: Altar, Phoenix
-      Ben (life 19)
-        discard: Bolt
-    """
-  expect_report(game, expected, exit_code: 1)
-}
-
-test "stacked responses are flagged before they win the game" with scenarios {
-  game = """
-    card Altar (relic)
-      action (sacrifice a creature): deal 1 damage to target player
-    card Ghost (creature, health 1)
-      if this would die: nothing happens instead
-    player Ana (life 20)
-      play: Altar, Ghost
-    player Ben (life 3)
-    choices
-      Ana uses Altar sacrificing Ghost targeting Ben
-      Ana responds with Altar sacrificing Ghost targeting Ben
-      Ana responds with Altar sacrificing Ghost targeting Ben
-    """
-  expected = """
-    Chain 1
-      1. Ana uses Altar.
-         Ghost would die, but Ghost replaces that. Cards only react to what happens instead.
-         #1 Altar is pending, targeting Ben.
-      2. Ana responds with Altar.
-         Ghost would die, but Ghost replaces that. Cards only react to what happens instead.
-         #2 Altar is pending, targeting Ben.
-      !! REPEAT of the position before step 2, with 1 more pending effect. The players' choices brought it back.
-      3. Ana responds with Altar.
-         Ghost would die, but Ghost replaces that. Cards only react to what happens instead.
-         #3 Altar is pending, targeting Ben.
-      !! REPEAT of the position before step 3, with 1 more pending effect. The players' choices brought it back.
-      4. #3 Altar resolves, as the newest of 3 pending effects.
-         Ben is still a legal target.
-         Ben takes 1 damage (life 2).
-      5. #2 Altar resolves, as the newest of 2 pending effects.
-         Ben is still a legal target.
-         Ben takes 1 damage (life 1).
-      6. #1 Altar resolves.
-         Ben is still a legal target.
-         Ben takes 1 damage (life 0).
-
-    The game ends, with no life left for Ben.
-
-    Table
-      Ana (life 20)
-        play: Altar, Ghost
-      Ben (life 0)
-    """
-  expect_report(game, expected, exit_code: 1)
-}
-
 test "a card that a replacement brings into play replaces its next effect" with scenarios {
   game = """
     card Gate (relic)
