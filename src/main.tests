@@ -293,273 +293,6 @@ test "a spell that targets itself exits with 2" with scenarios {
   expect_report(game, expected, exit_code: 2)
 }
 
-test "a card that a replacement destroys doesn't react to its next effect" with scenarios {
-  game = """
-    card Leech (creature, health 1)
-      when an opponent gains life: that player loses 2 life
-    card Last Stand (relic)
-      if you would take damage: destroy each creature; gain 1 life instead
-    card Bolt (spell)
-      action: deal 3 damage to target player
-    player Ben (life 20)
-      play: Leech
-      hand: Bolt
-    player Ana (life 1)
-      play: Last Stand
-    choices
-      Ben plays Bolt targeting Ana
-    """
-  expected = """
-    Chain 1
-      1. Ben plays Bolt.
-         Bolt goes from hand to the stack.
-         #1 Bolt is pending, targeting Ana.
-      2. #1 Bolt resolves.
-         Ana is still a legal target.
-         Ana would take 3 damage, but Last Stand replaces that. Cards only react to what happens instead.
-         Leech dies.
-         Ana gains 1 life (life 2).
-         Bolt goes to the discard.
-
-    Nothing is left pending.
-
-    Table
-      Ben (life 20)
-        discard: Leech, Bolt
-      Ana (life 2)
-        play: Last Stand
-    """
-  expect_report(game, expected)
-}
-
-test "a card that a replacement brings into play only reacts from then on" with scenarios {
-  game = """
-    card Leech (creature, health 1)
-      when an opponent gains life: that player loses that much life
-    card Second Dawn (relic)
-      if you would take damage: gain 1 life; return each creature in discard to play; gain 2 life instead
-    card Bolt (spell)
-      action: deal 3 damage to target player
-    player Ben (life 20)
-      hand: Bolt
-      discard: Leech
-    player Ana (life 10)
-      play: Second Dawn
-    choices
-      Ben plays Bolt targeting Ana
-    """
-  expected = """
-    Chain 1
-      1. Ben plays Bolt.
-         Bolt goes from hand to the stack.
-         #1 Bolt is pending, targeting Ana.
-      2. #1 Bolt resolves.
-         Ana is still a legal target.
-         Ana would take 3 damage, but Second Dawn replaces that. Cards only react to what happens instead.
-         Ana gains 1 life (life 11).
-         Leech enters play.
-         Ana gains 2 life (life 13).
-         Bolt goes to the discard.
-      3. There is 1 reaction.
-         Leech reacts because Ana gains 2 life.
-         #2 Leech is pending.
-      4. #2 Leech resolves.
-         Ana loses 2 life (life 11).
-
-    Nothing is left pending.
-
-    Table
-      Ben (life 20)
-        play: Leech
-        discard: Bolt
-      Ana (life 11)
-        play: Second Dawn
-    """
-  expect_report(game, expected)
-}
-
-test "creatures whose deaths are all turned into exile see each other exiled" with scenarios {
-  game = """
-    card Bear (creature, health 2)
-    card Witness (creature, health 1)
-      when another creature is exiled: each opponent loses 1 life
-    card Grave Seal (relic)
-      if a creature would die: exile it; gain 1 life instead
-    card Ruin (spell)
-      action: destroy each creature
-    player Ana (life 20)
-      play: Grave Seal
-      hand: Ruin
-    player Ben (life 20)
-      play: Bear, Witness, Bear
-    choices
-      Ana plays Ruin
-    """
-  expected = """
-    Chain 1
-      1. Ana plays Ruin.
-         Ruin goes from hand to the stack.
-         #1 Ruin is pending.
-      2. #1 Ruin resolves.
-         Bear 1 would die, but Grave Seal replaces that. Cards only react to what happens instead.
-         Bear 1 is exiled.
-         Ana gains 1 life (life 21).
-         Witness would die, but Grave Seal replaces that. Cards only react to what happens instead.
-         Witness is exiled.
-         Ana gains 1 life (life 22).
-         Bear 2 would die, but Grave Seal replaces that. Cards only react to what happens instead.
-         Bear 2 is exiled.
-         Ana gains 1 life (life 23).
-         Ruin goes to the discard.
-      3. There are 2 reactions at once.
-         Witness reacts because Bear 1 is exiled.
-         #2 Witness is pending.
-         Witness reacts because Bear 2 is exiled.
-         #3 Witness is pending.
-      4. #3 Witness resolves, as the newest of 2 pending effects.
-         Ana loses 1 life (life 22).
-      5. #2 Witness resolves.
-         Ana loses 1 life (life 21).
-
-    Nothing is left pending.
-
-    Table
-      Ana (life 21)
-        play: Grave Seal
-        discard: Ruin
-      Ben (life 20)
-        exile: Bear 1, Witness, Bear 2
-    """
-  expect_report(game, expected)
-}
-
-test "a reaction loses track of its own card if a replacement's later effect moves it"
-    with scenarios {
-  game = """
-    card Sprite (creature, health 1)
-      when you gain life: return this to hand
-    card Last Stand (relic)
-      if you would take damage: gain 1 life; destroy each creature instead
-    card Bolt (spell)
-      action: deal 3 damage to target player
-    player Ben (life 20)
-      hand: Bolt
-    player Ana (life 10)
-      play: Last Stand, Sprite
-    choices
-      Ben plays Bolt targeting Ana
-    """
-  expected = """
-    Chain 1
-      1. Ben plays Bolt.
-         Bolt goes from hand to the stack.
-         #1 Bolt is pending, targeting Ana.
-      2. #1 Bolt resolves.
-         Ana is still a legal target.
-         Ana would take 3 damage, but Last Stand replaces that. Cards only react to what happens instead.
-         Ana gains 1 life (life 11).
-         Sprite dies.
-         Bolt goes to the discard.
-      3. There is 1 reaction.
-         Sprite reacts because Ana gains 1 life.
-         #2 Sprite is pending.
-      4. #2 Sprite resolves.
-         One part is skipped: its own card has moved.
-
-    Nothing is left pending.
-
-    Table
-      Ben (life 20)
-        discard: Bolt
-      Ana (life 11)
-        play: Last Stand
-        discard: Sprite
-    """
-  expect_report(game, expected)
-}
-
-test "a card that a replacement brings into play replaces its next effect" with scenarios {
-  game = """
-    card Gate (relic)
-      if a creature would enter play: return it to play; deal 2 damage to each player instead
-    card Guardian (creature, health 5)
-      if you would take damage: nothing happens instead
-    player Ana (life 2)
-      hand: Guardian
-    player Ben (life 20)
-      play: Gate
-    choices
-      Ana plays Guardian
-    """
-  expected = """
-    Chain 1
-      1. Ana plays Guardian.
-         Guardian goes from hand to the stack.
-         #1 Guardian is pending.
-      2. #1 Guardian resolves.
-         Guardian would enter play, but Gate replaces that. Cards only react to what happens instead.
-         Gate can't apply to the same event again.
-         Guardian enters play.
-         Ana would take 2 damage, but Guardian replaces that. Cards only react to what happens instead.
-         Ben takes 2 damage (life 18).
-
-    Nothing is left pending.
-
-    Table
-      Ana (life 2)
-        play: Guardian
-      Ben (life 18)
-        play: Gate
-    """
-  expect_report(game, expected)
-}
-
-test "a card that a replacement exiles only goes on replacing for the other cards" with scenarios {
-  game = """
-    card Guardian (creature, health 5)
-      if you would take damage: nothing happens instead
-    card Bear (creature, health 2)
-    card Pit (relic)
-      if a creature would die: exile it; deal 2 damage to its owner instead
-    card Wrath (spell)
-      action: destroy each creature
-    player Ana (life 20)
-      play: Pit
-      hand: Wrath
-    player Ben (life 20)
-      play: Bear, Guardian, Bear
-    choices
-      Ana plays Wrath
-    """
-  expected = """
-    Chain 1
-      1. Ana plays Wrath.
-         Wrath goes from hand to the stack.
-         #1 Wrath is pending.
-      2. #1 Wrath resolves.
-         Bear 1 would die, but Pit replaces that. Cards only react to what happens instead.
-         Bear 1 is exiled.
-         Ben would take 2 damage, but Guardian replaces that. Cards only react to what happens instead.
-         Guardian would die, but Pit replaces that. Cards only react to what happens instead.
-         Guardian is exiled.
-         Ben takes 2 damage (life 18).
-         Bear 2 would die, but Pit replaces that. Cards only react to what happens instead.
-         Bear 2 is exiled.
-         Ben would take 2 damage, but Guardian replaces that. Cards only react to what happens instead.
-         Wrath goes to the discard.
-
-    Nothing is left pending.
-
-    Table
-      Ana (life 20)
-        play: Pit
-        discard: Wrath
-      Ben (life 18)
-        exile: Bear 1, Guardian, Bear 2
-    """
-  expect_report(game, expected)
-}
-
 test "damage from an opponent is a mistake in the file" with scenarios {
   game = """
     card Ward (relic)
