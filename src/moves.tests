@@ -1,3 +1,5 @@
+import server/scenarios
+import ./commands { expect_report }
 import ./samples { duel, expect_rulings }
 import ./situation { read_situation }
 
@@ -100,4 +102,25 @@ test "a card in play may target itself, and so may a reaction" {
   _ = expect_rulings(text, [
     "Idol is tapped", "Idol is untapped", "Imp is exiled", "Nothing is left",
   ])
+}
+
+test "a spell that targets itself exits with 2" with scenarios {
+  game = """
+    card Bargain (spell)
+      action: discard target friendly card; deal 5 damage to target player
+    player Ana (life 20)
+      hand: Bargain
+    player Ben (life 20)
+    choices
+      Ana plays Bargain targeting Bargain, Ben
+    """
+  expected = """
+    STOPPED at game.txt:7: Bargain can't target itself
+
+    Table
+      Ana (life 20)
+        hand: Bargain
+      Ben (life 20)
+    """
+  expect_report(game, expected, exit_code: 2)
 }

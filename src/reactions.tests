@@ -1,3 +1,5 @@
+import server/scenarios
+import ./commands { expect_report }
 import ./samples { expect_rulings }
 
 const designs = """
@@ -160,4 +162,134 @@ test "a reaction with no target leaves an aim for the one that has" {
     "Ben gains 1 life",
     "Nothing is left pending",
   ])
+}
+
+test "the standing order that covers most is used, unless all of another have reacted"
+    with scenarios {
+  game = """
+    card Bear (creature, health 2)
+    card Priest (creature, health 1)
+      when another creature dies: return it to hand
+    card Crow (creature, health 1)
+      when another creature dies: exile it
+    card Scribe (creature, health 1)
+      when you gain life: draw a card
+    card Doom (spell)
+      action: destroy target creature
+    player Ana (life 20)
+      hand: Doom, Doom
+    player Ben (life 20)
+      play: Bear, Bear, Priest, Crow, Scribe
+    choices
+      Ana plays Doom 1 targeting Bear 1
+      Ben always orders Crow, Scribe
+      Ben always orders Scribe, Priest, Crow
+      Ben always orders Crow, Priest, Scribe
+      Ana plays Doom 2 targeting Bear 2
+      Ben always orders Scribe, Priest, Crow
+      Ben always orders Crow
+    """
+  expected = """
+    Chain 1
+      1. Ana plays Doom 1.
+         Doom 1 goes from hand to the stack.
+         #1 Doom 1 is pending, targeting Bear 1.
+      2. #1 Doom 1 resolves.
+         Bear 1 is still a legal target.
+         Bear 1 dies.
+         Doom 1 goes to the discard.
+      3. There are 2 reactions at once.
+         Ben chooses the order of their own.
+         Crow reacts because Bear 1 dies.
+         #2 Crow is pending.
+         Priest reacts because Bear 1 dies.
+         #3 Priest is pending.
+      4. #3 Priest resolves, as the newest of 2 pending effects.
+         Bear 1 returns to hand.
+      5. #2 Crow resolves.
+         One part is skipped: the card that it reacted to has moved.
+
+    Chain 2
+      6. Ana plays Doom 2.
+         Doom 2 goes from hand to the stack.
+         #4 Doom 2 is pending, targeting Bear 2.
+      7. #4 Doom 2 resolves.
+         Bear 2 is still a legal target.
+         Bear 2 dies.
+         Doom 2 goes to the discard.
+      8. There are 2 reactions at once.
+         Ben chooses the order of their own.
+         Priest reacts because Bear 2 dies.
+         #5 Priest is pending.
+         Crow reacts because Bear 2 dies.
+         #6 Crow is pending.
+      9. #6 Crow resolves, as the newest of 2 pending effects.
+         Bear 2 is exiled.
+     10. #5 Priest resolves.
+         One part is skipped: the card that it reacted to has moved.
+
+    Nothing is left pending.
+
+    Table
+      Ana (life 20)
+        discard: Doom 1, Doom 2
+      Ben (life 20)
+        play: Priest, Crow, Scribe
+        hand: Bear 1
+        exile: Bear 2
+    """
+  expect_report(game, expected)
+}
+
+test "a plain order still waits until all that it names react at once" with scenarios {
+  game = """
+    card Bear (creature, health 2)
+    card Priest (creature, health 1)
+      when another creature dies: return it to hand
+    card Crow (creature, health 1)
+      when another creature dies: exile it
+    card Scribe (creature, health 1)
+      when you gain life: draw a card
+    card Doom (spell)
+      action: destroy target creature
+    player Ana (life 20)
+      hand: Doom
+    player Ben (life 20)
+      play: Bear, Priest, Crow, Scribe
+    choices
+      Ana plays Doom targeting Bear
+      Ben orders Crow, Priest, Scribe
+      Ben always orders Scribe, Priest
+    """
+  expected = """
+    Chain 1
+      1. Ana plays Doom.
+         Doom goes from hand to the stack.
+         #1 Doom is pending, targeting Bear.
+      2. #1 Doom resolves.
+         Bear is still a legal target.
+         Bear dies.
+         Doom goes to the discard.
+      3. There are 2 reactions at once.
+         Ben chooses the order of their own.
+         Crow reacts because Bear dies.
+         #2 Crow is pending.
+         Priest reacts because Bear dies.
+         #3 Priest is pending.
+      4. #3 Priest resolves, as the newest of 2 pending effects.
+         Bear returns to hand.
+      5. #2 Crow resolves.
+         One part is skipped: the card that it reacted to has moved.
+
+    STOPPED at game.txt:16: the chain ended, and this choice never came up
+    The choice at game.txt:16 wasn't reached.
+
+    Table
+      Ana (life 20)
+        discard: Doom
+      Ben (life 20)
+        play: Priest, Crow, Scribe
+        hand: Bear
+    """
+  expect_report(game, expected, exit_code: 2)
 }

@@ -1,3 +1,5 @@
+import server/scenarios
+import ./commands { expect_mistake, expect_report }
 import ./words { Mistake }
 
 fn design_of(text: Str) -> Frozen<Design> { read_cards(words.sections("f", text)).values()[0] }
@@ -188,3 +190,62 @@ expect mistake_in("card A\n  action: return target card to play").contains("say 
 expect mistake_in("card A (spell)\n  when a card dies: gain 1 life").contains("never in play")
 expect mistake_in("card A (health 1, health 2)") == "f:1: health is given twice"
 expect mistake_in("card A\n  when a player is played: gain 1 life").contains("can never happen")
+
+test "an effect on 'you or a creature' is a mistake in the file" with scenarios {
+  game = """
+    card Pact (spell)
+      action: deal 2 damage to you or a creature
+    card Bear (creature, health 2)
+    player Ana (life 2)
+      hand: Pact
+      play: Bear
+    player Ben (life 20)
+      play: Bear
+    choices
+      Ana plays Pact
+    """
+  expect_mistake(game, "game.txt:2: 'you or …' needs 'target' or 'each' before it")
+}
+
+test "the right ways to write a source, a counter's name and 'you' are read" with scenarios {
+  game = """
+    card Ward (relic)
+      if you would take damage from an enemy card: nothing happens instead
+    card Bear (creature, health 3)
+      when this gets +1/+1 counters: you with a mana counter gain that much life
+    card Pact (spell)
+      action: deal 2 damage to each creature or you; deal 1 damage to each opponent; put a +1/+1 counter on each creature
+    player Ana (life 20)
+      hand: Pact
+    player Ben (life 20, 1 mana counter)
+      play: Ward, Bear
+    choices
+      Ana plays Pact
+    """
+  expected = """
+    Chain 1
+      1. Ana plays Pact.
+         Pact goes from hand to the stack.
+         #1 Pact is pending.
+      2. #1 Pact resolves.
+         Ana takes 2 damage (life 18).
+         Bear takes 2 damage (damage 2, health 3).
+         Ben would take 1 damage, but Ward replaces that. Cards only react to what happens instead.
+         Bear gets 1 +1/+1 counter (now 1).
+         Pact goes to the discard.
+      3. There is 1 reaction.
+         Bear reacts because Bear gets 1 +1/+1 counter.
+         #2 Bear is pending.
+      4. #2 Bear resolves.
+         Ben gains 1 life (life 21).
+
+    Nothing is left pending.
+
+    Table
+      Ana (life 18)
+        discard: Pact
+      Ben (life 21, 1 mana counter)
+        play: Ward, Bear (damage 2, 1 +1/+1 counter)
+    """
+  expect_report(game, expected)
+}

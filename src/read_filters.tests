@@ -1,3 +1,5 @@
+import server/scenarios
+import ./commands { expect_mistake }
 import ./samples { all_verbs }
 import ./words { Mistake, Spot }
 
@@ -89,4 +91,23 @@ test "a misspelled kind or an impossible event is refused" {
     each("a creture dies", "a player dies", "this gains life", "a tapped relic dies", "this sings")
   )
   expect read_trigger(edit line, known_kinds) fails Mistake { .. }
+}
+
+test "damage from an opponent is a mistake in the file" with scenarios {
+  game = """
+    card Ward (relic)
+      if you would take damage from an opponent: nothing happens instead
+    card Bolt (spell)
+      action: deal 3 damage to target player
+    player Ana (life 20)
+      hand: Bolt
+    player Ben (life 3)
+      play: Ward
+    choices
+      Ana plays Bolt targeting Ben
+    """
+  expect_mistake(
+    game,
+    "game.txt:2: only a card deals damage, so say 'from an enemy card' or 'from a friendly card'",
+  )
 }

@@ -1,3 +1,5 @@
+import server/scenarios
+import ./commands { expect_report }
 import ./samples { expect_rulings }
 
 const designs = """
@@ -172,4 +174,40 @@ test "damage that's reduced by more than there is comes to 0" {
     "Bear would take 0 damage, but that comes to nothing.",
     "play: Bear, Buckler\n",
   ])
+}
+
+test "a ruling never speaks of negative damage" with scenarios {
+  game = """
+    card Bear (creature, health 2)
+    card Buckler (relic)
+      if a friendly creature would take damage: deal that much minus 3 damage to it instead
+    card Spark (spell)
+      action: deal 1 damage to target creature
+    player Ana (life 20)
+      hand: Spark
+    player Ben (life 20)
+      play: Bear, Buckler
+    choices
+      Ana plays Spark targeting Bear
+    """
+  expected = """
+    Chain 1
+      1. Ana plays Spark.
+         Spark goes from hand to the stack.
+         #1 Spark is pending, targeting Bear.
+      2. #1 Spark resolves.
+         Bear is still a legal target.
+         Bear would take 1 damage, but Buckler replaces that. Cards only react to what happens instead.
+         Bear would take 0 damage, but that comes to nothing.
+         Spark goes to the discard.
+
+    Nothing is left pending.
+
+    Table
+      Ana (life 20)
+        discard: Spark
+      Ben (life 20)
+        play: Bear, Buckler
+    """
+  expect_report(game, expected)
 }
