@@ -1,4 +1,6 @@
 // Follows the command's own advice about which line to add.
+import server/scenarios
+import ./commands { expect_report }
 import ./random_games { random_game }
 import ./report { report }
 import ./samples { duel, expect_rulings, outcome_of }
@@ -113,4 +115,52 @@ test "every line or name that's suggested can be read back, whatever is in the n
     outcome_of("{opening} {copy_name}").stop else panic("there are two actions")
   text = "{opening} {example_in(refusal.message)}"
   expect outcome_of(with_advice(with_advice(text))).stop is none
+}
+
+test "a standing aim that has lapsed stops the command, which asks for another" with scenarios {
+  game = """
+    card Rat (creature, health 1)
+    card Archer (relic)
+      when a creature dies: deal 1 damage to target creature
+    card Doom (spell)
+      action: destroy target creature
+    player Ana (life 20)
+      play: Rat, Rat, Rat, Rat
+      hand: Doom
+    player Ben (life 20)
+      play: Archer
+    choices
+      Ana plays Doom targeting Rat 1
+      Ben always aims Archer at Rat 2
+    """
+  expected = """
+    Chain 1
+      1. Ana plays Doom.
+         Doom goes from hand to the stack.
+         #1 Doom is pending, targeting Rat 1.
+      2. #1 Doom resolves.
+         Rat 1 is still a legal target.
+         Rat 1 dies.
+         Doom goes to the discard.
+      3. There is 1 reaction.
+         Archer reacts because Rat 1 dies.
+         #2 Archer is pending, targeting Rat 2.
+      4. #2 Archer resolves.
+         Rat 2 is still a legal target.
+         Rat 2 takes 1 damage (damage 1, health 1).
+      5. The damage on Rat 2 is lethal.
+         Rat 2 dies.
+      6. There is 1 reaction.
+         Archer reacts because Rat 2 dies.
+
+    STOPPED for a choice. Add: Ben always aims Archer at <Rat 3 | Rat 4>
+
+    Table
+      Ana (life 20)
+        play: Rat 3, Rat 4
+        discard: Rat 1, Doom, Rat 2
+      Ben (life 20)
+        play: Archer
+    """
+  expect_report(game, expected, exit_code: 2)
 }

@@ -372,3 +372,55 @@ test "a card that a replacement exiles only goes on replacing for the other card
     """
   expect_report(game, expected)
 }
+
+test "a card that a second replacement exiles neither replaces nor reacts after that"
+    with scenarios {
+  game = """
+    card Miser (creature, miser, health 1)
+      if you would gain life: nothing happens instead
+      when an opponent loses life: put that many coin counters on you
+    card Bear (creature, bear, health 2)
+    card Urn (relic)
+      if a bear would die: gain 1 life; each opponent loses 1 life; tap this; gain 2 life; each opponent loses 2 life instead
+      if this would be tapped: exile each miser instead
+    card Doom (spell)
+      action: destroy target creature
+    player Ana (life 20)
+      play: Miser, Bear, Urn
+      hand: Doom
+    player Ben (life 20)
+    choices
+      Ana plays Doom targeting Bear
+    """
+  expected = """
+    Chain 1
+      1. Ana plays Doom.
+         Doom goes from hand to the stack.
+         #1 Doom is pending, targeting Bear.
+      2. #1 Doom resolves.
+         Bear is still a legal target.
+         Bear would die, but Urn (ability 1) replaces that. Cards only react to what happens instead.
+         Ana would gain 1 life, but Miser (ability 1) replaces that. Cards only react to what happens instead.
+         Ben loses 1 life (life 19).
+         Urn would be tapped, but Urn (ability 2) replaces that. Cards only react to what happens instead.
+         Miser is exiled.
+         Ana gains 2 life (life 22).
+         Ben loses 2 life (life 17).
+         Doom goes to the discard.
+      3. There is 1 reaction.
+         Miser (ability 2) reacts because Ben loses 1 life.
+         #2 Miser (ability 2) is pending.
+      4. #2 Miser (ability 2) resolves.
+         Ana gets 1 coin counter (now 1).
+
+    Nothing is left pending.
+
+    Table
+      Ana (life 22, 1 coin counter)
+        play: Bear, Urn
+        discard: Doom
+        exile: Miser
+      Ben (life 17)
+    """
+  expect_report(game, expected)
+}

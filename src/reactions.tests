@@ -293,3 +293,68 @@ test "a plain order still waits until all that it names react at once" with scen
     """
   expect_report(game, expected, exit_code: 2)
 }
+
+test "three players' reactions become pending in turn order" with scenarios {
+  game = """
+    card Bear (creature, health 2)
+    card Phoenix (creature, health 1)
+      when this dies: return this to play
+    card Crow (creature, health 1)
+      when another creature dies: you may exile it
+    card Scribe (relic)
+      when a creature dies: draw 2 cards
+    card Bolt (spell)
+      action: deal 3 damage to target creature
+    player Ana (life 20)
+      play: Scribe
+      hand: Bolt
+      deck: Bear
+    player Ben (life 20)
+      play: Phoenix
+    player Cy (life 20)
+      play: Crow
+    choices
+      Ana plays Bolt targeting Phoenix
+      Cy accepts Crow
+    """
+  expected = """
+    Chain 1
+      1. Ana plays Bolt.
+         Bolt goes from hand to the stack.
+         #1 Bolt is pending, targeting Phoenix.
+      2. #1 Bolt resolves.
+         Phoenix is still a legal target.
+         Phoenix takes 3 damage (damage 3, health 1).
+         Bolt goes to the discard.
+      3. The damage on Phoenix is lethal.
+         Phoenix dies.
+      4. There are 3 reactions at once. They become pending in turn order, so Ana's resolve last.
+         Scribe reacts because Phoenix dies.
+         #2 Scribe is pending.
+         Phoenix reacts because Phoenix dies.
+         #3 Phoenix is pending.
+         Crow reacts because Phoenix dies.
+         #4 Crow is pending.
+      5. #4 Crow resolves, as the newest of 3 pending effects.
+         Cy accepts.
+         Phoenix is exiled.
+      6. #3 Phoenix resolves, as the newest of 2 pending effects.
+         One part is skipped: its own card has moved.
+      7. #2 Scribe resolves.
+         Ana draws Bear.
+         Ana would draw a card, but the deck is empty.
+
+    Nothing is left pending.
+
+    Table
+      Ana (life 20)
+        play: Scribe
+        hand: Bear
+        discard: Bolt
+      Ben (life 20)
+        exile: Phoenix
+      Cy (life 20)
+        play: Crow
+    """
+  expect_report(game, expected)
+}

@@ -1,3 +1,5 @@
+import server/scenarios
+import ./commands { expect_report }
 import ./random_games { counter_game, random_game, with_limits }
 import ./samples { expect_rulings, outcome_of }
 import ./situation { read_situation }
@@ -232,4 +234,66 @@ test "a chain with limits is called endless exactly when it doesn't end by being
   }
 
   expect ended_by_limit >= 10 and outlasted_limit >= 5
+}
+
+test "a canceled cancel lets a blink take a target away" with scenarios {
+  game = """
+    card Bear (creature, health 2)
+    card Bolt (spell)
+      action: deal 3 damage to target creature; gain 1 life
+    card Blink (spell)
+      action: exile target friendly creature; return it to play
+    card Deny (spell)
+      action (pay 2 life): cancel target spell
+    player Ana (life 20)
+      hand: Bolt, Deny
+    player Ben (life 20)
+      play: Bear (tapped, damage 1, 2 growth counters)
+      hand: Blink, Deny
+    choices
+      Ana plays Bolt targeting Bear
+      Ben responds with Blink targeting Bear
+      Ana responds with Deny 1 targeting Blink
+      Ben responds with Deny 2 targeting Deny 1
+    """
+  expected = """
+    Chain 1
+      1. Ana plays Bolt.
+         Bolt goes from hand to the stack.
+         #1 Bolt is pending, targeting Bear.
+      2. Ben responds with Blink.
+         Blink goes from hand to the stack.
+         #2 Blink is pending, targeting Bear.
+      3. Ana responds with Deny 1.
+         Deny 1 goes from hand to the stack.
+         Ana loses 2 life (life 18).
+         #3 Deny 1 is pending, targeting Blink.
+      4. Ben responds with Deny 2.
+         Deny 2 goes from hand to the stack.
+         Ben loses 2 life (life 18).
+         #4 Deny 2 is pending, targeting Deny 1.
+      5. #4 Deny 2 resolves, as the newest of 4 pending effects.
+         Deny 1 is still a legal target.
+         Deny 1 is canceled.
+         Deny 2 goes to the discard.
+      6. #2 Blink resolves, as the newest of 2 pending effects.
+         Bear is still a legal target.
+         Bear is exiled.
+         Bear enters play.
+         Blink goes to the discard.
+      7. #1 Bolt resolves.
+         Bear is no longer a legal target: it has moved since it was chosen.
+         With no legal target left, the effect does nothing.
+         Bolt goes to the discard.
+
+    Nothing is left pending.
+
+    Table
+      Ana (life 18)
+        discard: Deny 1, Bolt
+      Ben (life 18)
+        play: Bear
+        discard: Deny 2, Blink
+    """
+  expect_report(game, expected)
 }

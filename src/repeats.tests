@@ -655,3 +655,153 @@ test "stacked responses are flagged before they win the game" with scenarios {
     """
   expect_report(game, expected, exit_code: 1)
 }
+
+test "a draining loop is flagged on its second round, and ends the game" with scenarios {
+  game = """
+    card Leech (relic)
+      when you gain life: each opponent loses 1 life; gain 1 life
+    card Salve (spell)
+      action: gain 1 life
+    player Ana (life 20)
+      play: Leech
+      hand: Salve
+    player Ben (life 4)
+    choices
+      Ana plays Salve
+    """
+  expected = """
+    Chain 1
+      1. Ana plays Salve.
+         Salve goes from hand to the stack.
+         #1 Salve is pending.
+      2. #1 Salve resolves.
+         Ana gains 1 life (life 21).
+         Salve goes to the discard.
+      3. There is 1 reaction.
+         Leech reacts because Ana gains 1 life.
+         #2 Leech is pending.
+      4. #2 Leech resolves.
+         Ben loses 1 life (life 3).
+         Ana gains 1 life (life 22).
+      5. There is 1 reaction.
+         Leech reacts because Ana gains 1 life.
+         #3 Leech is pending.
+      6. #3 Leech resolves.
+         Ben loses 1 life (life 2).
+         Ana gains 1 life (life 23).
+      7. There is 1 reaction.
+         Leech reacts because Ana gains 1 life.
+         #4 Leech is pending.
+      !! REPEAT of the position before step 6, with 1 more life for Ana and 1 less life for Ben. It will keep coming back until a player loses.
+      8. #4 Leech resolves.
+         Ben loses 1 life (life 1).
+         Ana gains 1 life (life 24).
+      9. There is 1 reaction.
+         Leech reacts because Ana gains 1 life.
+         #5 Leech is pending.
+     10. #5 Leech resolves.
+         Ben loses 1 life (life 0).
+         Ana gains 1 life (life 25).
+
+    The game ends, with no life left for Ben.
+
+    Table
+      Ana (life 25)
+        play: Leech
+        discard: Salve
+      Ben (life 0)
+    """
+  expect_report(game, expected, exit_code: 1)
+}
+
+test "a loop of replaced deaths is caught though its counters grow" with scenarios {
+  game = """
+    card Lich (creature, health 1)
+      if this would die: put an age counter on this; deal 1 damage to this instead
+    card Jab (spell)
+      action: deal 1 damage to each creature
+    player Ana (life 20)
+      hand: Jab
+    player Ben (life 20)
+      play: Lich
+    choices
+      Ana plays Jab
+    """
+  expected = """
+    Chain 1
+      1. Ana plays Jab.
+         Jab goes from hand to the stack.
+         #1 Jab is pending.
+      2. #1 Jab resolves.
+         Lich takes 1 damage (damage 1, health 1).
+         Jab goes to the discard.
+      3. The damage on Lich is lethal.
+         Lich would die, but Lich replaces that. Cards only react to what happens instead.
+         Lich gets 1 age counter (now 1).
+         Lich takes 1 damage (damage 1, health 1).
+      !! REPEAT of the position before step 3, with 1 more age counter on Lich. It will keep coming back.
+
+    LOOP: this chain never ends, unless a response breaks it.
+
+    Table
+      Ana (life 20)
+        discard: Jab
+      Ben (life 20)
+        play: Lich (damage 1, 1 age counter)
+    """
+  expect_report(game, expected, exit_code: 1)
+}
+
+test "responses are flagged as they pile up, and again when one brings the start back"
+    with scenarios {
+  game = """
+    card Tank (relic)
+      action: remove a fuel counter from this
+      action: put a fuel counter on this
+    card Well (relic)
+      action: gain 1 life
+    player Ana (life 20)
+      play: Tank (2 fuel counters), Well
+    player Ben (life 20)
+    choices
+      Ana uses Tank (ability 1)
+      Ana responds with Well
+      Ana responds with Tank (ability 1)
+      Ana responds to Well with Well
+      Ana responds to Tank with Tank (ability 2)
+    """
+  expected = """
+    Chain 1
+      1. Ana uses Tank.
+         #1 Tank (ability 1) is pending.
+      2. Ana responds with Well.
+         #2 Well is pending.
+      3. Ana responds with Tank.
+         #3 Tank (ability 1) is pending.
+      !! REPEAT of the position before step 2, with 2 more pending effects. The players' choices brought it back.
+      4. #3 Tank (ability 1) resolves, as the newest of 3 pending effects.
+         Tank loses 1 fuel counter (now 1).
+      5. Ana responds with Well.
+         #4 Well is pending.
+      !! REPEAT of the position before step 5, with 1 more pending effect. The players' choices brought it back.
+      6. #4 Well resolves, as the newest of 3 pending effects.
+         Ana gains 1 life (life 21).
+      7. #2 Well resolves, as the newest of 2 pending effects.
+         Ana gains 1 life (life 22).
+      8. Ana responds with Tank.
+         #5 Tank (ability 2) is pending.
+      9. #5 Tank (ability 2) resolves, as the newest of 2 pending effects.
+         Tank gets 1 fuel counter (now 2).
+      !! REPEAT of the position before step 2, with 2 more life for Ana. The players' choices brought it back.
+     10. #1 Tank (ability 1) resolves.
+         Tank loses 1 fuel counter (now 1).
+
+    Nothing is left pending.
+
+    Table
+      Ana (life 22)
+        play: Tank (1 fuel counter), Well
+      Ben (life 20)
+    """
+  expect_report(game, expected, exit_code: 1)
+}

@@ -211,3 +211,47 @@ test "a ruling never speaks of negative damage" with scenarios {
     """
   expect_report(game, expected)
 }
+
+test "a reaction to redirected damage finds the card that first dealt it" with scenarios {
+  game = """
+    card Sling (relic)
+      action (tap this, remove a stone counter from this): deal 2 damage to target player
+    card Bear (creature, health 9)
+    card Decoy (relic)
+      if you would take damage: deal twice that much damage to each friendly creature instead
+    card Avenger (relic)
+      when a friendly creature takes damage from an enemy card: heal half that much damage from it; return the source to deck
+    player Ana (life 20)
+      play: Sling (2 stone counters)
+    player Ben (life 20)
+      play: Bear, Decoy, Avenger
+    choices
+      Ana uses Sling targeting Ben
+    """
+  expected = """
+    Chain 1
+      1. Ana uses Sling.
+         Sling is tapped.
+         Sling loses 1 stone counter (now 1).
+         #1 Sling is pending, targeting Ben.
+      2. #1 Sling resolves.
+         Ben is still a legal target.
+         Ben would take 2 damage, but Decoy replaces that. Cards only react to what happens instead.
+         Bear takes 4 damage (damage 4, health 9).
+      3. There is 1 reaction.
+         Avenger reacts because Bear takes 4 damage.
+         #2 Avenger is pending.
+      4. #2 Avenger resolves.
+         Bear is healed of 2 damage (damage 2, health 9).
+         Sling returns to the bottom of the deck.
+
+    Nothing is left pending.
+
+    Table
+      Ana (life 20)
+        deck: Sling
+      Ben (life 20)
+        play: Bear (damage 2), Decoy, Avenger
+    """
+  expect_report(game, expected)
+}
