@@ -5,10 +5,9 @@ import ./random_games { counter_game, random_game, response_game, with_limits }
 import ./referee
 import ./rulings { Ruling, Stop }
 import ./same_words { bomb_game, keg_game }
-import ./samples { all_verbs }
-import ./situation { Situation, read_situation }
+import ./samples { all_verbs, situation_of }
+import ./situation { Situation }
 import ./wide_games { wide_games }
-import ./words
 
 fn entry_for(ruling: Ruling) -> Entry? {
   match ruling {
@@ -91,19 +90,19 @@ fn expect_agreement(situation: Situation) {
 }
 
 test "the referee agrees with the model on games that often loop" {
-  expect_agreement(read_situation(words.sections("f", random_game(each(0..500)))))
+  expect_agreement(situation_of(random_game(each(0..500))))
 }
 
 test "the referee agrees with the model on games that loop with counters" {
-  expect_agreement(read_situation(words.sections("f", counter_game(each(0..500)))))
+  expect_agreement(situation_of(counter_game(each(0..500))))
 }
 
 test "the referee agrees with the model on games that are full of replacements" {
-  expect_agreement(read_situation(words.sections("f", bomb_game(each(0..500), has_fuse: true))))
+  expect_agreement(situation_of(bomb_game(each(0..500), is_replaced: true)))
 }
 
 test "the referee agrees with the model on replacements that move each other's cards" {
-  expect_agreement(read_situation(words.sections("f", keg_game(each(0..500), is_replaced: true))))
+  expect_agreement(situation_of(keg_game(each(0..500), is_replaced: true)))
 }
 
 test "the referee agrees with the model on games that use the whole language" {
@@ -136,8 +135,8 @@ test "those games have every kind of event, and each is also replaced and reacte
 
 test "the referee agrees with the model on single chains with limits" {
   seed = each(0..200)
-  text = each(random_game(seed), counter_game(seed), bomb_game(seed, has_fuse: true))
-  expect_agreement(read_situation(words.sections("f", with_limits(text, seed))))
+  text = each(random_game(seed), counter_game(seed), bomb_game(seed, is_replaced: true))
+  expect_agreement(situation_of(with_limits(text, seed)))
 }
 
 test "the referee agrees with the model on limits over several chains" {
@@ -149,5 +148,5 @@ test "the referee agrees with the model on limits over several chains" {
 test "the referee agrees with the model on games that are full of responses" {
   seed = each(0..500)
   text = each(response_game(seed), with_limits(response_game(seed), seed))
-  expect_agreement(read_situation(words.sections("f", text)))
+  expect_agreement(situation_of(text))
 }

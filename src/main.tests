@@ -1,6 +1,7 @@
 // These tests run the real main on a simulated machine.
 import server/scenarios { CommandResult, run_command, start_command, write_file }
 import ./random_games { random_game }
+import ./samples { situation_of }
 
 const card_file = """
   card Bear (creature, health 2)
@@ -101,6 +102,6 @@ test "a damaged file is refused or ruled on, and never crashes" (
     pieces[index] = if from is some(other) { pieces[Int(other) % pieces.size] } else { "" }
   }
 
-  situation = read_situation(words.sections("f", pieces.join(" "))) catch _ { return }
+  situation = situation_of(pieces.join(" ")) catch _ { return }
   expect report(referee.rule(situation.board, situation.chains, 200)).contains("Table")
 }

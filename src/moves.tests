@@ -1,7 +1,6 @@
 import server/scenarios
 import ./commands { expect_report }
-import ./samples { duel, expect_rulings }
-import ./situation { read_situation }
+import ./samples { duel, expect_rulings, situation_of }
 
 const position = """
   card Rat (creature)
@@ -20,7 +19,7 @@ const position = """
   """
 
 fn checked(choice: Str) -> LegalMove {
-  situation = read_situation(words.sections("f", "{position}\n  {choice}"))
+  situation = situation_of("{position}\n  {choice}")
   check_move(situation.chains[0].opening, situation.board)
 }
 

@@ -44,10 +44,10 @@ const targeted_effects: List<Text> = [
   "exile target creature; return it to play",
 ]
 
-fn pick(edit rng: Rng, items: [Text]) -> Text { items[rng.below(items.size)] }
+pub fn pick<T: Copy>(edit rng: Rng, items: [T]) -> T { items[rng.below(items.size)] }
 
 fn random_ability(edit rng: Rng) -> Text {
-  (when, would) = event_wordings[rng.below(event_wordings.size)]
+  (when, would) = pick(edit rng, event_wordings)
   var effect = pick(edit rng, plain_effects + event_effects)
   if rng.below(2) == 0 { effect += "; {pick(edit rng, plain_effects)}" }
   match rng.below(6) {
@@ -124,7 +124,7 @@ pub fn counter_game(seed: Int) -> Text {
   for name in ["A", "B", "C"] {
     designs.add("card {name}\n  action: gain 1 life; put an age counter on this\n")
     for _ in 0..=rng.below(2) {
-      (when, would) = counter_events[rng.below(counter_events.size)]
+      (when, would) = pick(edit rng, counter_events)
       effects = "{pick(edit rng, counter_effects)}; {pick(edit rng, counter_effects)}"
       designs.add(
         if rng.below(4) == 0 {

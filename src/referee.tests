@@ -1,8 +1,7 @@
 import server/scenarios
 import ./commands { expect_report }
 import ./random_games { counter_game, random_game, with_limits }
-import ./samples { expect_rulings, outcome_of }
-import ./situation { read_situation }
+import ./samples { expect_rulings, outcome_of, situation_of }
 
 const designs = """
   card Bear (creature, health 2)
@@ -154,7 +153,7 @@ fn Referee.run_blind(edit self, chain: Chain) {
 }
 
 fn blind_stop(text: Str, max_rulings: Int) -> Stop? {
-  situation = read_situation(words.sections("f", text))
+  situation = situation_of(text)
   var blind = Referee {
     game: Game {
       board: situation.board,

@@ -4,7 +4,8 @@ import ./board { Board }
 import ./cards { Zone }
 import ./random_games { random_game }
 import ./referee
-import ./situation { Situation, read_situation }
+import ./samples { situation_of }
+import ./situation { Situation }
 import ./wide_games { wide_games }
 
 type Audit {
@@ -113,7 +114,7 @@ fn check_rulings(situation: Situation) {
 }
 
 test "the rulings of random games keep the rules" {
-  check_rulings(read_situation(words.sections("f", random_game(each(0..500)))))
+  check_rulings(situation_of(random_game(each(0..500))))
 }
 
 test "the rulings keep the rules in games that use the whole language" {

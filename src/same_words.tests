@@ -1,5 +1,6 @@
 // The same effects have to do the same, whether an action or a replacement has them.
 import random { Rng }
+import ./random_games { pick }
 import ./samples { duel, outcome_of }
 
 const creatures: List<Text> = ["this", "a creature", "a creature", "another creature"]
@@ -27,8 +28,6 @@ const deeds: List<(Text, Text)> = [
   ("return * to deck; draw a card", "each friendly creature"),
 ]
 
-fn pick<T: Copy>(edit rng: Rng, items: [T]) -> T { items[rng.below(items.size)] }
-
 // With `who`, they may act on that in place of each creature.
 fn random_effects(edit rng: Rng, who: Str?) -> Text {
   var effects = List<Text>()
@@ -43,12 +42,12 @@ fn random_effects(edit rng: Rng, who: Str?) -> Text {
 }
 
 // The Bomb's action has some effects, or else it gets the same ones from the Fuse's replacement.
-pub fn bomb_game(seed: Int, has_fuse: Bool) -> Text {
+pub fn bomb_game(seed: Int, is_replaced: Bool) -> Text {
   var rng = random.new(seed)
   effects = random_effects(edit rng, none)
   var designs = """
     card Bomb
-      action: {if has_fuse { "discard each fuse" } else { effects }}
+      action: {if is_replaced { "discard each fuse" } else { effects }}
     card Fuse (fuse)
       if this would be discarded: {effects} instead
     """
@@ -131,7 +130,8 @@ fn story_of(text: Str) -> List<Text> {
 
 test "effects do the same in a replacement as in an action, and cards react to them the same" {
   seed = each(0..500)
-  expect story_of(bomb_game(seed, has_fuse: true)) == story_of(bomb_game(seed, has_fuse: false))
+  expect story_of(bomb_game(seed, is_replaced: true))
+    == story_of(bomb_game(seed, is_replaced: false))
 }
 
 // Each replacement that applied, and its event.

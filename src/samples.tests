@@ -5,7 +5,7 @@ import ./read_cards { read_cards }
 import ./read_table { read_table }
 import ./referee { Outcome }
 import ./report { report }
-import ./situation { read_situation }
+import ./situation { Situation, read_situation }
 import ./words
 
 // A test in read_filters.tests keeps this complete.
@@ -42,8 +42,10 @@ pub fn card_named(board: Board, name: Str) -> CardId {
   id
 }
 
+pub fn situation_of(text: Str) -> Situation { read_situation(words.sections("f", text)) }
+
 pub fn outcome_of(text: Str, max_rulings: Int = 1000) -> Outcome {
-  situation = read_situation(words.sections("f", text))
+  situation = situation_of(text)
   referee.rule(situation.board, situation.chains, max_rulings)
 }
 

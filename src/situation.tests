@@ -1,11 +1,8 @@
-import ./words
+import ./samples { situation_of }
 
 fn with_choices(text: Str) -> Situation {
-  read_situation(
-    words.sections(
-      "f",
-      "choices\n{text}\nplayer Player 1 (life 5)\n  play: Old Altar, Rat, Rat\ncard Rat\ncard Old Altar\n  action: gain 1 life",
-    )
+  situation_of(
+    "choices\n{text}\nplayer Player 1 (life 5)\n  play: Old Altar, Rat, Rat\ncard Rat\ncard Old Altar\n  action: gain 1 life"
   )
 }
 

@@ -5,10 +5,11 @@ import ./board { Board, CardId, Thing }
 import ./cards { Filter }
 import ./choices { AbilityName, Answer, Chain, Decision, Manner, Move, Response }
 import ./effects { ability_ids }
-import ./random_games { with_limits }
+import ./random_games { pick, with_limits }
 import ./read_cards { read_cards }
 import ./referee
-import ./situation { Situation, read_situation }
+import ./samples { situation_of }
+import ./situation { Situation }
 import ./targets { all_described }
 import ./words { Spot }
 
@@ -74,7 +75,7 @@ fn expand(edit rng: Rng, rules: [(Text, Text)], text: Str) -> Text {
   options = rules
     .filter(rule => rule.0 == text[start..start + size])
     .flat_map(rule => rule.1.split('|').map(option => "{option}"))
-  chosen = expand(edit rng, rules, options[rng.below(options.size)])
+  chosen = expand(edit rng, rules, pick(edit rng, options))
   "{text[..start]}{chosen}{expand(edit rng, rules, text[start + size..])}"
 }
 
@@ -94,8 +95,6 @@ const players: List<Text> = ["Ana", "Ben", "Cy"]
 
 // Each player has a card of each letter, as in "A of Ben". S and T are spells, and R has no health.
 const letters: List<Text> = ["A", "B", "R", "C", "S", "T", "D", "E", "F"]
-
-fn pick<T: Copy>(edit rng: Rng, items: [T]) -> T { items[rng.below(items.size)] }
 
 fn cards_and_table(edit rng: Rng, player: Str, has_counters: Bool) -> Text {
   rules = if has_counters { grammar + counter_grammar } else { grammar }
@@ -222,7 +221,7 @@ pub fn wide_games(
   var rng = random.new(seed)
   var text = players.map(player => cards_and_table(edit rng, player, has_counters)).join("")
   if has_limits { text = with_limits(text, seed) }
-  var situation = read_situation(words.sections("f", text)), games = List<Situation>()
+  var situation = situation_of(text), games = List<Situation>()
   var chooser = Chooser { rng, board: situation.board }
   for _ in 0..4 { situation.chains.push(chooser.chain()) }
 
