@@ -90,7 +90,8 @@ pub fn random_game(seed: Int) -> Text {
     "hand: X\n  deck: A\n  play: B, C",
     "hand: Y\n  play: D, E\n  discard: F",
     moves,
-  ).replace("life 3", "life 12")
+    life: 12,
+  )
 }
 
 const counter_events: List<(Text, Text)> = [
@@ -136,8 +137,13 @@ pub fn counter_game(seed: Int) -> Text {
     }
   }
 
-  samples.duel(designs, "play: A (3 fuel counters), B", "play: C (2 age counters)", ["Ana uses A"])
-    .replace("life 3", "life 3, 4 fuel counters")
+  samples.duel(
+    designs,
+    "play: A (3 fuel counters), B",
+    "play: C (2 age counters)",
+    ["Ana uses A"],
+    counters: "4 fuel counters",
+  )
 }
 
 // Most of these can be undone by another.
@@ -177,8 +183,7 @@ pub fn response_game(seed: Int) -> Text {
     moves.push("Ana responds {to}with {pick(edit rng, names)}")
   }
 
-  samples.duel(designs, "play: A, B, C, Bear", "hand:", moves)
-    .replace("life 3", "life 9, 2 fuel counters")
+  samples.duel(designs, "play: A, B, C, Bear", "hand:", moves, life: 9, counters: "2 fuel counters")
 }
 
 // Gives a limit of 1 to 3 to about half of a game's reactions and replacements.

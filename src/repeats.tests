@@ -57,11 +57,13 @@ const designs = """
     action (sacrifice a creature): each opponent loses 1 life
   """
 
-fn duel(ana: Str, ben: Str, moves: [Str]) -> Text { samples.duel(designs, ana, ben, moves) }
+fn duel(ana: Str, ben: Str, moves: [Str], life: Int = 3) -> Text {
+  samples.duel(designs, ana, ben, moves, life)
+}
 
 // Ana gains 1 life with these cards in play.
-fn sparked(in_play: Str) -> Text {
-  duel("hand: Spark\n  play: {in_play}", "hand: Banish", ["Ana plays Spark"])
+fn sparked(in_play: Str, life: Int = 3) -> Text {
+  duel("hand: Spark\n  play: {in_play}", "hand: Banish", ["Ana plays Spark"], life)
 }
 
 test "an exact repeat is endless, though the card has moved in between" {
@@ -88,7 +90,7 @@ test "a loop that drains a player is flagged once, and played out" {
 }
 
 test "a long draining loop is still flagged just once" {
-  printed = expect_rulings(sparked("Leech").replace("life 3", "life 20"), ["no life left for Ben"])
+  printed = expect_rulings(sparked("Leech", life: 20), ["no life left for Ben"])
   expect printed.count("REPEAT") == 1
 }
 
@@ -139,8 +141,7 @@ test "chains that only look like loops aren't flagged" {
     // The same effect resolves on the same cards three times, but the stack is running down.
     duel("hand: Feast\n  play: Toll", "hand:", ["Ana plays Feast"]),
     // Here it also grows back in between, but from an older effect.
-    duel("hand: Feast\n  play: Toll, Toll", "hand:", ["Ana plays Feast"])
-      .replace("life 3", "life 9"),
+    duel("hand: Feast\n  play: Toll, Toll", "hand:", ["Ana plays Feast"], life: 9),
     duel("hand: Jab\n  play: Thorn, Bear", "hand:", ["Ana plays Jab"]),
     sparked("Reader\n  deck: Bear, Bear, Bear"),
     "{sparked("Echo")}\n  Ben responds to Echo with Banish targeting Echo",
@@ -338,8 +339,7 @@ fn limited(text: Str, ending: Str, limit: Int) -> Text {
 
 test "a loop that a limit brings to an end is neither endless nor draining" {
   limit = each(1, 2, 3, 50)
-  text =
-    limited(sparked(each("Echo", "Leech")), "you gain life", limit).replace("life 3", "life 99")
+  text = limited(sparked(each("Echo", "Leech"), life: 99), "you gain life", limit)
   printed = expect_rulings(text, ["its limit", "Nothing is left", "Ana (life {100 + limit})"])
   expect not printed.contains("REPEAT")
 }

@@ -48,7 +48,9 @@ const designs = """
     action: deal 2 damage to each opponent
   """
 
-fn duel(ana: Str, ben: Str, moves: [Str]) -> Text { samples.duel(designs, ana, ben, moves) }
+fn duel(ana: Str, ben: Str, moves: [Str], life: Int = 3) -> Text {
+  samples.duel(designs, ana, ben, moves, life)
+}
 
 test "cards react to the new event, and not to the one that was replaced" {
   printed = expect_rulings(
@@ -87,8 +89,8 @@ test "damage that's changed or redirected keeps its source" {
     "replaces that", "Sling is exiled",
   ])
 
-  text = duel("hand: Gift", "play: Spite, {replacers}", ["Ana plays Gift (ability 3)"])
-  _ = expect_rulings(text.replace("life 3", "life 9"), ["replaces that", "Spite reacts"])
+  text = duel("hand: Gift", "play: Spite, {replacers}", ["Ana plays Gift (ability 3)"], life: 9)
+  _ = expect_rulings(text, ["replaces that", "Spite reacts"])
 }
 
 test "damage that's made from another kind of event comes from the replacement's card" {

@@ -61,7 +61,15 @@ pub fn expect_rulings(text: Str, phrases: [Str]) -> Text {
   printed
 }
 
-// A situation between Ana, who is active, and Ben. Each has 3 life.
-pub fn duel(designs: Str, ana: Str, ben: Str, moves: [Str]) -> Text {
-  "{designs}\nplayer Ana (life 3)\n  {ana}\nplayer Ben (life 3)\n  {ben}\nchoices\n  {moves.join("\n  ")}"
+// A situation between Ana, who is active, and Ben. They begin with the same life and counters.
+pub fn duel(
+  designs: Str,
+  ana: Str,
+  ben: Str,
+  moves: [Str],
+  life: Int = 3,
+  counters: Str? = none,
+) -> Text {
+  start = if counters is some(held) { "life {life}, {held}" } else { "life {life}" }
+  "{designs}\nplayer Ana ({start})\n  {ana}\nplayer Ben ({start})\n  {ben}\nchoices\n  {moves.join("\n  ")}"
 }
