@@ -3,7 +3,7 @@ import ./commands { expect_mistake, expect_report }
 import ./samples { expect_rulings, outcome_of }
 
 // Ana, who has 2 mana counters, uses the first of a Wand's abilities. Ben has a Bear in play.
-fn wand_game(abilities: [Str], condition: Str = "3 charge counters") -> Text {
+fn charge_game(abilities: [Str], condition: Str = "3 charge counters") -> Text {
   """
     card Bear (creature, health 9)
     card Wand (relic)
@@ -19,7 +19,7 @@ fn wand_game(abilities: [Str], condition: Str = "3 charge counters") -> Text {
 
 test "the final table lists counters last, alphabetically and in lower case" {
   condition = "1000 Zeal counter, an ÉLAN counters, tapped, 2 damage counters, 1 +1/+1 counters"
-  _ = expect_rulings(wand_game(["action: tap each creature"], condition), [
+  _ = expect_rulings(charge_game(["action: tap each creature"], condition), [
     "Ana (life 9, 2 mana counters)\n",
     "Wand (tapped, 1 +1/+1 counter, 2 damage counters, 1000 zeal counters, 1 élan counter)\n",
     "Ben (life 9)\n",
@@ -32,13 +32,13 @@ test "a card that moves loses its counters, even if it comes back" {
     ("return this to hand", "hand"),
     ("exile this; return this to play", "play"),
   )
-  _ = expect_rulings(wand_game(["action: {effects}"]), ["{pile}: Wand\n"])
+  _ = expect_rulings(charge_game(["action: {effects}"]), ["{pile}: Wand\n"])
 }
 
 test "counters are put on and removed from each card or player, and no more than there are" {
   effects =
     "put a Charge counters on each card or you; remove 2 charge counter from each card or player"
-  _ = expect_rulings(wand_game(["action: {effects}"]), [
+  _ = expect_rulings(charge_game(["action: {effects}"]), [
     "Ana gets 1 charge counter (now 1).",
     "Wand gets 1 charge counter (now 4).",
     "Ana loses 1 charge counter (now 0).",
@@ -51,7 +51,7 @@ test "counters are put on and removed from each card or player, and no more than
 }
 
 test "a card out of play neither gets nor loses counters, and moving it isn't losing them" {
-  text = wand_game([
+  text = charge_game([
     "action: exile this; put an ash counter on this; remove a charge counter from this",
     "when this loses charge counters: gain 1 life",
     "if this would get ash counters: gain 1 life instead",
@@ -80,11 +80,13 @@ test "every form of 'that many' goes by the counters that the event really takes
     ("put 3 mana counters on you", "when you get mana counters: {effect}"),
     ("put 3 mana counters on you", "if you would get mana counter: {effect} instead"),
   )
-  _ = expect_rulings(wand_game(["action: {action}", ability]), ["Ana gets {count} {name} counter"])
+  _ = expect_rulings(charge_game(["action: {action}", ability]), [
+    "Ana gets {count} {name} counter",
+  ])
 }
 
 test "an event is only about counters of its own name, and life counters aren't life" {
-  text = wand_game([
+  text = charge_game([
     "action: put 2 life counters on you; remove a life counter from you",
     "when you lose life counters: tap this",
     "when you lose life: exile this",
@@ -100,7 +102,7 @@ test "an event is only about counters of its own name, and life counters aren't 
 
 test "counters that outgrow 64 bits leave the chain undecided, and as many as they were" {
   most = "{Int.max_value()} charge counters"
-  text = wand_game(["action: put a charge counter on this"], most)
+  text = charge_game(["action: put a charge counter on this"], most)
   expect outcome_of(text).stop == :number_too_large
   _ = expect_rulings(text, ["Wand ({most})"])
 }
@@ -118,7 +120,7 @@ test "there have to be enough counters beforehand for all the costs together" {
       "mana counters than its owner has",
     ),
   )
-  _ = expect_rulings(wand_game(["action (tap this, pay 1 life, {costs}): gain 1 life"]), [
+  _ = expect_rulings(charge_game(["action (tap this, pay 1 life, {costs}): gain 1 life"]), [
     "Wand costs more {ruling}",
     "Ana (life 9, 2 mana counters)\n    play: Wand (3 charge counters)",
   ])
@@ -127,7 +129,7 @@ test "there have to be enough counters beforehand for all the costs together" {
 test "costs are paid in the order written, and may take the last counter" {
   costs = "remove 2 mana counters from you, remove a charge counter from this, sacrifice this"
   _ = expect_rulings(
-    wand_game(["action ({costs}, remove 2 charge counters from this): gain 1 life"]),
+    charge_game(["action ({costs}, remove 2 charge counters from this): gain 1 life"]),
     [
       "Ana loses 2 mana counters (now 0).",
       "Wand loses 1 charge counter (now 2).",
@@ -139,7 +141,7 @@ test "costs are paid in the order written, and may take the last counter" {
 }
 
 test "a cost in counters that's replaced still counts as paid" {
-  text = wand_game([
+  text = charge_game([
     "action (remove 3 charge counters from this): tap this",
     "if this would lose charge counters: nothing happens instead",
   ])
@@ -158,7 +160,7 @@ test "'with' narrows every word of a description" {
     ("this with 2 charge counters", "Wand"),
     ("this with no charge counters", ""),
   )
-  board = outcome_of(wand_game(["action: put a mark counter on {who}"])).game.board
+  board = outcome_of(charge_game(["action: put a mark counter on {who}"])).game.board
   marks = board.tallies().filter(tally => tally.name == "mark")
   expect marks.map(tally => board.name(tally.holder)).join(" ") == marked
 }
@@ -182,7 +184,7 @@ test "an event's description goes by the counters just before that event" {
       0,
     ),
   )
-  text = wand_game([
+  text = charge_game([
     "action: {effect}",
     "when {event}: gain 1 life",
     "if an opponent would take damage: remove 3 charge counters from this instead",
@@ -191,7 +193,7 @@ test "an event's description goes by the counters just before that event" {
 }
 
 test "each draw looks at the counters again" {
-  text = wand_game([
+  text = charge_game([
     "action: draw 3 cards",
     "if you with a mana counter would draw a card: remove a mana counter from you instead",
   ]).replace("player Ben", "  deck: Bear\nplayer Ben")
@@ -210,7 +212,7 @@ test "'this with' says whether its card has moved or just lacks the counters" {
       "its own card has moved",
     ),
   )
-  text = wand_game(["action: {effects}", "when you gain life: tap this with a charge counter"])
+  text = charge_game(["action: {effects}", "when you gain life: tap this with a charge counter"])
   _ = expect_rulings(text, [ruling])
 }
 

@@ -2,11 +2,14 @@ import server/scenarios
 import ./commands { expect_report }
 import ./samples { duel, expect_rulings, outcome_of }
 
-// Ana uses a Wand with these abilities, beside a Leech that watches her gain life.
+// Ana uses a Wand with these abilities, beside some creatures. A Leech watches her gain life, and a
+// Miser stops her gaining it.
 fn wand_game(abilities: [Str], creatures: Str = "Leech, Bear") -> Text {
   designs = """
     card Leech (creature, leech)
       when you gain life: return this to hand
+    card Miser (creature, miser)
+      if you would gain life: nothing happens instead
     card Bear (creature, bear)
     card Wand
       {abilities.join("\n  ")}
@@ -18,6 +21,12 @@ fn wand_game(abilities: [Str], creatures: Str = "Leech, Bear") -> Text {
 fn amounts_seen(text: Str) -> List<Int> {
   rulings = outcome_of(text).game.journal.rulings
   rulings.filter_map(ruling => if ruling is :reacts(_, event) { event.amount } else { none })
+}
+
+fn amounts_gained(text: Str) -> List<Int> {
+  outcome_of(text).game.journal.rulings.filter_map(ruling => {
+    if ruling is :happens(event, _) and event.verb is :gain { event.amount } else { none }
+  })
 }
 
 const blink = "gain 1 life; exile each leech; gain 2 life; return each leech in exile to play"
@@ -104,6 +113,30 @@ test "each application of a replacement is its own replacement" {
     each("Leech, Bear", "Bear, Leech"),
   ).replace("when you gain life", "when a bear is exiled")
   _ = expect_rulings(text, ["Leech reacts because Bear is exiled", "Leech returns to hand"])
+}
+
+test "a card that a second replacement moves stays moved for the rest of the first" {
+  abilities: List<Text> = [
+    "action: destroy each creature",
+    "if a miser would die: gain 1 life; tap each this or bear; gain 4 life instead",
+    "if this would be tapped: exile each miser; gain 2 life instead",
+    "if a bear would be tapped: gain 3 life instead",
+    "if a bear would die: gain 5 life instead",
+  ]
+  expect amounts_gained(wand_game(abilities, each("Miser, Bear", "Bear, Miser"))) == [2, 3, 4]
+}
+
+test "a card counts as where it began until this application takes it into or out of play" {
+  (effects, gains) = each(
+    ("exile each miser in discard", 0),
+    ("return each miser in discard to play", 0),
+    ("return each miser in discard to play; destroy each miser", 1),
+  )
+  abilities: List<Text> = [
+    "action: destroy each creature",
+    "if a bear would die: {effects}; gain 1 life instead",
+  ]
+  expect amounts_gained(wand_game(abilities, "Miser, Bear")).size == gains
 }
 
 test "a card that a replacement destroys doesn't react to its next effect" with scenarios {

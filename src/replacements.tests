@@ -114,46 +114,6 @@ test "a replacement acts on its cards at once, however they're listed" {
   )
 }
 
-// Ana uses a Wand with these abilities, beside a Miser that stops her gaining life. Returns the
-// amounts that she gains all the same.
-fn gains_past_miser(abilities: [Str], creatures: Str) -> List<Int> {
-  cards = """
-    card Miser (creature, miser)
-      if you would gain life: nothing happens instead
-    card Bear (creature, bear)
-    card Wand
-      {abilities.join("\n  ")}
-    """
-  text = samples.duel(cards, "play: Wand, {creatures}", "hand:", ["Ana uses Wand"])
-  samples.outcome_of(text).game.journal.rulings.filter_map(ruling => {
-    if ruling is :happens(event, _) and event.verb is :gain { event.amount } else { none }
-  })
-}
-
-test "a card that a second replacement moves stays moved for the rest of the first" {
-  abilities: List<Text> = [
-    "action: destroy each creature",
-    "if a miser would die: gain 1 life; tap each this or bear; gain 4 life instead",
-    "if this would be tapped: exile each miser; gain 2 life instead",
-    "if a bear would be tapped: gain 3 life instead",
-    "if a bear would die: gain 5 life instead",
-  ]
-  expect gains_past_miser(abilities, each("Miser, Bear", "Bear, Miser")) == [2, 3, 4]
-}
-
-test "a card counts as where it began until this application takes it into or out of play" {
-  (effects, gains) = each(
-    ("exile each miser in discard", 0),
-    ("return each miser in discard to play", 0),
-    ("return each miser in discard to play; destroy each miser", 1),
-  )
-  abilities: List<Text> = [
-    "action: destroy each creature",
-    "if a bear would die: {effects}; gain 1 life instead",
-  ]
-  expect gains_past_miser(abilities, "Miser, Bear").size == gains
-}
-
 test "a card that's saved from lethal damage is healed" {
   _ = expect_rulings(duel("hand: Quake", "play: Troll", ["Ana plays Quake"]), [
     "Troll would die", "play: Troll\n",
