@@ -167,20 +167,26 @@ fn blind_stop(text: Str, max_rulings: Int) -> Stop? {
   none
 }
 
+// The referee has to call a chain endless if it's still going when it's played out blind, and
+// otherwise to stop in the same way. `seed` is only for the report of a failure.
+fn expect_same_end_as_blind(text: Str, seed: Int) -> (Outcome, Stop?) {
+  outcome = outcome_of(text, 5000)
+  played_out = blind_stop(text, 5000)
+  if played_out is some(:too_long(_)) {
+    expect (seed, outcome.stop is some(:endless(_))) == (seed, true)
+  } else {
+    expect (seed, outcome.stop) == (seed, played_out)
+  }
+
+  (outcome, played_out)
+}
+
 test "a random chain is called endless exactly when it doesn't end by being played out" {
   set_time_limit(120s)
   var endless = 0, draining = 0
   for seed in 0..500 {
-    text = random_game(seed)
-    outcome = outcome_of(text, 5000)
-    played_out = blind_stop(text, 5000)
-    if played_out is some(:too_long(_)) {
-      expect (seed, outcome.stop is some(:endless(_))) == (seed, true)
-      endless += 1
-    } else {
-      expect (seed, outcome.stop) == (seed, played_out)
-    }
-
+    (outcome, played_out) = expect_same_end_as_blind(random_game(seed), seed)
+    if played_out is some(:too_long(_)) { endless += 1 }
     if outcome.game.journal.rulings.any(
       ruling => ruling is :repeat(repeat) and repeat.outlook is :draining
     ) {
@@ -220,15 +226,11 @@ test "a chain with limits is called endless exactly when it doesn't end by being
   set_time_limit(120s)
   var ended_by_limit = 0, outlasted_limit = 0
   for seed in 0..500 {
-    text = with_limits(random_game(seed), seed)
-    outcome = outcome_of(text, 5000)
-    played_out = blind_stop(text, 5000)
+    (outcome, played_out) = expect_same_end_as_blind(with_limits(random_game(seed), seed), seed)
     if played_out is some(:too_long(_)) {
-      expect (seed, outcome.stop is some(:endless(_))) == (seed, true)
       if outcome.game.journal.rulings.any(ruling => ruling is :at_limit(_)) { outlasted_limit += 1 }
-    } else {
-      expect (seed, outcome.stop) == (seed, played_out)
-      if outcome_of(random_game(seed)).stop is some(:endless(_)) { ended_by_limit += 1 }
+    } else if outcome_of(random_game(seed)).stop is some(:endless(_)) {
+      ended_by_limit += 1
     }
   }
 
