@@ -1,30 +1,42 @@
 # Card Effects in Order
 
-`rulings` settles what happens when cards set each other off. Give it your cards, a table position and the players' choices. It resolves the pending effects from newest to oldest, prints a ruling for each step, and flags chains that repeat a position.
+`rulings` is a command for the designer of a card game, whose playtesters argue about what happens when cards set each other off. You write down your cards, where they are and what the players choose to do. It plays that out, prints a ruling for each step, and flags combinations that loop.
 
-    stet build -o tmp/rulings
-    tmp/rulings examples/cards.txt examples/three-at-once.txt
+## Three words
+- An effect is **pending** when it's waiting to be carried out, because a card was played, was used or has reacted. Players can respond while it waits. Pending effects are carried out, or *resolve*, from newest to oldest. A played card waits on *the stack* until its effect has resolved.
+- A **chain** begins when a player plays or uses a card while nothing is pending. It takes in all the responses and reactions that follow, and ends when nothing is pending again.
+- A **position** is how the game stands at one moment: where each card is, what state it's in, and which effect is about to resolve. A position that comes back is the sign of a loop.
 
-examples/ also has `responses.txt`, `replacements.txt`, `loops.txt`, `counters.txt` and `limits.txt`. A situation can be in one file or several, and a file of cards by itself is just checked.
+## An example
+A situation lists the cards, the players with their piles, and the players' choices. This one is examples/first-game.txt:
 
 ```
+# Two cards react to one death. Does the Phoenix come back?
 card Phoenix (creature, health 1)
   when this dies: return this to play
-card Grave Seal (relic)
-  if a creature would die: exile it instead
+card Carrion Crow (creature, health 1)
+  when another creature dies: you may exile it
 card Bolt (spell)
   action: deal 3 damage to target creature or player
 
 player Ana (life 20)
-  play: Grave Seal
+  play: Phoenix
   hand: Bolt
 player Ben (life 20)
-  play: Phoenix
+  play: Carrion Crow
 
 choices
   Ana plays Bolt targeting Phoenix
+  Ben accepts Carrion Crow
 ```
-That prints these rulings, and then the table as it ends up:
+
+With Stet installed, build the command and run it from the top of this project:
+
+    stet build -o tmp/rulings
+    tmp/rulings examples/first-game.txt
+
+It prints its rulings, and then the table as it ends up:
+
 ```
 Chain 1
   1. Ana plays Bolt.
@@ -35,10 +47,35 @@ Chain 1
      Phoenix takes 3 damage (damage 3, health 1).
      Bolt goes to the discard.
   3. The damage on Phoenix is lethal.
-     Phoenix would die, but Grave Seal replaces that. Cards only react to what happens instead.
+     Phoenix dies.
+  4. There are 2 reactions at once. They become pending in turn order, so Ana's resolve last.
+     Phoenix reacts because Phoenix dies.
+     #2 Phoenix is pending.
+     Carrion Crow reacts because Phoenix dies.
+     #3 Carrion Crow is pending.
+  5. #3 Carrion Crow resolves, as the newest of 2 pending effects.
+     Ben accepts.
      Phoenix is exiled.
+  6. #2 Phoenix resolves.
+     One part is skipped: its own card has moved.
+
+Nothing is left pending.
+
+Table
+  Ana (life 20)
+    discard: Bolt
+    exile: Phoenix
+  Ben (life 20)
+    play: Carrion Crow
 ```
-Case doesn't matter, and `#` begins a comment. Put a name in "quotes" if it has punctuation, or a word such as `with` or `at` that a choice would misread.
+
+The Crow's reaction is the newer one, so it resolves first, and the Phoenix doesn't come back.
+
+A situation can be in one file or several, and a file of cards by itself is just checked. The other situations in examples/ take their cards from cards.txt, so run them like this:
+
+    tmp/rulings examples/cards.txt examples/loops.txt
+
+In these files, case doesn't matter, and `#` begins a comment. Put a name in "quotes" if it has punctuation, or a word such as `with` or `at` that a choice would misread.
 
 ## Cards
 A card's heading gives its kinds, which are yours to invent, and its health if it can take damage. A `spell` does its action and is discarded. Any other card enters play, and its abilities work there. Each indented line is one ability, with `;` between its effects.

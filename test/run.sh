@@ -32,6 +32,15 @@ expect_example loops 1 'LOOP: this chain never ends'
 expect_example counters 1 'with 1 more mana counter on Ana'
 expect_example limits 0 'Ben (life 17)'
 
+# README.md's first two blocks are a situation, and all that the command prints for it.
+readme_block() {
+  awk -v wanted="$1" '/^```/ { fences++; next } fences == 2 * wanted - 1' "$examples/../README.md"
+}
+
+readme_block 1 | diff - "$examples/first-game.txt"
+expect_exit 0 "$PROGRAM" "$examples/first-game.txt"
+readme_block 2 | diff - out
+
 # A long chain on a full table is followed to its end, if the limit allows.
 cat > long <<END
 card Filler
