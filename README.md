@@ -152,19 +152,22 @@ The command gives no warning of these.
 - **Some abilities that can't work are accepted.** A misspelled counter's name isn't caught, nor is every event that can't happen, such as `when a spell dies`.
 
 ## What's proved, and what's tested
-The proofs start from the cards and choices as they were read, and end before the rulings are put into words. Most rule out a wrong step. That no step is left out is only tested. So is which cards count as in play for a replacement, or for a reaction to what a replacement did.
+These rules are **proved**, so they hold for any cards and choices, as the command has read them:
+- The effect that resolves is always the newest one that's pending.
+- No replacement applies twice to one event, or to what it turned that event into.
+- A card only reacts to an event that was ruled to have happened. When an event is replaced, cards can only react to what happened instead.
+- An effect checks its targets again as it resolves, and skips any that has moved or no longer fits. If none is left, it does nothing.
+- Every card is in exactly one pile. No card is made or lost, or changes its owner.
+- Nobody has fewer than 0 counters, and a card that isn't in play has none. Counters change only by the amount of an event that's ruled to have happened, or because their card moves.
+- No ability is used more often in one chain than its limit allows.
 
-- **Order.** It's proved that what resolves is the newest pending effect, and that taking a card off the stack leaves the other effects in order. A player is never ruled to have given no order while an `always orders` line that's in force names one of the reactions. Which lines are in force, and the order in which simultaneous reactions become pending, are only tested. Of that order, just the sorting by a given list of names is proved.
-- **Replacements.** It's proved that none applies twice to an event, or to what it turned that event into. Those on offer are exactly the ones whose words fit the event, that haven't applied to it and that have uses left, and the event stands only if there's none. Which replacement is picked, and carrying out its words, including where its damage comes from, are only tested.
-- **Reactions.** It's proved that each reaction that becomes pending is to an event that was ruled to have happened, and that no ability reacts to an event more often than it happened. Once an event is replaced, only the replacement's results are recorded for cards to react to. Each reaction that fits a recorded event is found once, and no other. Unless a replacement made the event, the cards that count as in play are those that were there just before or just after its effect. That all the reactions found go on to become pending, and what an event does to the table apart from its counters, are only tested.
-- **Targets.** It's proved that a description picks out what a separate definition says it should, and that the check at resolution keeps exactly the targets that haven't moved and still fit. An effect's words for any other target stand for nothing, and an effect with no target left causes no event. A move that plays a card is never accepted with that card as a target. That legal moves are accepted, which `aims` line is used, and losing track of a card that isn't a target, are only tested.
-- **Places.** It's proved that each card is in exactly one pile, once, and that a game makes and loses no card and changes no owner. Between steps, a card is on the stack exactly when the effect of playing it is pending, and none is left there once every chain has settled. If the rulings stop partway through a step, the card that was being paid for or resolved may still be on the stack.
-- **Counters.** It's proved that nobody has fewer than 0, and that a card that isn't in play has none. They change only because their card moves, or by an event that's ruled to have happened, and by its amount. Removing takes as many as were asked for, or else all that there are. An event's description goes by the counters that there were when the event was checked for replacements. That this is just before it happens, and whether there are enough to pay a cost, are only tested.
-- **Limits.** It's proved that in one chain, no reaction is ruled to become pending, and no replacement to apply, more often than its limit allows. Once a chain has begun, only those two things take a use away. That each chain begins with all its uses, that a reaction with uses left isn't stopped, and where `has reached its limit` is ruled, are only tested.
-- **Repeats.** That every repeat is flagged, and that a chain that would end never gets `LOOP`, are only tested. What's proved is the comparison of positions. It finds a repeat endless only if it was shown that position before, nobody has less life or fewer counters, and the older effect just beneath is still waiting. A position holds every card's zone, damage and tapping, each deck's order, the steering counters, the uses that are left and the effect that's about to resolve. The names that steer are exactly those that the rule above gives. That the comparison is shown the game as it stands before each response or resolution, including the choices and uses that are left, that only an endless repeat stops the rulings, and which position is named, are only tested.
-- **Checked at run time:** that no effect or cost plays a card, which the proof about the stack relies on, that no event's amount is below 0, and that an impossible event is never applied.
-- **Also only tested:** amounts, costs, lethal damage, losing, reading the files and the wording of the rulings.
+Those proofs rule out wrong steps, but they don't show that no step is left out. These things are **only tested**, though some of the steps within them have proofs:
+- Every repeat is flagged, and a chain that would end never gets `LOOP`.
+- Every reaction and replacement that's due takes its turn, in the right order, and the right cards count as being in play for it.
+- Each effect does what its words say, and costs, lethal damage and losing follow the rules.
+- Legal choices are accepted, and each is used at the right time.
+- The files are read as you meant them, and the rulings are worded correctly.
 
-Besides worked examples, the tests have 5,000 random games. 1,000 are full of replacements, 1,000 are made to loop and 1,000 use the whole language. Half of those last two kinds have counters. Another 1,000, of all those kinds, have limits. The last 1,000 are full of responses, with and without limits. Each is played again by a second, plain referee (src/model.tests) that doesn't look for repeats, and the two have to agree on its first 400 moves, events and reactions, and on the final table if it ends by then. Where a response brings the plain referee back to a position, counters and all, a repeat has to have been flagged. Both follow NOTES.md, so they'd share a mistake in it. The rulings of 700 of the games are also replayed with real piles of cards. The looping games are also played out with no check for repeats, to see that they're called endless only if they don't end. Other random tests check that effects do the same in a replacement as in an action, and that cards react to them and replace them the same, even if the replacement moves the card that its event was about. Random tests also check that adding the line which the command asks for changes no earlier ruling.
+Besides worked examples, the tests play 5,000 random games, and compare each with a second, simpler referee (src/model.tests). Both referees follow this page and NOTES.md, so they'd share a mistake in the rules themselves.
 
-NOTES.md has the smaller rules, and any question that is still open.
+NOTES.md has the rules that must always hold, the smaller rules, and any question that is still open.
