@@ -18,16 +18,21 @@ pub fn Sweep.empty() -> Sweep {
   Sweep {}
 }
 
+// The claims use this in place of `is_in_play_to_replace`.
+pub spec fn Sweep.lets_replace(self, id: CardId, board: Board) -> Bool {
+  card = board.cards.get(Int(id)) else return false
+  if @starts.get(id) is some(start)
+      and not (start.replaced_at is some(time) and card.has_crossed_since(time)) {
+    start.is_in_play
+  } else {
+    card.zone == :play
+  }
+}
+
 // For each event of an effect, the cards that it acts on count as being where they began, until a
 // replacement of that event takes them into or out of play. Any other card counts where it is.
 pub fn Sweep.is_in_play_to_replace(self, id: CardId, board: Board) -> Bool {
-  claim result
-    == if @starts.get(id) is some(start)
-        and not (start.replaced_at is some(time) and board.cards[id].has_crossed_since(time)) {
-          start.is_in_play
-        } else {
-          board.cards[id].zone == :play
-        }
+  claim result == @lets_replace(id, board)
 
   card = board.cards[id]
   start = @starts.get(id) else return card.zone is :play

@@ -61,7 +61,7 @@ spec fn replaces(
   sweep: Sweep,
 ) -> Bool {
   id.role(board) is some(:replacement(pattern))
-    and event.is_noticed(pattern, board, id.card, had, sweep.is_in_play_to_replace(id.card, board))
+    and event.is_noticed(pattern, board, id.card, had, sweep.lets_replace(id.card, board))
 }
 
 pub fn judge(event: Event, context: Context, board: Board, uses_left: UsesLeft) -> Judgment {
