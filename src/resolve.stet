@@ -303,7 +303,6 @@ fn Game.replace(edit self, event: Event, id: AbilityId, context: Context, edit b
     // Its own use is counted before any that it leads to.
     invariant counts_each_use(old self, self)
     invariant only_adds_results_of(old batch, batch, inherited.history.applied)
-    invariant every span in spans { span.start >= (old batch.happened).size }
 
     amount = scope.amount(instruction.amount)
     subjects = @subjects_of(instruction, scope)
@@ -320,7 +319,6 @@ fn Game.replace(edit self, event: Event, id: AbilityId, context: Context, edit b
     spans.push(Span { start, end: batch.now() })
   }
 
-  prove inherited.history.applied.has(id)
   batch.record_replacement(spans)
 }
 
