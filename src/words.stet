@@ -91,7 +91,7 @@ pub fn Line.expected(self, what: Str) -> Mistake {
 
 // Whether the words of `phrase`, which is in lower case, come next, after `skipping` others.
 pub fn Line.is_at(self, phrase: Str, skipping: Int = 0) -> Bool {
-  for offset, word in phrase.words().list() {
+  for offset, word in phrase.words() {
     token = @tokens.get(@position + skipping + offset) else return false
     if token.form is :quoted or not token.text.equals_no_case_ascii(word) { return false }
   }
